@@ -1,0 +1,64 @@
+// Paraxial ray optics in one transverse plane. Lengths are in millimeters, and angles in radians.
+//
+// A position is measured from the design axis, toward the same side whichever way the ray is going.
+// So an element has the same matrix on the way out and on the way back.
+
+// `misalignment` weighs a matrix's extra column. It's 1 in a real ray, and 0 in the difference
+// between two rays, which no tilt or offset can change.
+pub data Ray { position: F64, angle: F64, misalignment: F64 }
+
+pub Ray is vector
+
+// An augmented ray matrix, kept as its three columns:
+//
+//     | A  B  E |
+//     | C  D  F |
+//     | 0  0  1 |
+pub data Matrix { by_position: Ray, by_angle: Ray, by_misalignment: Ray }
+
+fn augmented(a: F64 = 1.0, b: F64 = 0.0, c: F64 = 0.0, d: F64 = 1.0, f: F64 = 0.0) -> Matrix {
+  Matrix {
+    by_position: Ray { position: a, angle: c, misalignment: 0.0 },
+    by_angle: Ray { position: b, angle: d, misalignment: 0.0 },
+    by_misalignment: Ray { position: 0.0, angle: f, misalignment: 1.0 },
+  }
+}
+
+pub fn identity() -> Matrix { augmented() }
+
+pub fn gap(length: F64) -> Matrix { augmented(b: length) }
+
+// To first order, tilting a thin lens does nothing.
+pub fn lens(focal_length: F64, offset: F64) -> Matrix {
+  augmented(c: -1.0 / focal_length, f: offset / focal_length)
+}
+
+// A flat mirror has no radius, and a concave one has a positive radius. A positive tilt turns the
+// reflected ray toward positive positions.
+pub fn mirror(radius: F64?, tilt: F64, offset: F64) -> Matrix {
+  power = if radius is some(curved) { 2.0 / curved } else { 0.0 }
+  augmented(c: -power, f: 2.0 * tilt + power * offset)
+}
+
+pub fn Matrix.apply(self, ray: Ray) -> Ray {
+  @by_position * ray.position + @by_angle * ray.angle + @by_misalignment * ray.misalignment
+}
+
+// Returns the matrix for passing through this one and then `next`.
+pub fn Matrix.then(self, next: Matrix) -> Matrix {
+  Matrix {
+    by_position: next.apply(@by_position),
+    by_angle: next.apply(@by_angle),
+    by_misalignment: next.apply(@by_misalignment),
+  }
+}
+
+pub fn Matrix.half_trace(self) -> F64 { (@by_position.position + @by_angle.angle) / 2.0 }
+
+// Returns the position of the one ray that this matrix maps to itself, which is where the beam
+// settles. The determinant is 1, so that of I - M is 2 - A - D.
+pub fn Matrix.beam_position(self) -> F64 {
+  (b, d) = (@by_angle.position, @by_angle.angle)
+  (e, f) = (@by_misalignment.position, @by_misalignment.angle)
+  ((1.0 - d) * e + b * f) / (2.0 * (1.0 - @half_trace()))
+}
