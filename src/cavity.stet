@@ -1,0 +1,69 @@
+// A standing-wave cavity with its tolerances, and its round-trip matrix at any of their steps.
+import ./grid { Count }
+import ./optics { Matrix }
+
+pub table Quantity | unit: Str {
+  length           | "mm"
+  tilt             | "mrad"
+  offset           | "mm"
+}
+
+// The values that one quantity may take. `line` is where the cavity's file describes its element.
+pub data Range { line: Int, quantity: Quantity, low: F64, high: F64 }
+
+// `range` is a position in the cavity's `ranges`.
+pub type Amount = fixed(F64) | swept(range: Size)
+
+// A flat mirror has no radius.
+pub type Optic = mirror(radius: F64?) | lens(focal_length: F64) | gap(length: Amount)
+
+pub data Element { optic: Optic, tilt: Amount = :fixed(0.0), offset: Amount = :fixed(0.0) }
+
+// The elements run from one end mirror to the other.
+pub data Cavity { elements: List<Element>, ranges: List<Range> } where elements.size >= 2
+
+// The step that a sample takes in each range, out of `size`.
+pub data Setting { steps: List<Int>, size: Count }
+
+// Returns how much the low and the high end weigh at one range's step. The steps are evenly spaced
+// and include both ends, except that a single step is in the middle.
+fn Setting.weights(self, range: Size) -> (Int, Int) {
+  step = @steps[range]
+  if @size == 1 { (1, 1) } else { (@size - 1 - step, step) }
+}
+
+// Returns the amount in its quantity's unit.
+pub fn Cavity.value(self, amount: Amount, setting: Setting) -> F64 {
+  match amount {
+    :fixed(value) => value
+    :swept(range) => {
+      (of_low, of_high) = setting.weights(range)
+      whole = F64(of_low + of_high)
+      @ranges[range].low * (F64(of_low) / whole) + @ranges[range].high * (F64(of_high) / whole)
+    }
+  }
+}
+
+fn Cavity.matrix(self, element: Element, setting: Setting) -> Matrix {
+  radians = @value(element.tilt, setting) / 1000.0
+  offset = @value(element.offset, setting)
+  match element.optic {
+    :mirror(radius) => optics.mirror(radius, radians, offset)
+    :lens(focal_length) => optics.lens(focal_length, offset)
+    :gap(length) => optics.gap(@value(length, setting))
+  }
+}
+
+// A round trip starts and ends at the reference plane, as the ray leaves the first mirror. It meets
+// each end mirror once, and every other element twice.
+pub fn Cavity.round_trip(self, setting: Setting) -> Matrix {
+  last = @elements.size - 1
+  var outward = optics.identity(), homeward = @matrix(@elements[0], setting)
+  for element in @elements[1..last] {
+    matrix = @matrix(element, setting)
+    outward = outward.then(matrix)
+    homeward = matrix.then(homeward)
+  }
+
+  outward.then(@matrix(@elements[last], setting)).then(homeward)
+}
