@@ -1,0 +1,66 @@
+test "every part of the format is read" {
+  text = """
+    # A comment, and then a blank line.
+
+    mirror flat  offset 0.25  tilt -1..1.5  # The output coupler.
+    gap 90..110
+    lens -1.5e2  offset -.1..+.1  tilt 2..2
+    gap 0  tilt 3
+    mirror 200
+    """
+  expect parse(text) == Cavity {
+    elements: [
+      Element { optic: :mirror(none), tilt: :swept(0), offset: :fixed(0.25) },
+      Element { optic: :gap(:swept(1)) },
+      Element { optic: :lens(-150.0), tilt: :fixed(2.0), offset: :swept(2) },
+      Element { optic: :gap(:fixed(0.0)), tilt: :fixed(3.0) },
+      Element { optic: :mirror(200.0) },
+    ],
+    ranges: [
+      Range { line: 3, quantity: :tilt, low: -1.0, high: 1.5 },
+      Range { line: 4, quantity: :length, low: 90.0, high: 110.0 },
+      Range { line: 5, quantity: :offset, low: -0.1, high: 0.1 },
+    ],
+  }
+}
+
+test "a file from Windows reads the same" {
+  expect parse("\u{feff}mirror flat\r\ngap\t5\r\nmirror 9\r\n")
+    == parse("mirror flat\ngap 5\nmirror 9")
+}
+
+fn refusal(text: Str) -> Invalid? {
+  _ = parse(text) catch invalid { return invalid }
+  none
+}
+
+const mistakes: List<(Text, Problem)> = [
+  ("prism 5", :unknown_element),
+  ("mirror", :unknown_element),
+  ("mirror 0", :bad_radius),
+  ("mirror inf", :bad_radius),
+  ("lens flat", :bad_focus),
+  ("lens -0", :bad_focus),
+  ("gap -1", :negative_gap),
+  ("gap -1..5", :negative_gap),
+  ("gap nan", :bad_amount),
+  ("gap 1e999", :bad_amount),
+  ("gap 1..", :bad_amount),
+  ("gap 0...5", :bad_amount),
+  ("gap 1..2..3", :bad_amount),
+  ("lens 5 tilt 1..-1", :backward_range),
+  ("lens 5 tilt", :bad_tolerance),
+  ("lens 5 length 1", :bad_tolerance),
+  ("lens 5 tilt 1 offset 1 tilt 2", :repeated),
+]
+
+test "a mistake is reported with its line" {
+  (line, problem) = mistakes[each(0..mistakes.size)]
+  expect refusal("mirror flat\n\n{line}\nmirror flat") == Invalid { line: 3, problem }
+}
+
+test "a cavity has a mirror at each end" {
+  expect parse(each("", "mirror flat")) fails Invalid { line: none, problem: :too_short }
+  expect parse("gap 1\nmirror 5") fails Invalid { line: some(1), problem: :open_end }
+  expect parse("mirror 5\nlens 1\n# end") fails Invalid { line: some(2), problem: :open_end }
+}
