@@ -1,0 +1,35 @@
+// Decides whether one sample is stable, and how far its beam drifts.
+import ./cavity { Cavity, Setting }
+import ./grid { Grid }
+import ./optics { Matrix }
+
+// A cavity, and the grid over its ranges.
+pub data Study { cavity: Cavity, grid: Grid } where grid.ranges == cavity.ranges.size
+
+// A drift is a distance in millimeters. A sample has `overflowed` if its numbers are too large for
+// floats, so that nothing can be said about it.
+pub type Outcome = stable(drift: F64) | unstable | overflowed
+
+pub fn Study.setting(self, number: Int) -> Setting {
+  Setting { steps: @grid.steps(number), size: @grid.size }
+}
+
+pub fn Study.measure(self, number: Int) -> Outcome { judge(@cavity.round_trip(@setting(number))) }
+
+fn judge(trip: Matrix) -> Outcome {
+  claim if result is :stable(_) { -1.0 < trip.half_trace() < 1.0 }
+  claim if result is :unstable { trip.half_trace() <= -1.0 or trip.half_trace() >= 1.0 }
+  claim if result is :overflowed {
+    not trip.half_trace().is_finite() or not trip.beam_position().is_finite()
+  }
+
+  // A drift that wasn't a number would never be found to be the worst, or would hide the worst.
+  claim if result is :stable(drift) { drift.is_finite() and drift == trip.beam_position().abs() }
+
+  half_trace = trip.half_trace()
+  if not half_trace.is_finite() { return :overflowed }
+  if half_trace.abs() >= 1.0 { return :unstable }
+
+  drift = trip.beam_position().abs()
+  if drift.is_finite() { :stable(drift) } else { :overflowed }
+}
