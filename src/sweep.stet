@@ -1,0 +1,57 @@
+// Shares a study's samples among tasks, each on a core of its own.
+import cores
+import tasks
+import ./grid { Count }
+import ./study { Study }
+import ./tally { Tally }
+
+pub type TaskCount = Int where 1 <= it <= 256  // This is the most that `cores.each` can start.
+
+// Taking the lock costs more than measuring a sample, so tasks hand in their samples in batches.
+const usual_batch_size = 1024
+
+// The samples from `start` up to, but not including, `end`.
+data Batch { start: Int, end: Int }
+
+// What the tasks share. The samples below `dealt` have been given to a task.
+type Ledger { samples: Count, dealt: Int = 0, tally: Tally = Tally.new() }
+  claim 0 <= @dealt <= @samples
+
+locked port Shared = Ledger { deal, add, totals }
+
+fn Ledger.deal(edit self, size: Count) -> Batch? {
+  claim (result is none) == (old @dealt == @samples)
+  claim if result is some(batch) { old @dealt == batch.start < batch.end == @dealt }
+
+  if @dealt == @samples { return none }
+  start = @dealt
+  @dealt += min(size, @samples - start)
+  Batch { start, end: @dealt }
+}
+
+fn Ledger.add(edit self, done: Tally) { @tally = @tally.plus(done) }
+
+fn Ledger.totals(self) -> Tally { @tally }
+
+// The sweep was canceled before all of its samples were finished.
+pub data Interrupted {}
+
+pub fn run(study: Study, task_count: TaskCount) -> Tally {
+  with Shared = Ledger { samples: study.grid.samples } {
+    cores.each(task_count, _ => work(study, usual_batch_size))
+    Shared.totals()
+  }
+}
+
+fn work(study: Study, batch_size: Count) {
+  var next = Shared.deal(batch_size)
+  while next is some(batch) {
+    if not tasks.yield_now() { fail Interrupted {} }
+
+    done = Tally.of(study, batch.start, batch.end)
+    next = atomic Shared {
+      Shared.add(done)
+      Shared.deal(batch_size)
+    }
+  }
+}

@@ -1,0 +1,52 @@
+import sim { always }
+import ./helpers { whole_study }
+import ./tally { Overflow }
+
+// Some of its gaps are too long, and its worst drift is a tie between samples far apart.
+const cavity = "mirror flat; gap 64..160; mirror 128 offset -2..2"
+
+fn totals_agree(study: Study) -> Bool {
+  totals = Shared.totals()
+  totals.stable + totals.unstable == totals.finished
+    and totals.finished <= study.grid.samples
+    and match totals.worst {
+      some(worst) => study.measure(worst.number) == :stable(worst.drift)
+      none => totals.stable == 0
+    }
+}
+
+test "the totals agree at every step, in whatever order the tasks run" {
+  study = whole_study(cavity, 4)
+  batch_size = each(1, 3, 100)
+  with Shared = Ledger { samples: study.grid.samples } {
+    always(
+      () => totals_agree(study),
+      () => { simulate(() => cores.each(3, _ => work(study, batch_size))) },
+    )
+
+    expect Shared.totals() == Tally.of(study, 0, 16)
+  }
+}
+
+test "the result is the same for any number of tasks" {
+  study = whole_study(cavity, 60)
+  expect run(study, each(1, 2, 7)) == Tally.of(study, 0, 3600)
+}
+
+test "the last batch of the longest sweep ends at its last sample" {
+  var ledger = Ledger { samples: Int.max_value(), dealt: Int.max_value() - 5 }
+  expect ledger.deal(1024) == Batch { start: Int.max_value() - 5, end: Int.max_value() }
+  expect ledger.deal(1024) is none
+}
+
+test "a sample that overflows fails the sweep" {
+  study = whole_study("mirror flat; gap 1e10; mirror 2e10 tilt 0..1e308", 3000)
+  expect run(study, 3) fails Overflow { .. }
+}
+
+test "a canceled sweep doesn't pass for a finished one" {
+  expect tasks.limit_waits(1ms, () => {
+    _ = tasks.sleep(1s)
+    run(whole_study(cavity, 4), 2)
+  }) fails Interrupted {}
+}
