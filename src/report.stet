@@ -1,0 +1,36 @@
+// Words the totals for the user, who counts samples and steps from 1.
+import unicode
+import ./study { Study }
+import ./tally { Tally, Worst }
+
+pub fn sample_name(number: Int) -> Text { "sample {(number + 1).with_commas()}" }
+
+pub fn summary(study: Study, totals: Tally) -> Text {
+  counts = "{totals.finished.with_noun("sample")}: {split(totals)}\n"
+  worst = totals.worst else return "{counts}no worst drift, since no sample is stable\n"
+  "{counts}{drift(worst)} at {sample_name(worst.number)}\n{settings(study, worst.number)}"
+}
+
+fn split(totals: Tally) -> Text {
+  "{totals.stable.with_commas()} stable, {totals.unstable.with_commas()} unstable"
+}
+
+fn drift(worst: Worst) -> Text { "worst drift {worst.drift.to_fixed(6)} mm" }
+
+// Returns a table of the value that a sample takes in each range.
+fn settings(study: Study, number: Int) -> Text {
+  setting = study.setting(number)
+  var rows = List<List<Text>>()
+  for index, range in study.cavity.ranges {
+    value = study.cavity.value(:swept(index), setting)
+    rows.push([
+      "  line {range.line}",
+      range.quantity.name,
+      value.to_fixed(6),
+      range.quantity.unit,
+      "step {(setting.steps[index] + 1).with_commas()} of {setting.size.with_commas()}",
+    ])
+  }
+
+  unicode.format_table(rows, [:left, :left, :right])
+}
