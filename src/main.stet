@@ -10,6 +10,8 @@ import ./study { Study }
 import ./sweep { TaskCount }
 import ./tally
 
+type Interval = Duration where it > 0s, "must be longer than 0s"
+
 // An odd number, so that the middle of each range is a step.
 const drawn_grid_size = 101
 
@@ -18,9 +20,10 @@ const drawn_grid_size = 101
 // each, such as "mirror flat", "gap 90..110", "lens 150 offset 0..1" or "mirror 200 tilt -1..1".
 data Options {
   file: cli.FileOrDash,
-  grid: Count?,       // divide each range into N steps, and try every combination
-  samples: Count?,    // try only N combinations, drawn at random (of 101 steps, without --grid)
+  grid: Count?,  // divide each range into N steps, and try every combination
+  samples: Count?,  // try only N combinations, drawn at random (of 101 steps, without --grid)
   tasks: TaskCount?,  // share the work among N tasks (default: one for each core)
+  interval: Interval = 500ms,  // how often to print the running totals, to standard error
 } where grid is not none or samples is not none, "give --grid or --samples"
 
 Options is cli.Cli { file as "FILE" }
@@ -59,7 +62,10 @@ fn read_study(options: Options) -> Study {
 
 fn run(options: Options) {
   study = read_study(options)
-  totals = sweep.run(study, options.tasks else cores.count()) catch e {
+  task_count = options.tasks else cores.count()
+  totals = sweep.run(study, task_count, options.interval, so_far => {
+    io.print_error(report.progress(study, so_far))
+  }) catch e {
     message: Text = match e {
       tally.Overflow { number } => "the numbers in {report.sample_name(number)} overflow"
       sweep.Interrupted {} => "the sweep was interrupted"

@@ -27,8 +27,8 @@ test "a grid's report names the worst sample and its settings" with scenarios {
     """
   options = each("", "--tasks 1", "--tasks 5")
   with_tool(() => {
-    result = run_command("in --grid 4 {options}")
-    expect (result.exit_code, result.stdout) == (0, expected)
+    expect run_command("in --grid 4 {options}")
+      == CommandResult { stdout: expected, stderr: "0 of 64: 0 stable, 0 unstable\n" }
   })
 }
 
@@ -68,7 +68,14 @@ test "input that can't be used is refused" with scenarios {
 }
 
 test "a wrong command line is refused" with scenarios {
-  arguments = each("in", "--grid 2", "in --grid 0", "in --samples -1", "in --grid 2 --tasks 257")
+  arguments = each(
+    "in",
+    "--grid 2",
+    "in --grid 0",
+    "in --samples -1",
+    "in --grid 2 --tasks 257",
+    "in --grid 2 --interval 0s",
+  )
   with_tool(() => {
     result = run_command(arguments)
     expect (result.exit_code, result.stdout) == (2, "")

@@ -5,6 +5,11 @@ import ./tally { Tally, Worst }
 
 pub fn sample_name(number: Int) -> Text { "sample {(number + 1).with_commas()}" }
 
+pub fn progress(study: Study, totals: Tally) -> Text {
+  line = "{totals.finished.with_commas()} of {study.grid.samples.with_commas()}: {split(totals)}"
+  if totals.worst is some(worst) { "{line}, {drift(worst)}" } else { line }
+}
+
 pub fn summary(study: Study, totals: Tally) -> Text {
   counts = "{totals.finished.with_noun("sample")}: {split(totals)}\n"
   worst = totals.worst else return "{counts}no worst drift, since no sample is stable\n"

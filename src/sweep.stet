@@ -36,16 +36,33 @@ fn Ledger.totals(self) -> Tally { @tally }
 // The sweep was canceled before all of its samples were finished.
 pub data Interrupted {}
 
-pub fn run(study: Study, task_count: TaskCount) -> Tally {
+// Returns the totals for all of the samples. Meanwhile, it passes the running totals to `show`, at
+// the start and after each `interval`.
+pub fn run(
+  study: Study,
+  task_count: TaskCount,
+  interval: Duration,
+  show: concurrent fn(Tally),
+) -> Tally {
   with Shared = Ledger { samples: study.grid.samples } {
-    cores.each(task_count, _ => work(study, usual_batch_size))
+    tasks.cancel_when(
+      () => cores.each(task_count, _ => work(study, usual_batch_size)),
+      () => watch(interval, show),
+    )
+
     Shared.totals()
   }
+}
+
+fn watch(interval: Duration, show: fn(Tally)) {
+  show(Shared.totals())
+  while tasks.sleep(interval) is :woke { show(Shared.totals()) }
 }
 
 fn work(study: Study, batch_size: Count) {
   var next = Shared.deal(batch_size)
   while next is some(batch) {
+    // The task that shows the totals shares a core with one of these, and runs here.
     if not tasks.yield_now() { fail Interrupted {} }
 
     done = Tally.of(study, batch.start, batch.end)

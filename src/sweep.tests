@@ -30,7 +30,31 @@ test "the totals agree at every step, in whatever order the tasks run" {
 
 test "the result is the same for any number of tasks" {
   study = whole_study(cavity, 60)
-  expect run(study, each(1, 2, 7)) == Tally.of(study, 0, 3600)
+  expect run(study, each(1, 2, 7), 1s, _ => {}) == Tally.of(study, 0, 3600)
+}
+
+shared port Screen = Display { note, all }
+
+type Display { totals: List<Tally> = [] }
+
+fn Display.note(edit self, totals: Tally) { @totals.push(totals) }
+
+fn Display.all(self) -> List<Tally> { @totals }
+
+test "running totals are shown at the start and after each interval" with Screen = Display {} {
+  sim.set_max_delay(0ms)
+  study = whole_study(cavity, 2)
+  with Shared = Ledger { samples: 4 } {
+    tasks.cancel_when(
+      () => for number in 0..3 {
+        _ = tasks.sleep(700ms)
+        Shared.add(Tally.of(study, number, number + 1))
+      },
+      () => watch(400ms, totals => Screen.note(totals)),
+    )
+  }
+
+  expect Screen.all() == [0, 0, 1, 1, 2, 2].map(end => Tally.of(study, 0, end))
 }
 
 test "the last batch of the longest sweep ends at its last sample" {
@@ -41,12 +65,12 @@ test "the last batch of the longest sweep ends at its last sample" {
 
 test "a sample that overflows fails the sweep" {
   study = whole_study("mirror flat; gap 1e10; mirror 2e10 tilt 0..1e308", 3000)
-  expect run(study, 3) fails Overflow { .. }
+  expect run(study, 3, 1s, _ => {}) fails Overflow { .. }
 }
 
 test "a canceled sweep doesn't pass for a finished one" {
   expect tasks.limit_waits(1ms, () => {
     _ = tasks.sleep(1s)
-    run(whole_study(cavity, 4), 2)
+    run(whole_study(cavity, 4), 2, 1s, _ => {})
   }) fails Interrupted {}
 }

@@ -18,3 +18,13 @@ for tasks in 4 256; do
   "$PROGRAM" cavity --grid 100 --tasks "$tasks" > together
   diff alone together
 done
+
+# Every running total adds up, none goes backward, and some come in the middle of the sweep.
+for tasks in 1 4; do
+  "$PROGRAM" cavity --grid 200 --tasks "$tasks" --interval 1ms > /dev/null 2> totals
+  tr -d ',:' < totals | awk '
+    $3 != 8000000 || $4 + $6 != $1 || $1 < finished || $10 + 0 < drift { print; wrong = 1 }
+    0 < $1 && $1 < $3 { midway += 1 }
+    { finished = $1; drift = $10 + 0 }
+    END { exit wrong || !midway }'
+done
