@@ -27,7 +27,7 @@ pub data Setting { steps: List<Int>, size: Count }
 
 // Returns how much the low and the high end weigh at one range's step. The steps are evenly spaced
 // and include both ends, except that a single step is in the middle.
-fn Setting.weights(self, range: Size) -> (Int, Int) {
+pub fn Setting.weights(self, range: Size) -> (Int, Int) {
   step = @steps[range]
   if @size == 1 { (1, 1) } else { (@size - 1 - step, step) }
 }

@@ -1,5 +1,6 @@
 // Decides whether one sample is stable, and how far its beam drifts.
 import ./cavity { Cavity, Setting }
+import ./exact
 import ./grid { Grid }
 import ./optics { Matrix }
 
@@ -14,22 +15,34 @@ pub fn Study.setting(self, number: Int) -> Setting {
   Setting { steps: @grid.steps(number), size: @grid.size }
 }
 
-pub fn Study.measure(self, number: Int) -> Outcome { judge(@cavity.round_trip(@setting(number))) }
+pub fn Study.measure(self, number: Int) -> Outcome {
+  setting = @setting(number)
+  trip = @cavity.round_trip(setting)
+  estimate = trip.half_trace()
+  if not is_near_edge(estimate) { return judge(trip, estimate) }
 
-fn judge(trip: Matrix) -> Outcome {
-  claim if result is :stable(_) { -1.0 < trip.half_trace() < 1.0 }
-  claim if result is :unstable { trip.half_trace() <= -1.0 or trip.half_trace() >= 1.0 }
+  judge(trip, exact.half_trace(@cavity, setting) else return :overflowed)
+}
+
+// Round numbers often put a cavity right on the edge of stability, where the floats' rounding would
+// decide the verdict. This margin is about a million roundings wide.
+fn is_near_edge(half_trace: F64) -> Bool { (half_trace.abs() - 1.0).abs() < 1e-9 }
+
+fn judge(trip: Matrix, half_trace: F64) -> Outcome {
+  claim if result is :stable(_) { -1.0 < half_trace < 1.0 }
+  claim if result is :unstable { half_trace <= -1.0 or half_trace >= 1.0 }
   claim if result is :overflowed {
-    not trip.half_trace().is_finite() or not trip.beam_position().is_finite()
+    not half_trace.is_finite() or not trip.beam_position(half_trace).is_finite()
   }
 
   // A drift that wasn't a number would never be found to be the worst, or would hide the worst.
-  claim if result is :stable(drift) { drift.is_finite() and drift == trip.beam_position().abs() }
+  claim if result is :stable(drift) {
+    drift.is_finite() and drift == trip.beam_position(half_trace).abs()
+  }
 
-  half_trace = trip.half_trace()
   if not half_trace.is_finite() { return :overflowed }
   if half_trace.abs() >= 1.0 { return :unstable }
 
-  drift = trip.beam_position().abs()
+  drift = trip.beam_position(half_trace).abs()
   if drift.is_finite() { :stable(drift) } else { :overflowed }
 }

@@ -12,6 +12,24 @@ test "a half-trace of exactly 1 or -1 is unstable" {
   expect outcomes("mirror flat; gap 100; mirror flat") == [:unstable]
 }
 
+test "rounding doesn't make a cavity on the edge stable" {
+  (near, far) = (each(30, 49, 70, 150, 508), each(30, 49, 70, 150, 762))
+  length = each(near, far, near + far)
+  unit = each("", "e-1", "e-3")
+  expect outcomes("mirror {near}{unit} tilt 1; gap {length}{unit}; mirror {far}{unit}")
+    == [:unstable]
+}
+
+test "a step that lands on the edge is unstable, and its neighbors aren't" {
+  expect outcomes("mirror 0.7; gap 0.1..1.9; mirror 0.7", 19).map(outcome => outcome is :stable(_))
+    == List.filled_by(19, step => step != 6 and step < 13)
+}
+
+test "a cavity just inside the edge is stable" {
+  expect outcomes("mirror 49; gap 97.99999999999; mirror 49") == [:stable(0.0)]
+  expect outcomes("mirror 49; gap 98.00000000001; mirror 49") == [:unstable]
+}
+
 test "a half-trace beyond 1 or -1 is unstable" {
   expect outcomes("mirror -128; gap 64; mirror flat") == [:unstable]
   expect outcomes("mirror 128; gap 192; mirror flat") == [:unstable]
