@@ -28,3 +28,13 @@ for tasks in 1 4; do
     { finished = $1; drift = $10 + 0 }
     END { exit wrong || !midway }'
 done
+
+# The largest grid can be drawn from, and a long cavity is no trouble.
+"$PROGRAM" cavity --grid 9223372036854775807 --samples 1000 | grep '^1,000 samples: '
+awk 'BEGIN {
+  print "mirror flat"
+  for (i = 0; i < 10000; i++) print "gap 10.5\nlens 100 offset -0.1..0.1"
+  print "mirror flat"
+}' > long
+"$PROGRAM" long --samples 100 > report
+grep -qx '100 samples: 100 stable, 0 unstable' report
