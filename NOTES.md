@@ -18,3 +18,17 @@
 3. Every total that's shown has stable plus unstable equal to the samples finished.
 4. The worst drift belongs to a sample that was counted as stable, and no stable sample drifts more.
 5. Every sample is counted once, so the report is the same however many tasks share the work.
+
+## Other rules
+- Samples and steps are shown counting from 1. The file's first range changes fastest.
+- Of samples that tie for the worst drift, the lowest-numbered is reported.
+- `--grid 1` takes the middle of each range. A range whose ends are equal is a fixed value, and adds
+  no samples.
+- A grid with more than 2^63 - 1 combinations is refused, unless `--samples` draws from it.
+- Drawn samples are the same in every run, and two of them may have the same steps.
+- A mirror between the ends folds the beam at near-normal incidence, and is met twice in a round trip.
+- A half-trace is worked out in 64-bit floats. If that comes within 1e-9 of 1 or -1, it's worked out
+  again exactly, from the file's decimals, and rounded once. So confocal, concentric and flat-flat
+  cavities are unstable, and such samples take about ten times as long.
+- A sample that overflows ends the sweep with no report. If several do, any of them may be named.
+- Running totals move in batches of up to 1,024 samples. Ctrl-C ends the sweep with no report.
