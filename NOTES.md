@@ -1,15 +1,7 @@
 # Notes
 
 ## Open questions
-- **What should make one sample stable and another not?** With the misalignment in an extra
-  column, tilt and offset never change the half-trace. They move the beam, but every sample of one
-  cavity would get the same verdict. So a gap's length may be a range too, and that's what splits a
-  sweep into stable and unstable samples. Second-order effects of tilt, such as astigmatism, aren't
-  modeled.
-- **Are ring cavities wanted?** The elements are taken to run from one end mirror to the other, and
-  a round trip goes out and back.
-- **What is "beam drift"?** It's taken to be how far from the design axis the ray that repeats
-  itself on every round trip crosses the reference plane, which is the first mirror's surface.
+None.
 
 ## Rules that must always hold
 1. A sample counts as stable exactly when the half-trace of its round-trip matrix lies strictly
@@ -20,6 +12,12 @@
 5. Every sample is counted once, so the report is the same however many tasks share the work.
 
 ## Other rules
+- A gap's length may be a range, and the model is first-order. So tilt and offset never change the
+  half-trace, and effects such as astigmatism aren't modeled.
+- A cavity runs from one end mirror to the other, and a round trip goes out and back. Rings aren't
+  wanted.
+- Drift is the distance from the design axis, at the first mirror, of the ray that repeats itself on
+  every round trip.
 - Samples and steps are shown counting from 1. The file's first range changes fastest.
 - Of samples that tie for the worst drift, the lowest-numbered is reported.
 - `--grid 1` takes the middle of each range. A range whose ends are equal is a fixed value, and adds
