@@ -41,6 +41,112 @@ test "drawn samples come from the grid, and are the same in every run" with scen
   })
 }
 
+// Returns the report on a cavity that has semicolons between its lines.
+fn report_on(lines: Str, options: Str) -> Text {
+  result = run_command("- {options}", input: lines.replace(";", "\n"))
+  expect result.exit_code == 0
+  result.stdout
+}
+
+test "a tie between gaps goes to the first" with scenarios {
+  expected = """
+    10,201 samples: 10,201 stable, 0 unstable
+    worst drift 0.100000 mm at sample 1
+      line 2  length  99.000000  mm    step 1 of 101
+      line 3  tilt    -0.500000  mrad  step 1 of 101
+
+    """
+  options = each("", "--tasks 1", "--tasks 7")
+  with_tool(() => {
+    expect report_on("mirror flat; gap 99..101; mirror 200 tilt -0.5..0.5", "--grid 101 {options}")
+      == expected
+  })
+}
+
+test "a tie between opposite offsets goes to the first" with scenarios {
+  expected = """
+    9 samples: 9 stable, 0 unstable
+    worst drift 0.050000 mm at sample 1
+      line 2  length  10.000000  mm  step 1 of 3
+      line 3  offset  -0.050000  mm  step 1 of 3
+
+    """
+  with_tool(() => {
+    expect report_on("mirror flat; gap 10..210; mirror 500 offset -0.05..0.05", "--grid 3")
+      == expected
+  })
+}
+
+test "a tie at the end of a range goes to the first gap" with scenarios {
+  expected = """
+    9 samples: 9 stable, 0 unstable
+    worst drift 2.050000 mm at sample 3
+      line 1  tilt     2.000000  mrad  step 3 of 3
+      line 2  length  10.000000  mm    step 1 of 3
+
+    """
+  with_tool(() => {
+    expect report_on("mirror 1000 tilt -2..2; gap 10..10.1; mirror flat tilt 0.05", "--grid 3")
+      == expected
+  })
+}
+
+test "a tie is found when both mirrors are misaligned" with scenarios {
+  expected = """
+    25 samples: 25 stable, 0 unstable
+    worst drift 0.350000 mm at sample 1
+      line 2  length  25.400000  mm    step 1 of 5
+      line 3  tilt    -0.250000  mrad  step 1 of 5
+
+    """
+  with_tool(() => {
+    expect report_on(
+      "mirror 200 tilt -1 offset -0.1; gap 25.4..74.4; mirror flat tilt -0.25..0.25",
+      "--grid 5",
+    ) == expected
+  })
+}
+
+test "a tie goes to the first sample that's stable" with scenarios {
+  expected = """
+    51 samples: 39 stable, 12 unstable
+    worst drift 0.100000 mm at sample 2
+      line 2  length  5.000000  mm  step 2 of 51
+
+    """
+  with_tool(() => {
+    expect report_on("mirror flat; gap 0..250; mirror 200 tilt 0.5", "--grid 51") == expected
+  })
+}
+
+test "a drift that's larger beyond the printed decimals wins" with scenarios {
+  expected = """
+    10,201 samples: 10,201 stable, 0 unstable
+    worst drift 0.100000 mm at sample 10,101
+      line 2  length  99.000000  mm  step 1 of 101
+      line 3  offset   0.100000  mm  step 101 of 101
+
+    """
+  with_tool(() => {
+    expect report_on("mirror flat; gap 99..101; mirror 200 offset -0.1..0.1000001", "--grid 101")
+      == expected
+  })
+}
+
+test "a drift that's larger by less than a float can hold wins" with scenarios {
+  with_tool(() => {
+    lines = "mirror flat; gap 99..101; mirror 200 offset -0.1..0.1000000000000000000001"
+    expect report_on(lines, "--grid 3").contains("worst drift 0.100000 mm at sample 7\n")
+  })
+}
+
+test "a tie between drawn samples goes to the first" with scenarios {
+  with_tool(() => {
+    expect report_on("mirror flat; gap 99..101; mirror 200 tilt 0.5", "--samples 3000")
+      .contains("worst drift 0.100000 mm at sample 1\n")
+  })
+}
+
 test "a cavity with no ranges has one sample" with scenarios {
   with_tool(() => {
     expect run_command("- --grid 9", input: "mirror flat\ngap 50\nmirror 200 tilt 1").stdout

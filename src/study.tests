@@ -20,6 +20,11 @@ test "rounding doesn't make a cavity on the edge stable" {
     == [:unstable]
 }
 
+test "a tight focus doesn't let rounding make a cavity on the edge stable" {
+  // The far mirror's center of curvature is at the lens's focus, so the half-trace is 1.
+  expect outcomes("mirror flat tilt 1; gap 3000; lens 0.7; gap 7000.7; mirror 7000") == [:unstable]
+}
+
 test "a step that lands on the edge is unstable, and its neighbors aren't" {
   expect outcomes("mirror 0.7; gap 0.1..1.9; mirror 0.7", 19).map(outcome => outcome is :stable(_))
     == List.filled_by(19, step => step != 6 and step < 13)
