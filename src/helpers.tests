@@ -1,4 +1,5 @@
 // Helpers that the other tests share.
+import sim
 import ./cavity_file
 import ./grid { Count, Grid }
 import ./study { Study }
@@ -8,4 +9,54 @@ pub fn whole_study(lines: Str, size: Count) -> Study {
   cavity = cavity_file.parse(lines.replace(";", "\n"))
   grid = Grid.whole(size, cavity.ranges.size) else panic("the grid is too large")
   Study { cavity, grid }
+}
+
+// These make ties, near ties, drifts that cancel and cavities on the edge of stability common.
+const radii: List<Text> = ["flat", "flat", "200", "200", "50.8", "7000", "-1000"]
+const lenses: List<Text> = ["100", "150.3", "-400", "0.7"]
+
+const gaps: List<Text> = [
+  "0.1",
+  "25.4",
+  "10..10.1",
+  "0..50.8",
+  "99..101",
+  "199.9999999..200",
+  "49..49.000000000001",
+  "3000",
+  "7000.7",
+]
+
+const tolerances: List<Text> = [
+  "",
+  "",
+  "tilt 0.5",
+  "tilt -0.5..0.5",
+  "tilt 0.5 offset -0.1",
+  "offset -0.1..0.1",
+  "offset -0.3..0.3000000000000000000001",
+  "tilt -1e-320..2e-320",
+]
+
+// Draws a cavity of up to seven elements, in the form that `whole_study` takes.
+pub fn draw_cavity() -> Text {
+  var lines = "mirror {sim.one_of(radii)} {sim.one_of(tolerances)}; gap {sim.one_of(gaps)}"
+  for _ in 0..sim.one_of([0, 0, 0, 1, 1, 2]) {
+    optic = if Sim.below(3) == 0 {
+      "mirror {sim.one_of(radii)}"
+    } else {
+      "lens {sim.one_of(lenses)}"
+    }
+
+    lines.add("; {optic} {sim.one_of(tolerances)}; gap {sim.one_of(gaps)}")
+  }
+
+  "{lines}; mirror {sim.one_of(radii)} {sim.one_of(tolerances)}"
+}
+
+// Draws a grid of at most 30 samples for this cavity.
+pub fn draw_study(lines: Str) -> Study {
+  whole = whole_study(lines, 1 + Sim.below(5))
+  if whole.grid.samples <= 30 { return whole }
+  Study { cavity: whole.cavity, grid: Grid.drawn(whole.grid.size, whole.grid.ranges, samples: 30) }
 }

@@ -1,5 +1,6 @@
 import sim { always }
-import ./helpers { whole_study }
+import ./helpers { draw_cavity, draw_study, whole_study }
+import ./model
 import ./tally { Overflow }
 
 // Some of its gaps are too long, and its worst drift is a tie between samples far apart.
@@ -31,6 +32,20 @@ test "the totals agree at every step, in whatever order the tasks run" {
 test "the result is the same for any number of tasks" {
   study = whole_study(cavity, 60)
   expect run(study, each(1, 2, 7), 1s, _ => {}) == Tally.of(study, 0, 3600)
+}
+
+test "a sweep of any cavity agrees with exact fractions" (_run: u32) {
+  lines = draw_cavity()
+  study = draw_study(lines)
+  batch_size = sim.one_of([1, 4, 100])
+  totals = with Shared = Ledger { samples: study.grid.samples } {
+    cores.each(3, _ => work(study, batch_size))
+    Shared.totals()
+  }
+
+  expected = model.sweep(lines, study.grid)
+  expect (lines, totals.stable) == (lines, expected.stable)
+  expect (lines, totals.worst?.number) == (lines, expected.worst?.0)
 }
 
 shared port Screen = Display { note, all }

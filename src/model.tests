@@ -1,0 +1,115 @@
+// A slow, plain model of a sweep, written from the rules in NOTES.md. It follows rays out and back
+// in exact fractions, and shares only the numbering of samples with the program.
+import big { Integer }
+import decimal
+import ./grid { Grid }
+
+// It's in lowest terms, with a positive `bottom`.
+data Ratio { top: Integer, bottom: Integer }
+
+fn ratio(top: Integer, bottom: Integer) -> Ratio {
+  common = top.magnitude.gcd(bottom.magnitude).to_integer().mul_int(bottom.sign())
+  Ratio { top: quotient(top, common), bottom: quotient(bottom, common) }
+}
+
+fn quotient(top: Integer, bottom: Integer) -> Integer {
+  top.div_rounded(bottom, :half_even) else panic("a division by 0")
+}
+
+fn whole(number: Int) -> Ratio { ratio(Integer.from_int(number), Integer.from_int(1)) }
+
+fn Ratio.plus(self, other: Ratio) -> Ratio {
+  ratio(@top.mul(other.bottom).add(other.top.mul(@bottom)), @bottom.mul(other.bottom))
+}
+
+fn Ratio.minus(self, other: Ratio) -> Ratio { @plus(Ratio { ..other, top: other.top.neg() }) }
+
+fn Ratio.times(self, other: Ratio) -> Ratio {
+  ratio(@top.mul(other.top), @bottom.mul(other.bottom))
+}
+
+fn Ratio.over(self, other: Ratio) -> Ratio { ratio(@top.mul(other.bottom), @bottom.mul(other.top)) }
+
+fn Ratio.float(self) -> F64 { @top.divide_to_float(@bottom) else panic("it's too large") }
+
+fn read_decimal(word: Str) -> Ratio {
+  written = decimal.split(word) else panic("it's not a number")
+  digits = Integer.parse_decimal(written.digits()) else panic("it's too long")
+  power = ratio(Integer.from_int(10).pow(written.scale().abs()), Integer.from_int(1))
+  signed = ratio(digits, Integer.from_int(if written.is_negative { -1 } else { 1 }))
+  if written.scale() < 0 { signed.over(power) } else { signed.times(power) }
+}
+
+// Reads a number or a range. A range uses up the first of `steps`.
+fn read_amount(word: Str, edit steps: List<Int>, size: Int) -> Ratio {
+  (low, some(high)) = word.cut_text("..") else return read_decimal(word)
+  step = steps.remove(0)
+  part = if size == 1 { whole(1).over(whole(2)) } else { whole(step).over(whole(size - 1)) }
+  read_decimal(low).plus(read_decimal(high).minus(read_decimal(low)).times(part))
+}
+
+// It carries a ray over `length`, bends it toward `offset` by `power`, and turns it by `turn`.
+data Part { length: Ratio, power: Ratio, offset: Ratio, turn: Ratio }
+
+fn read_part(line: Str, edit steps: List<Int>, size: Int) -> Part {
+  words = line.words().list()
+  var part = Part { length: whole(0), power: whole(0), offset: whole(0), turn: whole(0) }
+  match words[0] {
+    "gap" => part.length = read_amount(words[1], edit steps, size)
+    "lens" => part.power = whole(1).over(read_decimal(words[1]))
+    else => if words[1] != "flat" { part.power = whole(2).over(read_decimal(words[1])) }
+  }
+
+  for pair in words[2..].chunks(2) {
+    amount = read_amount(pair[1], edit steps, size)
+    if pair[0] == "offset" {
+      part.offset = amount
+    } else if words[0] == "mirror" {
+      part.turn = amount.over(whole(500))
+    }
+  }
+
+  part
+}
+
+// Returns the position and the angle of a ray after a round trip.
+fn follow(parts: [Part], start_position: Int, start_angle: Int) -> (Ratio, Ratio) {
+  var position = whole(start_position), angle = whole(start_angle)
+  for part in parts[1..] + parts[..parts.size - 1].reversed() {
+    position = position.plus(part.length.times(angle))
+    angle = angle.minus(part.power.times(position.minus(part.offset))).plus(part.turn)
+  }
+
+  (position, angle)
+}
+
+// Returns none if the cavity is unstable.
+fn drift_of(parts: [Part]) -> Ratio? {
+  (e, f) = follow(parts, 0, 0)
+  (shifted, turned) = (follow(parts, 1, 0), follow(parts, 0, 1))
+  (a, b, c, d) = (shifted.0.minus(e), turned.0.minus(e), shifted.1.minus(f), turned.1.minus(f))
+  if a.plus(d).over(whole(2)).float().abs() >= 1.0 { return none }
+
+  // This solves for the ray that comes back as it left, by Cramer's rule.
+  determinant = whole(1).minus(a).times(whole(1).minus(d)).minus(b.times(c))
+  position = whole(1).minus(d).times(e).plus(b.times(f)).over(determinant)
+  Ratio { ..position, top: position.top.abs() }
+}
+
+// `worst` is a sample's number, and its drift as the nearest float.
+pub data Expected { stable: Int, worst: (Int, F64)? }
+
+// Takes a cavity's file with semicolons between its lines.
+pub fn sweep(lines: Str, grid: Grid) -> Expected {
+  var stable = 0, worst: (Int, Ratio)? = none
+  for number in 0..grid.samples {
+    var steps = grid.steps(number), parts = List<Part>()
+    for line in lines.split(';') { parts.push(read_part(line, edit steps, grid.size)) }
+    drift = drift_of(parts) else continue
+    stable += 1
+    if worst is some((_, held)) and drift.minus(held).top.sign() <= 0 { continue }
+    worst = (number, drift)
+  }
+
+  Expected { stable, worst: worst.map(((number, drift)) => (number, drift.float())) }
+}
