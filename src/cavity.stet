@@ -1,4 +1,5 @@
 // A standing-wave cavity with its tolerances, and its round-trip matrix at any of their steps.
+import ./fraction { Numeral }
 import ./grid { Count }
 import ./optics { Matrix }
 
@@ -9,15 +10,19 @@ pub table Quantity | unit: Str {
 }
 
 // The values that one quantity may take. `line` is where the cavity's file describes its element.
-pub data Range { line: Int, quantity: Quantity, low: F64, high: F64 }
+pub data Range { line: Int, quantity: Quantity, low: Numeral, high: Numeral }
 
 // `range` is a position in the cavity's `ranges`.
-pub type Amount = fixed(F64) | swept(range: Size)
+pub type Amount = fixed(Numeral) | swept(range: Size)
 
 // A flat mirror has no radius.
-pub type Optic = mirror(radius: F64?) | lens(focal_length: F64) | gap(length: Amount)
+pub type Optic = mirror(radius: Numeral?) | lens(focal_length: Numeral) | gap(length: Amount)
 
-pub data Element { optic: Optic, tilt: Amount = :fixed(0.0), offset: Amount = :fixed(0.0) }
+pub data Element {
+  optic: Optic,
+  tilt: Amount = :fixed(Numeral.zero()),
+  offset: Amount = :fixed(Numeral.zero()),
+}
 
 // The elements run from one end mirror to the other.
 pub data Cavity { elements: List<Element>, ranges: List<Range> } where elements.size >= 2
@@ -35,11 +40,12 @@ pub fn Setting.weights(self, range: Size) -> (Int, Int) {
 // Returns the amount in its quantity's unit.
 pub fn Cavity.value(self, amount: Amount, setting: Setting) -> F64 {
   match amount {
-    :fixed(value) => value
+    :fixed(value) => value.float
     :swept(range) => {
       (of_low, of_high) = setting.weights(range)
       whole = F64(of_low + of_high)
-      @ranges[range].low * (F64(of_low) / whole) + @ranges[range].high * (F64(of_high) / whole)
+      (low, high) = (@ranges[range].low.float, @ranges[range].high.float)
+      low * (F64(of_low) / whole) + high * (F64(of_high) / whole)
     }
   }
 }
@@ -48,8 +54,8 @@ fn Cavity.matrix(self, element: Element, setting: Setting) -> Matrix {
   radians = @value(element.tilt, setting) / 1000.0
   offset = @value(element.offset, setting)
   match element.optic {
-    :mirror(radius) => optics.mirror(radius, radians, offset)
-    :lens(focal_length) => optics.lens(focal_length, offset)
+    :mirror(radius) => optics.mirror(radius?.float, radians, offset)
+    :lens(focal_length) => optics.lens(focal_length.float, offset)
     :gap(length) => optics.gap(@value(length, setting))
   }
 }

@@ -1,25 +1,26 @@
 import sim
+import ./helpers { numeral }
 import ./optics { Ray }
 
 const nominal = Setting { steps: [], size: 1 }
 
 fn between(low: Int, high: Int) -> F64 { F64(low + Sim.below(high - low + 1)) }
 
-fn gap(length: F64) -> Element { Element { optic: :gap(:fixed(length)) } }
+fn gap(length: F64) -> Element { Element { optic: :gap(:fixed(numeral(length))) } }
 
 fn misaligned(optic: Optic) -> Element {
-  Element { optic, tilt: :fixed(between(-5, 5)), offset: :fixed(between(-2, 2)) }
+  Element { optic, tilt: :fixed(numeral(between(-5, 5))), offset: :fixed(numeral(between(-2, 2))) }
 }
 
 fn fixed(amount: Amount) -> F64 {
   :fixed(value) = amount else panic("these cavities have no ranges")
-  value
+  value.float
 }
 
 test "a range's steps are evenly spaced, and a single step is in the middle" {
   cavity = Cavity {
     elements: [Element { optic: :mirror(none) }, Element { optic: :mirror(none) }],
-    ranges: [Range { line: 1, quantity: :tilt, low: -1.0, high: 3.0 }],
+    ranges: [Range { line: 1, quantity: :tilt, low: numeral(-1.0), high: numeral(3.0) }],
   }
 
   expect List.filled_by(5, step => cavity.value(:swept(0), Setting { steps: [step], size: 5 }))
@@ -30,7 +31,8 @@ test "a range's steps are evenly spaced, and a single step is in the middle" {
 // This is the textbook's geometry, which uses no matrices.
 test "between two mirrors, the beam runs through both centers of curvature" (_run: u32) {
   (near_radius, far_radius, length) = (between(200, 900), between(200, 900), between(1, 199))
-  (near, far) = (misaligned(:mirror(near_radius)), misaligned(:mirror(far_radius)))
+  (near, far) =
+    (misaligned(:mirror(numeral(near_radius))), misaligned(:mirror(numeral(far_radius))))
   trip = Cavity { elements: [near, gap(length), far], ranges: [] }.round_trip(nominal)
 
   g_product = (1.0 - length / near_radius) * (1.0 - length / far_radius)
@@ -48,27 +50,30 @@ fn pass(element: Element, ray: Ray) -> Ray {
   turn = 2.0 * fixed(element.tilt) / 1000.0
   match element.optic {
     :gap(length) => Ray { ..ray, position: ray.position + fixed(length) * ray.angle }
-    :lens(focal_length) => Ray { ..ray, angle: ray.angle - off_center / focal_length }
+    :lens(focal_length) => Ray { ..ray, angle: ray.angle - off_center / focal_length.float }
     :mirror(none) => Ray { ..ray, angle: ray.angle + turn }
-    :mirror(some(radius)) => Ray { ..ray, angle: ray.angle + turn - 2.0 * off_center / radius }
+    :mirror(some(radius)) => Ray {
+      ..ray,
+      angle: ray.angle + turn - 2.0 * off_center / radius.float,
+    }
   }
 }
 
 type Inner = gap | lens | diverging_lens | flat_fold | curved_fold
 
 test "the matrix agrees with a ray that's followed out and back" (inner: [Inner; 5]) {
-  var elements: List<Element> = [misaligned(:mirror(between(100, 900)))]
+  var elements: List<Element> = [misaligned(:mirror(numeral(between(100, 900))))]
   for kind in inner {
     elements.push(misaligned(match kind {
-      :gap => :gap(:fixed(between(0, 200)))
-      :lens => :lens(between(100, 900))
-      :diverging_lens => :lens(between(-900, -100))
+      :gap => :gap(:fixed(numeral(between(0, 200))))
+      :lens => :lens(numeral(between(100, 900)))
+      :diverging_lens => :lens(numeral(between(-900, -100)))
       :flat_fold => :mirror(none)
-      :curved_fold => :mirror(between(100, 900))
+      :curved_fold => :mirror(numeral(between(100, 900)))
     }))
   }
 
-  elements.push(misaligned(:mirror(between(-900, -100))))
+  elements.push(misaligned(:mirror(numeral(between(-900, -100)))))
 
   start = Ray { position: between(-3, 3), angle: between(-3, 3) / 100.0, misalignment: 1.0 }
   var followed = start

@@ -1,6 +1,7 @@
 // Reads a cavity from text that has a line for each element, such as `mirror 200 tilt -1..1`.
 import system
 import ./cavity { Amount, Cavity, Element, Optic, Quantity, Range }
+import ./fraction { Numeral }
 
 pub table Problem | message: Str {
   unknown_element | "expected mirror, lens or gap, and then its size"
@@ -69,12 +70,16 @@ fn parse_element(words: [Str], line: Int, edit ranges: List<Range>) -> Element {
     }
   }
 
-  Element { optic, tilt: tilt else :fixed(0.0), offset: offset else :fixed(0.0) }
+  Element {
+    optic,
+    tilt: tilt else :fixed(Numeral.zero()),
+    offset: offset else :fixed(Numeral.zero()),
+  }
 }
 
-fn parse_nonzero(word: Str) -> F64? {
-  number = try word.to_float()
-  if number == 0.0 { none } else { number }
+fn parse_nonzero(word: Str) -> Numeral? {
+  number = try Numeral.parse(word)
+  if number.float == 0.0 { none } else { number }
 }
 
 // Reads a number or LOW..HIGH. If its ends differ, it's added to `ranges`.
@@ -83,11 +88,11 @@ fn parse_amount(word: Str, quantity: Quantity, line: Int, edit ranges: List<Rang
   if word.contains("...") { fail Problem.bad_amount }
 
   (first, second) = word.cut_text("..")
-  low = first.to_float() else fail Problem.bad_amount
-  high = (second else first).to_float() else fail Problem.bad_amount
-  if low > high { fail Problem.backward_range }
-  if quantity == :length and low < 0.0 { fail Problem.negative_gap }
-  if low == high { return :fixed(low) }
+  low = Numeral.parse(first) else fail Problem.bad_amount
+  high = Numeral.parse(second else first) else fail Problem.bad_amount
+  if low.float > high.float { fail Problem.backward_range }
+  if quantity == :length and low.float < 0.0 { fail Problem.negative_gap }
+  if low.float == high.float { return :fixed(low) }
 
   ranges.push(Range { line, quantity, low, high })
   :swept(ranges.size - 1)

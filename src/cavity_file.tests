@@ -1,3 +1,5 @@
+import ./helpers { numeral }
+
 test "every part of the format is read" {
   text = """
     # A comment, and then a blank line.
@@ -10,16 +12,16 @@ test "every part of the format is read" {
     """
   expect parse(text) == Cavity {
     elements: [
-      Element { optic: :mirror(none), tilt: :swept(0), offset: :fixed(0.25) },
+      Element { optic: :mirror(none), tilt: :swept(0), offset: :fixed(numeral(0.25)) },
       Element { optic: :gap(:swept(1)) },
-      Element { optic: :lens(-150.0), tilt: :fixed(2.0), offset: :swept(2) },
-      Element { optic: :gap(:fixed(0.0)), tilt: :fixed(3.0) },
-      Element { optic: :mirror(200.0) },
+      Element { optic: :lens(numeral(-150.0)), tilt: :fixed(numeral(2.0)), offset: :swept(2) },
+      Element { optic: :gap(:fixed(numeral(0.0))), tilt: :fixed(numeral(3.0)) },
+      Element { optic: :mirror(numeral(200.0)) },
     ],
     ranges: [
-      Range { line: 3, quantity: :tilt, low: -1.0, high: 1.5 },
-      Range { line: 4, quantity: :length, low: 90.0, high: 110.0 },
-      Range { line: 5, quantity: :offset, low: -0.1, high: 0.1 },
+      Range { line: 3, quantity: :tilt, low: numeral(-1.0), high: numeral(1.5) },
+      Range { line: 4, quantity: :length, low: numeral(90.0), high: numeral(110.0) },
+      Range { line: 5, quantity: :offset, low: numeral(-0.1), high: numeral(0.1) },
     ],
   }
 }

@@ -1,8 +1,7 @@
 // Works out a half-trace with whole numbers of any size, from the decimals that the user wrote.
 import big { Integer }
 import ./cavity { Amount, Cavity, Optic, Setting }
-
-data Fraction { top: Integer, bottom: Integer }
+import ./fraction { Fraction }
 
 // A ray matrix without its extra column. Each entry stands for itself divided by `scale`.
 data Scaled { a: Integer, b: Integer, c: Integer, d: Integer, scale: Integer }
@@ -20,8 +19,8 @@ fn matrix(optic: Optic, cavity: Cavity, setting: Setting) -> Scaled {
   (zero, one) = (Integer.from_int(0), Integer.from_int(1))
   match optic {
     :mirror(none) => Scaled { a: one, b: zero, c: zero, d: one, scale: one }
-    :mirror(some(radius)) => focusing(2, decimal(radius))
-    :lens(focal_length) => focusing(1, decimal(focal_length))
+    :mirror(some(radius)) => focusing(2, radius.exact)
+    :lens(focal_length) => focusing(1, focal_length.exact)
     :gap(amount) => {
       Fraction { top, bottom } = value(amount, cavity, setting)
       Scaled { a: bottom, b: top, c: zero, d: bottom, scale: bottom }
@@ -47,9 +46,9 @@ fn Scaled.then(self, next: Scaled) -> Scaled {
 
 fn value(amount: Amount, cavity: Cavity, setting: Setting) -> Fraction {
   match amount {
-    :fixed(number) => decimal(number)
+    :fixed(number) => number.exact
     :swept(range) => {
-      (low, high) = (decimal(cavity.ranges[range].low), decimal(cavity.ranges[range].high))
+      (low, high) = (cavity.ranges[range].low.exact, cavity.ranges[range].high.exact)
       (of_low, of_high) = setting.weights(range)
       Fraction {
         top: low.top.mul(high.bottom)
@@ -59,11 +58,4 @@ fn value(amount: Amount, cavity: Cavity, setting: Setting) -> Fraction {
       }
     }
   }
-}
-
-// Returns the shortest decimal that reads as this float, so that 50.8 is exactly 508 / 10.
-fn decimal(number: F64) -> Fraction {
-  (digits, exponent) = number.decimal_digits() else panic("a cavity's numbers are finite")
-  ten = Integer.from_int(10)
-  Fraction { top: ten.pow(max(exponent, 0)).mul_int(digits), bottom: ten.pow(max(-exponent, 0)) }
 }

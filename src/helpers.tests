@@ -1,8 +1,11 @@
 // Helpers that the other tests share.
 import sim
 import ./cavity_file
+import ./fraction { Numeral }
 import ./grid { Count, Grid }
 import ./study { Study }
+
+pub fn numeral(float: F64) -> Numeral { Numeral.parse("{float}") else panic("it's not finite") }
 
 // Takes a cavity's file with semicolons between its lines.
 pub fn whole_study(lines: Str, size: Count) -> Study {

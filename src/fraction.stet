@@ -1,0 +1,32 @@
+// Fractions of any size, which never round.
+import big { Integer }
+import decimal
+import system
+
+// It needn't be in lowest terms, so `==` doesn't compare values.
+pub data Fraction { top: Integer, bottom: Integer } where bottom.sign() > 0
+
+// A number from a cavity's file, as it's written and as the nearest float. Sweeps mostly read
+// the float, so the fraction is kept out of line.
+pub data Numeral { exact: Frozen<Fraction>, float: F64 }
+
+pub fn Numeral.zero() -> Numeral {
+  exact = Fraction { top: Integer.from_int(0), bottom: Integer.from_int(1) }
+  Numeral { exact: Frozen.of(exact), float: 0.0 }
+}
+
+// Returns none unless the word is a decimal that a float can hold.
+pub fn Numeral.parse(word: Str) -> Numeral? {
+  float = try word.to_float()
+
+  // A number that's too small for a float is 0, or 1e-999999999 would need a billion digits.
+  if float == 0.0 { return Numeral { ..Numeral.zero(), float } }
+
+  written = try decimal.split(word)
+  digits = try Integer.parse_decimal(written.digits(), system.no_limit)
+  ten = Integer.from_int(10)
+  top = digits.mul(ten.pow(max(written.scale(), 0)))
+  bottom = ten.pow(max(-written.scale(), 0))
+  exact = Fraction { top: if written.is_negative { top.neg() } else { top }, bottom }
+  Numeral { exact: Frozen.of(exact), float }
+}
