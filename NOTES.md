@@ -20,13 +20,15 @@ None.
   every round trip.
 - Samples and steps are shown counting from 1. The file's first range changes fastest.
 - Of samples that tie for the worst drift, the lowest-numbered is reported.
-- `--grid 1` takes the middle of each range. A range whose ends are equal is a fixed value, and adds
-  no samples.
+- `--grid 1` takes the middle of each range. A range whose ends are equal as floats is fixed at its
+  low end, and adds no samples.
 - A grid with more than 2^63 - 1 combinations is refused, unless `--samples` draws from it.
 - Drawn samples are the same in every run, and two of them may have the same steps.
 - A mirror between the ends folds the beam at near-normal incidence, and is met twice in a round trip.
-- A half-trace is worked out in 64-bit floats. If that comes within 1e-9 of 1 or -1, it's worked out
-  again exactly, from the file's decimals, and rounded once. So confocal, concentric and flat-flat
-  cavities are unstable, and such samples take about ten times as long.
+- A half-trace is worked out in 64-bit floats. If their rounding could put it on the other side of 1
+  or -1, it's worked out again exactly, from the file's decimals, and rounded once. So confocal,
+  concentric and flat-flat cavities are unstable, and such samples take about ten times as long. A
+  half-trace that the floats put at 1,000 or more in size is taken as unstable, with no second look.
+- A number that's too small for a float, such as 1e-400, is 0.
 - A sample that overflows ends the sweep with no report. If several do, any of them may be named.
 - Running totals move in batches of up to 1,024 samples. Ctrl-C ends the sweep with no report.

@@ -2,6 +2,7 @@
 import ./fraction { Numeral }
 import ./grid { Count }
 import ./optics { Matrix }
+import ./rounding { Product, Rounded }
 
 pub table Quantity | unit: Str {
   length           | "mm"
@@ -60,16 +61,12 @@ fn Cavity.matrix(self, element: Element, setting: Setting) -> Matrix {
   }
 }
 
-// A round trip starts and ends at the reference plane, as the ray leaves the first mirror. It meets
-// each end mirror once, and every other element twice.
-pub fn Cavity.round_trip(self, setting: Setting) -> Matrix {
+// A round trip meets each end mirror once, and every other element twice. It starts and ends at the
+// reference plane, halfway through the first mirror's turn, so that the way back mirrors the way
+// out.
+pub fn Cavity.round_trip(self, setting: Setting) -> Rounded {
   last = @elements.size - 1
-  var outward = optics.identity(), homeward = @matrix(@elements[0], setting)
-  for element in @elements[1..last] {
-    matrix = @matrix(element, setting)
-    outward = outward.then(matrix)
-    homeward = matrix.then(homeward)
-  }
-
-  outward.then(@matrix(@elements[last], setting)).then(homeward)
+  var outward = Product.new().then(@matrix(@elements[0], setting).half())
+  for element in @elements[1..last] { outward = outward.then(@matrix(element, setting)) }
+  outward.then(@matrix(@elements[last], setting).half()).and_back()
 }

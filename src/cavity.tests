@@ -33,7 +33,7 @@ test "between two mirrors, the beam runs through both centers of curvature" (_ru
   (near_radius, far_radius, length) = (between(200, 900), between(200, 900), between(1, 199))
   (near, far) =
     (misaligned(:mirror(numeral(near_radius))), misaligned(:mirror(numeral(far_radius))))
-  trip = Cavity { elements: [near, gap(length), far], ranges: [] }.round_trip(nominal)
+  trip = Cavity { elements: [near, gap(length), far], ranges: [] }.round_trip(nominal).matrix
 
   g_product = (1.0 - length / near_radius) * (1.0 - length / far_radius)
   expect trip.half_trace().is_near(2.0 * g_product - 1.0, 1e-12)
@@ -59,6 +59,8 @@ fn pass(element: Element, ray: Ray) -> Ray {
   }
 }
 
+fn halfway(mirror: Element, ray: Ray) -> Ray { (ray + pass(mirror, ray)) / 2.0 }
+
 type Inner = gap | lens | diverging_lens | flat_fold | curved_fold
 
 test "the matrix agrees with a ray that's followed out and back" (inner: [Inner; 5]) {
@@ -75,11 +77,12 @@ test "the matrix agrees with a ray that's followed out and back" (inner: [Inner;
 
   elements.push(misaligned(:mirror(numeral(between(-900, -100)))))
 
-  start = Ray { position: between(-3, 3), angle: between(-3, 3) / 100.0, misalignment: 1.0 }
-  var followed = start
+  arriving = Ray { position: between(-3, 3), angle: between(-3, 3) / 100.0, misalignment: 1.0 }
+  var followed = pass(elements[0], arriving)
   for element in elements[1..] { followed = pass(element, followed) }
-  for element in reverse elements[..elements.size - 1] { followed = pass(element, followed) }
+  for element in reverse elements[1..elements.size - 1] { followed = pass(element, followed) }
 
-  error = Cavity { elements, ranges: [] }.round_trip(nominal).apply(start) - followed
+  (start, end) = (halfway(elements[0], arriving), halfway(elements[0], followed))
+  error = Cavity { elements, ranges: [] }.round_trip(nominal).matrix.apply(start) - end
   expect error.position.abs() < 1e-8 and error.angle.abs() < 1e-10 and error.misalignment == 0.0
 }

@@ -16,7 +16,9 @@ pub Ray is vector
 //     | 0  0  1 |
 pub data Matrix { by_position: Ray, by_angle: Ray, by_misalignment: Ray }
 
-fn augmented(a: F64 = 1.0, b: F64 = 0.0, c: F64 = 0.0, d: F64 = 1.0, f: F64 = 0.0) -> Matrix {
+pub Matrix is vector
+
+pub fn augmented(a: F64 = 1.0, b: F64 = 0.0, c: F64 = 0.0, d: F64 = 1.0, f: F64 = 0.0) -> Matrix {
   Matrix {
     by_position: Ray { position: a, angle: c, misalignment: 0.0 },
     by_angle: Ray { position: b, angle: d, misalignment: 0.0 },
@@ -50,6 +52,22 @@ pub fn Matrix.then(self, next: Matrix) -> Matrix {
     by_position: next.apply(@by_position),
     by_angle: next.apply(@by_angle),
     by_misalignment: next.apply(@by_misalignment),
+  }
+}
+
+// Takes a mirror's matrix, and returns one that turns a ray half as much.
+pub fn Matrix.half(self) -> Matrix { (self + identity()) * 0.5 }
+
+// Returns the matrix for passing through some elements, and then through them in the opposite
+// order.
+pub fn Matrix.and_back(self) -> Matrix {
+  (a, b) = (@by_position.position, @by_angle.position)
+  (c, d) = (@by_position.angle, @by_angle.angle)
+  f = @by_misalignment.angle
+  Matrix {
+    by_position: Ray { position: a * d + b * c, angle: 2.0 * a * c, misalignment: 0.0 },
+    by_angle: Ray { position: 2.0 * b * d, angle: a * d + b * c, misalignment: 0.0 },
+    by_misalignment: Ray { position: 2.0 * b * f, angle: 2.0 * a * f, misalignment: 1.0 },
   }
 }
 

@@ -19,6 +19,18 @@ test "a ray from a mirror's center of curvature goes back there" {
   expect there_and_back.apply(ray(2.5, each(-0.25, 0.0, 0.125))).position == 2.5
 }
 
+test "the way back meets the same elements in the opposite order" {
+  (first, second, third) =
+    (lens(64.0, offset: 0.5), gap(8.0), mirror(32.0, tilt: 0.25, offset: 1.0))
+  out = first.then(second).then(third)
+  expect out.and_back() == out.then(third).then(second).then(first)
+}
+
+test "two halves of a mirror make the whole" {
+  whole = mirror(32.0, tilt: 0.25, offset: 1.0)
+  expect whole.half().then(whole.half()) == whole
+}
+
 test "the beam settles opposite the curved mirror's center of curvature" {
   far = mirror(128.0, tilt: 1.0 / 64.0, offset: 0.5)
   trip = gap(32.0).then(far).then(gap(32.0))

@@ -18,15 +18,18 @@ pub fn Study.setting(self, number: Int) -> Setting {
 pub fn Study.measure(self, number: Int) -> Outcome {
   setting = @setting(number)
   trip = @cavity.round_trip(setting)
-  estimate = trip.half_trace()
-  if not is_near_edge(estimate) { return judge(trip, estimate) }
+  estimate = trip.matrix.half_trace()
+  if not is_near_edge(estimate, trip.half_trace_error()) { return judge(trip.matrix, estimate) }
 
-  judge(trip, exact.half_trace(@cavity, setting) else return :overflowed)
+  judge(trip.matrix, exact.half_trace(@cavity, setting) else return :overflowed)
 }
 
 // Round numbers often put a cavity right on the edge of stability, where the floats' rounding would
-// decide the verdict. This margin is about a million roundings wide.
-fn is_near_edge(half_trace: F64) -> Bool { (half_trace.abs() - 1.0).abs() < 1e-9 }
+// decide the verdict. In a very unstable cavity the rays grow so fast that `error` is of no use, so
+// a half-trace of 1,000 or more is taken at its word.
+fn is_near_edge(half_trace: F64, error: F64) -> Bool {
+  half_trace.abs() < 1000.0 and (half_trace.abs() - 1.0).abs() <= error
+}
 
 fn judge(trip: Matrix, half_trace: F64) -> Outcome {
   claim if result is :stable(_) { -1.0 < half_trace < 1.0 }

@@ -1,0 +1,18 @@
+import ./exact
+import ./helpers { draw_cavity, draw_study, whole_study }
+
+test "the true half-trace is within the bound" (_run: u32) {
+  study = draw_study(draw_cavity())
+  for number in 0..study.grid.samples {
+    setting = study.setting(number)
+    trip = study.cavity.round_trip(setting)
+    truth = exact.half_trace(study.cavity, setting) else panic("it's small")
+    expect (truth - trip.matrix.half_trace()).abs() <= trip.half_trace_error()
+  }
+}
+
+// A loose bound would be right, but would send every sample to the slow exact arithmetic.
+test "the bound stays small in a long cavity" {
+  study = whole_study("mirror flat; {"gap 100; lens 90; ".repeat(200)}mirror flat", 1)
+  expect study.cavity.round_trip(study.setting(0)).half_trace_error() < 1e-9
+}
