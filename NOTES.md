@@ -8,7 +8,8 @@ None.
    between -1 and 1.
 2. Each sample number stands for one combination of grid steps, and no step is outside its range.
 3. Every total that's shown has stable plus unstable equal to the samples finished.
-4. The worst drift belongs to a sample that was counted as stable, and no stable sample drifts more.
+4. The reported sample is stable, no stable sample drifts more, and no lower-numbered stable sample
+   drifts as much. Drifts are compared exactly, going by the decimals in the cavity's file.
 5. Every sample is counted once, so the report is the same however many tasks share the work.
 
 ## Other rules
@@ -19,7 +20,7 @@ None.
 - Drift is the distance from the design axis, at the first mirror, of the ray that repeats itself on
   every round trip.
 - Samples and steps are shown counting from 1. The file's first range changes fastest.
-- Of samples that tie for the worst drift, the lowest-numbered is reported.
+- A sample that truly drifts more wins, even if the six printed decimals are the same.
 - `--grid 1` takes the middle of each range. A range whose ends are equal as floats is fixed at its
   low end, and adds no samples.
 - A grid with more than 2^63 - 1 combinations is refused, unless `--samples` draws from it.

@@ -1,4 +1,5 @@
-// Works out a half-trace with whole numbers of any size, from the decimals that the user wrote.
+// Works out a half-trace or a drift with whole numbers of any size, from the decimals that the user
+// wrote.
 import big { Integer }
 import ./cavity { Amount, Cavity, Optic, Setting }
 import ./fraction { Fraction }
@@ -42,6 +43,59 @@ fn Scaled.then(self, next: Scaled) -> Scaled {
     d: next.c.mul(@b).add(next.d.mul(@d)),
     scale: next.scale.mul(@scale),
   }
+}
+
+// The angle at which a ray ends up, as so much of its position, of its angle and of 1. Only the
+// ratios between these matter.
+data Aim { by_position: Integer, by_angle: Integer, by_misalignment: Integer }
+
+// Returns a stable cavity's drift. The beam that repeats itself retraces its path, so it runs
+// parallel to the axis halfway through each end mirror's turn. This works back from the far one.
+pub fn drift(cavity: Cavity, setting: Setting) -> Fraction {
+  (zero, one) = (Integer.from_int(0), Integer.from_int(1))
+  var aim = Aim { by_position: zero, by_angle: one, by_misalignment: zero }
+  for at, element in reverse cavity.elements {
+    strength = if at == 0 or at == cavity.elements.size - 1 { 1 } else { 2 }
+    match element.optic {
+      :gap(length) => aim.cross(value(length, cavity, setting))
+      :lens(focal_length) =>
+        aim.focus(1, focal_length.exact, value(element.offset, cavity, setting))
+      :mirror(radius) => {
+        aim.turn(strength, value(element.tilt, cavity, setting))
+        if radius is some(curved) {
+          aim.focus(strength, curved.exact, value(element.offset, cavity, setting))
+        }
+      }
+    }
+  }
+
+  Fraction { top: aim.by_misalignment.abs(), bottom: aim.by_position.abs() }
+}
+
+// Each of these three puts something in front of what the ray already passes through.
+fn Aim.cross(edit self, length: Fraction) {
+  @by_angle = @by_angle.mul(length.bottom).add(@by_position.mul(length.top))
+  @by_position = @by_position.mul(length.bottom)
+  @by_misalignment = @by_misalignment.mul(length.bottom)
+}
+
+// The ray turns by `strength` times `mrad`.
+fn Aim.turn(edit self, strength: Int, mrad: Fraction) {
+  if mrad.top.is_zero() { return }
+
+  scale = mrad.bottom.mul_int(1000 / strength)
+  @by_misalignment = @by_misalignment.mul(scale).add(@by_angle.mul(mrad.top))
+  @by_position = @by_position.mul(scale)
+  @by_angle = @by_angle.mul(scale)
+}
+
+// The ray bends toward `offset`, with a power of `strength` divided by `length`.
+fn Aim.focus(edit self, strength: Int, length: Fraction, offset: Fraction) {
+  scale = length.top.mul(offset.bottom)
+  pull = @by_angle.mul(length.bottom.mul_int(strength))
+  @by_misalignment = @by_misalignment.mul(scale).add(pull.mul(offset.top))
+  @by_position = @by_position.mul(scale).sub(pull.mul(offset.bottom))
+  @by_angle = @by_angle.mul(scale)
 }
 
 fn value(amount: Amount, cavity: Cavity, setting: Setting) -> Fraction {

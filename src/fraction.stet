@@ -4,7 +4,21 @@ import decimal
 import system
 
 // It needn't be in lowest terms, so `==` doesn't compare values.
-pub data Fraction { top: Integer, bottom: Integer } where bottom.sign() > 0
+pub data Fraction { top: Integer, bottom: Integer }
+  where not bottom.negative and not bottom.is_zero()
+
+pub fn Fraction.is_above(self, other: Fraction) -> Bool {
+  claim result == exceeds(self, other)
+
+  @top.mul(other.bottom).compare(other.top.mul(@bottom)) > 0
+}
+
+// Returns the nearest float, or none if the fraction is too large for one.
+pub fn Fraction.to_float(self) -> F64? { @top.divide_to_float(@bottom) }
+
+pub spec fn exceeds(first: Fraction, second: Fraction) -> Bool {
+  first.top.value() * second.bottom.value() > second.top.value() * first.bottom.value()
+}
 
 // A number from a cavity's file, as it's written and as the nearest float. Sweeps mostly read
 // the float, so the fraction is kept out of line.

@@ -97,7 +97,7 @@ fn drift_of(parts: [Part]) -> Ratio? {
 }
 
 // `worst` is a sample's number, and its drift as the nearest float.
-pub data Expected { stable: Int, worst: (Int, F64)? }
+pub data Expected { stable: Int, worst: (Int, F64?)? }
 
 // Takes a cavity's file with semicolons between its lines.
 pub fn sweep(lines: Str, grid: Grid) -> Expected {
@@ -111,5 +111,5 @@ pub fn sweep(lines: Str, grid: Grid) -> Expected {
     worst = (number, drift)
   }
 
-  Expected { stable, worst: worst.map(((number, drift)) => (number, drift.float())) }
+  Expected { stable, worst: worst.map(((number, drift)) => (number, some(drift.float()))) }
 }

@@ -20,7 +20,10 @@ fn split(totals: Tally) -> Text {
   "{totals.stable.with_commas()} stable, {totals.unstable.with_commas()} unstable"
 }
 
-fn drift(worst: Worst) -> Text { "worst drift {worst.drift.to_fixed(6)} mm" }
+fn drift(worst: Worst) -> Text {
+  mm = worst.drift.to_float() else panic("a tally's worst drift fits in a float")
+  "worst drift {mm.to_fixed(6)} mm"
+}
 
 // Returns a table of the value that a sample takes in each range.
 fn settings(study: Study, number: Int) -> Text {

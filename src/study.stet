@@ -1,14 +1,15 @@
 // Decides whether one sample is stable, and how far its beam drifts.
 import ./cavity { Cavity, Setting }
 import ./exact
+import ./fraction { Fraction }
 import ./grid { Grid }
 import ./optics { Matrix }
 
 // A cavity, and the grid over its ranges.
 pub data Study { cavity: Cavity, grid: Grid } where grid.ranges == cavity.ranges.size
 
-// A drift is a distance in millimeters. A sample has `overflowed` if its numbers are too large for
-// floats, so that nothing can be said about it.
+// A drift is a distance in millimeters, as the floats estimate it. A sample has `overflowed` if its
+// numbers are too large for floats, so that nothing can be said about it.
 pub type Outcome = stable(drift: F64) | unstable | overflowed
 
 pub fn Study.setting(self, number: Int) -> Setting {
@@ -23,6 +24,9 @@ pub fn Study.measure(self, number: Int) -> Outcome {
 
   judge(trip.matrix, exact.half_trace(@cavity, setting) else return :overflowed)
 }
+
+// The sample has to be stable.
+pub fn Study.exact_drift(self, number: Int) -> Fraction { exact.drift(@cavity, @setting(number)) }
 
 // Round numbers often put a cavity right on the edge of stability, where the floats' rounding would
 // decide the verdict. In a very unstable cavity the rays grow so fast that `error` is of no use, so

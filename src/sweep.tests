@@ -11,7 +11,8 @@ fn totals_agree(study: Study) -> Bool {
   totals.stable + totals.unstable == totals.finished
     and totals.finished <= study.grid.samples
     and match totals.worst {
-      some(worst) => study.measure(worst.number) == :stable(worst.drift)
+      some(worst) =>
+        study.measure(worst.number) is :stable(_) and worst.drift == study.exact_drift(worst.number)
       none => totals.stable == 0
     }
 }
@@ -45,7 +46,8 @@ test "a sweep of any cavity agrees with exact fractions" (_run: u32) {
 
   expected = model.sweep(lines, study.grid)
   expect (lines, totals.stable) == (lines, expected.stable)
-  expect (lines, totals.worst?.number) == (lines, expected.worst?.0)
+  expect (lines, totals.worst.map(worst => (worst.number, worst.drift.to_float())))
+    == (lines, expected.worst)
 }
 
 shared port Screen = Display { note, all }

@@ -1,16 +1,28 @@
 // Totals for some of a sweep's samples.
+import ./fraction { Fraction, exceeds }
 import ./study { Study }
 
-pub data Worst { number: Int, drift: F64 }
+// The drift is exact, since floats would let their rounding choose between samples that tie.
+pub data Worst { number: Int, drift: Fraction }
 
 // A tie goes to the lower number, so that the order in which tasks finish doesn't matter.
 fn Worst.beats(self, other: Worst) -> Bool {
-  @drift > other.drift or (@drift == other.drift and @number < other.number)
+  if @number < other.number {
+    not other.drift.is_above(@drift)
+  } else {
+    @drift.is_above(other.drift)
+  }
 }
 
-fn worse(first: Worst?, second: Worst?) -> Worst? {
+fn worse(take first: Worst?, take second: Worst?) -> Worst? {
   held = first else return second
   if second is some(rival) and rival.beats(held) { rival } else { held }
+}
+
+// `other` doesn't drift more than `worst`, and if it has a lower number, it drifts less.
+spec fn holds_off(worst: Worst, other: Worst) -> Bool {
+  not exceeds(other.drift, worst.drift)
+    and (other.number >= worst.number or exceeds(worst.drift, other.drift))
 }
 
 pub type Tally {
@@ -22,7 +34,7 @@ pub type Tally {
   claim @stable + @unstable == @finished
   claim @stable >= 0 and @unstable >= 0
   claim (@worst is not none) == (@stable > 0)
-  claim if @worst is some(worst) { worst.drift.is_finite() }
+  claim if @worst is some(worst) { worst.drift.to_float() is not none }
 
 pub fn Tally.new() -> Tally { Tally {} }
 
@@ -32,25 +44,39 @@ pub data Overflow { number: Int }
 pub fn Tally.of(study: Study, start: Int, end: Int) -> Tally {
   require 0 <= start <= end <= study.grid.samples
 
-  claim fails == any number in start..end { study.measure(number) is :overflowed }
+  claim if fails {
+    any number in start..end { overflows(study, number) }
+  }
+
+  claim if any number in start..end { study.measure(number) is :overflowed } { fails }
   claim if succeeds { result.is_of(study, start, end) }
 
   var stable = 0, unstable = 0, worst: Worst? = none
   for number in start..end {
     match study.measure(number) {
-      :stable(drift) => {
+      :stable(_) => {
         stable += 1
-        worst = worse(worst, Worst { number, drift })
+        worst = worse(worst, Worst { number, drift: study.exact_drift(number) })
       }
       :unstable => unstable += 1
       :overflowed => fail Overflow { number }
     }
   }
 
+  if worst is some(found) and found.drift.to_float() is none {
+    fail Overflow { number: found.number }
+  }
+
   Tally { finished: end - start, stable, unstable, worst }
 }
 
-// Each of these samples is counted once, and the worst drift is a stable sample's and the largest.
+// A drift may be just too large for a float, though its estimate isn't.
+spec fn overflows(study: Study, number: Int) -> Bool {
+  study.measure(number) is :overflowed
+    or (study.measure(number) is :stable(_) and study.exact_drift(number).to_float() is none)
+}
+
+// Each of these samples is counted once, and the worst is the first stable one that drifts most.
 spec fn Tally.is_of(self, study: Study, start: Int, end: Int) -> Bool {
   @finished == end - start
     and @stable == range_list(start, end).count(number => study.measure(number) is :stable(_))
@@ -60,9 +86,12 @@ spec fn Tally.is_of(self, study: Study, start: Int, end: Int) -> Bool {
 spec fn is_worst(found: Worst?, study: Study, start: Int, end: Int) -> Bool {
   worst = found else return every number in start..end { study.measure(number) is not :stable(_) }
   start <= worst.number < end
-    and study.measure(worst.number) == :stable(worst.drift)
+    and study.measure(worst.number) is :stable(_)
+    and worst.drift == study.exact_drift(worst.number)
     and every number in start..end {
-      if study.measure(number) is :stable(drift) { drift <= worst.drift }
+      if study.measure(number) is :stable(_) {
+        holds_off(worst, Worst { number, drift: study.exact_drift(number) })
+      }
     }
 }
 
@@ -71,14 +100,14 @@ pub fn Tally.plus(self, other: Tally) -> Tally {
   claim result.stable == @stable + other.stable and result.unstable == @unstable + other.unstable
   claim identical(result.worst, @worst) or identical(result.worst, other.worst)
   claim if result.worst is some(worst) {
-    (if @worst is some(own) { own.drift <= worst.drift })
-      and (if other.worst is some(theirs) { theirs.drift <= worst.drift })
+    (if @worst is some(own) { holds_off(worst, own) })
+      and (if other.worst is some(theirs) { holds_off(worst, theirs) })
   }
 
   Tally {
     finished: @finished + other.finished,
     stable: @stable + other.stable,
     unstable: @unstable + other.unstable,
-    worst: worse(@worst, other.worst),
+    worst: worse(copy @worst, other.worst),
   }
 }

@@ -5,8 +5,10 @@ import ./helpers { whole_study }
 const cavity = "mirror flat; gap 64..160; mirror 128 offset -2..2"
 
 test "the worst drift is the first of those that tie" {
-  expect Tally.of(whole_study(cavity, 3), 0, 9)
-    == Tally { finished: 9, stable: 6, unstable: 3, worst: Worst { number: 0, drift: 2.0 } }
+  study = whole_study(cavity, 3)
+  first = Worst { number: 0, drift: study.exact_drift(0) }
+  expect first.drift.to_float() == 2.0
+  expect Tally.of(study, 0, 9) == Tally { finished: 9, stable: 6, unstable: 3, worst: first }
 }
 
 test "unstable samples have no drift" {
@@ -24,4 +26,10 @@ test "the totals are the same wherever the samples are split, and in either orde
 test "a sample that overflows is named" {
   study = whole_study("mirror flat; gap 1e10; mirror 2e10 tilt 0..1e308", 2)
   expect Tally.of(study, 0, 2) fails Overflow { number: 1 }
+}
+
+test "a drift that's just too large for a float overflows, though its estimate doesn't" {
+  study = whole_study("mirror flat; gap 0.25; mirror 4 offset 1.7976931348623158e308 tilt 3e293", 1)
+  expect study.measure(0) is :stable(_)
+  expect Tally.of(study, 0, 1) fails Overflow { number: 0 }
 }

@@ -12,7 +12,7 @@ END
 
 "$PROGRAM" cavity --grid 100 --tasks 1 > alone
 grep -qx '1,000,000 samples: 500,000 stable, 500,000 unstable' alone
-grep -q '^worst drift 0.500000 mm at sample 999,9' alone
+grep -qx 'worst drift 0.500000 mm at sample 999,901' alone
 
 for tasks in 4 256; do
   "$PROGRAM" cavity --grid 100 --tasks "$tasks" > together
