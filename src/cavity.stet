@@ -25,8 +25,39 @@ pub data Element {
   offset: Amount = :fixed(Numeral.zero()),
 }
 
-// The elements run from one end mirror to the other.
-pub data Cavity { elements: List<Element>, ranges: List<Range> } where elements.size >= 2
+// The elements run from one end mirror to the other. `turning` is the most that their tilts and
+// offsets can turn a ray in all, which sets the scale of a drift's rounding error.
+pub type Cavity {
+  pub readonly elements: List<Element>,
+  pub readonly ranges: List<Range>,
+  turning: F64,
+} where elements.size >= 2
+
+pub fn Cavity.new(take elements: List<Element>, take ranges: List<Range>) -> Cavity {
+  var turning = 0.0
+  for element in elements { turning += element.largest_turn(ranges) }
+  Cavity { elements, ranges, turning }
+}
+
+// This takes no credit for a tilt and an offset that cancel, since their rounding errors don't.
+fn Element.largest_turn(self, ranges: [Range]) -> F64 {
+  (tilt, offset) = (@tilt.largest(ranges), @offset.largest(ranges))
+  if tilt == 0.0 and offset == 0.0 { return 0.0 }
+
+  rounding.least_peak + match @optic {
+    :mirror(none) => tilt / 500.0
+    :mirror(some(radius)) => tilt / 500.0 + 2.0 * offset / radius.float.abs()
+    :lens(focal_length) => offset / focal_length.float.abs()
+    :gap(_) => 0.0
+  }
+}
+
+fn Amount.largest(self, ranges: [Range]) -> F64 {
+  match self {
+    :fixed(value) => value.float.abs()
+    :swept(range) => max(ranges[range].low.float.abs(), ranges[range].high.float.abs())
+  }
+}
 
 // The step that a sample takes in each range, out of `size`.
 pub data Setting { steps: List<Int>, size: Count }
@@ -68,5 +99,5 @@ pub fn Cavity.round_trip(self, setting: Setting) -> Rounded {
   last = @elements.size - 1
   var outward = Product.new().then(@matrix(@elements[0], setting).half())
   for element in @elements[1..last] { outward = outward.then(@matrix(element, setting)) }
-  outward.then(@matrix(@elements[last], setting).half()).and_back()
+  outward.then(@matrix(@elements[last], setting).half()).and_back(@turning)
 }

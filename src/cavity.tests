@@ -18,10 +18,10 @@ fn fixed(amount: Amount) -> F64 {
 }
 
 test "a range's steps are evenly spaced, and a single step is in the middle" {
-  cavity = Cavity {
+  cavity = Cavity(
     elements: [Element { optic: :mirror(none) }, Element { optic: :mirror(none) }],
     ranges: [Range { line: 1, quantity: :tilt, low: numeral(-1.0), high: numeral(3.0) }],
-  }
+  )
 
   expect List.filled_by(5, step => cavity.value(:swept(0), Setting { steps: [step], size: 5 }))
     == [-1.0, 0.0, 1.0, 2.0, 3.0]
@@ -33,7 +33,7 @@ test "between two mirrors, the beam runs through both centers of curvature" (_ru
   (near_radius, far_radius, length) = (between(200, 900), between(200, 900), between(1, 199))
   (near, far) =
     (misaligned(:mirror(numeral(near_radius))), misaligned(:mirror(numeral(far_radius))))
-  trip = Cavity { elements: [near, gap(length), far], ranges: [] }.round_trip(nominal).matrix
+  trip = Cavity([near, gap(length), far], ranges: []).round_trip(nominal).matrix
 
   g_product = (1.0 - length / near_radius) * (1.0 - length / far_radius)
   expect trip.half_trace().is_near(2.0 * g_product - 1.0, 1e-12)
@@ -83,6 +83,6 @@ test "the matrix agrees with a ray that's followed out and back" (inner: [Inner;
   for element in reverse elements[1..elements.size - 1] { followed = pass(element, followed) }
 
   (start, end) = (halfway(elements[0], arriving), halfway(elements[0], followed))
-  error = Cavity { elements, ranges: [] }.round_trip(nominal).matrix.apply(start) - end
+  error = Cavity(elements, ranges: []).round_trip(nominal).matrix.apply(start) - end
   expect error.position.abs() < 1e-8 and error.angle.abs() < 1e-10 and error.misalignment == 0.0
 }

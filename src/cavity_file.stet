@@ -47,7 +47,7 @@ pub fn parse(text: Str) -> Cavity {
     }
   }
 
-  Cavity { elements, ranges }
+  Cavity(elements, ranges)
 }
 
 fn parse_element(words: [Str], line: Int, edit ranges: List<Range>) -> Element {

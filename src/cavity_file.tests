@@ -10,20 +10,21 @@ test "every part of the format is read" {
     gap 0  tilt 3
     mirror 200
     """
-  expect parse(text) == Cavity {
-    elements: [
-      Element { optic: :mirror(none), tilt: :swept(0), offset: :fixed(numeral(0.25)) },
-      Element { optic: :gap(:swept(1)) },
-      Element { optic: :lens(numeral(-150.0)), tilt: :fixed(numeral(2.0)), offset: :swept(2) },
-      Element { optic: :gap(:fixed(numeral(0.0))), tilt: :fixed(numeral(3.0)) },
-      Element { optic: :mirror(numeral(200.0)) },
-    ],
-    ranges: [
-      Range { line: 3, quantity: :tilt, low: numeral(-1.0), high: numeral(1.5) },
-      Range { line: 4, quantity: :length, low: numeral(90.0), high: numeral(110.0) },
-      Range { line: 5, quantity: :offset, low: numeral(-0.1), high: numeral(0.1) },
-    ],
-  }
+  expect parse(text)
+    == Cavity(
+      elements: [
+        Element { optic: :mirror(none), tilt: :swept(0), offset: :fixed(numeral(0.25)) },
+        Element { optic: :gap(:swept(1)) },
+        Element { optic: :lens(numeral(-150.0)), tilt: :fixed(numeral(2.0)), offset: :swept(2) },
+        Element { optic: :gap(:fixed(numeral(0.0))), tilt: :fixed(numeral(3.0)) },
+        Element { optic: :mirror(numeral(200.0)) },
+      ],
+      ranges: [
+        Range { line: 3, quantity: :tilt, low: numeral(-1.0), high: numeral(1.5) },
+        Range { line: 4, quantity: :length, low: numeral(90.0), high: numeral(110.0) },
+        Range { line: 5, quantity: :offset, low: numeral(-0.1), high: numeral(0.1) },
+      ],
+    )
 }
 
 test "a file from Windows reads the same" {

@@ -12,7 +12,7 @@ import ./optics { Matrix }
 const error_per_element = 16.0 * F64.epsilon()
 
 // A peak counts as at least this, so that the bounds also cover numbers that underflow.
-const least_peak = 1e-100
+pub const least_peak = 1e-100
 
 // A product of `count` matrices. `a` to `d` are the largest sizes that its entries have had.
 pub type Product {
@@ -46,11 +46,12 @@ fn peak(so_far: F64, entry: F64) -> F64 {
 // rounding may be as large as the entries.
 pub data Rounded { matrix: Matrix, error: Matrix? }
 
-// Takes the product as the way out, and returns the round trip.
-pub fn Product.and_back(self) -> Rounded {
+// Takes the product as the way out, and returns the round trip. `turning` is at least the sum of
+// the sizes of the angles in its elements' extra columns, and of the terms that make them up.
+pub fn Product.and_back(self, turning: F64) -> Rounded {
   growth = @a * @d + @b * @c
   share = 3.0 * growth * @count * error_per_element
-  peaks = optics.augmented(@a, @b, @c, @d)
+  peaks = optics.augmented(@a, @b, @c, @d, f: growth * turning)
 
   // The round trip multiplies entries in pairs, which doubles the share that they may be off.
   error = if share < 0.01 { some(peaks.and_back() * (2.0 * share)) } else { none }
@@ -59,3 +60,20 @@ pub fn Product.and_back(self) -> Rounded {
 
 // Returns the most that the half-trace can be off, which may be infinite.
 pub fn Rounded.half_trace_error(self) -> F64 { @error?.half_trace() else F64.infinity() }
+
+// Returns the most that `drift`, which is the size of the beam's position at this half-trace, can
+// be off. That may be infinite. The terms follow those of `Matrix.beam_position`.
+pub fn Rounded.drift_error(self, half_trace: F64, drift: F64) -> F64 {
+  error = @error else return F64.infinity()
+  least_divisor = 2.0 * (1.0 - half_trace - error.half_trace())
+  (b, d) = (@matrix.by_angle.position, @matrix.by_angle.angle)
+  (e, f) = (@matrix.by_misalignment.position, @matrix.by_misalignment.angle)
+  in_dividend = product_error(1.0 - d, error.by_angle.angle, e, error.by_misalignment.position)
+    + product_error(b, error.by_angle.position, f, error.by_misalignment.angle)
+  bound = (in_dividend + drift * 2.0 * error.half_trace()) / least_divisor
+  if least_divisor > 0.0 and bound.is_finite() { bound } else { F64.infinity() }
+}
+
+fn product_error(x: F64, x_error: F64, y: F64, y_error: F64) -> F64 {
+  x_error * (y.abs() + y_error) + x.abs() * y_error
+}

@@ -11,8 +11,18 @@ test "the true half-trace is within the bound" (_run: u32) {
   }
 }
 
+test "the true drift is within the bound" (_run: u32) {
+  study = draw_study(draw_cavity())
+  for number in 0..study.grid.samples {
+    :stable(estimate) = study.measure(number) else continue
+    truth = study.exact_drift(number).to_float() else panic("it's small")
+    expect estimate.least() <= truth <= estimate.most()
+  }
+}
+
 // A loose bound would be right, but would send every sample to the slow exact arithmetic.
-test "the bound stays small in a long cavity" {
-  study = whole_study("mirror flat; {"gap 100; lens 90; ".repeat(200)}mirror flat", 1)
+test "the bounds stay small in a long cavity" {
+  study = whole_study("mirror flat; {"gap 100; lens 90 offset 0.1; ".repeat(200)}mirror flat", 1)
   expect study.cavity.round_trip(study.setting(0)).half_trace_error() < 1e-9
+  expect study.measure(0) is :stable(estimate) and estimate.error < 1e-6
 }

@@ -3,14 +3,22 @@ import ./cavity { Cavity, Setting }
 import ./exact
 import ./fraction { Fraction }
 import ./grid { Grid }
-import ./optics { Matrix }
+import ./rounding { Rounded }
 
 // A cavity, and the grid over its ranges.
 pub data Study { cavity: Cavity, grid: Grid } where grid.ranges == cavity.ranges.size
 
-// A drift is a distance in millimeters, as the floats estimate it. A sample has `overflowed` if its
-// numbers are too large for floats, so that nothing can be said about it.
-pub type Outcome = stable(drift: F64) | unstable | overflowed
+// A drift in millimeters, as the floats have it. The true one is within `error`, which may be
+// infinite.
+pub data Estimate { drift: F64, error: F64 }
+
+pub fn Estimate.least(self) -> F64 { @drift - @error }
+
+pub fn Estimate.most(self) -> F64 { @drift + @error }
+
+// A sample has `overflowed` if its numbers are too large for floats, so that nothing can be said
+// about it.
+pub type Outcome = stable(Estimate) | unstable | overflowed
 
 pub fn Study.setting(self, number: Int) -> Setting {
   Setting { steps: @grid.steps(number), size: @grid.size }
@@ -20,9 +28,9 @@ pub fn Study.measure(self, number: Int) -> Outcome {
   setting = @setting(number)
   trip = @cavity.round_trip(setting)
   estimate = trip.matrix.half_trace()
-  if not is_near_edge(estimate, trip.half_trace_error()) { return judge(trip.matrix, estimate) }
+  if not is_near_edge(estimate, trip.half_trace_error()) { return judge(trip, estimate) }
 
-  judge(trip.matrix, exact.half_trace(@cavity, setting) else return :overflowed)
+  judge(trip, exact.half_trace(@cavity, setting) else return :overflowed)
 }
 
 // The sample has to be stable.
@@ -35,21 +43,23 @@ fn is_near_edge(half_trace: F64, error: F64) -> Bool {
   half_trace.abs() < 1000.0 and (half_trace.abs() - 1.0).abs() <= error
 }
 
-fn judge(trip: Matrix, half_trace: F64) -> Outcome {
+fn judge(trip: Rounded, half_trace: F64) -> Outcome {
   claim if result is :stable(_) { -1.0 < half_trace < 1.0 }
   claim if result is :unstable { half_trace <= -1.0 or half_trace >= 1.0 }
   claim if result is :overflowed {
-    not half_trace.is_finite() or not trip.beam_position(half_trace).is_finite()
+    not half_trace.is_finite() or not trip.matrix.beam_position(half_trace).is_finite()
   }
 
   // A drift that wasn't a number would never be found to be the worst, or would hide the worst.
-  claim if result is :stable(drift) {
-    drift.is_finite() and drift == trip.beam_position(half_trace).abs()
+  claim if result is :stable(estimate) {
+    estimate.drift.is_finite() and estimate.drift == trip.matrix.beam_position(half_trace).abs()
   }
 
   if not half_trace.is_finite() { return :overflowed }
   if half_trace.abs() >= 1.0 { return :unstable }
 
-  drift = trip.beam_position(half_trace).abs()
-  if drift.is_finite() { :stable(drift) } else { :overflowed }
+  drift = trip.matrix.beam_position(half_trace).abs()
+  if not drift.is_finite() { return :overflowed }
+
+  :stable(Estimate { drift, error: trip.drift_error(half_trace, drift) })
 }

@@ -1,8 +1,14 @@
 import ./helpers { whole_study }
 
-fn outcomes(lines: Str, size: Int = 1) -> List<Outcome> {
+type Verdict = stable(drift: F64) | unstable | overflowed
+
+fn outcomes(lines: Str, size: Int = 1) -> List<Verdict> {
   study = whole_study(lines, size)
-  List.filled_by(study.grid.samples, number => study.measure(number))
+  List.filled_by(study.grid.samples, number => match study.measure(number) {
+    :stable(estimate) => Verdict.stable(estimate.drift)
+    :unstable => :unstable
+    :overflowed => :overflowed
+  })
 }
 
 test "a half-trace of exactly 1 or -1 is unstable" {
