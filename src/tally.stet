@@ -1,6 +1,6 @@
 // Totals for some of a sweep's samples.
 import ./fraction { Fraction, exceeds }
-import ./study { Study }
+import ./study { Estimate, Study }
 
 // The drift is exact, since floats would let their rounding choose between samples that tie.
 pub data Worst { number: Int, drift: Fraction }
@@ -23,6 +23,33 @@ fn worse(take first: Worst?, take second: Worst?) -> Worst? {
 spec fn holds_off(worst: Worst, other: Worst) -> Bool {
   not exceeds(other.drift, worst.drift)
     and (other.number >= worst.number or exceeds(worst.drift, other.drift))
+}
+
+// A stable sample.
+data Candidate { number: Int, estimate: Estimate }
+
+// Returns true if the estimates are enough to show that this one doesn't beat `other`.
+fn Candidate.trails(self, other: Candidate) -> Bool {
+  (most, least) = (@estimate.most(), other.estimate.least())
+  most < least or (most == least and @number > other.number)
+}
+
+fn Candidate.exact(self, study: Study) -> Worst {
+  Worst { number: @number, drift: study.exact_drift(@number) }
+}
+
+// Exact drifts are slow, so they're worked out only for the leader and those that may beat it.
+fn worst_of(study: Study, candidates: [Candidate]) -> Worst? {
+  leader = try candidates.max_by(candidate => candidate.estimate.least())
+  var worst = leader.exact(study)
+  for candidate in candidates {
+    if candidate.number == leader.number or candidate.trails(leader) { continue }
+
+    rival = candidate.exact(study)
+    if rival.beats(worst) { worst = rival }
+  }
+
+  worst
 }
 
 pub type Tally {
@@ -51,23 +78,21 @@ pub fn Tally.of(study: Study, start: Int, end: Int) -> Tally {
   claim if any number in start..end { study.measure(number) is :overflowed } { fails }
   claim if succeeds { result.is_of(study, start, end) }
 
-  var stable = 0, unstable = 0, worst: Worst? = none
+  var candidates = List<Candidate>(), unstable = 0
   for number in start..end {
     match study.measure(number) {
-      :stable(_) => {
-        stable += 1
-        worst = worse(worst, Worst { number, drift: study.exact_drift(number) })
-      }
+      :stable(estimate) => candidates.push(Candidate { number, estimate })
       :unstable => unstable += 1
       :overflowed => fail Overflow { number }
     }
   }
 
+  worst = worst_of(study, candidates)
   if worst is some(found) and found.drift.to_float() is none {
     fail Overflow { number: found.number }
   }
 
-  Tally { finished: end - start, stable, unstable, worst }
+  Tally { finished: end - start, stable: candidates.size, unstable, worst }
 }
 
 // A drift may be just too large for a float, though its estimate isn't.
@@ -88,11 +113,29 @@ spec fn is_worst(found: Worst?, study: Study, start: Int, end: Int) -> Bool {
   start <= worst.number < end
     and study.measure(worst.number) is :stable(_)
     and worst.drift == study.exact_drift(worst.number)
-    and every number in start..end {
-      if study.measure(number) is :stable(_) {
-        holds_off(worst, Worst { number, drift: study.exact_drift(number) })
+    and if estimates_hold(study, start, end) {
+      every number in start..end {
+        if study.measure(number) is :stable(_) {
+          holds_off(worst, Worst { number, drift: study.exact_drift(number) })
+        }
       }
     }
+}
+
+// Where two estimates don't overlap, the exact drifts are in the same order. This is only tested.
+spec fn estimates_hold(study: Study, start: Int, end: Int) -> Bool {
+  every first in start..end {
+    every second in start..end {
+      if study.measure(first) is :stable(low) and study.measure(second) is :stable(high) {
+        (if low.most() <= high.least() {
+          not exceeds(study.exact_drift(first), study.exact_drift(second))
+        })
+          and (if low.most() < high.least() {
+            exceeds(study.exact_drift(second), study.exact_drift(first))
+          })
+      }
+    }
+  }
 }
 
 // Returns the totals for two separate groups of samples.
