@@ -1,5 +1,6 @@
 // Shares a study's samples among tasks, each on a core of its own.
 import cores
+import random
 import tasks
 import ./grid { Count }
 import ./study { Study }
@@ -9,6 +10,9 @@ pub type TaskCount = Int where 1 <= it <= 256  // This is the most that `cores.e
 
 // Taking the lock costs more than measuring a sample, so tasks hand in their samples in batches.
 const usual_batch_size = 1024
+
+// About one sample in this many drifts more than all that were scouted.
+const max_scouted = 1024
 
 // The samples from `start` up to, but not including, `end`.
 data Batch { start: Int, end: Int }
@@ -44,9 +48,10 @@ pub fn run(
   interval: Duration,
   show: concurrent fn(Tally),
 ) -> Tally {
+  bar = scout(study)
   with Shared = Ledger { samples: study.grid.samples } {
     tasks.cancel_when(
-      () => cores.each(task_count, _ => work(study, usual_batch_size)),
+      () => cores.each(task_count, _ => work(study, usual_batch_size, bar)),
       () => watch(interval, show),
     )
 
@@ -54,18 +59,35 @@ pub fn run(
   }
 }
 
+// Returns a drift that the sweep's worst is sure to reach, from a few of its samples. Neighboring
+// samples often tie, and this saves settling the ties among those that can't be the worst. The
+// samples are drawn, since even spacing could meet the same step every time.
+fn scout(study: Study) -> F64 {
+  claim result == 0.0 or any number in 0..study.grid.samples {
+    study.measure(number) is :stable(estimate) and estimate.least() == result
+  }
+
+  var rng = random.new(0), bar = 0.0
+  for _ in 0..min(study.grid.samples.isqrt(), max_scouted) {
+    :stable(estimate) = study.measure(rng.below(study.grid.samples)) else continue
+    if estimate.least() > bar { bar = estimate.least() }
+  }
+
+  bar
+}
+
 fn watch(interval: Duration, show: fn(Tally)) {
   show(Shared.totals())
   while tasks.sleep(interval) is :woke { show(Shared.totals()) }
 }
 
-fn work(study: Study, batch_size: Count) {
+fn work(study: Study, batch_size: Count, bar: F64) {
   var next = Shared.deal(batch_size)
   while next is some(batch) {
     // The task that shows the totals shares a core with one of these, and runs here.
     if not tasks.yield_now() { fail Interrupted {} }
 
-    done = Tally.of(study, batch.start, batch.end)
+    done = Tally.of(study, batch.start, batch.end, bar)
     next = atomic Shared {
       Shared.add(done)
       Shared.deal(batch_size)

@@ -23,7 +23,9 @@ test "the totals agree at every step, in whatever order the tasks run" {
   with Shared = Ledger { samples: study.grid.samples } {
     always(
       () => totals_agree(study),
-      () => { simulate(() => cores.each(3, _ => work(study, batch_size))) },
+      () => {
+        simulate(() => cores.each(3, _ => work(study, batch_size, scout(study))))
+      },
     )
 
     expect Shared.totals() == Tally.of(study, 0, 16)
@@ -40,7 +42,7 @@ test "a sweep of any cavity agrees with exact fractions" (_run: u32) {
   study = draw_study(lines)
   batch_size = sim.one_of([1, 4, 100])
   totals = with Shared = Ledger { samples: study.grid.samples } {
-    cores.each(3, _ => work(study, batch_size))
+    cores.each(3, _ => work(study, batch_size, scout(study)))
     Shared.totals()
   }
 
@@ -48,6 +50,11 @@ test "a sweep of any cavity agrees with exact fractions" (_run: u32) {
   expect (lines, totals.stable) == (lines, expected.stable)
   expect (lines, totals.worst.map(worst => (worst.number, worst.drift.to_float())))
     == (lines, expected.worst)
+}
+
+test "scouting finds a drift that few samples reach" {
+  // The drift rises evenly to 0.1 mm.
+  expect 0.099 < scout(whole_study("mirror flat; gap 99..101; mirror 200 tilt 0..0.5", 3001)) <= 0.1
 }
 
 shared port Screen = Display { note, all }

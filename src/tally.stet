@@ -39,10 +39,11 @@ fn Candidate.exact(self, study: Study) -> Worst {
 }
 
 // Exact drifts are slow, so they're worked out only for the leader and those that may beat it.
-fn worst_of(study: Study, candidates: [Candidate]) -> Worst? {
+fn worst_of(study: Study, candidates: [Candidate], bar: F64) -> Worst? {
   leader = try candidates.max_by(candidate => candidate.estimate.least())
   var worst = leader.exact(study)
   for candidate in candidates {
+    if candidate.estimate.most() < bar { continue }
     if candidate.number == leader.number or candidate.trails(leader) { continue }
 
     rival = candidate.exact(study)
@@ -67,8 +68,10 @@ pub fn Tally.new() -> Tally { Tally {} }
 
 pub data Overflow { number: Int }
 
-// Measures the samples from `start` up to, but not including, `end`.
-pub fn Tally.of(study: Study, start: Int, end: Int) -> Tally {
+// Measures the samples from `start` up to, but not including, `end`. Those that surely drift less
+// than `bar` aren't compared exactly, so if they all do, the worst is the one that the floats
+// favor.
+pub fn Tally.of(study: Study, start: Int, end: Int, bar: F64 = 0.0) -> Tally {
   require 0 <= start <= end <= study.grid.samples
 
   claim if fails {
@@ -76,7 +79,7 @@ pub fn Tally.of(study: Study, start: Int, end: Int) -> Tally {
   }
 
   claim if any number in start..end { study.measure(number) is :overflowed } { fails }
-  claim if succeeds { result.is_of(study, start, end) }
+  claim if succeeds { result.is_of(study, start, end, bar) }
 
   var candidates = List<Candidate>(), unstable = 0
   for number in start..end {
@@ -87,7 +90,7 @@ pub fn Tally.of(study: Study, start: Int, end: Int) -> Tally {
     }
   }
 
-  worst = worst_of(study, candidates)
+  worst = worst_of(study, candidates, bar)
   if worst is some(found) and found.drift.to_float() is none {
     fail Overflow { number: found.number }
   }
@@ -102,20 +105,20 @@ spec fn overflows(study: Study, number: Int) -> Bool {
 }
 
 // Each of these samples is counted once, and the worst is the first stable one that drifts most.
-spec fn Tally.is_of(self, study: Study, start: Int, end: Int) -> Bool {
+spec fn Tally.is_of(self, study: Study, start: Int, end: Int, bar: F64) -> Bool {
   @finished == end - start
     and @stable == range_list(start, end).count(number => study.measure(number) is :stable(_))
-    and is_worst(@worst, study, start, end)
+    and is_worst(@worst, study, start, end, bar)
 }
 
-spec fn is_worst(found: Worst?, study: Study, start: Int, end: Int) -> Bool {
+spec fn is_worst(found: Worst?, study: Study, start: Int, end: Int, bar: F64) -> Bool {
   worst = found else return every number in start..end { study.measure(number) is not :stable(_) }
   start <= worst.number < end
     and study.measure(worst.number) is :stable(_)
     and worst.drift == study.exact_drift(worst.number)
     and if estimates_hold(study, start, end) {
       every number in start..end {
-        if study.measure(number) is :stable(_) {
+        if study.measure(number) is :stable(estimate) and estimate.most() >= bar {
           holds_off(worst, Worst { number, drift: study.exact_drift(number) })
         }
       }
