@@ -82,7 +82,7 @@ pub fn Cavity.value(self, amount: Amount, setting: Setting) -> F64 {
   }
 }
 
-fn Cavity.matrix(self, element: Element, setting: Setting) -> Matrix {
+inline fn Cavity.matrix(self, element: Element, setting: Setting) -> Matrix {
   radians = @value(element.tilt, setting) / 1000.0
   offset = @value(element.offset, setting)
   match element.optic {
@@ -97,7 +97,7 @@ fn Cavity.matrix(self, element: Element, setting: Setting) -> Matrix {
 // out.
 pub fn Cavity.round_trip(self, setting: Setting) -> Rounded {
   last = @elements.size - 1
-  var outward = Product.new().then(@matrix(@elements[0], setting).half())
+  var outward = Product(@matrix(@elements[0], setting).half())
   for element in @elements[1..last] { outward = outward.then(@matrix(element, setting)) }
   outward.then(@matrix(@elements[last], setting).half()).and_back(@turning)
 }

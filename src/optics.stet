@@ -42,21 +42,24 @@ pub fn mirror(radius: F64?, tilt: F64, offset: F64) -> Matrix {
   augmented(c: -power, f: 2.0 * tilt + power * offset)
 }
 
-pub fn Matrix.apply(self, ray: Ray) -> Ray {
-  @by_position * ray.position + @by_angle * ray.angle + @by_misalignment * ray.misalignment
-}
+pub fn Matrix.apply(self, ray: Ray) -> Ray { @aligned(ray) + @by_misalignment * ray.misalignment }
+
+// Leaves out the extra column, which does nothing to a ray whose `misalignment` is 0.
+fn Matrix.aligned(self, ray: Ray) -> Ray { @by_position * ray.position + @by_angle * ray.angle }
 
 // Returns the matrix for passing through this one and then `next`.
 pub fn Matrix.then(self, next: Matrix) -> Matrix {
   Matrix {
-    by_position: next.apply(@by_position),
-    by_angle: next.apply(@by_angle),
+    by_position: next.aligned(@by_position),
+    by_angle: next.aligned(@by_angle),
     by_misalignment: next.apply(@by_misalignment),
   }
 }
 
 // Takes a mirror's matrix, and returns one that turns a ray half as much.
-pub fn Matrix.half(self) -> Matrix { (self + identity()) * 0.5 }
+pub fn Matrix.half(self) -> Matrix {
+  augmented(c: @by_position.angle / 2.0, f: @by_misalignment.angle / 2.0)
+}
 
 // Returns the matrix for passing through some elements, and then through them in the opposite
 // order.

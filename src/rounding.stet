@@ -15,19 +15,22 @@ const error_per_element = 16.0 * F64.epsilon()
 pub const least_peak = 1e-100
 
 // A product of `count` matrices. `a` to `d` are the largest sizes that its entries have had.
-pub type Product {
-  matrix: Matrix = optics.identity(),
-  count: F64 = 0.0,
-  a: F64 = 1.0,
-  b: F64 = least_peak,
-  c: F64 = least_peak,
-  d: F64 = 1.0,
+pub type Product { matrix: Matrix, count: F64, a: F64, b: F64, c: F64, d: F64 }
+
+pub fn Product.new(first: Matrix) -> Product {
+  Product {
+    matrix: optics.identity(),
+    count: 0.0,
+    a: 1.0,
+    b: least_peak,
+    c: least_peak,
+    d: 1.0,
+  }.reaching(first)
 }
 
-pub fn Product.new() -> Product { Product {} }
+pub fn Product.then(self, next: Matrix) -> Product { @reaching(@matrix.then(next)) }
 
-pub fn Product.then(self, next: Matrix) -> Product {
-  matrix = @matrix.then(next)
+fn Product.reaching(self, matrix: Matrix) -> Product {
   Product {
     matrix,
     count: @count + 1.0,
