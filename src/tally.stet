@@ -25,6 +25,36 @@ spec fn holds_off(worst: Worst, other: Worst) -> Bool {
     and (other.number >= worst.number or exceeds(worst.drift, other.drift))
 }
 
+proof fn holding_off_chains(first: Worst, second: Worst, third: Worst) {
+  claim if holds_off(first, second) and holds_off(second, third) { holds_off(first, third) }
+
+  if holds_off(first, second) and holds_off(second, third) {
+    fraction.order_is_transitive(first.drift, second.drift, third.drift)
+  }
+}
+
+fn worst_of(samples: [Worst]) -> Worst? {
+  claim (result is none) == samples.is_empty()
+  claim if result is some(worst) {
+    samples.has(worst) and every other in samples { holds_off(worst, other) }
+  }
+
+  var worst = try samples.first()
+  for at, rival in samples {
+    invariant samples.has(worst) and every other in samples[..at] { holds_off(worst, other) }
+
+    if rival.beats(worst) {
+      prove every other in samples[..at] { holds_off(rival, other) } by {
+        holding_off_chains(rival, worst, other)
+      }
+
+      worst = rival
+    }
+  }
+
+  worst
+}
+
 // A stable sample.
 data Candidate { number: Int, estimate: Estimate }
 
@@ -34,23 +64,63 @@ fn Candidate.trails(self, other: Candidate) -> Bool {
   most < least or (most == least and @number > other.number)
 }
 
-fn Candidate.exact(self, study: Study) -> Worst {
-  Worst { number: @number, drift: study.exact_drift(@number) }
+fn stable_samples(study: Study, start: Int, end: Int) -> List<Candidate> {
+  require 0 <= start <= end <= study.grid.samples
+
+  claim fails == any number in start..end { study.measure(number) is :overflowed }
+  claim if succeeds {
+    result.size <= end - start
+      and result.size == range_list(start, end).count(number => study.measure(number) is :stable(_))
+  }
+
+  claim if succeeds {
+    every found in result {
+      start <= found.number < end
+        and identical(study.measure(found.number), :stable(found.estimate))
+    }
+  }
+
+  claim if succeeds {
+    every number in start..end {
+      if study.measure(number) is :stable(_) {
+        any found in result { found.number == number }
+      }
+    }
+  }
+
+  var candidates = List<Candidate>()
+  for number in start..end {
+    match study.measure(number) {
+      :stable(estimate) => candidates.push(Candidate { number, estimate })
+      :unstable => {}
+      :overflowed => fail Overflow { number }
+    }
+  }
+
+  candidates
 }
 
 // Exact drifts are slow, so they're worked out only for the leader and those that may beat it.
-fn worst_of(study: Study, candidates: [Candidate], bar: F64) -> Worst? {
-  leader = try candidates.max_by(candidate => candidate.estimate.least())
-  var worst = leader.exact(study)
-  for candidate in candidates {
-    if candidate.estimate.most() < bar { continue }
-    if candidate.number == leader.number or candidate.trails(leader) { continue }
-
-    rival = candidate.exact(study)
-    if rival.beats(worst) { worst = rival }
+fn contenders(candidates: [Candidate], bar: F64) -> List<Int> {
+  claim result.is_empty() == candidates.is_empty()
+  claim every number in result {
+    any candidate in candidates { candidate.number == number }
   }
 
-  worst
+  claim candidates.is_empty() or any leader in candidates {
+    result.has(leader.number) and every candidate in candidates {
+      result.has(candidate.number) or candidate.estimate.most() < bar or candidate.trails(leader)
+    }
+  }
+
+  leader = candidates.max_by(candidate => candidate.estimate.least()) else return []
+  var numbers: List<Int> = [leader.number]
+  for candidate in candidates {
+    if candidate.estimate.most() < bar or candidate.trails(leader) { continue }
+    if candidate.number != leader.number { numbers.push(candidate.number) }
+  }
+
+  numbers
 }
 
 pub type Tally {
@@ -81,21 +151,55 @@ pub fn Tally.of(study: Study, start: Int, end: Int, bar: F64 = 0.0) -> Tally {
   claim if any number in start..end { study.measure(number) is :overflowed } { fails }
   claim if succeeds { result.is_of(study, start, end, bar) }
 
-  var candidates = List<Candidate>(), unstable = 0
-  for number in start..end {
-    match study.measure(number) {
-      :stable(estimate) => candidates.push(Candidate { number, estimate })
-      :unstable => unstable += 1
-      :overflowed => fail Overflow { number }
+  candidates = stable_samples(study, start, end)
+  numbers = contenders(candidates, bar)
+  samples = numbers.map(number => Worst { number, drift: study.exact_drift(number) })
+  worst = worst_of(samples)
+  prove every number in numbers {
+    start <= number < end and study.measure(number) is :stable(_)
+  }
+
+  prove every sample in samples {
+    numbers.has(sample.number) and sample.drift == study.exact_drift(sample.number)
+  }
+
+  prove if worst is some(found) {
+    numbers.has(found.number) and found.drift == study.exact_drift(found.number)
+  }
+
+  prove if worst is some(found) {
+    start <= found.number < end and study.measure(found.number) is :stable(_)
+  }
+
+  prove if worst is some(found) {
+    every number in numbers {
+      holds_off(found, Worst { number, drift: study.exact_drift(number) })
     }
   }
 
-  worst = worst_of(study, candidates, bar)
+  prove every leader in candidates {
+    every other in candidates {
+      if worst is some(found)
+          and estimates_hold(study, start, end)
+          and numbers.has(leader.number)
+          and other.trails(leader)
+          and study.exact_drift(other.number) returns drift {
+        holds_off(found, Worst { number: other.number, drift })
+      }
+    }
+  } by {
+    spec ahead = Worst { number: leader.number, drift: study.exact_drift(leader.number) }
+    spec behind = Worst { number: other.number, drift: study.exact_drift(other.number) }
+    prove holds_off(ahead, behind)
+    if worst is some(held) { holding_off_chains(held, ahead, behind) }
+  }
+
   if worst is some(found) and found.drift.to_float() is none {
     fail Overflow { number: found.number }
   }
 
-  Tally { finished: end - start, stable: candidates.size, unstable, worst }
+  (finished, stable) = (end - start, candidates.size)
+  Tally { finished, stable, unstable: finished - stable, worst }
 }
 
 // A drift may be just too large for a float, though its estimate isn't.
@@ -118,8 +222,10 @@ spec fn is_worst(found: Worst?, study: Study, start: Int, end: Int, bar: F64) ->
     and worst.drift == study.exact_drift(worst.number)
     and if estimates_hold(study, start, end) {
       every number in start..end {
-        if study.measure(number) is :stable(estimate) and estimate.most() >= bar {
-          holds_off(worst, Worst { number, drift: study.exact_drift(number) })
+        if study.measure(number) is :stable(estimate)
+            and estimate.most() >= bar
+            and study.exact_drift(number) returns drift {
+          holds_off(worst, Worst { number, drift })
         }
       }
     }
@@ -129,13 +235,12 @@ spec fn is_worst(found: Worst?, study: Study, start: Int, end: Int, bar: F64) ->
 spec fn estimates_hold(study: Study, start: Int, end: Int) -> Bool {
   every first in start..end {
     every second in start..end {
-      if study.measure(first) is :stable(low) and study.measure(second) is :stable(high) {
-        (if low.most() <= high.least() {
-          not exceeds(study.exact_drift(first), study.exact_drift(second))
-        })
-          and (if low.most() < high.least() {
-            exceeds(study.exact_drift(second), study.exact_drift(first))
-          })
+      if study.measure(first) is :stable(low)
+          and study.measure(second) is :stable(high)
+          and study.exact_drift(first) returns lower
+          and study.exact_drift(second) returns higher {
+        (if low.most() <= high.least() { not exceeds(lower, higher) })
+          and (if low.most() < high.least() { exceeds(higher, lower) })
       }
     }
   }
