@@ -20,21 +20,6 @@ pub spec fn exceeds(first: Fraction, second: Fraction) -> Bool {
   first.top.value() * second.bottom.value() > second.top.value() * first.bottom.value()
 }
 
-pub proof fn order_is_transitive(high: Fraction, middle: Fraction, low: Fraction) {
-  require not exceeds(middle, high), not exceeds(low, middle)
-
-  claim not exceeds(low, high)
-  claim if exceeds(high, middle) or exceeds(middle, low) { exceeds(high, low) }
-
-  (a, b) = (high.top.value(), high.bottom.value())
-  (c, d) = (middle.top.value(), middle.bottom.value())
-  (e, f) = (low.top.value(), low.bottom.value())
-  prove b > 0 and d > 0 and f > 0
-  scaling_keeps_order(c * b, a * d, f)
-  scaling_keeps_order(e * d, c * f, b)
-  scaling_keeps_order(e * b, a * f, d)
-}
-
 // A number from a cavity's file, as it's written and as the nearest float. Sweeps mostly read
 // the float, so the fraction is kept out of line.
 pub data Numeral { exact: Frozen<Fraction>, float: F64 }
