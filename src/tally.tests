@@ -11,6 +11,15 @@ test "the worst drift is the first of those that tie" {
   expect Tally.of(study, 0, 9) == Tally { finished: 9, stable: 6, unstable: 3, worst: first }
 }
 
+test "only samples that may be the worst need exact drifts" {
+  candidates = stable_samples(whole_study(cavity, 3), 0, 9)
+  expect contenders(candidates, bar: 0.0).sorted() == [0, 1, 6, 7]
+  expect contenders(candidates, bar: 3.0).size == 1
+
+  aligned = whole_study("mirror flat; gap 64..100; mirror 128", 9)
+  expect contenders(stable_samples(aligned, 0, 9), bar: 0.0) == [0]
+}
+
 test "unstable samples have no drift" {
   expect Tally.of(whole_study(cavity, 3), 2, 3) == Tally { finished: 1, unstable: 1 }
 }

@@ -19,6 +19,16 @@ for tasks in 4 256; do
   diff alone together
 done
 
+# A thousand gaps tie at each end of the tilt, and with no range on the tilt, every sample does.
+printf 'mirror flat\ngap 99..101\nmirror 200 tilt -0.5..0.5\n' > some_tie
+printf 'mirror flat\ngap 99..101\nmirror 200 tilt 0.5\n' > all_tie
+for tasks in 1 4 256; do
+  "$PROGRAM" some_tie --grid 1001 --tasks "$tasks" > report
+  grep -qx 'worst drift 0.100000 mm at sample 1' report
+  "$PROGRAM" all_tie --grid 100000 --tasks "$tasks" > report
+  grep -qx 'worst drift 0.100000 mm at sample 1' report
+done
+
 # Every running total adds up, none goes backward, and some come in the middle of the sweep.
 for tasks in 1 4; do
   "$PROGRAM" cavity --grid 200 --tasks "$tasks" --interval 1ms > /dev/null 2> totals
