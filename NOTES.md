@@ -9,7 +9,8 @@ None.
 2. Each sample number stands for one combination of grid steps, and no step is outside its range.
 3. Every total that's shown has stable plus unstable equal to the samples finished.
 4. The reported sample is stable, no stable sample drifts more, and no lower-numbered stable sample
-   drifts as much. Drifts are compared exactly, going by the decimals in the cavity's file.
+   drifts as much. Drifts are compared exactly, going by the decimals in the cavity's file. A running
+   total's worst drift belongs to a sample that was counted as stable too.
 5. Every sample is counted once, so the report is the same however many tasks share the work.
 
 ## Other rules
@@ -20,7 +21,16 @@ None.
 - Drift is the distance from the design axis, at the first mirror, of the ray that repeats itself on
   every round trip.
 - Samples and steps are shown counting from 1. The file's first range changes fastest.
-- A sample that truly drifts more wins, even if the six printed decimals are the same.
+- A sample that truly drifts more wins, even if the six printed decimals are the same. The drift
+  that's printed is rounded from the exact one.
+- A sample that ties for the worst drift, or comes too close for floats to tell, is worked out
+  exactly. So a sweep in which most samples tie takes about 15 times as long as one in which few do,
+  and longer still with hundreds of elements. If one in 50 ties, it takes a third longer. Ties below
+  the worst drift cost next to nothing, as do those in a cavity with no tilt or offset.
+- Floats can tell few samples apart if the focus is extremely tight, as with a 1 mm lens between 1 m
+  gaps, and such a sweep takes about 20 times as long. With a 5 mm lens, it's as fast as usual.
+- Each batch of samples works out at least one drift exactly. That's noticed only with thousands of
+  elements: with 20,000, it takes 0.3 s.
 - `--grid 1` takes the middle of each range. A range whose ends are equal as floats is fixed at its
   low end, and adds no samples.
 - A grid with more than 2^63 - 1 combinations is refused, unless `--samples` draws from it.
@@ -32,4 +42,5 @@ None.
   half-trace that the floats put at 1,000 or more in size is taken as unstable, with no second look.
 - A number that's too small for a float, such as 1e-400, is 0.
 - A sample that overflows ends the sweep with no report. If several do, any of them may be named.
-- Running totals move in batches of up to 1,024 samples. Ctrl-C ends the sweep with no report.
+- Running totals move in batches of up to 1,024 samples, and their worst drift may be short of the
+  largest so far by the floats' rounding. Ctrl-C ends the sweep with no report.

@@ -26,6 +26,8 @@ and try 25 steps of each range, in every combination:
       line 6  offset   -0.100000  mm    step 1 of 25
 
 The first line is a running total. Those go to standard error, and the report to standard output.
+Drifts are compared exactly, going by the file's decimals, and of samples that tie, the
+lowest-numbered is reported.
 
 ## The cavity's file
 | Line | Meaning |
@@ -61,12 +63,19 @@ Proved, for calls that return:
   as many samples as combinations, and no two have the same steps.
 - In all totals, running or final, stable plus unstable equals finished, and there's a worst drift
   exactly when some sample is stable.
-- A batch of samples counts each one once. Its worst drift is that of one of its stable samples, and
-  none of them drifts more. Adding two totals adds their counts, and keeps the larger drift.
+- A batch of samples counts each one once, and its worst drift is the exact drift of one of its stable
+  samples. If the bounds on the floats' rounding are right, no other drifts more, and no lower-numbered
+  one drifts as much. That leaves out samples that the bounds put below one of the few that are tried
+  before the sweep, since those can't be the sweep's worst.
+- Adding two totals adds their counts, and keeps the larger exact drift, or in a tie, the
+  lower-numbered sample.
 
 Only tested:
 - The matrices, half-traces and drifts, against a ray that's followed through each element, and the
   textbook geometry of two mirrors. So are the values of the steps, and cavities on the edge of stability.
+- The bounds on rounding, against exact half-traces and drifts.
+- A whole sweep's stable count, worst sample and exact drift, against a model in exact fractions, on
+  drawn cavities that are full of ties.
 - That the tasks hand in every batch once, and so get one task's result. That's tried in simulated
   task orders, with the totals checked at every step, and on real threads.
 - Reading the file and the options, the spread of random samples, and the wording of the output.

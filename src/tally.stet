@@ -166,8 +166,7 @@ pub fn Tally.of(study: Study, start: Int, end: Int, bar: F64 = 0.0) -> Tally {
     }
   }
 
-  // A sample that trails the leader was left out, but the worst holds off the leader, and so it
-  // too.
+  // The worst holds off the leader, and so also the samples that were left out for trailing it.
   prove every leader in candidates {
     every other in candidates {
       if worst is some(found)
