@@ -41,7 +41,7 @@ test "between two mirrors, the beam runs through both centers of curvature" (_ru
   near_center = fixed(near.offset) + near_radius * fixed(near.tilt) / 1000.0
   far_center = fixed(far.offset) + far_radius * fixed(far.tilt) / 1000.0
   slope = (near_center - far_center) / (near_radius + far_radius - length)
-  expect trip.beam_position(trip.half_trace()).is_near(near_center - slope * near_radius, 1e-9)
+  expect trip.beam_position().is_near(near_center - slope * near_radius, 1e-9)
 }
 
 // Follows a ray through one element.

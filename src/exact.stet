@@ -7,13 +7,13 @@ import ./fraction { Fraction }
 // A ray matrix without its extra column. Each entry stands for itself divided by `scale`.
 data Scaled { a: Integer, b: Integer, c: Integer, d: Integer, scale: Integer }
 
-// Returns the float that's nearest to the true half-trace, or none if that's too large for a float.
-pub fn half_trace(cavity: Cavity, setting: Setting) -> F64? {
+pub fn half_trace(cavity: Cavity, setting: Setting) -> Fraction {
   matrices = cavity.elements.map(element => matrix(element.optic, cavity, setting))
   var trip = matrices[1]
   for next in matrices[2..] { trip = trip.then(next) }
   for next in reverse matrices[..matrices.size - 1] { trip = trip.then(next) }
-  trip.a.add(trip.d).divide_to_float(trip.scale.mul_int(2))
+  sign = trip.scale.sign()
+  Fraction { top: trip.a.add(trip.d).mul_int(sign), bottom: trip.scale.mul_int(2 * sign) }
 }
 
 fn matrix(optic: Optic, cavity: Cavity, setting: Setting) -> Scaled {

@@ -7,7 +7,7 @@ test "it agrees with the floats, apart from their rounding" {
   )
   for number in 0..study.grid.samples {
     setting = study.setting(number)
-    found = half_trace(study.cavity, setting) else panic("it's small")
+    found = half_trace(study.cavity, setting).to_float() else panic("it's small")
     expect found.is_near(study.cavity.round_trip(setting).matrix.half_trace(), 1e-11)
   }
 }

@@ -13,6 +13,13 @@ pub fn Fraction.is_above(self, other: Fraction) -> Bool {
   @top.mul(other.bottom).compare(other.top.mul(@bottom)) > 0
 }
 
+// Returns true if it's strictly between -1 and 1.
+pub fn Fraction.is_proper(self) -> Bool {
+  claim result == (-@bottom.value() < @top.value() < @bottom.value())
+
+  @top.abs().compare(@bottom) < 0
+}
+
 // Returns the nearest float, or none if the fraction is too large for one.
 pub fn Fraction.to_float(self) -> F64? { @top.divide_to_float(@bottom) }
 

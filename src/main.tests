@@ -147,6 +147,20 @@ test "a tie between drawn samples goes to the first" with scenarios {
   })
 }
 
+test "only the confocal step is unstable, however close its neighbors are" with scenarios {
+  with_tool(() => {
+    expect report_on("mirror 100; gap 99.999999..100.000001; mirror 100", "--grid 21")
+      .starts_with("21 samples: 20 stable, 1 unstable\n")
+  })
+}
+
+test "a sample whose half-trace rounds to 1 has its exact drift" with scenarios {
+  with_tool(() => {
+    expect report_on("mirror flat; gap 1e-18; mirror 200 tilt 0.5", "--grid 1")
+      == "1 sample: 1 stable, 0 unstable\nworst drift 0.100000 mm at sample 1\n"
+  })
+}
+
 test "a cavity with no ranges has one sample" with scenarios {
   with_tool(() => {
     expect run_command("- --grid 9", input: "mirror flat\ngap 50\nmirror 200 tilt 1").stdout

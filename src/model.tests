@@ -88,7 +88,8 @@ fn drift_of(parts: [Part]) -> Ratio? {
   (e, f) = follow(parts, 0, 0)
   (shifted, turned) = (follow(parts, 1, 0), follow(parts, 0, 1))
   (a, b, c, d) = (shifted.0.minus(e), turned.0.minus(e), shifted.1.minus(f), turned.1.minus(f))
-  if a.plus(d).over(whole(2)).float().abs() >= 1.0 { return none }
+  sum = a.plus(d)
+  if sum.minus(whole(2)).top.sign() >= 0 or sum.plus(whole(2)).top.sign() <= 0 { return none }
 
   // This solves for the ray that comes back as it left, by Cramer's rule.
   determinant = whole(1).minus(a).times(whole(1).minus(d)).minus(b.times(c))

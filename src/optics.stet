@@ -77,10 +77,9 @@ pub fn Matrix.and_back(self) -> Matrix {
 pub fn Matrix.half_trace(self) -> F64 { (@by_position.position + @by_angle.angle) / 2.0 }
 
 // Returns the position of the one ray that this matrix maps to itself, which is where the beam
-// settles. The determinant is 1, so that of I - M is 2 - A - D. That magnifies any error in a
-// half-trace near 1, so the caller passes the best one that it has.
-pub fn Matrix.beam_position(self, half_trace: F64) -> F64 {
+// settles. The determinant is 1, so that of I - M is 2 - A - D.
+pub fn Matrix.beam_position(self) -> F64 {
   (b, d) = (@by_angle.position, @by_angle.angle)
   (e, f) = (@by_misalignment.position, @by_misalignment.angle)
-  ((1.0 - d) * e + b * f) / (2.0 * (1.0 - half_trace))
+  ((1.0 - d) * e + b * f) / (2.0 * (1.0 - @half_trace()))
 }

@@ -35,5 +35,5 @@ test "the beam settles opposite the curved mirror's center of curvature" {
   far = mirror(128.0, tilt: 1.0 / 64.0, offset: 0.5)
   trip = gap(32.0).then(far).then(gap(32.0))
   expect trip.half_trace() == 0.5
-  expect trip.beam_position(0.5) == 2.5
+  expect trip.beam_position() == 2.5
 }

@@ -5,6 +5,7 @@
 // the inverse of the part so far. Every determinant is 1, so that inverse has the part's own
 // entries in other places, and the peaks bound it too. Multiplied out, it leaves an entry off by at
 // most 3 (AD + BC) times what was added, where A to D are the peaks.
+import ./estimate { Estimate }
 import ./optics { Matrix }
 
 // This leaves room above the 10 epsilons for second-order errors, and for the roundings that
@@ -61,20 +62,24 @@ pub fn Product.and_back(self, turning: F64) -> Rounded {
   Rounded { matrix: @matrix.and_back(), error }
 }
 
-// Returns the most that the half-trace can be off, which may be infinite.
-pub fn Rounded.half_trace_error(self) -> F64 { @error?.half_trace() else F64.infinity() }
+pub fn Rounded.half_trace(self) -> Estimate {
+  Estimate { value: @matrix.half_trace(), error: @error?.half_trace() else F64.infinity() }
+}
 
-// Returns the most that `drift`, which is the size of the beam's position at this half-trace, can
-// be off. That may be infinite. The terms follow those of `Matrix.beam_position`.
-pub fn Rounded.drift_error(self, half_trace: F64, drift: F64) -> F64 {
-  error = @error else return F64.infinity()
-  least_divisor = 2.0 * (1.0 - half_trace - error.half_trace())
+// Returns the size of the beam's position. The terms follow those of `Matrix.beam_position`, which
+// says nothing if the half-trace may be 1.
+pub fn Rounded.drift(self) -> Estimate {
+  error = @error else return Estimate.unknown()
+  least_divisor = 2.0 * (1.0 - @matrix.half_trace() - error.half_trace())
+  if not (least_divisor > 0.0) { return Estimate.unknown() }
+
+  drift = @matrix.beam_position().abs()
   (b, d) = (@matrix.by_angle.position, @matrix.by_angle.angle)
   (e, f) = (@matrix.by_misalignment.position, @matrix.by_misalignment.angle)
   in_dividend = product_error(1.0 - d, error.by_angle.angle, e, error.by_misalignment.position)
     + product_error(b, error.by_angle.position, f, error.by_misalignment.angle)
   bound = (in_dividend + drift * 2.0 * error.half_trace()) / least_divisor
-  if least_divisor > 0.0 and bound.is_finite() { bound } else { F64.infinity() }
+  Estimate { value: drift, error: if bound.is_finite() { bound } else { F64.infinity() } }
 }
 
 fn product_error(x: F64, x_error: F64, y: F64, y_error: F64) -> F64 {

@@ -5,7 +5,7 @@ type Verdict = stable(drift: F64) | unstable | overflowed
 fn outcomes(lines: Str, size: Int = 1) -> List<Verdict> {
   study = whole_study(lines, size)
   List.filled_by(study.grid.samples, number => match study.measure(number) {
-    :stable(estimate) => Verdict.stable(estimate.drift)
+    :stable(estimate) => Verdict.stable(estimate.value)
     :unstable => :unstable
     :overflowed => :overflowed
   })
@@ -39,6 +39,13 @@ test "a step that lands on the edge is unstable, and its neighbors aren't" {
 test "a cavity just inside the edge is stable" {
   expect outcomes("mirror 49; gap 97.99999999999; mirror 49") == [:stable(0.0)]
   expect outcomes("mirror 49; gap 98.00000000001; mirror 49") == [:unstable]
+}
+
+test "a half-trace that only rounds to 1 or -1 is stable" {
+  expect outcomes("mirror 100; gap 100.0000001; mirror 100") == [:stable(0.0)]
+  expect outcomes("mirror flat; gap 1e-18; mirror 100") == [:stable(0.0)]
+  expect outcomes("mirror 49; gap 97.99999999999999999999; mirror 49") == [:stable(0.0)]
+  expect outcomes("mirror 49; gap 98.00000000000000000001; mirror 49") == [:unstable]
 }
 
 test "a half-trace beyond 1 or -1 is unstable" {

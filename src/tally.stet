@@ -1,6 +1,7 @@
 // Totals for some of a sweep's samples.
+import ./estimate { Estimate }
 import ./fraction { Fraction, exceeds }
-import ./study { Estimate, Study }
+import ./study { Study }
 
 // The drift is exact, since floats would let their rounding choose between samples that tie.
 pub data Worst { number: Int, drift: Fraction }

@@ -1,0 +1,8 @@
+// A number as the floats have it. The true one is within `error`, which may be infinite.
+pub data Estimate { value: F64, error: F64 }
+
+pub fn Estimate.unknown() -> Estimate { Estimate { value: 0.0, error: F64.infinity() } }
+
+pub fn Estimate.least(self) -> F64 { @value - @error }
+
+pub fn Estimate.most(self) -> F64 { @value + @error }
