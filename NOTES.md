@@ -37,9 +37,10 @@ None.
 - Drawn samples are the same in every run, and two of them may have the same steps.
 - A mirror between the ends folds the beam at near-normal incidence, and is met twice in a round trip.
 - A half-trace is worked out in 64-bit floats. If their rounding could put it on the other side of 1
-  or -1, it's worked out again exactly, from the file's decimals, and rounded once. So confocal,
-  concentric and flat-flat cavities are unstable, and such samples take about ten times as long. A
-  half-trace that the floats put at 1,000 or more in size is taken as unstable, with no second look.
+  or -1, it's worked out again exactly, from the file's decimals, and isn't rounded. So confocal,
+  concentric and flat-flat cavities are unstable, and such samples take about ten times as long.
+- A sample whose rays grow about a millionfold on the way out gets a second look in floats, and takes
+  twice as long.
 - A number that's too small for a float, such as 1e-400, is 0.
 - A sample that overflows ends the sweep with no report. If several do, any of them may be named.
 - Running totals move in batches of up to 1,024 samples, and their worst drift may be short of the

@@ -3,6 +3,7 @@ import ./fraction { Numeral }
 import ./grid { Count }
 import ./optics { Matrix }
 import ./rounding { Product, Rounded }
+import ./slopes { Slopes }
 
 pub table Quantity | unit: Str {
   length           | "mm"
@@ -100,4 +101,20 @@ pub fn Cavity.round_trip(self, setting: Setting) -> Rounded {
   var outward = Product(@matrix(@elements[0], setting).half())
   for element in @elements[1..last] { outward = outward.then(@matrix(element, setting)) }
   outward.then(@matrix(@elements[last], setting).half()).and_back(@turning)
+}
+
+// Follows two rays along the way out, as `round_trip` does, for their slopes alone.
+pub fn Cavity.slopes(self, setting: Setting) -> Slopes {
+  var rays = Slopes()
+  for at, element in @elements {
+    strength = if at == 0 or at == @elements.size - 1 { 1.0 } else { 2.0 }
+    match element.optic {
+      :mirror(none) => {}
+      :mirror(some(radius)) => rays.focus(strength / radius.float)
+      :lens(focal_length) => rays.focus(1.0 / focal_length.float)
+      :gap(length) => rays.cross(@value(length, setting))
+    }
+  }
+
+  rays
 }

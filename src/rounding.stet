@@ -74,14 +74,11 @@ pub fn Rounded.drift(self) -> Estimate {
   if not (least_divisor > 0.0) { return Estimate.unknown() }
 
   drift = @matrix.beam_position().abs()
-  (b, d) = (@matrix.by_angle.position, @matrix.by_angle.angle)
-  (e, f) = (@matrix.by_misalignment.position, @matrix.by_misalignment.angle)
-  in_dividend = product_error(1.0 - d, error.by_angle.angle, e, error.by_misalignment.position)
-    + product_error(b, error.by_angle.position, f, error.by_misalignment.angle)
+  b = Estimate { value: @matrix.by_angle.position, error: error.by_angle.position }
+  one_minus_d = Estimate { value: 1.0 - @matrix.by_angle.angle, error: error.by_angle.angle }
+  e = Estimate { value: @matrix.by_misalignment.position, error: error.by_misalignment.position }
+  f = Estimate { value: @matrix.by_misalignment.angle, error: error.by_misalignment.angle }
+  in_dividend = one_minus_d.error_times(e) + b.error_times(f)
   bound = (in_dividend + drift * 2.0 * error.half_trace()) / least_divisor
   Estimate { value: drift, error: if bound.is_finite() { bound } else { F64.infinity() } }
-}
-
-fn product_error(x: F64, x_error: F64, y: F64, y_error: F64) -> F64 {
-  x_error * (y.abs() + y_error) + x.abs() * y_error
 }

@@ -24,9 +24,7 @@ pub fn Study.measure(self, number: Int) -> Outcome {
   trip = @cavity.round_trip(setting)
   half_trace = trip.half_trace()
   if not half_trace.value.is_finite() { return :overflowed }
-
-  is_stable = verdict(half_trace) else exact.half_trace(@cavity, setting).is_proper()
-  if not is_stable { return :unstable }
+  if not is_stable(@cavity, setting, half_trace) { return :unstable }
 
   drift = trip.drift()
   if drift.value.is_finite() { :stable(drift) } else { :overflowed }
@@ -35,11 +33,16 @@ pub fn Study.measure(self, number: Int) -> Outcome {
 // The sample has to be stable.
 pub fn Study.exact_drift(self, number: Int) -> Fraction { exact.drift(@cavity, @setting(number)) }
 
-// Returns whether a cavity is stable, or none if the floats can't tell. Round numbers often put it
-// right on the edge. In a very unstable cavity the rays grow so fast that the error is of no use,
-// so a half-trace of 1,000 or more is taken at its word.
+// Each way of telling is slower than the one before. Round numbers often put a cavity right on the
+// edge of stability, where only the last can tell.
+fn is_stable(cavity: Cavity, setting: Setting, half_trace: Estimate) -> Bool {
+  verdict(half_trace)
+    else cavity.slopes(setting).is_stable()
+    else exact.half_trace(cavity, setting).is_proper()
+}
+
+// Returns whether a cavity is stable, or none if the estimate can't tell.
 fn verdict(half_trace: Estimate) -> Bool? {
   if half_trace.least() > -1.0 and half_trace.most() < 1.0 { return true }
-  if half_trace.least() >= 1.0 or half_trace.most() <= -1.0 { return false }
-  if half_trace.value.abs() >= 1000.0 { false } else { none }
+  if half_trace.least() >= 1.0 or half_trace.most() <= -1.0 { false } else { none }
 }

@@ -31,6 +31,26 @@ test "a tight focus doesn't let rounding make a cavity on the edge stable" {
   expect outcomes("mirror flat tilt 1; gap 3000; lens 0.7; gap 7000.7; mirror 7000") == [:unstable]
 }
 
+test "a stable cavity is stable, though the floats put its half-trace beyond a million" {
+  lines = "mirror flat; gap 3000; lens 7e-8; gap 7000.000000070000000001; mirror 7000"
+  study = whole_study(lines, 1)
+  expect study.cavity.round_trip(study.setting(0)).half_trace().value < -1e6
+  expect outcomes(lines) == [:stable(0.0)]
+}
+
+test "a long cavity that's far from stable needs no exact arithmetic" {
+  // The last has rays that are exactly parallel to the axis, or that cross it at a lens.
+  (cell, count) = each(
+    ("gap 10; lens 0.7; ", 100),
+    ("gap 10; lens -300; ", 100),
+    ("gap 10; lens 2.499; ", 2000),
+    ("gap 10; lens 10; gap 10; lens 0.1; ", 30),
+  )
+  study = whole_study("mirror flat; {cell.repeat(count)}gap 3; mirror 70", 1)
+  expect verdict(study.cavity.round_trip(study.setting(0)).half_trace()) is none
+  expect study.cavity.slopes(study.setting(0)).is_stable() == false
+}
+
 test "a step that lands on the edge is unstable, and its neighbors aren't" {
   expect outcomes("mirror 0.7; gap 0.1..1.9; mirror 0.7", 19).map(outcome => outcome is :stable(_))
     == List.filled_by(19, step => step != 6 and step < 13)

@@ -48,3 +48,12 @@ awk 'BEGIN {
 }' > long
 "$PROGRAM" long --samples 100 > report
 grep -qx '100 samples: 100 stable, 0 unstable' report
+
+# Exact arithmetic would take far too long over these samples, which are all far from stable.
+awk 'BEGIN {
+  print "mirror flat"
+  for (i = 0; i < 5000; i++) print "gap 9.9..10.1\nlens 2.499"
+  print "mirror flat"
+}' > unstable
+timeout 60 "$PROGRAM" unstable --samples 4000 > report
+grep -qx '4,000 samples: 0 stable, 4,000 unstable' report
