@@ -1,6 +1,6 @@
 // A standing-wave cavity with its tolerances, and its round-trip matrix at any of their steps.
 import ./fraction { Numeral }
-import ./grid { Count }
+import ./grid { Setting }
 import ./optics { Matrix }
 import ./rounding { Product, Rounded }
 import ./slopes { Slopes }
@@ -13,6 +13,7 @@ pub table Quantity | unit: Str {
 
 // The values that one quantity may take. `line` is where the cavity's file describes its element.
 pub data Range { line: Int, quantity: Quantity, low: Numeral, high: Numeral }
+  where low.float < high.float and high.exact.is_above(low.exact)
 
 // `range` is a position in the cavity's `ranges`.
 pub type Amount = fixed(Numeral) | swept(range: Size)
@@ -60,25 +61,22 @@ fn Amount.largest(self, ranges: [Range]) -> F64 {
   }
 }
 
-// The step that a sample takes in each range, out of `size`.
-pub data Setting { steps: List<Int>, size: Count }
-
-// Returns how much the low and the high end weigh at one range's step. The steps are evenly spaced
-// and include both ends, except that a single step is in the middle.
-pub fn Setting.weights(self, range: Size) -> (Int, Int) {
-  step = @steps[range]
-  if @size == 1 { (1, 1) } else { (@size - 1 - step, step) }
-}
-
 // Returns the amount in its quantity's unit.
 pub fn Cavity.value(self, amount: Amount, setting: Setting) -> F64 {
+  claim if amount is :swept(range) {
+    @ranges[range].low.float <= result <= @ranges[range].high.float
+  }
+
   match amount {
     :fixed(value) => value.float
     :swept(range) => {
       (of_low, of_high) = setting.weights(range)
       whole = F64(of_low + of_high)
       (low, high) = (@ranges[range].low.float, @ranges[range].high.float)
-      low * (F64(of_low) / whole) + high * (F64(of_high) / whole)
+      value = low * (F64(of_low) / whole) + high * (F64(of_high) / whole)
+
+      // Rounding can carry a step of a narrow range just past an end.
+      if value > high { high } else if value > low { value } else { low }
     }
   }
 }

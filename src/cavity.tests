@@ -1,8 +1,9 @@
 import sim
-import ./helpers { numeral }
+import ./grid { Grid }
+import ./helpers { numeral, whole_study }
 import ./optics { Ray }
 
-const nominal = Setting { steps: [], size: 1 }
+const nominal = Grid.drawn(size: 1, ranges: 0, samples: 1).setting(0)
 
 fn between(low: Int, high: Int) -> F64 { F64(low + Sim.below(high - low + 1)) }
 
@@ -17,15 +18,19 @@ fn fixed(amount: Amount) -> F64 {
   value.float
 }
 
-test "a range's steps are evenly spaced, and a single step is in the middle" {
-  cavity = Cavity(
-    elements: [Element { optic: :mirror(none) }, Element { optic: :mirror(none) }],
-    ranges: [Range { line: 1, quantity: :tilt, low: numeral(-1.0), high: numeral(3.0) }],
-  )
+fn tilts(range: Str, size: Int) -> List<F64> {
+  study = whole_study("mirror flat tilt {range}; mirror flat", size)
+  List.filled_by(size, step => study.cavity.value(:swept(0), study.setting(step)))
+}
 
-  expect List.filled_by(5, step => cavity.value(:swept(0), Setting { steps: [step], size: 5 }))
-    == [-1.0, 0.0, 1.0, 2.0, 3.0]
-  expect cavity.value(:swept(0), Setting { steps: [0], size: 1 }) == 1.0
+test "a range's steps are evenly spaced, and a single step is in the middle" {
+  expect tilts("-1..3", 5) == [-1.0, 0.0, 1.0, 2.0, 3.0]
+  expect tilts("-1..3", 1) == [1.0]
+}
+
+test "rounding carries no step past the ends of a narrow range" {
+  (low, high) = each((49.0, 49.000000000000007), (-0.30000000000000004, -0.3))
+  expect tilts("{low}..{high}", 101).all(tilt => low <= tilt <= high)
 }
 
 // This is the textbook's geometry, which uses no matrices.

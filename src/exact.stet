@@ -1,8 +1,10 @@
 // Works out a half-trace or a drift with whole numbers of any size, from the decimals that the user
 // wrote.
 import big { Integer }
-import ./cavity { Amount, Cavity, Optic, Setting }
-import ./fraction { Fraction }
+import ./cavity { Amount, Cavity, Optic }
+import ./fraction { Fraction, Ratio, exceeds }
+import ./grid { Setting }
+import ./rules
 
 // A ray matrix without its extra column. Each entry stands for itself divided by `scale`.
 data Scaled { a: Integer, b: Integer, c: Integer, d: Integer, scale: Integer }
@@ -99,17 +101,38 @@ fn Aim.focus(edit self, strength: Int, length: Fraction, offset: Fraction) {
 }
 
 fn value(amount: Amount, cavity: Cavity, setting: Setting) -> Fraction {
+  claim result.ratio() == rules.amount_at(amount, cavity, setting)
+  claim if amount is :swept(range) {
+    not exceeds(cavity.ranges[range].low.exact, result)
+      and not exceeds(result, cavity.ranges[range].high.exact)
+  }
+
   match amount {
     :fixed(number) => number.exact
     :swept(range) => {
-      (low, high) = (cavity.ranges[range].low.exact, cavity.ranges[range].high.exact)
       (of_low, of_high) = setting.weights(range)
-      Fraction {
-        top: low.top.mul(high.bottom)
-          .mul_int(of_low)
-          .add(high.top.mul(low.bottom).mul_int(of_high)),
-        bottom: low.bottom.mul(high.bottom).mul_int(of_low + of_high),
-      }
+      blend(cavity.ranges[range].low.exact, of_low, cavity.ranges[range].high.exact, of_high)
     }
   }
+}
+
+// Returns the weighted mean.
+fn blend(low: Fraction, of_low: Int, high: Fraction, of_high: Int) -> Fraction {
+  claim result.ratio()
+    == rules.partway(low.ratio(), high.ratio(), Ratio { top: of_high, bottom: of_low + of_high })
+  claim if of_low >= 0 and of_high >= 0 and exceeds(high, low) {
+    not exceeds(low, result) and not exceeds(result, high)
+  }
+
+  spec width = high.top.value() * low.bottom.value() - low.top.value() * high.bottom.value()
+  mean = Fraction {
+    top: low.top.mul(high.bottom).mul_int(of_low).add(high.top.mul(low.bottom).mul_int(of_high)),
+    bottom: low.bottom.mul(high.bottom).mul_int(of_low + of_high),
+  }
+
+  prove mean.top.value() * low.bottom.value() - low.top.value() * mean.bottom.value()
+    == width * of_high * low.bottom.value()
+  prove high.top.value() * mean.bottom.value() - mean.top.value() * high.bottom.value()
+    == width * of_low * high.bottom.value()
+  mean
 }

@@ -27,6 +27,11 @@ pub spec fn exceeds(first: Fraction, second: Fraction) -> Bool {
   first.top.value() * second.bottom.value() > second.top.value() * first.bottom.value()
 }
 
+// A fraction as claims see it.
+pub spec data Ratio { top: Int, bottom: Int }
+
+pub spec fn Fraction.ratio(self) -> Ratio { Ratio { top: @top.value(), bottom: @bottom.value() } }
+
 // A number from a cavity's file, as it's written and as the nearest float. Sweeps mostly read
 // the float, so the fraction is kept out of line.
 pub data Numeral { exact: Frozen<Fraction>, float: F64 }

@@ -40,6 +40,19 @@ pub fn Grid.steps(self, number: Int) -> List<Int> {
   if @is_drawn { drawn_steps(number, @size, @ranges) } else { digits(number, @size, @ranges) }
 }
 
+// The step that a sample takes in each range, out of `size`.
+pub type Setting { pub readonly steps: List<Int>, pub readonly size: Count }
+  claim every step in @steps { 0 <= step < @size }
+
+pub fn Grid.setting(self, number: Int) -> Setting { Setting { steps: @steps(number), size: @size } }
+
+// Returns how much the low and the high end weigh at one range's step. The steps are evenly spaced
+// and include both ends, except that a single step is in the middle.
+pub fn Setting.weights(self, range: Size) -> (Int, Int) {
+  step = @steps[range]
+  if @size == 1 { (1, 1) } else { (@size - 1 - step, step) }
+}
+
 // The number whose digits are these steps, lowest first.
 pub spec fn number_of(steps: [Int], base: Int) -> Int {
   last = steps.last() else return 0

@@ -1,9 +1,9 @@
 // Decides whether one sample is stable, and how far its beam drifts.
-import ./cavity { Cavity, Setting }
+import ./cavity { Cavity }
 import ./estimate { Estimate }
 import ./exact
 import ./fraction { Fraction }
-import ./grid { Grid }
+import ./grid { Grid, Setting }
 
 // A cavity, and the grid over its ranges.
 pub data Study { cavity: Cavity, grid: Grid } where grid.ranges == cavity.ranges.size
@@ -12,9 +12,7 @@ pub data Study { cavity: Cavity, grid: Grid } where grid.ranges == cavity.ranges
 // about it.
 pub type Outcome = stable(drift: Estimate) | unstable | overflowed
 
-pub fn Study.setting(self, number: Int) -> Setting {
-  Setting { steps: @grid.steps(number), size: @grid.size }
-}
+pub fn Study.setting(self, number: Int) -> Setting { @grid.setting(number) }
 
 pub fn Study.measure(self, number: Int) -> Outcome {
   // A drift that wasn't a number would never be found to be the worst, or would hide the worst.
