@@ -4,21 +4,51 @@ import big { Integer }
 import ./cavity { Amount, Cavity, Optic }
 import ./fraction { Fraction, Ratio, exceeds }
 import ./grid { Setting }
-import ./rules
+import ./rules { Transfer }
 
 // A ray matrix without its extra column. Each entry stands for itself divided by `scale`.
 data Scaled { a: Integer, b: Integer, c: Integer, d: Integer, scale: Integer }
 
+spec fn Scaled.transfer(self) -> Transfer {
+  Transfer { a: @a.value(), b: @b.value(), c: @c.value(), d: @d.value(), scale: @scale.value() }
+}
+
 pub fn half_trace(cavity: Cavity, setting: Setting) -> Fraction {
+  claim result.ratio() == rules.half_trace(cavity, setting)
+
+  trip = round_trip(cavity, setting)
+  (top, bottom) = (trip.a.add(trip.d), trip.scale.mul_int(2))
+  if bottom.negative {
+    Fraction { top: top.neg(), bottom: bottom.neg() }
+  } else {
+    Fraction { top, bottom }
+  }
+}
+
+fn round_trip(cavity: Cavity, setting: Setting) -> Scaled {
+  claim result.transfer() == rules.round_trip(cavity, setting)
+
+  spec optics = cavity.elements.map(element => element.optic)
+  spec path = optics[1..] + optics[..optics.size - 1].reversed()
   matrices = cavity.elements.map(element => matrix(element.optic, cavity, setting))
+  last = matrices.size - 1
   var trip = matrices[1]
-  for next in matrices[2..] { trip = trip.then(next) }
-  for next in reverse matrices[..matrices.size - 1] { trip = trip.then(next) }
-  sign = trip.scale.sign()
-  Fraction { top: trip.a.add(trip.d).mul_int(sign), bottom: trip.scale.mul_int(2 * sign) }
+  for passed in 1..2 * last {
+    invariant trip.transfer() == rules.product(path[..passed], cavity, setting)
+
+    at = if passed < last { passed + 1 } else { 2 * last - passed - 1 }
+    prove identical(path[passed], optics[at])
+    prove matrices[at].transfer() == rules.transfer(path[passed], cavity, setting)
+    prove identical(path[..passed + 1][..passed], path[..passed])
+    trip = trip.then(matrices[at])
+  }
+
+  trip
 }
 
 fn matrix(optic: Optic, cavity: Cavity, setting: Setting) -> Scaled {
+  claim result.transfer() == rules.transfer(optic, cavity, setting)
+
   (zero, one) = (Integer.from_int(0), Integer.from_int(1))
   match optic {
     :mirror(none) => Scaled { a: one, b: zero, c: zero, d: one, scale: one }
@@ -38,6 +68,8 @@ fn focusing(strength: Int, length: Fraction) -> Scaled {
 }
 
 fn Scaled.then(self, next: Scaled) -> Scaled {
+  claim result.transfer() == rules.times(next.transfer(), @transfer())
+
   Scaled {
     a: next.a.mul(@a).add(next.b.mul(@c)),
     b: next.a.mul(@b).add(next.b.mul(@d)),

@@ -1,8 +1,65 @@
 // What the rules in NOTES.md mean, in exact arithmetic. None of this is run. The code's claims are
 // stated in these terms, so don't share any of it with the code.
-import ./cavity { Amount, Cavity }
+import ./cavity { Amount, Cavity, Optic }
 import ./fraction { Ratio }
 import ./grid { Setting }
+
+pub spec fn is_stable(cavity: Cavity, setting: Setting) -> Bool {
+  Ratio { top, bottom } = half_trace(cavity, setting)
+  -bottom < top < bottom
+}
+
+// Its bottom isn't negative.
+pub spec fn half_trace(cavity: Cavity, setting: Setting) -> Ratio {
+  opaque
+
+  trip = round_trip(cavity, setting)
+  sign = if trip.scale < 0 { -1 } else { 1 }
+  Ratio { top: sign * (trip.a + trip.d), bottom: sign * 2 * trip.scale }
+}
+
+// A ray matrix without its extra column. Each entry stands for itself divided by `scale`.
+pub spec data Transfer { a: Int, b: Int, c: Int, d: Int, scale: Int }
+
+// A ray leaves the first mirror, goes out to the last, and comes back to the first.
+pub spec fn round_trip(cavity: Cavity, setting: Setting) -> Transfer {
+  optics = cavity.elements.map(element => element.optic)
+  product(optics[1..] + optics[..optics.size - 1].reversed(), cavity, setting)
+}
+
+pub spec fn product(path: [Optic], cavity: Cavity, setting: Setting) -> Transfer {
+  last = path.last() else return Transfer { a: 1, b: 0, c: 0, d: 1, scale: 1 }
+  times(transfer(last, cavity, setting), product(path[..path.size - 1], cavity, setting))
+}
+
+pub spec fn times(left: Transfer, right: Transfer) -> Transfer {
+  Transfer {
+    a: left.a * right.a + left.b * right.c,
+    b: left.a * right.b + left.b * right.d,
+    c: left.c * right.a + left.d * right.c,
+    d: left.c * right.b + left.d * right.d,
+    scale: left.scale * right.scale,
+  }
+}
+
+// A gap's B is its length, a lens's C is -1 / f, and a mirror's is -2 / R.
+pub spec fn transfer(optic: Optic, cavity: Cavity, setting: Setting) -> Transfer {
+  match optic {
+    :gap(length) => {
+      Ratio { top, bottom } = amount_at(length, cavity, setting)
+      Transfer { a: bottom, b: top, c: 0, d: bottom, scale: bottom }
+    }
+    :lens(focal_length) => {
+      Ratio { top, bottom } = focal_length.exact.ratio()
+      Transfer { a: top, b: 0, c: -bottom, d: top, scale: top }
+    }
+    :mirror(some(radius)) => {
+      Ratio { top, bottom } = radius.exact.ratio()
+      Transfer { a: top, b: 0, c: -2 * bottom, d: top, scale: top }
+    }
+    :mirror(none) => Transfer { a: 1, b: 0, c: 0, d: 1, scale: 1 }
+  }
+}
 
 // Steps divide a range evenly, and a single step is in the middle.
 pub spec fn amount_at(amount: Amount, cavity: Cavity, setting: Setting) -> Ratio {
