@@ -1,3 +1,6 @@
+// Numbers that are only known to within the floats' rounding.
+import ./fraction { Ratio }
+
 // A number as the floats have it. The true one is within `error`, which may be infinite.
 pub data Estimate { value: F64, error: F64 }
 
@@ -10,4 +13,89 @@ pub fn Estimate.most(self) -> F64 { @value + @error }
 // Returns how far the two errors can move the product, apart from its own rounding.
 pub fn Estimate.error_times(self, other: Estimate) -> F64 {
   @error * (other.value.abs() + other.error) + @value.abs() * other.error
+}
+
+// The true number is from `least` to `most`. An end that isn't a number rules nothing out.
+pub spec fn Estimate.holds(self, truth: Ratio) -> Bool {
+  opaque
+
+  truth.bottom > 0 and is_at_most(@least(), truth) and is_at_least(@most(), truth)
+}
+
+spec fn is_at_most(float: F64, ratio: Ratio) -> Bool {
+  if float.is_finite() {
+    units(float) * ratio.bottom <= ratio.top * units(1.0)
+  } else {
+    not (float > 0.0)
+  }
+}
+
+spec fn is_at_least(float: F64, ratio: Ratio) -> Bool {
+  if float.is_finite() {
+    units(float) * ratio.bottom >= ratio.top * units(1.0)
+  } else {
+    not (float < 0.0)
+  }
+}
+
+// A finite float's exact value, as a multiple of the smallest float.
+spec fn units(float: F64) -> Int {
+  opaque
+
+  size = units_of_bits(Int(float.bits() % (1 << 63)))
+  if float < 0.0 { -size } else { size }
+}
+
+spec fn units_of_bits(bits: Int) -> Int {
+  (exponent, fraction) = (bits / (1 << 52), bits % (1 << 52))
+  if exponent <= 0 { fraction } else { ((1 << 52) + fraction) * (1 << (exponent - 1)) }
+}
+
+proof fn more_bits_are_more_units(fewer: Int, more: Int) {
+  require 0 <= fewer < more
+
+  claim 0 <= units_of_bits(fewer) < units_of_bits(more)
+
+  cases fewer / (1 << 52) == more / (1 << 52), fewer < (1 << 52)
+}
+
+proof fn units_keep_order(low: F64, high: F64) {
+  require low.is_finite(), high.is_finite()
+
+  claim if low < high { units(low) < units(high) }
+  claim if low == high { units(low) == units(high) }
+
+  (first, second) = (Int(low.bits() % (1 << 63)), Int(high.bits() % (1 << 63)))
+  if first < second { more_bits_are_more_units(first, second) }
+  if second < first { more_bits_are_more_units(second, first) }
+  if first > 0 { more_bits_are_more_units(0, first) }
+  if second > 0 { more_bits_are_more_units(0, second) }
+  unfold units(low)
+  unfold units(high)
+}
+
+// Returns whether the true number is strictly between -1 and 1, or none if the estimate can't tell.
+pub fn Estimate.is_proper(self) -> Bool? {
+  if @least() > -1.0 and @most() < 1.0 { return true }
+  if @least() >= 1.0 or @most() <= -1.0 { false } else { none }
+}
+
+pub proof fn is_proper_is_right(estimate: Estimate, truth: Ratio) {
+  require estimate.holds(truth)
+
+  claim if estimate.is_proper() is some(answer) {
+    answer == (-truth.bottom < truth.top < truth.bottom)
+  }
+
+  units_keep_order(-1.0, 1.0)
+  prove units(-1.0) == -units(1.0)
+  if estimate.least().is_finite() {
+    units_keep_order(-1.0, estimate.least())
+    units_keep_order(1.0, estimate.least())
+  }
+
+  if estimate.most().is_finite() {
+    units_keep_order(estimate.most(), -1.0)
+    units_keep_order(estimate.most(), 1.0)
+  }
 }

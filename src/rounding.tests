@@ -20,6 +20,11 @@ test "the true drift is within the bound" (_run: u32) {
   }
 }
 
+test "what the proofs suppose about rounding is true" (_run: u32) {
+  study = draw_study(draw_cavity())
+  claim every number in 0..study.grid.samples { study.bounds_hold(number) }
+}
+
 // A loose bound would be right, but would send every sample to the slow exact arithmetic.
 test "the bounds stay small in a long cavity" {
   study = whole_study("mirror flat; {"gap 100; lens 90 offset 0.1; ".repeat(200)}mirror flat", 1)

@@ -1,9 +1,10 @@
 // Decides whether one sample is stable, and how far its beam drifts.
 import ./cavity { Cavity }
-import ./estimate { Estimate }
+import ./estimate { Estimate, is_proper_is_right }
 import ./exact
 import ./fraction { Fraction }
 import ./grid { Grid, Setting }
+import ./rules
 
 // A cavity, and the grid over its ranges.
 pub data Study { cavity: Cavity, grid: Grid } where grid.ranges == cavity.ranges.size
@@ -14,7 +15,33 @@ pub type Outcome = stable(drift: Estimate) | unstable | overflowed
 
 pub fn Study.setting(self, number: Int) -> Setting { @grid.setting(number) }
 
+pub spec fn Study.is_stable(self, number: Int) -> Bool {
+  0 <= number < @grid.samples and rules.is_stable(@cavity, @setting(number))
+}
+
+// This is all that the proofs suppose about rounding, and it's only tested. The sample's true
+// half-trace and drift are within their estimates, and a verdict from its slopes is right.
+pub spec fn Study.bounds_hold(self, number: Int) -> Bool {
+  opaque
+
+  setting = @setting(number)
+  trip = @cavity.round_trip(setting)
+  trip.half_trace().holds(rules.half_trace(@cavity, setting))
+    and (if @cavity.slopes(setting).is_stable() is some(answer) { answer == @is_stable(number) })
+    and (if @is_stable(number) { trip.drift().holds(@exact_drift(number).ratio()) })
+}
+
 pub fn Study.measure(self, number: Int) -> Outcome {
+  spec rounded = @cavity.round_trip(@setting(number))
+  claim if @bounds_hold(number) and result is :stable(drift) {
+    @is_stable(number) and drift.holds(@exact_drift(number).ratio())
+  }
+
+  claim if @bounds_hold(number) and result is :unstable { not @is_stable(number) }
+  claim if result is :overflowed {
+    not rounded.half_trace().value.is_finite() or not rounded.drift().value.is_finite()
+  }
+
   // A drift that wasn't a number would never be found to be the worst, or would hide the worst.
   claim if result is :stable(drift) { drift.value.is_finite() }
 
@@ -34,13 +61,15 @@ pub fn Study.exact_drift(self, number: Int) -> Fraction { exact.drift(@cavity, @
 // Each way of telling is slower than the one before. Round numbers often put a cavity right on the
 // edge of stability, where only the last can tell.
 fn is_stable(cavity: Cavity, setting: Setting, half_trace: Estimate) -> Bool {
-  verdict(half_trace)
+  spec truth = rules.is_stable(cavity, setting)
+  claim if half_trace.holds(rules.half_trace(cavity, setting))
+      and (if cavity.slopes(setting).is_stable() is some(answer) { answer == truth }) {
+    result == truth
+  } by {
+    is_proper_is_right(half_trace, rules.half_trace(cavity, setting))
+  }
+
+  half_trace.is_proper()
     else cavity.slopes(setting).is_stable()
     else exact.half_trace(cavity, setting).is_proper()
-}
-
-// Returns whether a cavity is stable, or none if the estimate can't tell.
-fn verdict(half_trace: Estimate) -> Bool? {
-  if half_trace.least() > -1.0 and half_trace.most() < 1.0 { return true }
-  if half_trace.least() >= 1.0 or half_trace.most() <= -1.0 { false } else { none }
 }

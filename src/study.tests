@@ -47,7 +47,7 @@ test "a long cavity that's far from stable needs no exact arithmetic" {
     ("gap 10; lens 10; gap 10; lens 0.1; ", 30),
   )
   study = whole_study("mirror flat; {cell.repeat(count)}gap 3; mirror 70", 1)
-  expect verdict(study.cavity.round_trip(study.setting(0)).half_trace()) is none
+  expect study.cavity.round_trip(study.setting(0)).half_trace().is_proper() is none
   expect study.cavity.slopes(study.setting(0)).is_stable() == false
 }
 
