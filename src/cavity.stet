@@ -33,7 +33,15 @@ pub type Cavity {
   pub readonly elements: List<Element>,
   pub readonly ranges: List<Range>,
   turning: F64,
-} where elements.size >= 2
+} where elements.size >= 2 and elements.all(element => element.is_within(ranges.size))
+
+fn Element.is_within(self, ranges: Size) -> Bool {
+  @tilt.is_within(ranges)
+    and @offset.is_within(ranges)
+    and (@optic is not :gap(length) or length.is_within(ranges))
+}
+
+fn Amount.is_within(self, ranges: Size) -> Bool { self is not :swept(range) or range < ranges }
 
 pub fn Cavity.new(take elements: List<Element>, take ranges: List<Range>) -> Cavity {
   var turning = 0.0

@@ -17,12 +17,12 @@ pub fn Estimate.error_times(self, other: Estimate) -> F64 {
 
 // The true number is from `least` to `most`. An end that isn't a number rules nothing out.
 pub spec fn Estimate.holds(self, truth: Ratio) -> Bool {
-  opaque
-
   truth.bottom > 0 and is_at_most(@least(), truth) and is_at_least(@most(), truth)
 }
 
-spec fn is_at_most(float: F64, ratio: Ratio) -> Bool {
+pub spec fn is_at_most(float: F64, ratio: Ratio) -> Bool {
+  opaque
+
   if float.is_finite() {
     units(float) * ratio.bottom <= ratio.top * units(1.0)
   } else {
@@ -30,7 +30,9 @@ spec fn is_at_most(float: F64, ratio: Ratio) -> Bool {
   }
 }
 
-spec fn is_at_least(float: F64, ratio: Ratio) -> Bool {
+pub spec fn is_at_least(float: F64, ratio: Ratio) -> Bool {
+  opaque
+
   if float.is_finite() {
     units(float) * ratio.bottom >= ratio.top * units(1.0)
   } else {
@@ -97,5 +99,21 @@ pub proof fn is_proper_is_right(estimate: Estimate, truth: Ratio) {
   if estimate.most().is_finite() {
     units_keep_order(estimate.most(), -1.0)
     units_keep_order(estimate.most(), 1.0)
+  }
+}
+
+// Numbers that floats keep apart are in the same order as those floats.
+pub proof fn order_is_right(lower: Ratio, most: F64, least: F64, higher: Ratio) {
+  require lower.bottom > 0, higher.bottom > 0, is_at_least(most, lower), is_at_most(least, higher)
+
+  claim if most <= least { not lower.exceeds(higher) }
+  claim if most < least { higher.exceeds(lower) }
+
+  units_keep_order(0.0, 1.0)
+  prove units(0.0) == 0
+  if most <= least {
+    units_keep_order(most, least)
+    prove lower.top * units(1.0) * higher.bottom <= units(most) * lower.bottom * higher.bottom
+    prove units(least) * lower.bottom * higher.bottom <= higher.top * units(1.0) * lower.bottom
   }
 }

@@ -85,7 +85,8 @@ data Aim { by_position: Integer, by_angle: Integer, by_misalignment: Integer }
 
 // Returns a stable cavity's drift. The beam that repeats itself retraces its path, so it runs
 // parallel to the axis halfway through each end mirror's turn. This works back from the far one.
-pub fn drift(cavity: Cavity, setting: Setting) -> Fraction {
+// Returns none if there's no such beam, or more than one.
+pub fn drift(cavity: Cavity, setting: Setting) -> Fraction? {
   (zero, one) = (Integer.from_int(0), Integer.from_int(1))
   var aim = Aim { by_position: zero, by_angle: one, by_misalignment: zero }
   for at, element in reverse cavity.elements {
@@ -103,6 +104,7 @@ pub fn drift(cavity: Cavity, setting: Setting) -> Fraction {
     }
   }
 
+  if aim.by_position.is_zero() { return none }
   Fraction { top: aim.by_misalignment.abs(), bottom: aim.by_position.abs() }
 }
 
@@ -166,5 +168,9 @@ fn blend(low: Fraction, of_low: Int, high: Fraction, of_high: Int) -> Fraction {
     == width * of_high * low.bottom.value()
   prove high.top.value() * mean.bottom.value() - mean.top.value() * high.bottom.value()
     == width * of_low * high.bottom.value()
+  prove if width > 0 and of_low >= 0 and of_high >= 0 {
+    width * of_high * low.bottom.value() >= 0 and width * of_low * high.bottom.value() >= 0
+  }
+
   mean
 }

@@ -24,11 +24,14 @@ pub fn Fraction.is_proper(self) -> Bool {
 pub fn Fraction.to_float(self) -> F64? { @top.divide_to_float(@bottom) }
 
 pub spec fn exceeds(first: Fraction, second: Fraction) -> Bool {
-  first.top.value() * second.bottom.value() > second.top.value() * first.bottom.value()
+  first.ratio().exceeds(second.ratio())
 }
 
 // A fraction as claims see it.
 pub spec data Ratio { top: Int, bottom: Int }
+
+// Both bottoms have to be positive.
+pub spec fn Ratio.exceeds(self, other: Ratio) -> Bool { @top * other.bottom > other.top * @bottom }
 
 pub spec fn Fraction.ratio(self) -> Ratio { Ratio { top: @top.value(), bottom: @bottom.value() } }
 

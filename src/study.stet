@@ -2,7 +2,7 @@
 import ./cavity { Cavity }
 import ./estimate { Estimate, is_proper_is_right }
 import ./exact
-import ./fraction { Fraction }
+import ./fraction { Fraction, Ratio }
 import ./grid { Grid, Setting }
 import ./rules
 
@@ -15,8 +15,30 @@ pub type Outcome = stable(drift: Estimate) | unstable | overflowed
 
 pub fn Study.setting(self, number: Int) -> Setting { @grid.setting(number) }
 
+// Claims use this, since it can't panic. To a proof, it's also none if the call doesn't return.
+fn Study.find_setting(self, number: Int) -> Setting? {
+  if 0 <= number < @grid.samples { @setting(number) } else { none }
+}
+
 pub spec fn Study.is_stable(self, number: Int) -> Bool {
-  0 <= number < @grid.samples and rules.is_stable(@cavity, @setting(number))
+  0 <= number < @grid.samples
+    and @find_setting(number) is some(setting)
+    and rules.is_stable(@cavity, setting)
+}
+
+// It means nothing if the sample is unstable.
+pub spec fn Study.drift(self, number: Int) -> Ratio {
+  opaque
+
+  claim result.bottom > 0
+
+  if 0 <= number < @grid.samples
+      and @find_setting(number) is some(setting)
+      and exact.drift(@cavity, setting) is some(drift) {
+    drift.ratio()
+  } else {
+    Ratio { top: 0, bottom: 1 }
+  }
 }
 
 // This is all that the proofs suppose about rounding, and it's only tested. The sample's true
@@ -28,13 +50,17 @@ pub spec fn Study.bounds_hold(self, number: Int) -> Bool {
   trip = @cavity.round_trip(setting)
   trip.half_trace().holds(rules.half_trace(@cavity, setting))
     and (if @cavity.slopes(setting).is_stable() is some(answer) { answer == @is_stable(number) })
-    and (if @is_stable(number) { trip.drift().holds(@exact_drift(number).ratio()) })
+    and (if @is_stable(number) { trip.drift().holds(@drift(number)) })
+}
+
+pub spec fn Study.all_bounds_hold(self) -> Bool {
+  every number in 0..@grid.samples { @bounds_hold(number) }
 }
 
 pub fn Study.measure(self, number: Int) -> Outcome {
   spec rounded = @cavity.round_trip(@setting(number))
   claim if @bounds_hold(number) and result is :stable(drift) {
-    @is_stable(number) and drift.holds(@exact_drift(number).ratio())
+    @is_stable(number) and drift.holds(@drift(number))
   }
 
   claim if @bounds_hold(number) and result is :unstable { not @is_stable(number) }
@@ -56,7 +82,11 @@ pub fn Study.measure(self, number: Int) -> Outcome {
 }
 
 // The sample has to be stable.
-pub fn Study.exact_drift(self, number: Int) -> Fraction { exact.drift(@cavity, @setting(number)) }
+pub fn Study.exact_drift(self, number: Int) -> Fraction {
+  claim result.ratio() == @drift(number)
+
+  exact.drift(@cavity, @setting(number)) else panic("a stable cavity has one beam")
+}
 
 // Each way of telling is slower than the one before. Round numbers often put a cavity right on the
 // edge of stability, where only the last can tell.

@@ -3,6 +3,7 @@ import cores
 import random
 import tasks
 import ./grid { Count }
+import ./ranking { is_reached }
 import ./study { Study }
 import ./tally { Tally }
 
@@ -63,12 +64,12 @@ pub fn run(
 // samples often tie, and this saves settling the ties among those that can't be the worst. The
 // samples are drawn, since even spacing could meet the same step every time.
 fn scout(study: Study) -> F64 {
-  claim result == 0.0 or any number in 0..study.grid.samples {
-    study.measure(number) is :stable(estimate) and estimate.least() == result
-  }
+  claim if study.all_bounds_hold() { is_reached(study, result) }
 
-  var rng = random.new(0), bar = 0.0
+  var rng = random.new(0), bar = -F64.infinity()
   for _ in 0..min(study.grid.samples.isqrt(), max_scouted) {
+    invariant if study.all_bounds_hold() { is_reached(study, bar) }
+
     :stable(estimate) = study.measure(rng.below(study.grid.samples)) else continue
     if estimate.least() > bar { bar = estimate.least() }
   }

@@ -1,6 +1,7 @@
 // Totals for some of a sweep's samples.
-import ./estimate { Estimate }
+import ./estimate { Estimate, order_is_right }
 import ./fraction { Fraction, exceeds }
+import ./ranking { holding_off_chains, holds_off, is_reached, is_worst }
 import ./study { Study }
 
 // The drift is exact, since floats would let their rounding choose between samples that tie.
@@ -20,33 +21,45 @@ fn worse(take first: Worst?, take second: Worst?) -> Worst? {
   if second is some(rival) and rival.beats(held) { rival } else { held }
 }
 
-// `other` doesn't drift more than `worst`, and if it has a lower number, it drifts less.
-spec fn holds_off(worst: Worst, other: Worst) -> Bool {
-  not exceeds(other.drift, worst.drift)
-    and (other.number >= worst.number or exceeds(worst.drift, other.drift))
+// The rival doesn't drift more than this one, and if it has a lower number, it drifts less.
+spec fn Worst.holds_off(self, rival: Worst) -> Bool {
+  not exceeds(rival.drift, @drift) and (rival.number >= @number or exceeds(@drift, rival.drift))
 }
 
-proof fn holding_off_chains(first: Worst, second: Worst, third: Worst) {
-  claim if holds_off(first, second) and holds_off(second, third) { holds_off(first, third) }
-}
+spec fn Worst.is_exact(self, study: Study) -> Bool { @drift.ratio() == study.drift(@number) }
 
-fn worst_of(samples: [Worst]) -> Worst? {
-  claim (result is none) == samples.is_empty()
+// Works out each of these stable samples' drifts exactly.
+fn worst_of(study: Study, numbers: [Int]) -> Worst? {
+  claim (result is none) == numbers.is_empty()
   claim if result is some(worst) {
-    samples.has(worst) and every other in samples { holds_off(worst, other) }
+    numbers.has(worst.number)
+      and worst.is_exact(study)
+      and worst.drift == study.exact_drift(worst.number)
+      and every number in numbers { holds_off(study, worst.number, number) }
   }
 
-  var worst = try samples.first()
-  for at, rival in samples {
-    invariant samples.has(worst) and every other in samples[..at] { holds_off(worst, other) }
-
-    if rival.beats(worst) {
-      prove every other in samples[..at] { holds_off(rival, other) } by {
-        holding_off_chains(rival, worst, other)
-      }
-
-      worst = rival
+  var worst: Worst? = none
+  for at, number in numbers {
+    invariant (worst is none) == (at == 0)
+    invariant if worst is some(held) {
+      numbers.has(held.number)
+        and held.is_exact(study)
+        and held.drift == study.exact_drift(held.number)
+        and every other in numbers[..at] { holds_off(study, held.number, other) }
     }
+
+    rival = Worst { number, drift: study.exact_drift(number) }
+    prove rival.is_exact(study) and holds_off(study, number, number)
+    if worst is some(held) {
+      if not rival.beats(held) { continue }
+
+      prove holds_off(study, number, held.number)
+      prove every other in numbers[..at] { holds_off(study, number, other) } by {
+        holding_off_chains(study, number, held.number, other)
+      }
+    }
+
+    worst = rival
   }
 
   worst
@@ -59,6 +72,20 @@ data Candidate { number: Int, estimate: Estimate }
 fn Candidate.trails(self, other: Candidate) -> Bool {
   (most, least) = (@estimate.most(), other.estimate.least())
   most < least or (most == least and @number > other.number)
+}
+
+proof fn trailing_is_right(study: Study, behind: Candidate, ahead: Candidate) {
+  require behind.estimate.holds(study.drift(behind.number))
+  require ahead.estimate.holds(study.drift(ahead.number))
+
+  claim if behind.trails(ahead) { holds_off(study, ahead.number, behind.number) }
+
+  order_is_right(
+    study.drift(behind.number),
+    behind.estimate.most(),
+    ahead.estimate.least(),
+    study.drift(ahead.number),
+  )
 }
 
 fn stable_samples(study: Study, start: Int, end: Int) -> List<Candidate> {
@@ -120,6 +147,42 @@ fn contenders(candidates: [Candidate], bar: F64) -> List<Int> {
   numbers
 }
 
+fn worst_among(study: Study, candidates: [Candidate], bar: F64) -> Worst? {
+  spec estimates_hold = every candidate in candidates {
+    candidate.estimate.holds(study.drift(candidate.number))
+  }
+
+  claim (result is none) == candidates.is_empty()
+  claim if result is some(worst) {
+    worst.is_exact(study)
+      and worst.drift == study.exact_drift(worst.number)
+      and any candidate in candidates { candidate.number == worst.number }
+  }
+
+  claim if result is some(worst) and estimates_hold {
+    every candidate in candidates {
+      holds_off(study, worst.number, candidate.number) or candidate.estimate.most() < bar
+    }
+  }
+
+  numbers = contenders(candidates, bar)
+  worst = try worst_of(study, numbers)
+
+  // The worst holds off the leader, and so also the samples that were left out for trailing it.
+  prove every leader in candidates {
+    every other in candidates {
+      if estimates_hold and numbers.has(leader.number) and other.trails(leader) {
+        holds_off(study, worst.number, other.number)
+      }
+    }
+  } by {
+    trailing_is_right(study, other, leader)
+    holding_off_chains(study, worst.number, leader.number, other.number)
+  }
+
+  worst
+}
+
 pub type Tally {
   pub readonly finished: Int = 0,
   pub readonly stable: Int = 0,
@@ -138,7 +201,7 @@ pub data Overflow { number: Int }
 // Measures the samples from `start` up to, but not including, `end`. Those that surely drift less
 // than `bar` aren't compared exactly, so if they all do, the worst is the one that the floats
 // favor.
-pub fn Tally.of(study: Study, start: Int, end: Int, bar: F64 = 0.0) -> Tally {
+pub fn Tally.of(study: Study, start: Int, end: Int, bar: F64 = -F64.infinity()) -> Tally {
   require 0 <= start <= end <= study.grid.samples
 
   claim if fails {
@@ -146,42 +209,50 @@ pub fn Tally.of(study: Study, start: Int, end: Int, bar: F64 = 0.0) -> Tally {
   }
 
   claim if any number in start..end { study.measure(number) is :overflowed } { fails }
-  claim if succeeds { result.is_of(study, start, end, bar) }
-
-  candidates = stable_samples(study, start, end)
-  numbers = contenders(candidates, bar)
-  samples = numbers.map(number => Worst { number, drift: study.exact_drift(number) })
-  worst = worst_of(samples)
-
-  prove if worst is some(found) {
-    numbers.has(found.number) and found.drift == study.exact_drift(found.number)
-  }
-
-  prove if worst is some(found) {
-    start <= found.number < end and study.measure(found.number) is :stable(_)
-  }
-
-  prove if worst is some(found) {
-    every number in numbers {
-      holds_off(found, Worst { number, drift: study.exact_drift(number) })
-    }
-  }
-
-  // The worst holds off the leader, and so also the samples that were left out for trailing it.
-  prove every leader in candidates {
-    every other in candidates {
-      if worst is some(found)
-          and estimates_hold(study, start, end)
-          and numbers.has(leader.number)
-          and other.trails(leader)
-          and study.exact_drift(other.number) returns drift {
-        holds_off(found, Worst { number: other.number, drift })
+  claim if succeeds { result.is_as_measured(study, start, end) }
+  claim if succeeds and study.all_bounds_hold() and result.worst is some(worst) {
+    every number in start..end {
+      if study.measure(number) is :stable(estimate) and not (estimate.most() < bar) {
+        holds_off(study, worst.number, number)
       }
     }
+  }
+
+  claim if succeeds and (if study.all_bounds_hold() { is_reached(study, bar) }) {
+    result.is_of(study, start, end)
+  }
+
+  candidates = stable_samples(study, start, end)
+  worst = worst_among(study, candidates, bar)
+  prove if study.all_bounds_hold() {
+    every found in candidates {
+      study.is_stable(found.number) and found.estimate.holds(study.drift(found.number))
+    }
+  }
+
+  prove every number in start..end {
+    if study.all_bounds_hold() {
+      (study.measure(number) is :stable(_)) == study.is_stable(number)
+    }
+  }
+
+  prove if study.all_bounds_hold() { candidates.size == stable_count(study, start, end) } by {
+    count_same(
+      range_list(start, end),
+      number => study.measure(number) is :stable(_),
+      number => study.is_stable(number),
+    )
+  }
+
+  prove every candidate in candidates {
+    if study.all_bounds_hold() and is_reached(study, bar) and is_worst(study, candidate.number) {
+      worst is some(found) and found.number == candidate.number
+    }
   } by {
-    spec ahead = Worst { number: leader.number, drift: study.exact_drift(leader.number) }
-    spec behind = Worst { number: other.number, drift: study.exact_drift(other.number) }
-    if worst is some(held) { holding_off_chains(held, ahead, behind) }
+    ranking.worst_clears_bar(study, candidate.number, candidate.estimate, bar)
+    if worst is some(found) {
+      ranking.only_itself_holds_off_worst(study, candidate.number, found.number)
+    }
   }
 
   if worst is some(found) and found.drift.to_float() is none {
@@ -198,42 +269,37 @@ spec fn overflows(study: Study, number: Int) -> Bool {
     or (study.measure(number) is :stable(_) and study.exact_drift(number).to_float() is none)
 }
 
-// Each of these samples is counted once, and the worst is the first stable one that drifts most.
-spec fn Tally.is_of(self, study: Study, start: Int, end: Int, bar: F64) -> Bool {
+// Each of these samples is counted once, as it was measured. This holds whatever the bounds are.
+spec fn Tally.is_as_measured(self, study: Study, start: Int, end: Int) -> Bool {
   @finished == end - start
     and @stable == range_list(start, end).count(number => study.measure(number) is :stable(_))
-    and is_worst(@worst, study, start, end, bar)
-}
-
-spec fn is_worst(found: Worst?, study: Study, start: Int, end: Int, bar: F64) -> Bool {
-  worst = found else return every number in start..end { study.measure(number) is not :stable(_) }
-  start <= worst.number < end
-    and study.measure(worst.number) is :stable(_)
-    and worst.drift == study.exact_drift(worst.number)
-    and if estimates_hold(study, start, end) {
-      every number in start..end {
-        if study.measure(number) is :stable(estimate)
-            and estimate.most() >= bar
-            and study.exact_drift(number) returns drift {
-          holds_off(worst, Worst { number, drift })
-        }
-      }
+    and if @worst is some(worst) {
+      start <= worst.number < end
+        and study.measure(worst.number) is :stable(_)
+        and worst.is_exact(study)
     }
 }
 
-// Where two estimates don't overlap, the exact drifts are in the same order. This is only tested.
-spec fn estimates_hold(study: Study, start: Int, end: Int) -> Bool {
-  every first in start..end {
-    every second in start..end {
-      if study.measure(first) is :stable(low)
-          and study.measure(second) is :stable(high)
-          and study.exact_drift(first) returns lower
-          and study.exact_drift(second) returns higher {
-        (if low.most() <= high.least() { not exceeds(lower, higher) })
-          and (if low.most() < high.least() { exceeds(higher, lower) })
-      }
+// These are the true totals of the samples, and if the study's worst is among them, it's named.
+pub spec fn Tally.is_of(self, study: Study, start: Int, end: Int) -> Bool {
+  @finished == end - start
+    and if study.all_bounds_hold() {
+      @stable == stable_count(study, start, end)
+        and @names_a_stable_sample(study)
+        and every number in start..end { @names_if_worst(study, number) }
     }
-  }
+}
+
+pub spec fn stable_count(study: Study, start: Int, end: Int) -> Int {
+  range_list(start, end).count(number => study.is_stable(number))
+}
+
+pub spec fn Tally.names_a_stable_sample(self, study: Study) -> Bool {
+  if @worst is some(worst) { study.is_stable(worst.number) and worst.is_exact(study) }
+}
+
+pub spec fn Tally.names_if_worst(self, study: Study, number: Int) -> Bool {
+  if is_worst(study, number) { @worst is some(worst) and worst.number == number }
 }
 
 // Returns the totals for two separate groups of samples.
@@ -241,8 +307,8 @@ pub fn Tally.plus(self, other: Tally) -> Tally {
   claim result.stable == @stable + other.stable and result.unstable == @unstable + other.unstable
   claim identical(result.worst, @worst) or identical(result.worst, other.worst)
   claim if result.worst is some(worst) {
-    (if @worst is some(own) { holds_off(worst, own) })
-      and (if other.worst is some(theirs) { holds_off(worst, theirs) })
+    (if @worst is some(own) { worst.holds_off(own) })
+      and (if other.worst is some(theirs) { worst.holds_off(theirs) })
   }
 
   Tally {

@@ -1,0 +1,78 @@
+// Which of a study's samples is the worst, for claims. This is rule 4 in NOTES.md.
+import ./estimate { Estimate, is_at_most, order_is_right }
+import ./fraction { Ratio }
+import ./study { Study }
+
+// The sample is stable, no stable one drifts more, and no lower-numbered one drifts as much.
+pub spec fn is_worst(study: Study, number: Int) -> Bool {
+  opaque
+
+  claim if result { study.is_stable(number) }
+
+  study.is_stable(number) and every other in 0..study.grid.samples {
+    if study.is_stable(other) { holds_off(study, number, other) }
+  }
+}
+
+// `other` doesn't drift more than `number`, and if it comes earlier, it drifts less.
+pub spec fn holds_off(study: Study, number: Int, other: Int) -> Bool {
+  opaque
+
+  not study.drift(other).exceeds(study.drift(number))
+    and (other >= number or study.drift(number).exceeds(study.drift(other)))
+}
+
+pub proof fn holding_off_chains(study: Study, first: Int, second: Int, third: Int) {
+  claim if holds_off(study, first, second) and holds_off(study, second, third) {
+    holds_off(study, first, third)
+  }
+
+  order_chains(study.drift(first), study.drift(second), study.drift(third))
+}
+
+proof fn order_chains(first: Ratio, second: Ratio, third: Ratio) {
+  require first.bottom > 0, second.bottom > 0, third.bottom > 0
+
+  claim if not second.exceeds(first) and not third.exceeds(second) {
+    not third.exceeds(first)
+      and (if first.exceeds(second) or second.exceeds(third) { first.exceeds(third) })
+  }
+}
+
+// Of two different samples, exactly one holds the other off.
+proof fn one_holds_off(study: Study, first: Int, second: Int) {
+  claim holds_off(study, first, second) or holds_off(study, second, first)
+  claim if holds_off(study, first, second) and holds_off(study, second, first) { first == second }
+}
+
+pub proof fn only_itself_holds_off_worst(study: Study, number: Int, other: Int) {
+  claim if is_worst(study, number) and study.is_stable(other) and holds_off(study, other, number) {
+    other == number
+  }
+
+  one_holds_off(study, number, other)
+}
+
+// Some stable sample drifts at least this much, unless it's minus infinity.
+pub spec fn is_reached(study: Study, bar: F64) -> Bool {
+  bar == -F64.infinity() or any number in 0..study.grid.samples {
+    study.is_stable(number) and is_at_most(bar, study.drift(number))
+  }
+}
+
+// Such a bar never hides the worst sample.
+pub proof fn worst_clears_bar(study: Study, number: Int, estimate: Estimate, bar: F64) {
+  require is_reached(study, bar), estimate.holds(study.drift(number))
+
+  claim if estimate.most() < bar { not is_worst(study, number) }
+
+  prove every other in 0..study.grid.samples {
+    if estimate.most() < bar and is_at_most(bar, study.drift(other)) {
+      not holds_off(study, number, other)
+    }
+  } by {
+    order_is_right(study.drift(number), estimate.most(), bar, study.drift(other))
+  }
+
+  unfold is_worst(study, number)
+}
