@@ -1,5 +1,5 @@
 // A standing-wave cavity with its tolerances, and its round-trip matrix at any of their steps.
-import ./fraction { Numeral }
+import ./fraction { Numeral, PlainFloat }
 import ./grid { Setting }
 import ./optics { Matrix }
 import ./rounding { Product, Rounded }
@@ -32,7 +32,7 @@ pub data Element {
 pub type Cavity {
   pub readonly elements: List<Element>,
   pub readonly ranges: List<Range>,
-  turning: F64,
+  turning: PlainFloat,
 } where elements.size >= 2 and elements.all(element => element.is_within(ranges.size))
 
 fn Element.is_within(self, ranges: Size) -> Bool {

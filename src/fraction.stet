@@ -35,9 +35,12 @@ pub spec fn Ratio.exceeds(self, other: Ratio) -> Bool { @top * other.bottom > ot
 
 pub spec fn Fraction.ratio(self) -> Ratio { Ratio { top: @top.value(), bottom: @bottom.value() } }
 
+// Any float but NaN and -0, so that a proof can take two that are `==` to be the same.
+pub type PlainFloat = F64 where not it.is_nan() and it.bits() != u64(1 << 63)
+
 // A number from a cavity's file, as it's written and as the nearest float. Sweeps mostly read
 // the float, so the fraction is kept out of line.
-pub data Numeral { exact: Frozen<Fraction>, float: F64 }
+pub data Numeral { exact: Frozen<Fraction>, float: PlainFloat }
 
 pub fn Numeral.zero() -> Numeral {
   exact = Fraction { top: Integer.from_int(0), bottom: Integer.from_int(1) }
@@ -49,7 +52,7 @@ pub fn Numeral.parse(word: Str) -> Numeral? {
   float = try word.to_float()
 
   // A number that's too small for a float is 0, or 1e-999999999 would need a billion digits.
-  if float == 0.0 { return Numeral { ..Numeral.zero(), float } }
+  if float == 0.0 { return Numeral.zero() }
 
   written = try decimal.split(word)
   digits = try Integer.parse_decimal(written.digits(), system.no_limit)

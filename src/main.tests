@@ -161,6 +161,13 @@ test "a sample whose half-trace rounds to 1 has its exact drift" with scenarios 
   })
 }
 
+test "minus zero is zero" with scenarios {
+  with_tool(() => {
+    expect report_on("mirror flat; gap 50; mirror 200 tilt 1 offset -0.1..-0", "--grid 2")
+      .ends_with("  line 3  offset  0.000000  mm  step 2 of 2\n")
+  })
+}
+
 test "a cavity with no ranges has one sample" with scenarios {
   with_tool(() => {
     expect run_command("- --grid 9", input: "mirror flat\ngap 50\nmirror 200 tilt 1").stdout

@@ -76,3 +76,39 @@ pub proof fn worst_clears_bar(study: Study, number: Int, estimate: Estimate, bar
 
   unfold is_worst(study, number)
 }
+
+// If any sample is stable, one is the worst.
+pub proof fn some_sample_is_worst(study: Study, stable: Int) {
+  require study.is_stable(stable)
+
+  claim any number in 0..study.grid.samples { is_worst(study, number) }
+
+  found = leader(study, stable, study.grid.samples)
+  unfold is_worst(study, found)
+  prove is_worst(study, found)
+}
+
+// A stable sample that holds off all those below `end`, given any stable one to start from.
+spec fn leader(study: Study, start: Int, end: Int) -> Int {
+  require study.is_stable(start), 0 <= end <= study.grid.samples
+  decreases end
+
+  claim study.is_stable(result)
+  claim every other in 0..end {
+    if study.is_stable(other) { holds_off(study, result, other) }
+  }
+
+  if end == 0 { return start }
+  (held, rival) = (leader(study, start, end - 1), end - 1)
+  if not study.is_stable(rival) or holds_off(study, held, rival) { return held }
+
+  proof one_holds_off(study, held, rival)
+  proof one_holds_off(study, rival, rival)
+  prove every other in 0..rival {
+    if study.is_stable(other) { holds_off(study, rival, other) }
+  } by {
+    holding_off_chains(study, rival, held, other)
+  }
+
+  rival
+}

@@ -13,6 +13,22 @@ pub data Study { cavity: Cavity, grid: Grid } where grid.ranges == cavity.ranges
 // about it.
 pub type Outcome = stable(drift: Estimate) | unstable | overflowed
 
+pub fn Study.is_same(self, other: Study) -> Bool {
+  claim if result { identical(self, other) }
+
+  prove if self == other {
+    every at in 0..@cavity.elements.size {
+      identical(@cavity.elements[at], other.cavity.elements[at])
+    }
+  }
+
+  prove if self == other {
+    every at in 0..@cavity.ranges.size { identical(@cavity.ranges[at], other.cavity.ranges[at]) }
+  }
+
+  self == other
+}
+
 pub fn Study.setting(self, number: Int) -> Setting { @grid.setting(number) }
 
 // Claims use this, since it can't panic. To a proof, it's also none if the call doesn't return.

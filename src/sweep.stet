@@ -3,9 +3,10 @@ import cores
 import random
 import tasks
 import ./grid { Count }
-import ./ranking { is_reached }
+import ./ledger { Ledger, Part }
+import ./ranking { is_reached, is_worst }
 import ./study { Study }
-import ./tally { Tally }
+import ./tally { Tally, stable_count }
 
 pub type TaskCount = Int where 1 <= it <= 256  // This is the most that `cores.each` can start.
 
@@ -15,28 +16,7 @@ const usual_batch_size = 1024
 // About one sample in this many drifts more than all that were scouted.
 const max_scouted = 1024
 
-// The samples from `start` up to, but not including, `end`.
-data Batch { start: Int, end: Int }
-
-// What the tasks share. The samples below `dealt` have been given to a task.
-type Ledger { samples: Count, dealt: Int = 0, tally: Tally = Tally.new() }
-  claim 0 <= @dealt <= @samples
-
-locked port Shared = Ledger { deal, add, totals }
-
-fn Ledger.deal(edit self, size: Count) -> Batch? {
-  claim (result is none) == (old @dealt == @samples)
-  claim if result is some(batch) { old @dealt == batch.start < batch.end == @dealt }
-
-  if @dealt == @samples { return none }
-  start = @dealt
-  @dealt += min(size, @samples - start)
-  Batch { start, end: @dealt }
-}
-
-fn Ledger.add(edit self, done: Tally) { @tally = @tally.plus(done) }
-
-fn Ledger.totals(self) -> Tally { @tally }
+locked port Shared = Ledger { deal, add, totals, close }
 
 // The sweep was canceled before all of its samples were finished.
 pub data Interrupted {}
@@ -49,15 +29,28 @@ pub fn run(
   interval: Duration,
   show: concurrent fn(Tally),
 ) -> Tally {
-  bar = scout(study)
-  with Shared = Ledger { samples: study.grid.samples } {
+  claim if succeeds { result.finished == study.grid.samples }
+  claim if succeeds and study.all_bounds_hold() {
+    result.stable == stable_count(study, 0, study.grid.samples)
+      and if result.worst is some(worst) { is_worst(study, worst.number) and worst.is_exact(study) }
+  }
+
+  (frozen, bar) = (Frozen.of(study), scout(study))
+  whole = with Shared = Ledger(frozen) {
     tasks.cancel_when(
-      () => cores.each(task_count, _ => work(study, usual_batch_size, bar)),
+      () => cores.each(task_count, _ => work(frozen, usual_batch_size, bar)),
       () => watch(interval, show),
     )
 
-    Shared.totals()
+    Shared.close()
   }
+
+  totals = whole.totals_of(study)
+  proof if study.all_bounds_hold() and totals.worst is some(worst) {
+    ranking.some_sample_is_worst(study, worst.number)
+  }
+
+  totals
 }
 
 // Returns a drift that the sweep's worst is sure to reach, from a few of its samples. Neighboring
@@ -82,13 +75,15 @@ fn watch(interval: Duration, show: fn(Tally)) {
   while tasks.sleep(interval) is :woke { show(Shared.totals()) }
 }
 
-fn work(study: Study, batch_size: Count, bar: F64) {
+fn work(study: Frozen<Study>, batch_size: Count, bar: F64) {
+  proved require if study.value.all_bounds_hold() { is_reached(study.value, bar) }
+
   var next = Shared.deal(batch_size)
   while next is some(batch) {
     // The task that shows the totals shares a core with one of these, and runs here.
     if not tasks.yield_now() { fail Interrupted {} }
 
-    done = Tally.of(study, batch.start, batch.end, bar)
+    done = Part.measure(study, batch, bar)
     next = atomic Shared {
       Shared.add(done)
       Shared.deal(batch_size)

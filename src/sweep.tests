@@ -20,11 +20,11 @@ fn totals_agree(study: Study) -> Bool {
 test "the totals agree at every step, in whatever order the tasks run" {
   study = whole_study(cavity, 4)
   batch_size = each(1, 3, 100)
-  with Shared = Ledger { samples: study.grid.samples } {
+  with Shared = Ledger(Frozen.of(study)) {
     always(
       () => totals_agree(study),
       () => {
-        simulate(() => cores.each(3, _ => work(study, batch_size, scout(study))))
+        simulate(() => cores.each(3, _ => work(Frozen.of(study), batch_size, scout(study))))
       },
     )
 
@@ -41,8 +41,8 @@ test "a sweep of any cavity agrees with exact fractions" (_run: u32) {
   lines = draw_cavity()
   study = draw_study(lines)
   batch_size = sim.one_of([1, 4, 100])
-  totals = with Shared = Ledger { samples: study.grid.samples } {
-    cores.each(3, _ => work(study, batch_size, scout(study)))
+  totals = with Shared = Ledger(Frozen.of(study)) {
+    cores.each(3, _ => work(Frozen.of(study), batch_size, scout(study)))
     Shared.totals()
   }
 
@@ -68,23 +68,18 @@ fn Display.all(self) -> List<Tally> { @totals }
 test "running totals are shown at the start and after each interval" with Screen = Display {} {
   sim.set_max_delay(0ms)
   study = whole_study(cavity, 2)
-  with Shared = Ledger { samples: 4 } {
+  with Shared = Ledger(Frozen.of(study)) {
     tasks.cancel_when(
-      () => for number in 0..3 {
+      () => for _ in 0..3 {
         _ = tasks.sleep(700ms)
-        Shared.add(Tally.of(study, number, number + 1))
+        batch = Shared.deal(1) else panic("there are four")
+        Shared.add(Part.measure(Frozen.of(study), batch, scout(study)))
       },
       () => watch(400ms, totals => Screen.note(totals)),
     )
   }
 
   expect Screen.all() == [0, 0, 1, 1, 2, 2].map(end => Tally.of(study, 0, end))
-}
-
-test "the last batch of the longest sweep ends at its last sample" {
-  var ledger = Ledger { samples: Int.max_value(), dealt: Int.max_value() - 5 }
-  expect ledger.deal(1024) == Batch { start: Int.max_value() - 5, end: Int.max_value() }
-  expect ledger.deal(1024) is none
 }
 
 test "a sample that overflows fails the sweep" {

@@ -26,7 +26,7 @@ spec fn Worst.holds_off(self, rival: Worst) -> Bool {
   not exceeds(rival.drift, @drift) and (rival.number >= @number or exceeds(@drift, rival.drift))
 }
 
-spec fn Worst.is_exact(self, study: Study) -> Bool { @drift.ratio() == study.drift(@number) }
+pub spec fn Worst.is_exact(self, study: Study) -> Bool { @drift.ratio() == study.drift(@number) }
 
 // Works out each of these stable samples' drifts exactly.
 fn worst_of(study: Study, numbers: [Int]) -> Worst? {
@@ -305,11 +305,7 @@ pub spec fn Tally.names_if_worst(self, study: Study, number: Int) -> Bool {
 // Returns the totals for two separate groups of samples.
 pub fn Tally.plus(self, other: Tally) -> Tally {
   claim result.stable == @stable + other.stable and result.unstable == @unstable + other.unstable
-  claim identical(result.worst, @worst) or identical(result.worst, other.worst)
-  claim if result.worst is some(worst) {
-    (if @worst is some(own) { worst.holds_off(own) })
-      and (if other.worst is some(theirs) { worst.holds_off(theirs) })
-  }
+  claim result.has_worst_of(self, other)
 
   Tally {
     finished: @finished + other.finished,
@@ -317,4 +313,38 @@ pub fn Tally.plus(self, other: Tally) -> Tally {
     unstable: @unstable + other.unstable,
     worst: worse(copy @worst, other.worst),
   }
+}
+
+// Its worst is one of the two, and holds off both.
+pub spec fn Tally.has_worst_of(self, first: Tally, second: Tally) -> Bool {
+  (identical(@worst, first.worst) or identical(@worst, second.worst))
+    and (if first.worst is some(rival) { @worst is some(worst) and worst.holds_off(rival) })
+    and (if second.worst is some(rival) { @worst is some(worst) and worst.holds_off(rival) })
+}
+
+pub proof fn adding_keeps_worst(
+  study: Study,
+  number: Int,
+  first: Tally,
+  second: Tally,
+  sum: Tally,
+) {
+  require sum.has_worst_of(first, second)
+  require first.names_a_stable_sample(study), second.names_a_stable_sample(study)
+
+  claim if first.names_if_worst(study, number) or second.names_if_worst(study, number) {
+    sum.names_if_worst(study, number)
+  }
+
+  if sum.worst is some(worst) {
+    unfold holds_off(study, worst.number, number)
+    ranking.only_itself_holds_off_worst(study, number, worst.number)
+  }
+}
+
+pub proof fn stable_counts_add(study: Study, middle: Int, end: Int) {
+  require 0 <= middle <= end
+
+  claim stable_count(study, 0, end)
+    == stable_count(study, 0, middle) + stable_count(study, middle, end)
 }

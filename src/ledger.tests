@@ -1,0 +1,56 @@
+import sim
+import tasks
+import ./grid { Grid }
+import ./helpers { whole_study }
+
+// Its worst drift is a tie between samples 0, 1, 6 and 7.
+fn nine_samples(radius: Int = 128) -> Frozen<Study> {
+  Frozen.of(whole_study("mirror flat; gap 64..160; mirror {radius} offset -2..2", 3))
+}
+
+fn part(study: Frozen<Study>, start: Int, end: Int) -> Part {
+  Part.measure(study, Batch { start, end }, bar: -F64.infinity())
+}
+
+// Returns a ledger that has dealt 0..3, 3..6 and 6..9.
+fn all_dealt(study: Frozen<Study>) -> Ledger {
+  var ledger = Ledger(study)
+  while ledger.deal(3) is not none {}
+  ledger
+}
+
+test "batches can be handed in in any order" {
+  study = nine_samples()
+  var ledger = all_dealt(study)
+  for start in each([0, 3, 6], [6, 3, 0], [3, 6, 0]) { ledger.add(part(study, start, start + 3)) }
+  expect ledger.close().totals_of(study.value) == Tally.of(study.value, 0, 9)
+}
+
+type Slip = handed_in_twice | never_dealt | other_study | left_out | stopped_early
+
+fn make(slip: Slip) {
+  study = nine_samples()
+  var ledger = all_dealt(study)
+  ledger.add(part(study, 0, 3))
+  match slip {
+    :handed_in_twice => ledger.add(part(study, 0, 3))
+    :never_dealt => ledger.add(part(study, 3, 9))
+    :other_study => ledger.add(part(nine_samples(radius: 129), 3, 6))
+    :left_out => _ = ledger.close()
+    :stopped_early => _ = Ledger(study).close().totals_of(study.value)
+  }
+}
+
+test "a slip in the tasks' work stops the sweep" {
+  slip = each(Slip.all)
+  sim.allow_panics(1)
+  expect tasks.isolated(() => make(slip)) fails tasks.StopReport { .. }
+}
+
+test "the last batch of the longest sweep ends at its last sample" {
+  study = Study { cavity: nine_samples().cavity, grid: Grid.drawn(3, 2, samples: Int.max_value()) }
+  var ledger = Ledger(Frozen.of(study))
+  _ = ledger.deal(Int.max_value() - 5)
+  expect ledger.deal(1024) == Batch { start: Int.max_value() - 5, end: Int.max_value() }
+  expect ledger.deal(1024) is none
+}
