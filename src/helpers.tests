@@ -63,3 +63,43 @@ pub fn draw_study(lines: Str) -> Study {
   if whole.grid.samples <= 30 { return whole }
   Study { cavity: whole.cavity, grid: Grid.drawn(whole.grid.size, whole.grid.ranges, samples: 30) }
 }
+
+// Draws a positive decimal of up to 20 digits, within `spread` powers of ten of 10^`scale`.
+fn draw_size(scale: Int, spread: Int) -> Text {
+  digits = sim.one_of(["", "5", "{Sim.below(1000)}", "{Sim.below(1 << 62)}"])
+  "{1 + Sim.below(9)}.{digits}e{scale - spread + Sim.below(2 * spread + 1)}"
+}
+
+fn draw_signed(scale: Int, spread: Int) -> Text {
+  "{sim.one_of(["", "", "-"])}{draw_size(scale, spread)}"
+}
+
+// Draws a cavity whose numbers may be far apart in size, or near the ends of the floats' range. Its
+// one range is a gap's length.
+pub fn draw_extreme_cavity() -> Text {
+  scale = sim.one_of([2, 2, 2, -20, 20, -95, 95, -295, 295])
+  spread = sim.one_of([0, 1, 1, 3, 9])
+  (tilt_scale, offset_scale) = (sim.one_of([0, 0, -110, -315]), sim.one_of([0, scale, -315]))
+  gap_count = sim.one_of([1, 2, 2, 3, 3, 5, 9])
+  swept = Sim.below(gap_count)
+  var lines = List<Text>()
+  for at in 0..=gap_count {
+    size = draw_signed(scale, spread)
+    optic = if 0 < at < gap_count and Sim.below(3) > 0 {
+      "lens {size}"
+    } else {
+      "mirror {sim.one_of([size, size, "flat"])}"
+    }
+
+    tilt = sim.one_of(["0", draw_signed(tilt_scale, 2)])
+    offset = sim.one_of(["0", draw_signed(offset_scale, 2)])
+    lines.push("{optic} tilt {tilt} offset {offset}")
+    if at == swept {
+      lines.push("gap 0..{draw_size(scale + spread + Sim.below(2), 0)}")
+    } else if at < gap_count {
+      lines.push("gap {draw_size(scale, spread)}")
+    }
+  }
+
+  lines.join("; ")
+}

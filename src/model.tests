@@ -100,13 +100,27 @@ fn drift_of(parts: [Part]) -> Ratio? {
 // `worst` is a sample's number, and its drift as the nearest float.
 pub data Expected { stable: Int, worst: (Int, F64?)? }
 
+fn sample_drift(lines: Str, grid: Grid, number: Int) -> Ratio? {
+  var steps = grid.steps(number), parts = List<Part>()
+  for line in lines.split(';') { parts.push(read_part(line, edit steps, grid.size)) }
+  drift_of(parts)
+}
+
+pub fn lowest_terms(top: Integer, bottom: Integer) -> (Integer, Integer) {
+  reduced = ratio(top, bottom)
+  (reduced.top, reduced.bottom)
+}
+
+// Returns one sample's drift in lowest terms, or none if it's unstable.
+pub fn exact_drift(lines: Str, grid: Grid, number: Int) -> (Integer, Integer)? {
+  sample_drift(lines, grid, number).map(found => (found.top, found.bottom))
+}
+
 // Takes a cavity's file with semicolons between its lines.
 pub fn sweep(lines: Str, grid: Grid) -> Expected {
   var stable = 0, worst: (Int, Ratio)? = none
   for number in 0..grid.samples {
-    var steps = grid.steps(number), parts = List<Part>()
-    for line in lines.split(';') { parts.push(read_part(line, edit steps, grid.size)) }
-    drift = drift_of(parts) else continue
+    drift = sample_drift(lines, grid, number) else continue
     stable += 1
     if worst is some((_, held)) and drift.minus(held).top.sign() <= 0 { continue }
     worst = (number, drift)

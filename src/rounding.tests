@@ -1,5 +1,10 @@
+import big { Integer }
+import sim
 import ./exact
-import ./helpers { draw_cavity, draw_study, whole_study }
+import ./fraction { Fraction }
+import ./helpers { draw_cavity, draw_extreme_cavity, draw_study, whole_study }
+import ./model
+import ./study { Study }
 
 test "the true half-trace is within the bound" (_run: u32) {
   study = draw_study(draw_cavity())
@@ -23,6 +28,55 @@ test "the true drift is within the bound" (_run: u32) {
 test "what the proofs suppose about rounding is true" (_run: u32) {
   study = draw_study(draw_cavity())
   claim every number in 0..study.grid.samples { study.bounds_hold(number) }
+}
+
+fn is_above(study: Study, number: Int, level: Int) -> Bool {
+  exact.half_trace(study.cavity, study.setting(number))
+    .is_above(Fraction { top: Integer.from_int(level), bottom: Integer.from_int(1) })
+}
+
+// Looks for a sample after which the half-trace crosses `level`, in a study that has one range.
+fn find_crossing(study: Study, level: Int) -> Int? {
+  at_first = is_above(study, 0, level)
+  tried = List.filled_by(62, halvings => (study.grid.samples - 1) >> halvings)
+  var low = 0, high = try tried.first_where(number => is_above(study, number, level) != at_first)
+  while high - low > 1 {
+    middle = low + (high - low) / 2
+    if is_above(study, middle, level) == at_first { low = middle } else { high = middle }
+  }
+
+  low
+}
+
+// The steps are finer than floats, and the samples close in on an edge of stability, or on the
+// middle of a stable stretch, however narrow that is.
+fn hard_samples(study: Study) -> List<Int> {
+  center = find_crossing(study, sim.one_of([-1, 0, 1])) else Sim.below(study.grid.samples)
+  distances = [0, 1, 1 << Sim.below(12), 1 << Sim.below(30), 1 << Sim.below(62)]
+  distances
+    .flat_map(distance => [center - distance, center + 1 + distance])
+    .filter(number => 0 <= number < study.grid.samples)
+}
+
+test "the bounds hold in extreme cavities, and close to the edge" (_run: u32) {
+  study = whole_study(draw_extreme_cavity(), (1 << 62) - 1)
+  numbers = hard_samples(study).filter(number => study.measure(number) is not :overflowed)
+  claim every number in numbers { study.bounds_hold(number) }
+}
+
+test "extreme cavities get the model's verdicts and drifts" (_run: u32) {
+  lines = draw_extreme_cavity()
+  study = whole_study(lines, (1 << 62) - 1)
+  for number in hard_samples(study) {
+    drift = match study.measure(number) {
+      :stable(_) => some(study.exact_drift(number))
+      :unstable => none
+      :overflowed => continue
+    }
+
+    expect (lines, number, drift.map(found => model.lowest_terms(found.top, found.bottom)))
+      == (lines, number, model.exact_drift(lines, study.grid, number))
+  }
 }
 
 // A loose bound would be right, but would send every sample to the slow exact arithmetic.
