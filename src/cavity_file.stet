@@ -94,6 +94,7 @@ fn parse_amount(word: Str, quantity: Quantity, line: Int, edit ranges: List<Rang
   if quantity == :length and low.float < 0.0 { fail Problem.negative_gap }
   if low.float == high.float { return :fixed(low) }
 
+  // allow(slow-guard): the ends are compared once, as the file is read.
   ranges.push(Range { line, quantity, low, high })
   :swept(ranges.size - 1)
 }

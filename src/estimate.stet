@@ -57,8 +57,6 @@ proof fn more_bits_are_more_units(fewer: Int, more: Int) {
   require 0 <= fewer < more
 
   claim 0 <= units_of_bits(fewer) < units_of_bits(more)
-
-  cases fewer / (1 << 52) == more / (1 << 52), fewer < (1 << 52)
 }
 
 proof fn units_keep_order(low: F64, high: F64) {
@@ -70,10 +68,6 @@ proof fn units_keep_order(low: F64, high: F64) {
   (first, second) = (Int(low.bits() % (1 << 63)), Int(high.bits() % (1 << 63)))
   if first < second { more_bits_are_more_units(first, second) }
   if second < first { more_bits_are_more_units(second, first) }
-  if first > 0 { more_bits_are_more_units(0, first) }
-  if second > 0 { more_bits_are_more_units(0, second) }
-  unfold units(low)
-  unfold units(high)
 }
 
 // Returns whether the true number is strictly between -1 and 1, or none if the estimate can't tell.
@@ -89,8 +83,8 @@ pub proof fn is_proper_is_right(estimate: Estimate, truth: Ratio) {
     answer == (-truth.bottom < truth.top < truth.bottom)
   }
 
-  units_keep_order(-1.0, 1.0)
   prove units(-1.0) == -units(1.0)
+
   if estimate.least().is_finite() {
     units_keep_order(-1.0, estimate.least())
     units_keep_order(1.0, estimate.least())
@@ -110,10 +104,5 @@ pub proof fn order_is_right(lower: Ratio, most: F64, least: F64, higher: Ratio) 
   claim if most < least { higher.exceeds(lower) }
 
   units_keep_order(0.0, 1.0)
-  prove units(0.0) == 0
-  if most <= least {
-    units_keep_order(most, least)
-    prove lower.top * units(1.0) * higher.bottom <= units(most) * lower.bottom * higher.bottom
-    prove units(least) * lower.bottom * higher.bottom <= higher.top * units(1.0) * lower.bottom
-  }
+  if most <= least { units_keep_order(most, least) }
 }

@@ -37,9 +37,6 @@ fn round_trip(cavity: Cavity, setting: Setting) -> Scaled {
     invariant trip.transfer() == rules.product(path[..passed], cavity, setting)
 
     at = if passed < last { passed + 1 } else { 2 * last - passed - 1 }
-    prove identical(path[passed], optics[at])
-    prove matrices[at].transfer() == rules.transfer(path[passed], cavity, setting)
-    prove identical(path[..passed + 1][..passed], path[..passed])
     trip = trip.then(matrices[at])
   }
 
@@ -158,19 +155,14 @@ fn blend(low: Fraction, of_low: Int, high: Fraction, of_high: Int) -> Fraction {
     not exceeds(low, result) and not exceeds(result, high)
   }
 
+  // Multiplied out, the mean's distances from the two ends are these multiples of the width.
   spec width = high.top.value() * low.bottom.value() - low.top.value() * high.bottom.value()
-  mean = Fraction {
-    top: low.top.mul(high.bottom).mul_int(of_low).add(high.top.mul(low.bottom).mul_int(of_high)),
-    bottom: low.bottom.mul(high.bottom).mul_int(of_low + of_high),
-  }
-
-  prove mean.top.value() * low.bottom.value() - low.top.value() * mean.bottom.value()
-    == width * of_high * low.bottom.value()
-  prove high.top.value() * mean.bottom.value() - mean.top.value() * high.bottom.value()
-    == width * of_low * high.bottom.value()
   prove if width > 0 and of_low >= 0 and of_high >= 0 {
     width * of_high * low.bottom.value() >= 0 and width * of_low * high.bottom.value() >= 0
   }
 
-  mean
+  Fraction {
+    top: low.top.mul(high.bottom).mul_int(of_low).add(high.top.mul(low.bottom).mul_int(of_high)),
+    bottom: low.bottom.mul(high.bottom).mul_int(of_low + of_high),
+  }
 }

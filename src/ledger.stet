@@ -59,7 +59,6 @@ pub fn Ledger.deal(edit self, size: Count) -> Batch? {
 
   if @dealt == @study.grid.samples { return none }
   batch = Batch { start: @dealt, end: @dealt + min(size, @study.grid.samples - @dealt) }
-  proof tally.stable_counts_add(@study.value, batch.start, batch.end)
   @dealt = batch.end
   @out.push(batch)
   batch

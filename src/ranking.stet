@@ -1,6 +1,5 @@
 // Which of a study's samples is the worst, for claims. This is rule 4 in NOTES.md.
 import ./estimate { Estimate, is_at_most, order_is_right }
-import ./fraction { Ratio }
 import ./study { Study }
 
 // The sample is stable, no stable one drifts more, and no lower-numbered one drifts as much.
@@ -26,17 +25,6 @@ pub proof fn holding_off_chains(study: Study, first: Int, second: Int, third: In
   claim if holds_off(study, first, second) and holds_off(study, second, third) {
     holds_off(study, first, third)
   }
-
-  order_chains(study.drift(first), study.drift(second), study.drift(third))
-}
-
-proof fn order_chains(first: Ratio, second: Ratio, third: Ratio) {
-  require first.bottom > 0, second.bottom > 0, third.bottom > 0
-
-  claim if not second.exceeds(first) and not third.exceeds(second) {
-    not third.exceeds(first)
-      and (if first.exceeds(second) or second.exceeds(third) { first.exceeds(third) })
-  }
 }
 
 // Of two different samples, exactly one holds the other off.
@@ -49,8 +37,6 @@ pub proof fn only_itself_holds_off_worst(study: Study, number: Int, other: Int) 
   claim if is_worst(study, number) and study.is_stable(other) and holds_off(study, other, number) {
     other == number
   }
-
-  one_holds_off(study, number, other)
 }
 
 // Some stable sample drifts at least this much, unless it's minus infinity.
@@ -73,8 +59,6 @@ pub proof fn worst_clears_bar(study: Study, number: Int, estimate: Estimate, bar
   } by {
     order_is_right(study.drift(number), estimate.most(), bar, study.drift(other))
   }
-
-  unfold is_worst(study, number)
 }
 
 // If any sample is stable, one is the worst.

@@ -16,16 +16,6 @@ pub type Outcome = stable(drift: Estimate) | unstable | overflowed
 pub fn Study.is_same(self, other: Study) -> Bool {
   claim if result { identical(self, other) }
 
-  prove if self == other {
-    every at in 0..@cavity.elements.size {
-      identical(@cavity.elements[at], other.cavity.elements[at])
-    }
-  }
-
-  prove if self == other {
-    every at in 0..@cavity.ranges.size { identical(@cavity.ranges[at], other.cavity.ranges[at]) }
-  }
-
   self == other
 }
 

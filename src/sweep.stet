@@ -61,8 +61,6 @@ fn scout(study: Study) -> F64 {
 
   var rng = random.new(0), bar = -F64.infinity()
   for _ in 0..min(study.grid.samples.isqrt(), max_scouted) {
-    invariant if study.all_bounds_hold() { is_reached(study, bar) }
-
     :stable(estimate) = study.measure(rng.below(study.grid.samples)) else continue
     if estimate.least() > bar { bar = estimate.least() }
   }

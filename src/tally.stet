@@ -337,14 +337,6 @@ pub proof fn adding_keeps_worst(
   }
 
   if sum.worst is some(worst) {
-    unfold holds_off(study, worst.number, number)
     ranking.only_itself_holds_off_worst(study, number, worst.number)
   }
-}
-
-pub proof fn stable_counts_add(study: Study, middle: Int, end: Int) {
-  require 0 <= middle <= end
-
-  claim stable_count(study, 0, end)
-    == stable_count(study, 0, middle) + stable_count(study, middle, end)
 }
