@@ -44,7 +44,11 @@ pub fn Grid.steps(self, number: Int) -> List<Int> {
 pub type Setting { pub readonly steps: List<Int>, pub readonly size: Count }
   claim every step in @steps { 0 <= step < @size }
 
-pub fn Grid.setting(self, number: Int) -> Setting { Setting { steps: @steps(number), size: @size } }
+pub fn Grid.setting(self, number: Int) -> Setting {
+  claim result.steps == @steps(number) and result.size == @size
+
+  Setting { steps: @steps(number), size: @size }
+}
 
 // Returns how much the low and the high end weigh at one range's step. The steps are evenly spaced
 // and include both ends, except that a single step is in the middle.

@@ -65,6 +65,8 @@ pub fn Ledger.deal(edit self, size: Count) -> Batch? {
 }
 
 pub fn Ledger.add(edit self, done: Part) {
+  claim @tally.has_worst_of(old @tally, done.tally)
+
   if not done.study.value.is_same(@study.value) { panic("the batch is of another study") }
   at = @out.find(done.batch) else panic("a batch is handed in once, after it's dealt")
   sum = @tally.plus(done.tally)

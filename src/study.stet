@@ -23,7 +23,7 @@ pub fn Study.setting(self, number: Int) -> Setting { @grid.setting(number) }
 
 // Claims use this, since it can't panic. To a proof, it's also none if the call doesn't return.
 fn Study.find_setting(self, number: Int) -> Setting? {
-  if 0 <= number < @grid.samples { @setting(number) } else { none }
+  if 0 <= number < @grid.samples { @grid.setting(number) } else { none }
 }
 
 pub spec fn Study.is_stable(self, number: Int) -> Bool {
