@@ -56,26 +56,39 @@ It needs `--grid`, `--samples` or both. It exits with 0 after a sweep, even if n
 with 1 if the numbers overflow, 2 for bad input, and 3 if the report couldn't be written.
 
 ## What's proved, and what's tested
-Proved, for calls that return:
-- Given a sample's half-trace, it's stable exactly when that's strictly between -1 and 1, unless its
-  numbers overflow.
+The proofs start from the cavity as it was read, and end at the totals that the report is worded from.
+They cover the calls that return.
+
+Proved outright:
 - A sample has one step for each range, and that step is on the grid. Without `--samples`, there are
   as many samples as combinations, and no two have the same steps.
+- A range's exact values are evenly spaced, and none is outside it. Nor is the float that stands for
+  one, though the report then rounds that to six decimals.
+- A half-trace that's worked out exactly is that of the round trip's matrices.
 - In all totals, running or final, stable plus unstable equals finished, and there's a worst drift
-  exactly when some sample is stable.
-- A batch of samples counts each one once, and its worst drift is the exact drift of one of its stable
-  samples. If the bounds on the floats' rounding are right, no other drifts more, and no lower-numbered
-  one drifts as much. That leaves out samples that the bounds put below one of the few that are tried
-  before the sweep, since those can't be the sweep's worst.
-- Adding two totals adds their counts, and keeps the larger exact drift, or in a tie, the
-  lower-numbered sample.
+  exactly when some sample is stable. It's the exact drift of a sample that was counted as stable.
+- A finished sweep has counted as many samples as there are.
+
+Proved if the bounds on the floats' rounding are right:
+- A sample is stable exactly when its exact half-trace is strictly between -1 and 1, unless its floats
+  overflow, which leaves it with no verdict.
+- A finished sweep's stable count is that of all its samples. The reported sample is stable, no stable
+  one drifts more, and no lower-numbered one drifts as much. That holds for any number of tasks, in
+  any order.
+
+Checked as the sweep runs: that the tasks hand in every batch, and none twice. Otherwise the program
+stops with no report. The proofs about a finished sweep rest on this check.
 
 Only tested:
-- The matrices, half-traces and drifts, against a ray that's followed through each element, and the
-  textbook geometry of two mirrors. So are the values of the steps, and cavities on the edge of stability.
-- The bounds on rounding, against exact half-traces and drifts.
-- A whole sweep's stable count, worst sample and exact drift, against a model in exact fractions, on
-  drawn cavities that are full of ties.
-- That the tasks hand in every batch once, and so get one task's result. That's tried in simulated
-  task orders, with the totals checked at every step, and on real threads.
+- The bounds on rounding, which `Study.bounds_hold` in src/study.stet states. A sample's exact
+  half-trace and drift are within the bounds on their floats, and the floats' second look at a very
+  unstable cavity gives the right verdict or none. A test checks that statement on drawn cavities,
+  with numbers from all over the floats' range, and on samples that close in on the edge of
+  stability.
+- That the exact drift is where the beam settles. It's compared with a model that follows rays in
+  exact fractions, and so are whole sweeps of drawn cavities that are full of ties. The floats'
+  matrices are compared with a ray that's followed through each element, and with the textbook
+  geometry of two mirrors.
+- That a sweep finishes, and shows its running totals on time. That's tried in simulated task orders,
+  with the totals checked at every step, and on real threads.
 - Reading the file and the options, the spread of random samples, and the wording of the output.
