@@ -70,23 +70,26 @@ fn Amount.largest(self, ranges: [Range]) -> F64 {
 }
 
 // Returns the amount in its quantity's unit.
-pub fn Cavity.value(self, amount: Amount, setting: Setting) -> F64 {
-  claim if amount is :swept(range) {
-    @ranges[range].low.float <= result <= @ranges[range].high.float
-  }
-
+fn Cavity.value(self, amount: Amount, setting: Setting) -> F64 {
   match amount {
     :fixed(value) => value.float
     :swept(range) => {
       (of_low, of_high) = setting.weights(range)
       whole = F64(of_low + of_high)
       (low, high) = (@ranges[range].low.float, @ranges[range].high.float)
-      value = low * (F64(of_low) / whole) + high * (F64(of_high) / whole)
-
-      // Rounding can carry a step of a narrow range just past an end.
-      if value > high { high } else if value > low { value } else { low }
+      low * (F64(of_low) / whole) + high * (F64(of_high) / whole)
     }
   }
+}
+
+// Returns a range's value for the report. Rounding can carry a step of a narrow range just past an
+// end. The sweep's bounds allow for that, so it doesn't spend time on this test.
+pub fn Cavity.shown_value(self, range: Size, setting: Setting) -> F64 {
+  claim @ranges[range].low.float <= result <= @ranges[range].high.float
+
+  (low, high) = (@ranges[range].low.float, @ranges[range].high.float)
+  value = @value(:swept(range), setting)
+  if value > high { high } else if value > low { value } else { low }
 }
 
 inline fn Cavity.matrix(self, element: Element, setting: Setting) -> Matrix {

@@ -20,7 +20,7 @@ fn fixed(amount: Amount) -> F64 {
 
 fn tilts(range: Str, size: Int) -> List<F64> {
   study = whole_study("mirror flat tilt {range}; mirror flat", size)
-  List.filled_by(size, step => study.cavity.value(:swept(0), study.setting(step)))
+  List.filled_by(size, step => study.cavity.shown_value(0, study.setting(step)))
 }
 
 test "a range's steps are evenly spaced, and a single step is in the middle" {

@@ -102,7 +102,11 @@ pub fn drift(cavity: Cavity, setting: Setting) -> Fraction? {
   }
 
   if aim.by_position.is_zero() { return none }
-  Fraction { top: aim.by_misalignment.abs(), bottom: aim.by_position.abs() }
+  Aim { by_position, by_misalignment, .. } = take aim
+  Fraction {
+    top: by_misalignment.magnitude.to_integer(),
+    bottom: by_position.magnitude.to_integer(),
+  }
 }
 
 // Each of these three puts something in front of what the ray already passes through.
@@ -148,7 +152,7 @@ fn value(amount: Amount, cavity: Cavity, setting: Setting) -> Fraction {
 }
 
 // Returns the weighted mean.
-fn blend(low: Fraction, of_low: Int, high: Fraction, of_high: Int) -> Fraction {
+inline fn blend(low: Fraction, of_low: Int, high: Fraction, of_high: Int) -> Fraction {
   claim result.ratio()
     == rules.partway(low.ratio(), high.ratio(), Ratio { top: of_high, bottom: of_low + of_high })
   claim if of_low >= 0 and of_high >= 0 and exceeds(high, low) {

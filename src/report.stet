@@ -30,7 +30,7 @@ fn settings(study: Study, number: Int) -> Text {
   setting = study.setting(number)
   var rows = List<List<Text>>()
   for index, range in study.cavity.ranges {
-    value = study.cavity.value(:swept(index), setting)
+    value = study.cavity.shown_value(index, setting)
     rows.push([
       "  line {range.line}",
       range.quantity.name,

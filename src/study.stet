@@ -81,7 +81,13 @@ pub fn Study.measure(self, number: Int) -> Outcome {
   trip = @cavity.round_trip(setting)
   half_trace = trip.half_trace()
   if not half_trace.value.is_finite() { return :overflowed }
-  if not is_stable(@cavity, setting, half_trace) { return :unstable }
+
+  proof if @bounds_hold(number) {
+    is_proper_is_right(half_trace, rules.half_trace(@cavity, setting))
+  }
+
+  is_stable = half_trace.is_proper() else look_closer(@cavity, setting)
+  if not is_stable { return :unstable }
 
   drift = trip.drift()
   if drift.value.is_finite() { :stable(drift) } else { :overflowed }
@@ -94,18 +100,11 @@ pub fn Study.exact_drift(self, number: Int) -> Fraction {
   exact.drift(@cavity, @setting(number)) else panic("a stable cavity has one beam")
 }
 
-// Each way of telling is slower than the one before. Round numbers often put a cavity right on the
-// edge of stability, where only the last can tell.
-fn is_stable(cavity: Cavity, setting: Setting, half_trace: Estimate) -> Bool {
+// Returns whether the cavity is stable. Round numbers often put one right on the edge, where only
+// exact arithmetic can tell.
+fn look_closer(cavity: Cavity, setting: Setting) -> Bool {
   spec truth = rules.is_stable(cavity, setting)
-  claim if half_trace.holds(rules.half_trace(cavity, setting))
-      and (if cavity.slopes(setting).is_stable() is some(answer) { answer == truth }) {
-    result == truth
-  } by {
-    is_proper_is_right(half_trace, rules.half_trace(cavity, setting))
-  }
+  claim if cavity.slopes(setting).is_stable() != some(not truth) { result == truth }
 
-  half_trace.is_proper()
-    else cavity.slopes(setting).is_stable()
-    else exact.half_trace(cavity, setting).is_proper()
+  cavity.slopes(setting).is_stable() else exact.half_trace(cavity, setting).is_proper()
 }
