@@ -24,7 +24,7 @@ None.
 - A sample that truly drifts more wins, even if the six printed decimals are the same. The drift
   that's printed is rounded from the exact one.
 - A sample that ties for the worst drift, or comes too close for floats to tell, is worked out
-  exactly. So a sweep in which most samples tie takes about 15 times as long as one in which few do,
+  exactly. So a sweep in which most samples tie takes 15 to 20 times as long as one in which few do,
   and longer still with hundreds of elements. If one in 50 ties, it takes a third longer. Ties below
   the worst drift cost next to nothing, as do those in a cavity with no tilt or offset.
 - Floats can tell few samples apart if the focus is extremely tight, as with a 1 mm lens between 1 m

@@ -62,11 +62,11 @@ They cover the calls that return.
 Proved outright:
 - A sample has one step for each range, and that step is on the grid. Without `--samples`, there are
   as many samples as combinations, and no two have the same steps.
-- A range's exact values are evenly spaced, and none is outside it. Nor is the float that stands for
-  one, though the report then rounds that to six decimals.
+- A range's exact values are evenly spaced, and none is outside it. Nor is the float that the report
+  shows, before that's rounded to six decimals.
 - A half-trace that's worked out exactly is that of the round trip's matrices.
 - In all totals, running or final, stable plus unstable equals finished, and there's a worst drift
-  exactly when some sample is stable. It's the exact drift of a sample that was counted as stable.
+  exactly when some sample is stable.
 - A finished sweep has counted as many samples as there are.
 
 Proved if the bounds on the floats' rounding are right:
@@ -75,6 +75,8 @@ Proved if the bounds on the floats' rounding are right:
 - A finished sweep's stable count is that of all its samples. The reported sample is stable, no stable
   one drifts more, and no lower-numbered one drifts as much. That holds for any number of tasks, in
   any order.
+- A running total's worst drift is the exact drift of a stable sample, and comes from a batch that's
+  been handed in.
 
 Checked as the sweep runs: that the tasks hand in every batch, and none twice. Otherwise the program
 stops with no report. The proofs about a finished sweep rest on this check.
