@@ -336,6 +336,7 @@ pub proof fn adding_keeps_worst(
     sum.names_if_worst(study, number)
   }
 
+  // The sum's worst is stable and holds off the study's worst, so it's that sample.
   if sum.worst is some(worst) {
     ranking.only_itself_holds_off_worst(study, number, worst.number)
   }
