@@ -161,6 +161,35 @@ test "a sample whose half-trace rounds to 1 has its exact drift" with scenarios 
   })
 }
 
+test "a printed drift is rounded once, from the exact one" with scenarios {
+  // The first three drift by exactly half of the last printed decimal more than a round number.
+  (far_mirror, expected) = each(
+    ("50.5 tilt 0.025", "0.001263"),
+    ("200 offset 0.0000025", "0.000003"),
+    ("200 offset 0.0000035", "0.000004"),
+    ("200 offset 123456789012.123456", "123456789012.123456"),
+  )
+  with_tool(() => {
+    expect report_on("mirror flat; gap 10; mirror {far_mirror}", "--grid 1")
+      == "1 sample: 1 stable, 0 unstable\nworst drift {expected} mm at sample 1\n"
+  })
+}
+
+test "a printed setting is rounded once, from the exact one" with scenarios {
+  (range, expected) = each(("0..0.000007", "0.000004"), ("-0.000007..0", "-0.000004"))
+  with_tool(() => {
+    expect report_on("mirror flat; gap 10; mirror 200 tilt {range}", "--grid 1")
+      .ends_with("  line 3  tilt  {expected}  mrad  step 1 of 1\n")
+  })
+}
+
+test "a step that's exactly zero is printed without a sign" with scenarios {
+  with_tool(() => {
+    expect report_on("mirror flat; gap 10; mirror 200 tilt -0.9..0.3", "--grid 5 --samples 1")
+      .ends_with("  line 3  tilt  0.000000  mrad  step 4 of 5\n")
+  })
+}
+
 test "minus zero is zero" with scenarios {
   with_tool(() => {
     expect report_on("mirror flat; gap 50; mirror 200 tilt 1 offset -0.1..-0", "--grid 2")
