@@ -14,7 +14,8 @@ pub fn whole_study(lines: Str, size: Count) -> Study {
   Study { cavity, grid }
 }
 
-// These make ties, near ties, drifts that cancel and cavities on the edge of stability common.
+// These make ties, near ties, drifts that cancel and cavities on the edge of stability common, and
+// numbers that are halfway between two that can be printed.
 const radii: List<Text> = ["flat", "flat", "200", "200", "50.8", "7000", "-1000"]
 const lenses: List<Text> = ["100", "150.3", "-400", "0.7"]
 
@@ -39,6 +40,8 @@ const tolerances: List<Text> = [
   "offset -0.1..0.1",
   "offset -0.3..0.3000000000000000000001",
   "tilt -1e-320..2e-320",
+  "tilt -0.9..0.3",
+  "offset 0..0.000007",
 ]
 
 // Draws a cavity of up to seven elements, in the form that `whole_study` takes.

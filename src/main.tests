@@ -1,5 +1,7 @@
 // These tests run the real main on a simulated machine.
 import server/scenarios { CommandResult, run_command, start_command }
+import ./helpers { draw_cavity, draw_study }
+import ./model
 
 // The beam settles opposite the far mirror's center of curvature, at offset + 200 mm * tilt.
 const cavity = """
@@ -46,6 +48,16 @@ fn report_on(lines: Str, options: Str) -> Text {
   result = run_command("- {options}", input: lines.replace(";", "\n"))
   expect result.exit_code == 0
   result.stdout
+}
+
+test "the report on any cavity is the model's, word for word" (_run: u32) with scenarios {
+  lines = draw_cavity()
+  grid = draw_study(lines).grid
+  options = "--grid {grid.size} {if grid.is_drawn { "--samples {grid.samples}" } else { "" }}"
+  with_tool(() => {
+    expect (lines, options, report_on(lines, options).words().list().join(" "))
+      == (lines, options, model.sweep(lines, grid).report)
+  })
 }
 
 test "a tie between gaps goes to the first" with scenarios {

@@ -40,28 +40,44 @@ fn read_decimal(word: Str) -> Ratio {
   if written.scale() < 0 { signed.over(power) } else { signed.times(power) }
 }
 
-// Reads a number or a range. A range uses up the first of `steps`.
-fn read_amount(word: Str, edit steps: List<Int>, size: Int) -> Ratio {
+// Rounds to six decimals, and a half away from zero.
+fn Ratio.printed(self) -> Text {
+  size = Ratio { ..self, top: @top.abs() }.times(whole(1_000_000)).plus(whole(1).over(whole(2)))
+  millionths = size.top.div_rounded(size.bottom, :down) else panic("its bottom is positive")
+  digits = millionths.decimal().pad_start(7, '0')
+  sign = if @top.negative and not millionths.is_zero() { "-" } else { "" }
+  "{sign}{digits[..digits.size - 6]}.{digits[digits.size - 6..]}"
+}
+
+// One sample's steps, and the report's row for each range that has been read so far.
+data Reading { steps: List<Int>, size: Int, line: Int = 0, rows: List<Text> = [] }
+
+// Reads a number or a range. A range takes the next of the steps.
+fn Reading.amount(edit self, word: Str, quantity: Str) -> Ratio {
   (low, some(high)) = word.cut_text("..") else return read_decimal(word)
-  step = steps.remove(0)
-  part = if size == 1 { whole(1).over(whole(2)) } else { whole(step).over(whole(size - 1)) }
-  read_decimal(low).plus(read_decimal(high).minus(read_decimal(low)).times(part))
+  step = @steps[@rows.size]
+  part = if @size == 1 { whole(1).over(whole(2)) } else { whole(step).over(whole(@size - 1)) }
+  value = read_decimal(low).plus(read_decimal(high).minus(read_decimal(low)).times(part))
+  unit = if quantity == "tilt" { "mrad" } else { "mm" }
+  @rows.push("line {@line} {quantity} {value.printed()} {unit} step {step + 1} of {@size}")
+  value
 }
 
 // It carries a ray over `length`, bends it toward `offset` by `power`, and turns it by `turn`.
 data Part { length: Ratio, power: Ratio, offset: Ratio, turn: Ratio }
 
-fn read_part(line: Str, edit steps: List<Int>, size: Int) -> Part {
+fn Reading.part(edit self, line: Str) -> Part {
+  @line += 1
   words = line.words().list()
   var part = Part { length: whole(0), power: whole(0), offset: whole(0), turn: whole(0) }
   match words[0] {
-    "gap" => part.length = read_amount(words[1], edit steps, size)
+    "gap" => part.length = @amount(words[1], "length")
     "lens" => part.power = whole(1).over(read_decimal(words[1]))
     else => if words[1] != "flat" { part.power = whole(2).over(read_decimal(words[1])) }
   }
 
   for pair in words[2..].chunks(2) {
-    amount = read_amount(pair[1], edit steps, size)
+    amount = @amount(pair[1], pair[0])
     if pair[0] == "offset" {
       part.offset = amount
     } else if words[0] == "mirror" {
@@ -97,13 +113,11 @@ fn drift_of(parts: [Part]) -> Ratio? {
   Ratio { ..position, top: position.top.abs() }
 }
 
-// `worst` is a sample's number, and its drift as the nearest float.
-pub data Expected { stable: Int, worst: (Int, F64?)? }
-
-fn sample_drift(lines: Str, grid: Grid, number: Int) -> Ratio? {
-  var steps = grid.steps(number), parts = List<Part>()
-  for line in lines.split(';') { parts.push(read_part(line, edit steps, grid.size)) }
-  drift_of(parts)
+// Returns a sample's drift, and its rows in a report.
+fn sample(lines: Str, grid: Grid, number: Int) -> (Ratio?, List<Text>) {
+  var reading = Reading { steps: grid.steps(number), size: grid.size }, parts = List<Part>()
+  for line in lines.split(';') { parts.push(reading.part(line)) }
+  (drift_of(parts), reading.rows)
 }
 
 pub fn lowest_terms(top: Integer, bottom: Integer) -> (Integer, Integer) {
@@ -113,18 +127,29 @@ pub fn lowest_terms(top: Integer, bottom: Integer) -> (Integer, Integer) {
 
 // Returns one sample's drift in lowest terms, or none if it's unstable.
 pub fn exact_drift(lines: Str, grid: Grid, number: Int) -> (Integer, Integer)? {
-  sample_drift(lines, grid, number).map(found => (found.top, found.bottom))
+  sample(lines, grid, number).0.map(found => (found.top, found.bottom))
 }
+
+// `worst` is a sample's number, and its drift as the nearest float. `report` is all on one line.
+pub data Expected { stable: Int, worst: (Int, F64?)?, report: Text }
 
 // Takes a cavity's file with semicolons between its lines.
 pub fn sweep(lines: Str, grid: Grid) -> Expected {
   var stable = 0, worst: (Int, Ratio)? = none
+  var ending = "no worst drift, since no sample is stable"
   for number in 0..grid.samples {
-    drift = sample_drift(lines, grid, number) else continue
+    (some(drift), rows) = sample(lines, grid, number) else continue
     stable += 1
     if worst is some((_, held)) and drift.minus(held).top.sign() <= 0 { continue }
     worst = (number, drift)
+    ending = "worst drift {drift.printed()} mm at sample {number + 1}"
+    for row in rows { ending.add(" {row}") }
   }
 
-  Expected { stable, worst: worst.map(((number, drift)) => (number, some(drift.float()))) }
+  counts = "{grid.samples.with_noun("sample")}: {stable} stable, {grid.samples - stable} unstable"
+  Expected {
+    stable,
+    worst: worst.map(((number, drift)) => (number, some(drift.float()))),
+    report: "{counts} {ending}",
+  }
 }
