@@ -21,8 +21,9 @@ None.
 - Drift is the distance from the design axis, at the first mirror, of the ray that repeats itself on
   every round trip.
 - Samples and steps are shown counting from 1. The file's first range changes fastest.
-- A sample that truly drifts more wins, even if the six printed decimals are the same. The drift
-  that's printed is rounded from the exact one.
+- A sample that truly drifts more wins, even if the six printed decimals are the same.
+- Drifts and settings are printed from their exact values. A half is rounded away from zero, and a
+  number that rounds to zero has no sign.
 - A sample that ties for the worst drift, or comes too close for floats to tell, is worked out
   exactly. So a sweep in which most samples tie takes 15 to 20 times as long as one in which few do,
   and longer still with hundreds of elements. If one in 50 ties, it takes a third longer. Ties below

@@ -62,8 +62,7 @@ They cover the calls that return.
 Proved outright:
 - A sample has one step for each range, and that step is on the grid. Without `--samples`, there are
   as many samples as combinations, and no two have the same steps.
-- A range's exact values are evenly spaced, and none is outside it. Nor is the float that the report
-  shows, before that's rounded to six decimals.
+- A range's exact values are evenly spaced, and none is outside it.
 - A half-trace that's worked out exactly is that of the round trip's matrices.
 - In all totals, running or final, stable plus unstable equals finished, and there's a worst drift
   exactly when some sample is stable.
@@ -93,4 +92,6 @@ Only tested:
   geometry of two mirrors.
 - That a sweep finishes, and shows its running totals on time. That's tried in simulated task orders,
   with the totals checked at every step, and on real threads.
-- Reading the file and the options, the spread of random samples, and the wording of the output.
+- The report's wording, and its rounding to six decimals. The whole report on drawn cavities is
+  compared with the model's.
+- Reading the file and the options, and the spread of random samples.

@@ -82,16 +82,6 @@ fn Cavity.value(self, amount: Amount, setting: Setting) -> F64 {
   }
 }
 
-// Returns a range's value for the report. Rounding can carry a step of a narrow range just past an
-// end. The sweep's bounds allow for that, so it doesn't spend time on this test.
-pub fn Cavity.shown_value(self, range: Size, setting: Setting) -> F64 {
-  claim @ranges[range].low.float <= result <= @ranges[range].high.float
-
-  (low, high) = (@ranges[range].low.float, @ranges[range].high.float)
-  value = @value(:swept(range), setting)
-  if value > high { high } else if value > low { value } else { low }
-}
-
 inline fn Cavity.matrix(self, element: Element, setting: Setting) -> Matrix {
   radians = @value(element.tilt, setting) / 1000.0
   offset = @value(element.offset, setting)

@@ -1,6 +1,6 @@
 import sim
 import ./grid { Grid }
-import ./helpers { numeral, whole_study }
+import ./helpers { numeral }
 import ./optics { Ray }
 
 const nominal = Grid.drawn(size: 1, ranges: 0, samples: 1).setting(0)
@@ -16,21 +16,6 @@ fn misaligned(optic: Optic) -> Element {
 fn fixed(amount: Amount) -> F64 {
   :fixed(value) = amount else panic("these cavities have no ranges")
   value.float
-}
-
-fn tilts(range: Str, size: Int) -> List<F64> {
-  study = whole_study("mirror flat tilt {range}; mirror flat", size)
-  List.filled_by(size, step => study.cavity.shown_value(0, study.setting(step)))
-}
-
-test "a range's steps are evenly spaced, and a single step is in the middle" {
-  expect tilts("-1..3", 5) == [-1.0, 0.0, 1.0, 2.0, 3.0]
-  expect tilts("-1..3", 1) == [1.0]
-}
-
-test "rounding carries no step past the ends of a narrow range" {
-  (low, high) = each((49.0, 49.000000000000007), (-0.30000000000000004, -0.3))
-  expect tilts("{low}..{high}", 101).all(tilt => low <= tilt <= high)
 }
 
 // This is the textbook's geometry, which uses no matrices.

@@ -1,5 +1,5 @@
-// Works out a half-trace or a drift with whole numbers of any size, from the decimals that the user
-// wrote.
+// Works out a half-trace, a drift or a step's value with whole numbers of any size, from the
+// decimals that the user wrote.
 import big { Integer }
 import ./cavity { Amount, Cavity, Optic }
 import ./fraction { Fraction, Ratio, exceeds }
@@ -135,7 +135,7 @@ fn Aim.focus(edit self, strength: Int, length: Fraction, offset: Fraction) {
   @by_angle = @by_angle.mul(scale)
 }
 
-fn value(amount: Amount, cavity: Cavity, setting: Setting) -> Fraction {
+pub fn value(amount: Amount, cavity: Cavity, setting: Setting) -> Fraction {
   claim result.ratio() == rules.amount_at(amount, cavity, setting)
   claim if amount is :swept(range) {
     not exceeds(cavity.ranges[range].low.exact, result)

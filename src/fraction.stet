@@ -23,6 +23,17 @@ pub fn Fraction.is_proper(self) -> Bool {
 // Returns the nearest float, or none if the fraction is too large for one.
 pub fn Fraction.to_float(self) -> F64? { @top.divide_to_float(@bottom) }
 
+// Rounds to this many decimals, and a half away from zero.
+pub fn Fraction.to_fixed(self, places: Size) -> Text {
+  require places > 0
+
+  scaled = @top.mul(Integer.from_int(10).pow(places))
+  rounded = scaled.div_rounded(@bottom, :half_up) else panic("a fraction's bottom isn't 0")
+  var text = rounded.magnitude.decimal().pad_start(places + 1, '0')
+  text.insert(text.size - places, ".")
+  if rounded.negative { "-{text}" } else { text }
+}
+
 pub spec fn exceeds(first: Fraction, second: Fraction) -> Bool {
   first.ratio().exceeds(second.ratio())
 }

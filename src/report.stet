@@ -1,7 +1,10 @@
 // Words the totals for the user, who counts samples and steps from 1.
 import unicode
+import ./exact
 import ./study { Study }
 import ./tally { Tally, Worst }
+
+const decimals = 6
 
 pub fn sample_name(number: Int) -> Text { "sample {(number + 1).with_commas()}" }
 
@@ -20,21 +23,18 @@ fn split(totals: Tally) -> Text {
   "{totals.stable.with_commas()} stable, {totals.unstable.with_commas()} unstable"
 }
 
-fn drift(worst: Worst) -> Text {
-  mm = worst.drift.to_float() else panic("a tally's worst drift fits in a float")
-  "worst drift {mm.to_fixed(6)} mm"
-}
+fn drift(worst: Worst) -> Text { "worst drift {worst.drift.to_fixed(decimals)} mm" }
 
 // Returns a table of the value that a sample takes in each range.
 fn settings(study: Study, number: Int) -> Text {
   setting = study.setting(number)
   var rows = List<List<Text>>()
   for index, range in study.cavity.ranges {
-    value = study.cavity.shown_value(index, setting)
+    value = exact.value(:swept(index), study.cavity, setting)
     rows.push([
       "  line {range.line}",
       range.quantity.name,
-      value.to_fixed(6),
+      value.to_fixed(decimals),
       range.quantity.unit,
       "step {(setting.steps[index] + 1).with_commas()} of {setting.size.with_commas()}",
     ])
