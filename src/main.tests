@@ -166,6 +166,15 @@ test "only the confocal step is unstable, however close its neighbors are" with 
   })
 }
 
+test "a range is swept even if floats can't tell its ends apart" with scenarios {
+  with_tool(() => {
+    expect report_on("mirror 100; gap 100..100.000000000000001; mirror 100", "--grid 3")
+      .starts_with("3 samples: 2 stable, 1 unstable\n")
+    expect run_command("- --grid 3", input: "mirror 100\ngap 100.000000000000001..100\nmirror 100")
+      == refusal(2, "line 2: a range's low end must come first")
+  })
+}
+
 test "a sample whose half-trace rounds to 1 has its exact drift" with scenarios {
   with_tool(() => {
     expect report_on("mirror flat; gap 1e-18; mirror 200 tilt 0.5", "--grid 1")
