@@ -1,3 +1,4 @@
+import sim
 import ./helpers { numeral }
 
 test "every part of the format is read" {
@@ -66,4 +67,19 @@ test "a cavity has a mirror at each end" {
   expect parse(each("", "mirror flat")) fails Invalid { line: none, problem: :too_short }
   expect parse("gap 1\nmirror 5") fails Invalid { line: some(1), problem: :open_end }
   expect parse("mirror 5\nlens 1\n# end") fails Invalid { line: some(2), problem: :open_end }
+}
+
+test "the order of a range's ends goes by all of their decimals" (_run: u32) {
+  // The ends differ at most in their last digit, which may be far beyond a float's precision.
+  digits = "{1 + Sim.below(999)}.{sim.one_of(["0", "3", "9"]).repeat(Sim.below(40))}"
+  (first, second, exponent) = (Sim.below(3), Sim.below(3), sim.one_of([0, 0, -320, -5, 300]))
+  sign = sim.one_of(["", "-"])
+  range = "{sign}{digits}{first}e{exponent}..{sign}{digits}{second}e{exponent}"
+  text = "mirror flat {sim.one_of(["tilt", "offset"])} {range}\nmirror flat"
+  rise = if sign == "-" { first - second } else { second - first }
+  if rise < 0 {
+    expect (range, refusal(text)) == (range, some(Invalid { line: 1, problem: :backward_range }))
+  } else {
+    expect (range, parse(text).ranges.size) == (range, rise.sign())
+  }
 }

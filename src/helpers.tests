@@ -27,6 +27,7 @@ const gaps: List<Text> = [
   "99..101",
   "199.9999999..200",
   "49..49.000000000001",
+  "200..200.00000000000000000001",
   "3000",
   "7000.7",
 ]
