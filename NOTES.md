@@ -32,8 +32,8 @@ None.
   gaps, and such a sweep takes about 20 times as long. With a 5 mm lens, it's as fast as usual.
 - Each batch of samples works out at least one drift exactly. That's noticed only with thousands of
   elements: with 20,000, it takes 0.3 s.
-- `--grid 1` takes the middle of each range. A range whose ends are equal as floats is fixed at its
-  low end, and adds no samples.
+- `--grid 1` takes the middle of each range. A range whose ends are exactly equal is a fixed value,
+  and adds no samples.
 - A grid with more than 2^63 - 1 combinations is refused, unless `--samples` draws from it.
 - Drawn samples are the same in every run, and two of them may have the same steps.
 - A mirror between the ends folds the beam at near-normal incidence, and is met twice in a round trip.

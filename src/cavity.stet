@@ -13,7 +13,7 @@ pub table Quantity | unit: Str {
 
 // The values that one quantity may take. `line` is where the cavity's file describes its element.
 pub data Range { line: Int, quantity: Quantity, low: Numeral, high: Numeral }
-  where low.float < high.float and high.exact.is_above(low.exact)
+  where high.exact.is_above(low.exact)
 
 // `range` is a position in the cavity's `ranges`.
 pub type Amount = fixed(Numeral) | swept(range: Size)

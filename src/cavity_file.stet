@@ -90,9 +90,9 @@ fn parse_amount(word: Str, quantity: Quantity, line: Int, edit ranges: List<Rang
   (first, second) = word.cut_text("..")
   low = Numeral.parse(first) else fail Problem.bad_amount
   high = Numeral.parse(second else first) else fail Problem.bad_amount
-  if low.float > high.float { fail Problem.backward_range }
-  if quantity == :length and low.float < 0.0 { fail Problem.negative_gap }
-  if low.float == high.float { return :fixed(low) }
+  if low.exact.is_above(high.exact) { fail Problem.backward_range }
+  if quantity == :length and low.exact.top.negative { fail Problem.negative_gap }
+  if not high.exact.is_above(low.exact) { return :fixed(low) }
 
   // allow(slow-guard): the ends are compared once, as the file is read.
   ranges.push(Range { line, quantity, low, high })
