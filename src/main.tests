@@ -211,6 +211,14 @@ test "a step that's exactly zero is printed without a sign" with scenarios {
   })
 }
 
+test "a number that's too small for a float isn't taken for zero" with scenarios {
+  length = each("1e-400", "-1e-400", "0..1e-400")
+  with_tool(() => {
+    expect run_command("- --grid 3", input: "mirror flat\ngap {length}\nmirror 200")
+      == refusal(2, "line 2: expected a number, or a range such as -0.5..0.5")
+  })
+}
+
 test "minus zero is zero" with scenarios {
   with_tool(() => {
     expect report_on("mirror flat; gap 50; mirror 200 tilt 1 offset -0.1..-0", "--grid 2")
