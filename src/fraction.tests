@@ -1,3 +1,5 @@
+import sim
+
 fn written(word: Str) -> Text {
   Numeral { exact, .. } = Numeral.parse(word) else return "refused"
   "{exact.top}/{exact.bottom}"
@@ -13,4 +15,20 @@ test written {
   "0e999999999"              => "0/1"
   "1e999999999"              => "refused"
   "nan"                      => "refused"
+}
+
+test "a number is read as it's written, or refused near the floats' limits" (_run: u32) {
+  (digits, exponent) = (Sim.below(1999) - 999, sim.one_of([0, 310, -325]) + Sim.below(41) - 20)
+  zeros = "0".repeat(exponent.abs())
+  word = "{digits}e{exponent}"
+  expected = if digits == 0 {
+    "0/1"
+  } else if exponent < 0 {
+    "{digits}/1{zeros}"
+  } else {
+    "{digits}{zeros}/1"
+  }
+
+  if digits != 0 and not (-323 <= exponent <= 305) and written(word) == "refused" { return }
+  expect (word, written(word)) == (word, expected)
 }
