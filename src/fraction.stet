@@ -58,15 +58,16 @@ pub fn Numeral.zero() -> Numeral {
   Numeral { exact: Frozen.of(exact), float: 0.0 }
 }
 
-// Returns none unless the word is a decimal that a float can hold.
+// Returns none unless the word is a decimal that's neither too large nor too small for a float.
 pub fn Numeral.parse(word: Str) -> Numeral? {
   float = try word.to_float()
-
-  // A number that's too small for a float is 0, or 1e-999999999 would need a billion digits.
-  if float == 0.0 { return Numeral.zero() }
-
   written = try decimal.split(word)
   digits = try Integer.parse_decimal(written.digits(), system.no_limit)
+  if digits.is_zero() { return Numeral.zero() }
+
+  // The bounds on rounding take a float of 0 to be exact, and 1e-999999999 has a billion digits.
+  if float == 0.0 { return none }
+
   ten = Integer.from_int(10)
   top = digits.mul(ten.pow(max(written.scale(), 0)))
   bottom = ten.pow(max(-written.scale(), 0))
