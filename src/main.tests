@@ -275,6 +275,15 @@ test "a sweep that overflows prints no report" with scenarios {
   })
 }
 
+test "a sample whose rays outgrow the floats is counted like any other" with scenarios {
+  with_tool(() => {
+    guide = "mirror flat; {"gap 49..51; lens 5; ".repeat(200)}mirror flat"
+    expect report_on(guide, "--samples 5").starts_with("5 samples: 0 stable, 5 unstable\n")
+    expect report_on("mirror 200; gap 100..1e200; mirror 200 offset 3", "--grid 3")
+      .starts_with("3 samples: 1 stable, 2 unstable\nworst drift 2.000000 mm at sample 1\n")
+  })
+}
+
 test "a report that nobody reads isn't a success" with scenarios {
   with_tool(() => {
     process = start_command("in --grid 2")
