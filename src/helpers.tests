@@ -81,9 +81,10 @@ fn draw_signed(scale: Int, spread: Int) -> Text {
 // Draws a cavity whose numbers may be far apart in size, or near the ends of the floats' range. Its
 // one range is a gap's length.
 pub fn draw_extreme_cavity() -> Text {
-  scale = sim.one_of([2, 2, 2, -20, 20, -95, 95, -295, 295])
+  scale = sim.one_of([2, 2, 2, -20, 20, -95, 95, -295, 295, -312])
   spread = sim.one_of([0, 1, 1, 3, 9])
-  (tilt_scale, offset_scale) = (sim.one_of([0, 0, -110, -315]), sim.one_of([0, scale, -315]))
+  tilt_scale = sim.one_of([0, 0, -110, -315, 305])
+  offset_scale = sim.one_of([0, scale, -315, 305])
   gap_count = sim.one_of([1, 2, 2, 3, 3, 5, 9])
   swept = Sim.below(gap_count)
   var lines = List<Text>()

@@ -1,6 +1,7 @@
 // These tests run the real main on a simulated machine.
+import sim
 import server/scenarios { CommandResult, run_command, start_command }
-import ./helpers { draw_cavity, draw_study }
+import ./helpers { draw_cavity, draw_extreme_cavity, draw_study }
 import ./model
 
 // The beam settles opposite the far mirror's center of curvature, at offset + 200 mm * tilt.
@@ -51,7 +52,7 @@ fn report_on(lines: Str, options: Str) -> Text {
 }
 
 test "the report on any cavity is the model's, word for word" (_run: u32) with scenarios {
-  lines = draw_cavity()
+  lines = if Sim.below(2) == 0 { draw_cavity() } else { draw_extreme_cavity() }
   grid = draw_study(lines).grid
   options = "--grid {grid.size} {if grid.is_drawn { "--samples {grid.samples}" } else { "" }}"
   with_tool(() => {

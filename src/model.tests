@@ -30,7 +30,7 @@ fn Ratio.times(self, other: Ratio) -> Ratio {
 
 fn Ratio.over(self, other: Ratio) -> Ratio { ratio(@top.mul(other.bottom), @bottom.mul(other.top)) }
 
-fn Ratio.float(self) -> F64 { @top.divide_to_float(@bottom) else panic("it's too large") }
+fn Ratio.float(self) -> F64? { @top.divide_to_float(@bottom) }
 
 fn read_decimal(word: Str) -> Ratio {
   written = decimal.split(word) else panic("it's not a number")
@@ -149,7 +149,7 @@ pub fn sweep(lines: Str, grid: Grid) -> Expected {
   counts = "{grid.samples.with_noun("sample")}: {stable} stable, {grid.samples - stable} unstable"
   Expected {
     stable,
-    worst: worst.map(((number, drift)) => (number, some(drift.float()))),
+    worst: worst.map(((number, drift)) => (number, drift.float())),
     report: "{counts} {ending}",
   }
 }

@@ -60,7 +60,7 @@ fn hard_samples(study: Study) -> List<Int> {
 
 test "the bounds hold in extreme cavities, and close to the edge" (_run: u32) {
   study = whole_study(draw_extreme_cavity(), (1 << 62) - 1)
-  numbers = hard_samples(study).filter(number => study.measure(number) is not :overflowed)
+  numbers = hard_samples(study)
   claim every number in numbers { study.bounds_hold(number) }
 }
 

@@ -204,6 +204,7 @@ pub data Overflow { number: Int }
 pub fn Tally.of(study: Study, start: Int, end: Int, bar: F64 = -F64.infinity()) -> Tally {
   require 0 <= start <= end <= study.grid.samples
 
+  claim succeeds
   claim if fails {
     any number in start..end { overflows(study, number) }
   }
