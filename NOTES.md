@@ -43,6 +43,6 @@ None.
 - A sample whose rays grow about a millionfold on the way out gets a second look in floats, and takes
   twice as long.
 - A number that's too large or too small for a float, such as 1e400 or 1e-400, is refused. -0 is 0.
-- A sample that overflows ends the sweep with no report. If several do, any of them may be named.
+- A sample whose floats overflow is counted like any other, and its drift may have any size.
 - Running totals move in batches of up to 1,024 samples, and their worst drift may be short of the
   largest so far by the floats' rounding. Ctrl-C ends the sweep with no report.

@@ -53,7 +53,7 @@ changes nothing.
 | `--interval 2s` | the time between running totals. The default is 500ms |
 
 It needs `--grid`, `--samples` or both. It exits with 0 after a sweep, even if no sample is stable,
-with 1 if the numbers overflow, 2 for bad input, and 3 if the report couldn't be written.
+with 2 for bad input, and with 3 if the report couldn't be written.
 
 ## What's proved, and what's tested
 The proofs start from the cavity as it was read, and end at the totals that the report is worded from.
@@ -69,8 +69,7 @@ Proved outright:
 - A finished sweep has counted as many samples as there are.
 
 Proved if the bounds on the floats' rounding are right:
-- A sample is stable exactly when its exact half-trace is strictly between -1 and 1, unless its floats
-  overflow, which leaves it with no verdict.
+- A sample is stable exactly when its exact half-trace is strictly between -1 and 1.
 - A finished sweep's stable count is that of all its samples. The reported sample is stable, no stable
   one drifts more, and no lower-numbered one drifts as much. That holds for any number of tasks, in
   any order.

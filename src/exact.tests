@@ -1,9 +1,9 @@
-import ./helpers { whole_study }
+import ./helpers { nearest_float, whole_study }
 
 fn tilts(range: Str, size: Int) -> List<F64> {
   study = whole_study("mirror flat tilt {range}; mirror flat", size)
   List.filled_by(size, step => {
-    value(:swept(0), study.cavity, study.setting(step)).to_float() else panic("it's small")
+    nearest_float(value(:swept(0), study.cavity, study.setting(step))) else panic("it's small")
   })
 }
 
@@ -24,7 +24,7 @@ test "it agrees with the floats, apart from their rounding" {
   )
   for number in 0..study.grid.samples {
     setting = study.setting(number)
-    found = half_trace(study.cavity, setting).to_float() else panic("it's small")
+    found = nearest_float(half_trace(study.cavity, setting)) else panic("it's small")
     expect found.is_near(study.cavity.round_trip(setting).matrix.half_trace(), 1e-11)
   }
 }

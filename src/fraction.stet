@@ -20,9 +20,6 @@ pub fn Fraction.is_proper(self) -> Bool {
   @top.abs().compare(@bottom) < 0
 }
 
-// Returns the nearest float, or none if the fraction is too large for one.
-pub fn Fraction.to_float(self) -> F64? { @top.divide_to_float(@bottom) }
-
 // Rounds to this many decimals, and a half away from zero.
 pub fn Fraction.to_fixed(self, places: Size) -> Text {
   require places > 0

@@ -1,11 +1,14 @@
 // Helpers that the other tests share.
 import sim
 import ./cavity_file
-import ./fraction { Numeral }
+import ./fraction { Fraction, Numeral }
 import ./grid { Count, Grid }
 import ./study { Study }
 
 pub fn numeral(float: F64) -> Numeral { Numeral.parse("{float}") else panic("it's not finite") }
+
+// Returns the nearest float, or none if the fraction is too large for one.
+pub fn nearest_float(fraction: Fraction) -> F64? { fraction.top.divide_to_float(fraction.bottom) }
 
 // Takes a cavity's file with semicolons between its lines.
 pub fn whole_study(lines: Str, size: Count) -> Study {

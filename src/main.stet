@@ -8,7 +8,6 @@ import ./grid { Count, Grid }
 import ./report
 import ./study { Study }
 import ./sweep { TaskCount }
-import ./tally
 
 type Interval = Duration where it > 0s, "must be longer than 0s"
 
@@ -65,13 +64,8 @@ fn run(options: Options) {
   task_count = options.tasks else cores.count()
   totals = sweep.run(study, task_count, options.interval, so_far => {
     io.print_error(report.progress(study, so_far))
-  }) catch e {
-    message: Text = match e {
-      tally.Overflow { number } => "the numbers in {report.sample_name(number)} overflow"
-      sweep.Interrupted {} => "the sweep was interrupted"
-    }
-
-    fail Stop { failure: :unfinished, message }
+  }) catch sweep.Interrupted {} {
+    fail Stop { failure: :unfinished, message: "the sweep was interrupted" }
   }
 
   io.write_stdout(report.summary(study, totals)) catch e {

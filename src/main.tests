@@ -268,11 +268,10 @@ test "a wrong command line is refused" with scenarios {
   })
 }
 
-test "a sweep that overflows prints no report" with scenarios {
+test "a drift that's too large for a float is printed in full" with scenarios {
   with_tool(() => {
-    result = run_command("- --grid 2", input: "mirror flat\ngap 1e10\nmirror 2e10 tilt 0..1e308")
-    expect (result.exit_code, result.stdout) == (1, "")
-    expect result.stderr.ends_with("resonator: the numbers in sample 2 overflow\n")
+    expect report_on("mirror flat; gap 1e10; mirror 2e10 tilt 0..1e308", "--grid 2")
+      .contains("worst drift 2{"0".repeat(315)}.000000 mm at sample 2\n")
   })
 }
 

@@ -6,8 +6,6 @@ import ./tally { Tally, Worst }
 
 const decimals = 6
 
-pub fn sample_name(number: Int) -> Text { "sample {(number + 1).with_commas()}" }
-
 pub fn progress(study: Study, totals: Tally) -> Text {
   line = "{totals.finished.with_commas()} of {study.grid.samples.with_commas()}: {split(totals)}"
   if totals.worst is some(worst) { "{line}, {drift(worst)}" } else { line }
@@ -16,7 +14,8 @@ pub fn progress(study: Study, totals: Tally) -> Text {
 pub fn summary(study: Study, totals: Tally) -> Text {
   counts = "{totals.finished.with_noun("sample")}: {split(totals)}\n"
   worst = totals.worst else return "{counts}no worst drift, since no sample is stable\n"
-  "{counts}{drift(worst)} at {sample_name(worst.number)}\n{settings(study, worst.number)}"
+  number = (worst.number + 1).with_commas()
+  "{counts}{drift(worst)} at sample {number}\n{settings(study, worst.number)}"
 }
 
 fn split(totals: Tally) -> Text {

@@ -67,8 +67,10 @@ pub fn Rounded.half_trace(self) -> Estimate {
 }
 
 // Returns the size of the beam's position. The terms follow those of `Matrix.beam_position`, which
-// says nothing if the half-trace may be 1.
+// says nothing if the half-trace may be 1, or if the floats overflow.
 pub fn Rounded.drift(self) -> Estimate {
+  claim result.value.is_finite()
+
   error = @error else return Estimate.unknown()
   least_divisor = 2.0 * (1.0 - @matrix.half_trace() - error.half_trace())
   if not (least_divisor > 0.0) { return Estimate.unknown() }
@@ -80,5 +82,6 @@ pub fn Rounded.drift(self) -> Estimate {
   f = Estimate { value: @matrix.by_misalignment.angle, error: error.by_misalignment.angle }
   in_dividend = one_minus_d.error_times(e) + b.error_times(f)
   bound = (in_dividend + drift * 2.0 * error.half_trace()) / least_divisor
-  Estimate { value: drift, error: if bound.is_finite() { bound } else { F64.infinity() } }
+  if not drift.is_finite() or not bound.is_finite() { return Estimate.unknown() }
+  Estimate { value: drift, error: bound }
 }

@@ -2,7 +2,7 @@ import big { Integer }
 import sim
 import ./exact
 import ./fraction { Fraction }
-import ./helpers { draw_cavity, draw_extreme_cavity, draw_study, whole_study }
+import ./helpers { draw_cavity, draw_extreme_cavity, draw_study, nearest_float, whole_study }
 import ./model
 import ./study { Study }
 
@@ -11,7 +11,7 @@ test "the true half-trace is within the bound" (_run: u32) {
   for number in 0..study.grid.samples {
     setting = study.setting(number)
     trip = study.cavity.round_trip(setting)
-    truth = exact.half_trace(study.cavity, setting).to_float() else panic("it's small")
+    truth = nearest_float(exact.half_trace(study.cavity, setting)) else panic("it's small")
     expect (truth - trip.matrix.half_trace()).abs() <= trip.half_trace().error
   }
 }
@@ -20,7 +20,7 @@ test "the true drift is within the bound" (_run: u32) {
   study = draw_study(draw_cavity())
   for number in 0..study.grid.samples {
     :stable(estimate) = study.measure(number) else continue
-    truth = study.exact_drift(number).to_float() else panic("it's small")
+    truth = nearest_float(study.exact_drift(number)) else panic("it's small")
     expect estimate.least() <= truth <= estimate.most()
   }
 }
@@ -71,7 +71,6 @@ test "extreme cavities get the model's verdicts and drifts" (_run: u32) {
     drift = match study.measure(number) {
       :stable(_) => some(study.exact_drift(number))
       :unstable => none
-      :overflowed => continue
     }
 
     expect (lines, number, drift.map(found => model.lowest_terms(found.top, found.bottom)))

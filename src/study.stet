@@ -9,9 +9,7 @@ import ./rules
 // A cavity, and the grid over its ranges.
 pub data Study { cavity: Cavity, grid: Grid } where grid.ranges == cavity.ranges.size
 
-// A sample has `overflowed` if its numbers are too large for floats, so that nothing can be said
-// about it.
-pub type Outcome = stable(drift: Estimate) | unstable | overflowed
+pub type Outcome = stable(drift: Estimate) | unstable
 
 pub fn Study.is_same(self, other: Study) -> Bool {
   claim if result { identical(self, other) }
@@ -64,15 +62,11 @@ pub spec fn Study.all_bounds_hold(self) -> Bool {
 }
 
 pub fn Study.measure(self, number: Int) -> Outcome {
-  spec rounded = @cavity.round_trip(@setting(number))
   claim if @bounds_hold(number) and result is :stable(drift) {
     @is_stable(number) and drift.holds(@drift(number))
   }
 
   claim if @bounds_hold(number) and result is :unstable { not @is_stable(number) }
-  claim if result is :overflowed {
-    not rounded.half_trace().value.is_finite() or not rounded.drift().value.is_finite()
-  }
 
   // A drift that wasn't a number would never be found to be the worst, or would hide the worst.
   claim if result is :stable(drift) { drift.value.is_finite() }
@@ -80,17 +74,12 @@ pub fn Study.measure(self, number: Int) -> Outcome {
   setting = @setting(number)
   trip = @cavity.round_trip(setting)
   half_trace = trip.half_trace()
-  if not half_trace.value.is_finite() { return :overflowed }
-
   proof if @bounds_hold(number) {
     is_proper_is_right(half_trace, rules.half_trace(@cavity, setting))
   }
 
   is_stable = half_trace.is_proper() else look_closer(@cavity, setting)
-  if not is_stable { return :unstable }
-
-  drift = trip.drift()
-  if drift.value.is_finite() { :stable(drift) } else { :overflowed }
+  if is_stable { :stable(trip.drift()) } else { :unstable }
 }
 
 // The sample has to be stable.

@@ -1,13 +1,12 @@
 import ./helpers { whole_study }
 
-type Verdict = stable(drift: F64) | unstable | overflowed
+type Verdict = stable(drift: F64) | unstable
 
 fn outcomes(lines: Str, size: Int = 1) -> List<Verdict> {
   study = whole_study(lines, size)
   List.filled_by(study.grid.samples, number => match study.measure(number) {
     :stable(estimate) => Verdict.stable(estimate.value)
     :unstable => :unstable
-    :overflowed => :overflowed
   })
 }
 
@@ -78,7 +77,7 @@ test "drift is a distance, to either side" {
     == [:stable(2.0), :stable(1.0), :stable(0.0), :stable(1.0)]
 }
 
-test "numbers that overflow get no verdict" {
-  expect outcomes("mirror 1e-300; gap 1e300; mirror 1e-300") == [:overflowed]
-  expect outcomes("mirror flat; gap 1e10; mirror 2e10 tilt 1e308") == [:overflowed]
+test "numbers that overflow get a verdict too" {
+  expect outcomes("mirror 1e-300; gap 1e300; mirror 1e-300") == [:unstable]
+  expect outcomes("mirror flat; gap 1e10; mirror 2e10 tilt 1e308") is [:stable(_)]
 }

@@ -1,7 +1,6 @@
 import sim { always }
-import ./helpers { draw_cavity, draw_study, whole_study }
+import ./helpers { draw_cavity, draw_study, nearest_float, whole_study }
 import ./model
-import ./tally { Overflow }
 
 // Some of its gaps are too long, and its worst drift is a tie between samples far apart.
 const cavity = "mirror flat; gap 64..160; mirror 128 offset -2..2"
@@ -48,7 +47,7 @@ test "a sweep of any cavity agrees with exact fractions" (_run: u32) {
 
   expected = model.sweep(lines, study.grid)
   expect (lines, totals.stable) == (lines, expected.stable)
-  expect (lines, totals.worst.map(worst => (worst.number, worst.drift.to_float())))
+  expect (lines, totals.worst.map(worst => (worst.number, nearest_float(worst.drift))))
     == (lines, expected.worst)
 }
 
@@ -82,9 +81,9 @@ test "running totals are shown at the start and after each interval" with Screen
   expect Screen.all() == [0, 0, 1, 1, 2, 2].map(end => Tally.of(study, 0, end))
 }
 
-test "a sample that overflows fails the sweep" {
+test "a sweep finds the worst of drifts that overflow" {
   study = whole_study("mirror flat; gap 1e10; mirror 2e10 tilt 0..1e308", 3000)
-  expect run(study, 3, 1s, _ => {}) fails Overflow { .. }
+  expect run(study, 3, 1s, _ => {}).worst?.number == 2999
 }
 
 test "a canceled sweep doesn't pass for a finished one" {

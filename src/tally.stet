@@ -34,7 +34,6 @@ fn worst_of(study: Study, numbers: [Int]) -> Worst? {
   claim if result is some(worst) {
     numbers.has(worst.number)
       and worst.is_exact(study)
-      and worst.drift == study.exact_drift(worst.number)
       and every number in numbers { holds_off(study, worst.number, number) }
   }
 
@@ -44,7 +43,6 @@ fn worst_of(study: Study, numbers: [Int]) -> Worst? {
     invariant if worst is some(held) {
       numbers.has(held.number)
         and held.is_exact(study)
-        and held.drift == study.exact_drift(held.number)
         and every other in numbers[..at] { holds_off(study, held.number, other) }
     }
 
@@ -91,34 +89,23 @@ proof fn trailing_is_right(study: Study, behind: Candidate, ahead: Candidate) {
 fn stable_samples(study: Study, start: Int, end: Int) -> List<Candidate> {
   require 0 <= start <= end <= study.grid.samples
 
-  claim fails == any number in start..end { study.measure(number) is :overflowed }
-  claim if succeeds {
-    result.size <= end - start
-      and result.size == range_list(start, end).count(number => study.measure(number) is :stable(_))
+  claim result.size <= end - start
+    and result.size == range_list(start, end).count(number => study.measure(number) is :stable(_))
+
+  claim every found in result {
+    start <= found.number < end and identical(study.measure(found.number), :stable(found.estimate))
   }
 
-  claim if succeeds {
-    every found in result {
-      start <= found.number < end
-        and identical(study.measure(found.number), :stable(found.estimate))
-    }
-  }
-
-  claim if succeeds {
-    every number in start..end {
-      if study.measure(number) is :stable(_) {
-        any found in result { found.number == number }
-      }
+  claim every number in start..end {
+    if study.measure(number) is :stable(_) {
+      any found in result { found.number == number }
     }
   }
 
   var candidates = List<Candidate>()
   for number in start..end {
-    match study.measure(number) {
-      :stable(estimate) => candidates.push(Candidate { number, estimate })
-      :unstable => {}
-      :overflowed => fail Overflow { number }
-    }
+    :stable(estimate) = study.measure(number) else continue
+    candidates.push(Candidate { number, estimate })
   }
 
   candidates
@@ -154,9 +141,7 @@ fn worst_among(study: Study, candidates: [Candidate], bar: F64) -> Worst? {
 
   claim (result is none) == candidates.is_empty()
   claim if result is some(worst) {
-    worst.is_exact(study)
-      and worst.drift == study.exact_drift(worst.number)
-      and any candidate in candidates { candidate.number == worst.number }
+    worst.is_exact(study) and any candidate in candidates { candidate.number == worst.number }
   }
 
   claim if result is some(worst) and estimates_hold {
@@ -192,11 +177,8 @@ pub type Tally {
   claim @stable + @unstable == @finished
   claim @stable >= 0 and @unstable >= 0
   claim (@worst is not none) == (@stable > 0)
-  claim if @worst is some(worst) { worst.drift.to_float() is not none }
 
 pub fn Tally.new() -> Tally { Tally {} }
-
-pub data Overflow { number: Int }
 
 // Measures the samples from `start` up to, but not including, `end`. Those that surely drift less
 // than `bar` aren't compared exactly, so if they all do, the worst is the one that the floats
@@ -204,14 +186,8 @@ pub data Overflow { number: Int }
 pub fn Tally.of(study: Study, start: Int, end: Int, bar: F64 = -F64.infinity()) -> Tally {
   require 0 <= start <= end <= study.grid.samples
 
-  claim succeeds
-  claim if fails {
-    any number in start..end { overflows(study, number) }
-  }
-
-  claim if any number in start..end { study.measure(number) is :overflowed } { fails }
-  claim if succeeds { result.is_as_measured(study, start, end) }
-  claim if succeeds and study.all_bounds_hold() and result.worst is some(worst) {
+  claim result.is_as_measured(study, start, end)
+  claim if study.all_bounds_hold() and result.worst is some(worst) {
     every number in start..end {
       if study.measure(number) is :stable(estimate) and not (estimate.most() < bar) {
         holds_off(study, worst.number, number)
@@ -219,7 +195,7 @@ pub fn Tally.of(study: Study, start: Int, end: Int, bar: F64 = -F64.infinity()) 
     }
   }
 
-  claim if succeeds and (if study.all_bounds_hold() { is_reached(study, bar) }) {
+  claim if (if study.all_bounds_hold() { is_reached(study, bar) }) {
     result.is_of(study, start, end)
   }
 
@@ -256,18 +232,8 @@ pub fn Tally.of(study: Study, start: Int, end: Int, bar: F64 = -F64.infinity()) 
     }
   }
 
-  if worst is some(found) and found.drift.to_float() is none {
-    fail Overflow { number: found.number }
-  }
-
   (finished, stable) = (end - start, candidates.size)
   Tally { finished, stable, unstable: finished - stable, worst }
-}
-
-// A drift may be just too large for a float, though its estimate isn't.
-spec fn overflows(study: Study, number: Int) -> Bool {
-  study.measure(number) is :overflowed
-    or (study.measure(number) is :stable(_) and study.exact_drift(number).to_float() is none)
 }
 
 // Each of these samples is counted once, as it was measured. This holds whatever the bounds are.

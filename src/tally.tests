@@ -1,4 +1,4 @@
-import ./helpers { whole_study }
+import ./helpers { nearest_float, whole_study }
 
 // The gaps are 64, 112 and 160, of which the last is too long. A stable sample drifts by its
 // offset.
@@ -7,7 +7,7 @@ const cavity = "mirror flat; gap 64..160; mirror 128 offset -2..2"
 test "the worst drift is the first of those that tie" {
   study = whole_study(cavity, 3)
   first = Worst { number: 0, drift: study.exact_drift(0) }
-  expect first.drift.to_float() == 2.0
+  expect nearest_float(first.drift) == 2.0
   expect Tally.of(study, 0, 9) == Tally { finished: 9, stable: 6, unstable: 3, worst: first }
 }
 
@@ -32,13 +32,13 @@ test "the totals are the same wherever the samples are split, and in either orde
   expect late.plus(early) == Tally.of(study, 0, 9)
 }
 
-test "a sample that overflows is named" {
+test "a sample whose drift overflows can be the worst" {
   study = whole_study("mirror flat; gap 1e10; mirror 2e10 tilt 0..1e308", 2)
-  expect Tally.of(study, 0, 2) fails Overflow { number: 1 }
+  expect Tally.of(study, 0, 2).worst?.number == 1
 }
 
-test "a drift that's just too large for a float overflows, though its estimate doesn't" {
+test "a drift that's just too large for a float is kept exactly" {
   study = whole_study("mirror flat; gap 0.25; mirror 4 offset 1.7976931348623158e308 tilt 3e293", 1)
-  expect study.measure(0) is :stable(_)
-  expect Tally.of(study, 0, 1) fails Overflow { number: 0 }
+  worst = Tally.of(study, 0, 1).worst else panic("it's stable")
+  expect worst.drift.to_fixed(1) == "1797693134862315812{"0".repeat(290)}.0"
 }
