@@ -12,11 +12,25 @@ import ./rounding { least_peak }
 // the rounding of the errors themselves.
 const rounding_share = 8.0 * F64.epsilon()
 
+const largest_ray = 1e100
+
 // Some multiple of the true ray is within these errors.
 data Slope { position: Estimate, angle: Estimate }
 
 // Returns none if the ray may be on the axis, or parallel to it.
 fn Slope.is_converging(self) -> Bool? { (try is_positive(@position)) != (try is_positive(@angle)) }
+
+// Scales a growing ray back before it overflows, which doesn't change its slope.
+inline fn Slope.keep_in_range(edit self) {
+  if @position.value.abs() + @angle.value.abs() > largest_ray {
+    self = Slope { position: shrunk(@position), angle: shrunk(@angle) }
+  }
+}
+
+fn shrunk(number: Estimate) -> Estimate {
+  value = number.value / largest_ray
+  Estimate { value, error: number.error / largest_ray + rounding_of(value) }
+}
 
 fn is_positive(number: Estimate) -> Bool? {
   if number.least() > 0.0 { true } else if number.most() < 0.0 { false } else { none }
@@ -41,6 +55,8 @@ pub inline fn Slopes.cross(edit self, length: F64) {
 pub inline fn Slopes.focus(edit self, power: F64) {
   shear(edit @parallel.angle, edit @parallel.position, -power)
   shear(edit @axial.angle, edit @axial.position, -power)
+  @parallel.keep_in_range()
+  @axial.keep_in_range()
 }
 
 // Takes the rays at the end of the way out. Returns none if they're too close to call.

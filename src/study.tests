@@ -43,6 +43,7 @@ test "a long cavity that's far from stable needs no exact arithmetic" {
     ("gap 10; lens 0.7; ", 100),
     ("gap 10; lens -300; ", 100),
     ("gap 10; lens 2.499; ", 2000),
+    ("gap 50; lens 5; ", 2000),
     ("gap 10; lens 10; gap 10; lens 0.1; ", 30),
   )
   study = whole_study("mirror flat; {cell.repeat(count)}gap 3; mirror 70", 1)
