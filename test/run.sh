@@ -57,3 +57,25 @@ awk 'BEGIN {
 }' > unstable
 timeout 60 "$PROGRAM" unstable --samples 4000 > report
 grep -qx '4,000 samples: 0 stable, 4,000 unstable' report
+
+# Writes a cavity that's on the edge of stability, so that every sample needs exact arithmetic.
+slow_cavity() {
+  awk -v folds="$1" 'BEGIN {
+    print "mirror flat"
+    for (i = 0; i < folds; i++) print "gap 10.4..10.5\nmirror flat"
+  }'
+}
+
+# Ten running totals have to come before the first batch is finished, which takes several seconds.
+expect_timely_totals() {
+  : > totals
+  timeout 20 "$PROGRAM" "$@" --interval 100ms > /dev/null 2> totals &
+  sweep=$!
+  while [ "$(wc -l < totals)" -lt 10 ] && kill -0 "$sweep" 2> /dev/null; do sleep 0.1; done
+  kill "$sweep" 2> /dev/null || true
+  wait "$sweep" 2> /dev/null || true
+  [ "$(head -n 10 totals | grep -c '^0 of ')" -eq 10 ] || { echo "late totals: $*"; exit 1; }
+}
+
+slow_cavity 1000 > slow
+expect_timely_totals slow --samples 1024 --tasks 1
