@@ -78,4 +78,10 @@ expect_timely_totals() {
 }
 
 slow_cavity 1000 > slow
-expect_timely_totals slow --samples 1024 --tasks 1
+for tasks in 1 4 256; do
+  expect_timely_totals slow --samples $((1024 * tasks)) --tasks "$tasks"
+done
+
+# Here the scouting alone, before any batch is dealt, takes minutes.
+slow_cavity 10000 > slower
+expect_timely_totals slower --samples 1000000000
