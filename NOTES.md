@@ -44,5 +44,6 @@ None.
   twice as long.
 - A number that's too large or too small for a float, such as 1e400 or 1e-400, is refused. -0 is 0.
 - A sample whose floats overflow is counted like any other, and its drift may have any size.
+- One thread is kept for the running totals, so `--tasks 256` has 255 at work on the samples.
 - Running totals move in batches of up to 1,024 samples, and their worst drift may be short of the
   largest so far by the floats' rounding. Ctrl-C ends the sweep with no report.

@@ -8,7 +8,7 @@ import ./ranking { is_reached, is_worst }
 import ./study { Study }
 import ./tally { Tally, stable_count }
 
-pub type TaskCount = Int where 1 <= it <= 256  // This is the most that `cores.each` can start.
+pub type TaskCount = Int where 1 <= it <= 256  // No program has more cores.
 
 // Taking the lock costs more than measuring a sample, so tasks hand in their samples in batches.
 const usual_batch_size = 1024
@@ -35,13 +35,9 @@ pub fn run(
       and if result.worst is some(worst) { is_worst(study, worst.number) and worst.is_exact(study) }
   }
 
-  (frozen, bar) = (Frozen.of(study), scout(study))
+  frozen = Frozen.of(study)
   whole = with Shared = Ledger(frozen) {
-    tasks.cancel_when(
-      () => cores.each(task_count, _ => work(frozen, usual_batch_size, bar)),
-      () => watch(interval, show),
-    )
-
+    tasks.cancel_when(() => share_out(frozen, task_count), () => watch(interval, show))
     Shared.close()
   }
 
@@ -51,6 +47,18 @@ pub fn run(
   }
 
   totals
+}
+
+// A proof knows only the type of what comes from another thread, so a bar comes with its study.
+type Scouted { study: Frozen<Study>, bar: F64 }
+  claim if @study.value.all_bounds_hold() { is_reached(@study.value, @bar) }
+
+// Measures every sample on other threads, so that this one is free to show the totals on time.
+fn share_out(study: Frozen<Study>, task_count: TaskCount) {
+  scouted = cores.compute(() => Scouted { study, bar: scout(study.value) }) else fail Interrupted {}
+  cores.each(1 + min(task_count, cores.most_threads), core => {
+    if core > 0 { work(scouted.study, usual_batch_size, scouted.bar) }
+  })
 }
 
 // Returns a drift that the sweep's worst is sure to reach, from a few of its samples. Neighboring
@@ -78,7 +86,6 @@ fn work(study: Frozen<Study>, batch_size: Count, bar: F64) {
 
   var next = Shared.deal(batch_size)
   while next is some(batch) {
-    // The task that shows the totals shares a core with one of these, and runs here.
     if not tasks.yield_now() { fail Interrupted {} }
 
     done = Part.measure(study, batch, bar)
