@@ -1,4 +1,5 @@
 import sim { always }
+import ./grid { Grid }
 import ./helpers { draw_cavity, draw_study, nearest_float, whole_study }
 import ./model
 
@@ -34,6 +35,22 @@ test "the totals agree at every step, in whatever order the tasks run" {
 test "the result is the same for any number of tasks" {
   study = whole_study(cavity, 60)
   expect run(study, each(1, 2, 7), 1s, _ => {}) == Tally.of(study, 0, 3600)
+}
+
+// Returns the number of samples in each batch that was dealt.
+fn batch_sizes(samples: Count, task_count: TaskCount) -> List<Int> {
+  study = Study { cavity: whole_study(cavity, 1).cavity, grid: Grid.drawn(101, 2, samples) }
+  with Shared = Ledger(Frozen.of(study)) {
+    share_out(Frozen.of(study), task_count)
+    Shared.deal.calls.filter_map(call => {
+      batch = try (try call.result)
+      batch.end - batch.start
+    })
+  }
+}
+
+test "a short sweep is shared among the tasks too" {
+  expect batch_sizes(samples: 1000, task_count: 4) == [250, 250, 250, 250]
 }
 
 test "a sweep of any cavity agrees with exact fractions" (_run: u32) {
