@@ -53,6 +53,12 @@ test "a short sweep is shared among the tasks too" {
   expect batch_sizes(samples: 1000, task_count: 4) == [250, 250, 250, 250]
 }
 
+test "no batch is more than a task's fair share, or than 1,024 samples" (_run: u32) {
+  (samples, task_count) = (1 + Sim.below(sim.one_of([10, 300, 3000])), 1 + Sim.below(8))
+  limit = min(samples.ceil_div(task_count), 1024)
+  expect batch_sizes(samples, task_count).max() == limit
+}
+
 test "a sweep of any cavity agrees with exact fractions" (_run: u32) {
   lines = draw_cavity()
   study = draw_study(lines)
