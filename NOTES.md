@@ -31,7 +31,8 @@ None.
 - Floats can tell few samples apart if the focus is extremely tight, as with a 1 mm lens between 1 m
   gaps, and such a sweep takes about 20 times as long. With a 5 mm lens, it's as fast as usual.
 - Each batch of samples works out at least one drift exactly. That's noticed only with thousands of
-  elements: with 20,000, it takes 0.3 s.
+  elements: with 20,000, it takes 0.3 s. Even a short sweep is split into batches for its tasks, so
+  such a cavity is slower with more tasks than cores.
 - `--grid 1` takes the middle of each range. A range whose ends are exactly equal is a fixed value,
   and adds no samples.
 - A grid with more than 2^63 - 1 combinations is refused, unless `--samples` draws from it.

@@ -11,7 +11,7 @@ import ./tally { Tally, stable_count }
 pub type TaskCount = Int where 1 <= it <= 256  // No program has more cores.
 
 // Taking the lock costs more than measuring a sample, so tasks hand in their samples in batches.
-const usual_batch_size = 1024
+const max_batch_size = 1024
 
 // About one sample in this many drifts more than all that were scouted.
 const max_scouted = 1024
@@ -56,8 +56,10 @@ type Scouted { study: Frozen<Study>, bar: F64 }
 // Measures every sample on other threads, so that this one is free to show the totals on time.
 fn share_out(study: Frozen<Study>, task_count: TaskCount) {
   scouted = cores.compute(() => Scouted { study, bar: scout(study.value) }) else fail Interrupted {}
-  cores.each(1 + min(task_count, cores.most_threads), core => {
-    if core > 0 { work(scouted.study, usual_batch_size, scouted.bar) }
+  workers = min(task_count, cores.most_threads)
+  batch_size = min(study.grid.samples.ceil_div(workers), max_batch_size)
+  cores.each(1 + workers, core => {
+    if core > 0 { work(scouted.study, batch_size, scouted.bar) }
   })
 }
 
