@@ -19,6 +19,27 @@ for tasks in 4 256; do
   diff alone together
 done
 
+# This is the example in README.md.
+cat > example <<END
+# The first mirror is the reference plane.
+mirror flat  tilt -0.5..0.5
+gap 100
+lens 150     offset -0.1..0.1
+gap 280..380
+mirror 200   tilt -0.5..0.5  offset -0.1..0.1
+END
+
+"$PROGRAM" example --grid 25 > report
+diff report - <<END
+9,765,625 samples: 6,640,625 stable, 3,125,000 unstable
+worst drift 16.750000 mm at sample 10,625
+  line 2  tilt      0.500000  mrad  step 25 of 25
+  line 4  offset    0.100000  mm    step 25 of 25
+  line 5  length  346.666667  mm    step 17 of 25
+  line 6  tilt     -0.500000  mrad  step 1 of 25
+  line 6  offset   -0.100000  mm    step 1 of 25
+END
+
 # A thousand gaps tie at each end of the tilt, and with no range on the tilt, every sample does.
 printf 'mirror flat\ngap 99..101\nmirror 200 tilt -0.5..0.5\n' > some_tie
 printf 'mirror flat\ngap 99..101\nmirror 200 tilt 0.5\n' > all_tie
