@@ -30,6 +30,20 @@ test "what the proofs suppose about rounding is true" (_run: u32) {
   claim every number in 0..study.grid.samples { study.bounds_hold(number) }
 }
 
+// What's left is then all rounding, so the bound has to go by the sizes of the terms that canceled.
+test "the bounds hold when misalignments cancel, on either side of the axis" {
+  (tilt, offset) = each(("-0.7..0", "-0.21..0"), ("0..0.7", "0..0.21"), ("-0.7", "-0.21"))
+  lines = each(
+    "mirror -300 tilt {tilt} offset {offset}; gap 25.4; mirror 200",
+    "mirror 200; gap 25.4; mirror -300 tilt {tilt} offset {offset}; gap 10; mirror 200",
+    "mirror flat; lens -300 offset {offset}; lens 1000 offset {tilt}; gap 10; mirror 200",
+  )
+  study = whole_study(lines, 8)
+  claim every number in 0..study.grid.samples {
+    study.is_stable(number) and study.bounds_hold(number)
+  }
+}
+
 fn is_above(study: Study, number: Int, level: Int) -> Bool {
   exact.half_trace(study.cavity, study.setting(number))
     .is_above(Fraction { top: Integer.from_int(level), bottom: Integer.from_int(1) })
