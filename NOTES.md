@@ -1,7 +1,10 @@
 # Notes
 
 ## Open questions
-None.
+- **Should `--samples N` try N different combinations?** Each is drawn by itself, so some repeat and
+  are counted again. With one range there are only 101, and `--samples 100` meets about 64 of them,
+  and more than a third of such draws miss a given end. It could draw without repeats, and try the
+  whole grid when N is that large. That would change the report of every drawn sweep.
 
 ## Rules that must always hold
 1. A sample counts as stable exactly when the half-trace of its round-trip matrix lies strictly

@@ -83,14 +83,14 @@ Only tested:
 - The bounds on rounding, which `Study.bounds_hold` in src/study.stet states. A sample's exact
   half-trace and drift are within the bounds on their floats, and the floats' second look at a very
   unstable cavity gives the right verdict or none. A test checks that statement on drawn cavities,
-  with numbers from all over the floats' range, and on samples that close in on the edge of
-  stability.
-- That the exact drift is where the beam settles. It's compared with a model that follows rays in
-  exact fractions, and so are whole sweeps of drawn cavities that are full of ties. The floats'
-  matrices are compared with a ray that's followed through each element, and with the textbook
-  geometry of two mirrors.
-- That a sweep finishes, and shows its running totals on time. That's tried in simulated task orders,
-  with the totals checked at every step, and on real threads.
+  with numbers from all over the floats' range, on samples that close in on the edge of stability,
+  and on misalignments that cancel.
+- That the exact drift is where the beam settles. The proofs above take a sample's drift to be
+  whatever `exact.drift` returns. It's compared with a model that follows rays in exact fractions,
+  and so are whole sweeps of drawn cavities that are full of ties. The floats' matrices are compared
+  with a ray that's followed through each element, and with the textbook geometry of two mirrors.
+- That a sweep finishes, is shared among its tasks, and shows its running totals on time. That's
+  tried in simulated task orders, with the totals checked at every step, and on real threads.
 - The report's wording, and its rounding to six decimals. The whole report on drawn cavities is
   compared with the model's.
 - Reading the file and the options, and the spread of random samples.
