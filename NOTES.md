@@ -1,10 +1,9 @@
 # Notes
 
 ## Open questions
-- **Should `--samples N` try N different combinations?** Each is drawn by itself, so some repeat and
-  are counted again. With one range there are only 101, and `--samples 100` meets about 64 of them,
-  and more than a third of such draws miss a given end. It could draw without repeats, and try the
-  whole grid when N is that large. That would change the report of every drawn sweep.
+- **May the messages for an unknown word mention `iris` and `aperture`?** A file that has neither must
+  give the same output as before. So a misspelled `iris` still gets "expected mirror, lens or gap",
+  and a misspelled `aperture` gets "expected tilt or offset".
 
 ## Rules that must always hold
 1. A sample counts as stable exactly when the half-trace of its round-trip matrix lies strictly
@@ -15,6 +14,12 @@
    drifts as much. Drifts are compared exactly, going by the decimals in the cavity's file. A running
    total's worst drift belongs to a sample that was counted as stable too.
 5. Every sample is counted once, so the report is the same however many tasks share the work.
+6. A sample is clear exactly when it's stable and every aperture's clearance is above 0, going by the
+   decimals given. Any other stable sample is clipped, so every total that's shown has clear plus
+   clipped equal to stable.
+7. Each aperture's least clearance belongs to a stable sample. No stable sample has less there, and no
+   lower-numbered one has as little.
+8. Apertures cost nothing in a file that has none: its output and its speed don't depend on them.
 
 ## Other rules
 - A gap's length may be a range, and the model is first-order. So tilt and offset never change the
@@ -51,3 +56,8 @@
 - One thread is kept for the running totals, so `--tasks 256` has 255 at work on the samples.
 - Running totals move in batches of up to 1,024 samples, and their worst drift may be short of the
   largest so far by the floats' rounding. Ctrl-C ends the sweep with no report.
+- An iris is an aperture, so a file with only an iris may have `--wavelength`, and gets a yield.
+- A range on an iris's tilt changes nothing, but multiplies the samples, as one on a gap's tilt does.
+- Only the beam's radius is rounded before it's used. A clearance comes from the exact walk-off, so one
+  that's printed as 0.000000 may or may not clip.
+- A diameter or a wavelength that's too large or too small for a float is refused too.

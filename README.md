@@ -48,7 +48,7 @@ changes nothing.
 | Option | Meaning |
 |-|-|
 | `--grid N` | N even steps in each range, ends included, in every combination |
-| `--samples N` | only N combinations, drawn at random from the grid, which has 101 steps without `--grid`. These may miss the worst case |
+| `--samples N` | only N combinations, drawn at random from the grid, which has 101 steps without `--grid`. Each is drawn independently, so some may repeat and are counted again, and the worst case may be missed |
 | `--tasks N` | 1 to 256 tasks. The default is one for each core |
 | `--interval 2s` | the time between running totals. The default is 500ms |
 
