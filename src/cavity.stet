@@ -18,8 +18,8 @@ pub data Range { line: Int, quantity: Quantity, low: Numeral, high: Numeral }
 // `range` is a position in the cavity's `ranges`.
 pub type Amount = fixed(Numeral) | swept(range: Size)
 
-// A flat mirror has no radius.
-pub type Optic = mirror(radius: Numeral?) | lens(focal_length: Numeral) | gap(length: Amount)
+// A flat mirror has no radius. An iris bends nothing, and is only there for its aperture.
+pub type Optic = mirror(radius: Numeral?) | lens(focal_length: Numeral) | gap(length: Amount) | iris
 
 pub data Element {
   optic: Optic,
@@ -27,13 +27,21 @@ pub data Element {
   offset: Amount = :fixed(Numeral.zero()),
 }
 
+// A clear opening, centered on its element's offset. `element` is a position in the cavity's
+// `elements`.
+pub data Aperture { line: Int, element: Size, diameter: Numeral }
+
 // The elements run from one end mirror to the other. `turning` is the most that their tilts and
 // offsets can turn a ray in all, which sets the scale of a drift's rounding error.
 pub type Cavity {
   pub readonly elements: List<Element>,
   pub readonly ranges: List<Range>,
+  pub readonly apertures: List<Aperture>,
   turning: PlainFloat,
-} where elements.size >= 2 and elements.all(element => element.is_within(ranges.size))
+}
+  where elements.size >= 2
+    and elements.all(element => element.is_within(ranges.size))
+    and apertures.all(aperture => aperture.element < elements.size)
 
 fn Element.is_within(self, ranges: Size) -> Bool {
   @tilt.is_within(ranges)
@@ -43,10 +51,14 @@ fn Element.is_within(self, ranges: Size) -> Bool {
 
 fn Amount.is_within(self, ranges: Size) -> Bool { self is not :swept(range) or range < ranges }
 
-pub fn Cavity.new(take elements: List<Element>, take ranges: List<Range>) -> Cavity {
+pub fn Cavity.new(
+  take elements: List<Element>,
+  take ranges: List<Range>,
+  take apertures: List<Aperture> = [],
+) -> Cavity {
   var turning = 0.0
   for element in elements { turning += element.largest_turn(ranges) }
-  Cavity { elements, ranges, turning }
+  Cavity { elements, ranges, apertures, turning }
 }
 
 // This takes no credit for a tilt and an offset that cancel, since their rounding errors don't.
@@ -58,7 +70,7 @@ fn Element.largest_turn(self, ranges: [Range]) -> F64 {
     :mirror(none) => tilt / 500.0
     :mirror(some(radius)) => tilt / 500.0 + 2.0 * offset / radius.float.abs()
     :lens(focal_length) => offset / focal_length.float.abs()
-    :gap(_) => 0.0
+    :gap(_) | :iris => 0.0
   }
 }
 
@@ -89,6 +101,7 @@ inline fn Cavity.matrix(self, element: Element, setting: Setting) -> Matrix {
     :mirror(radius) => optics.mirror(radius?.float, radians, offset)
     :lens(focal_length) => optics.lens(focal_length.float, offset)
     :gap(length) => optics.gap(@value(length, setting))
+    :iris => optics.identity()
   }
 }
 
@@ -108,7 +121,7 @@ pub fn Cavity.slopes(self, setting: Setting) -> Slopes {
   for at, element in @elements {
     strength = if at == 0 or at == @elements.size - 1 { 1.0 } else { 2.0 }
     match element.optic {
-      :mirror(none) => {}
+      :mirror(none) | :iris => {}
       :mirror(some(radius)) => rays.focus(strength / radius.float)
       :lens(focal_length) => rays.focus(1.0 / focal_length.float)
       :gap(length) => rays.cross(@value(length, setting))

@@ -41,6 +41,7 @@ fn pass(element: Element, ray: Ray) -> Ray {
   match element.optic {
     :gap(length) => Ray { ..ray, position: ray.position + fixed(length) * ray.angle }
     :lens(focal_length) => Ray { ..ray, angle: ray.angle - off_center / focal_length.float }
+    :iris => ray
     :mirror(none) => Ray { ..ray, angle: ray.angle + turn }
     :mirror(some(radius)) => Ray {
       ..ray,
@@ -51,7 +52,7 @@ fn pass(element: Element, ray: Ray) -> Ray {
 
 fn halfway(mirror: Element, ray: Ray) -> Ray { (ray + pass(mirror, ray)) / 2.0 }
 
-type Inner = gap | lens | diverging_lens | flat_fold | curved_fold
+type Inner = gap | lens | diverging_lens | flat_fold | curved_fold | iris
 
 test "the matrix agrees with a ray that's followed out and back" (inner: [Inner; 5]) {
   var elements: List<Element> = [misaligned(:mirror(numeral(between(100, 900))))]
@@ -60,6 +61,7 @@ test "the matrix agrees with a ray that's followed out and back" (inner: [Inner;
       :gap => :gap(:fixed(numeral(between(0, 200))))
       :lens => :lens(numeral(between(100, 900)))
       :diverging_lens => :lens(numeral(between(-900, -100)))
+      :iris => :iris
       :flat_fold => :mirror(none)
       :curved_fold => :mirror(numeral(between(100, 900)))
     }))

@@ -1,6 +1,6 @@
 // Reads a cavity from text that has a line for each element, such as `mirror 200 tilt -1..1`.
 import system
-import ./cavity { Amount, Cavity, Element, Optic, Quantity, Range }
+import ./cavity { Amount, Aperture, Cavity, Element, Optic, Quantity, Range }
 import ./fraction { Numeral }
 
 pub table Problem | message: Str {
@@ -12,6 +12,9 @@ pub table Problem | message: Str {
   backward_range  | "a range's low end must come first"
   bad_tolerance   | "expected tilt or offset, and then a number or a range"
   repeated        | "tilt and offset may each be given only once"
+  bad_diameter    | "an aperture's diameter must be one number above 0"
+  second_aperture | "an element may have only one aperture, and an iris is one already"
+  gap_aperture    | "a gap can't have an aperture, but an iris can go between two gaps"
   too_short       | "a cavity needs a mirror at each end"
   open_end        | "the first and last elements must be mirrors"
 }
@@ -27,13 +30,18 @@ pub Invalid is Shown {
 
 pub fn parse(text: Str) -> Cavity {
   var elements = List<Element>(), lines = List<Int>(), ranges = List<Range>()
+  var apertures = List<Aperture>()
   for index, content in text.trim_prefix("\u{feff}").lines() {
     line = index + 1
     words = content.cut('#').0.words().list()
     if words.is_empty() { continue }
 
-    element = parse_element(words, line, edit ranges) catch problem {
+    (element, opening) = parse_element(words, line, edit ranges) catch problem {
       fail Invalid { line, problem }
+    }
+
+    if opening is some(diameter) {
+      apertures.push(Aperture { line, element: elements.size, diameter })
     }
 
     elements.push(element)
@@ -47,16 +55,19 @@ pub fn parse(text: Str) -> Cavity {
     }
   }
 
-  Cavity(elements, ranges)
+  Cavity(elements, ranges, apertures)
 }
 
-fn parse_element(words: [Str], line: Int, edit ranges: List<Range>) -> Element {
+// Also returns the diameter of the element's aperture, if it has one.
+fn parse_element(words: [Str], line: Int, edit ranges: List<Range>) -> (Element, Numeral?) {
+  var diameter: Numeral? = if words.first() == "iris" { parse_diameter(words) } else { none }
   [kind, size, ..] = words else fail Problem.unknown_element
   optic: Optic = match kind {
     "mirror" if size == "flat" => :mirror(none)
     "mirror" => :mirror(parse_nonzero(size) else fail Problem.bad_radius)
     "lens" => :lens(parse_nonzero(size) else fail Problem.bad_focus)
     "gap" => :gap(parse_amount(size, :length, line, edit ranges))
+    "iris" => :iris
     else => fail Problem.unknown_element
   }
 
@@ -66,15 +77,26 @@ fn parse_element(words: [Str], line: Int, edit ranges: List<Range>) -> Element {
       ["tilt", word] if tilt is none => tilt = parse_amount(word, :tilt, line, edit ranges)
       ["offset", word] if offset is none => offset = parse_amount(word, :offset, line, edit ranges)
       ["tilt" | "offset", _] => fail Problem.repeated
+      ["aperture", ..] if optic is :gap(_) => fail Problem.gap_aperture
+      ["aperture", ..] if diameter is none => diameter = parse_diameter(pair)
+      ["aperture", ..] => fail Problem.second_aperture
       else => fail Problem.bad_tolerance
     }
   }
 
-  Element {
+  element = Element {
     optic,
     tilt: tilt else :fixed(Numeral.zero()),
     offset: offset else :fixed(Numeral.zero()),
   }
+
+  (element, diameter)
+}
+
+// Reads the number after `iris` or `aperture`, which is the first of these words.
+fn parse_diameter(words: [Str]) -> Numeral {
+  [_, word, ..] = words else fail Problem.bad_diameter
+  Numeral.parse_positive(word) else fail Problem.bad_diameter
 }
 
 fn parse_nonzero(word: Str) -> Numeral? {

@@ -28,6 +28,28 @@ test "every part of the format is read" {
     )
 }
 
+test "an aperture may come before, between or after a tilt and an offset" {
+  words = each(
+    "aperture 2.5 tilt 1 offset 0..1",
+    "tilt 1 aperture 2.5 offset 0..1",
+    "tilt 1 offset 0..1 aperture 2.5",
+  )
+  optic = each("mirror flat", "mirror 200", "lens 50")
+  cavity = parse("mirror flat\n\n{optic} {words}\nmirror flat")
+  expect cavity.apertures == [Aperture { line: 3, element: 1, diameter: numeral(2.5) }]
+  expect cavity.elements == parse("mirror flat\n{optic} tilt 1 offset 0..1\nmirror flat").elements
+}
+
+test "an iris is an aperture, and takes a tilt and an offset" {
+  cavity = parse("mirror flat aperture 9\niris 1.5 offset -1..1 tilt 2\nmirror flat")
+  expect cavity.elements[1]
+    == Element { optic: :iris, tilt: :fixed(numeral(2.0)), offset: :swept(0) }
+  expect cavity.apertures == [
+    Aperture { line: 1, element: 0, diameter: numeral(9.0) },
+    Aperture { line: 2, element: 1, diameter: numeral(1.5) },
+  ]
+}
+
 test "a file from Windows reads the same" {
   expect parse("\u{feff}mirror flat\r\ngap\t5\r\nmirror 9\r\n")
     == parse("mirror flat\ngap 5\nmirror 9")
@@ -56,6 +78,20 @@ const mistakes: List<(Text, Problem)> = [
   ("lens 5 tilt", :bad_tolerance),
   ("lens 5 length 1", :bad_tolerance),
   ("lens 5 tilt 1 offset 1 tilt 2", :repeated),
+  ("lens 5 aperture", :bad_diameter),
+  ("lens 5 aperture 0", :bad_diameter),
+  ("lens 5 aperture -1", :bad_diameter),
+  ("lens 5 aperture 1..2", :bad_diameter),
+  ("lens 5 aperture 2..2", :bad_diameter),
+  ("mirror 5 aperture inf", :bad_diameter),
+  ("mirror 5 aperture tilt 1", :bad_diameter),
+  ("iris", :bad_diameter),
+  ("iris -0", :bad_diameter),
+  ("iris 1e-400", :bad_diameter),
+  ("iris 1..2", :bad_diameter),
+  ("lens 5 aperture 1 tilt 1 aperture 1", :second_aperture),
+  ("iris 1 aperture 1", :second_aperture),
+  ("gap 1 aperture 1", :gap_aperture),
 ]
 
 test "a mistake is reported with its line" {
@@ -66,6 +102,8 @@ test "a mistake is reported with its line" {
 test "a cavity has a mirror at each end" {
   expect parse(each("", "mirror flat")) fails Invalid { line: none, problem: :too_short }
   expect parse("gap 1\nmirror 5") fails Invalid { line: some(1), problem: :open_end }
+  expect parse("iris 1\nmirror 5") fails Invalid { line: some(1), problem: :open_end }
+  expect parse("mirror 5\niris 1") fails Invalid { line: some(2), problem: :open_end }
   expect parse("mirror 5\nlens 1\n# end") fails Invalid { line: some(2), problem: :open_end }
 }
 

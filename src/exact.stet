@@ -48,7 +48,7 @@ fn matrix(optic: Optic, cavity: Cavity, setting: Setting) -> Scaled {
 
   (zero, one) = (Integer.from_int(0), Integer.from_int(1))
   match optic {
-    :mirror(none) => Scaled { a: one, b: zero, c: zero, d: one, scale: one }
+    :mirror(none) | :iris => Scaled { a: one, b: zero, c: zero, d: one, scale: one }
     :mirror(some(radius)) => focusing(2, radius.exact)
     :lens(focal_length) => focusing(1, focal_length.exact)
     :gap(amount) => {
@@ -90,6 +90,7 @@ pub fn drift(cavity: Cavity, setting: Setting) -> Fraction? {
     strength = if at == 0 or at == cavity.elements.size - 1 { 1 } else { 2 }
     match element.optic {
       :gap(length) => aim.cross(value(length, cavity, setting))
+      :iris => {}
       :lens(focal_length) =>
         aim.focus(1, focal_length.exact, value(element.offset, cavity, setting))
       :mirror(radius) => {

@@ -71,3 +71,8 @@ pub fn Numeral.parse(word: Str) -> Numeral? {
   exact = Fraction { top: if written.is_negative { top.neg() } else { top }, bottom }
   Numeral { exact: Frozen.of(exact), float }
 }
+
+pub fn Numeral.parse_positive(word: Str) -> Numeral? {
+  number = try Numeral.parse(word)
+  if number.float > 0.0 { number } else { none }
+}

@@ -57,7 +57,7 @@ pub spec fn transfer(optic: Optic, cavity: Cavity, setting: Setting) -> Transfer
       Ratio { top, bottom } = radius.exact.ratio()
       Transfer { a: top, b: 0, c: -2 * bottom, d: top, scale: top }
     }
-    :mirror(none) => Transfer { a: 1, b: 0, c: 0, d: 1, scale: 1 }
+    :mirror(none) | :iris => Transfer { a: 1, b: 0, c: 0, d: 1, scale: 1 }
   }
 }
 
