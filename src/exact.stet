@@ -1,5 +1,5 @@
-// Works out a half-trace, a drift or a step's value with whole numbers of any size, from the
-// decimals that the user wrote.
+// Works out a half-trace, a drift, a walk-off, a beam's radius or a step's value with whole numbers
+// of any size, from the decimals that the user wrote.
 import big { Integer }
 import ./cavity { Amount, Cavity, Optic }
 import ./fraction { Fraction, Ratio, exceeds }
@@ -16,7 +16,7 @@ spec fn Scaled.transfer(self) -> Transfer {
 pub fn half_trace(cavity: Cavity, setting: Setting) -> Fraction {
   claim result.ratio() == rules.half_trace(cavity, setting)
 
-  trip = round_trip(cavity, setting)
+  trip = round_trip(cavity, setting, start: 0)
   (top, bottom) = (trip.a.add(trip.d), trip.scale.mul_int(2))
   if bottom.negative {
     Fraction { top: top.neg(), bottom: bottom.neg() }
@@ -25,22 +25,45 @@ pub fn half_trace(cavity: Cavity, setting: Setting) -> Fraction {
   }
 }
 
-fn round_trip(cavity: Cavity, setting: Setting) -> Scaled {
-  claim result.transfer() == rules.round_trip(cavity, setting)
+// Returns the beam's radius at an element, rounded to six decimals, and a half up. `wavelength` is
+// in nm. Returns none if the cavity is unstable.
+pub fn radius(cavity: Cavity, setting: Setting, element: Size, wavelength: Fraction) -> Fraction? {
+  (try radius_to_fourth(round_trip(cavity, setting, start: element), wavelength)).fourth_root(6)
+}
 
-  spec optics = cavity.elements.map(element => element.optic)
-  spec path = optics[1..] + optics[..optics.size - 1].reversed()
+// Squaring w² = λ|B| / (π√(1 − h²)) leaves a fraction.
+fn radius_to_fourth(trip: Scaled, wavelength: Fraction) -> Fraction? {
+  (trace, limit) = (trip.a.add(trip.d), trip.scale.mul_int(2))
+  room = limit.mul(limit).sub(trace.mul(trace))
+  if room.sign() <= 0 { return none }
+
+  // λ / π is the wavelength in nm times 10^9, over the digits of π.
+  top = wavelength.top.mul(trip.b).mul_int(2_000_000_000)
+  bottom = wavelength.bottom.mul_int(3_141_592_653_589_793)
+  Fraction.of(top.mul(top), bottom.mul(bottom).mul(room))
+}
+
+fn round_trip(cavity: Cavity, setting: Setting, start: Size) -> Scaled {
+  require start < cavity.elements.size
+
+  claim result.transfer() == rules.round_trip(cavity, setting, start)
+
+  spec path = rules.path(cavity, start)
   matrices = cavity.elements.map(element => matrix(element.optic, cavity, setting))
   last = matrices.size - 1
-  var trip = matrices[1]
+  var trip = matrices[met(start + 1, last)]
   for passed in 1..2 * last {
     invariant trip.transfer() == rules.product(path[..passed], cavity, setting)
 
-    at = if passed < last { passed + 1 } else { 2 * last - passed - 1 }
-    trip = trip.then(matrices[at])
+    trip = trip.then(matrices[met(start + passed + 1, last)])
   }
 
   trip
+}
+
+// Returns the element that's this many moves from the first, going out, back and out again.
+fn met(moves: Int, last: Int) -> Int {
+  if moves <= last { moves } else { (2 * last - moves).abs() }
 }
 
 fn matrix(optic: Optic, cavity: Cavity, setting: Setting) -> Scaled {
@@ -84,23 +107,8 @@ data Aim { by_position: Integer, by_angle: Integer, by_misalignment: Integer }
 // parallel to the axis halfway through each end mirror's turn. This works back from the far one.
 // Returns none if there's no such beam, or more than one.
 pub fn drift(cavity: Cavity, setting: Setting) -> Fraction? {
-  (zero, one) = (Integer.from_int(0), Integer.from_int(1))
-  var aim = Aim { by_position: zero, by_angle: one, by_misalignment: zero }
-  for at, element in reverse cavity.elements {
-    strength = if at == 0 or at == cavity.elements.size - 1 { 1 } else { 2 }
-    match element.optic {
-      :gap(length) => aim.cross(value(length, cavity, setting))
-      :iris => {}
-      :lens(focal_length) =>
-        aim.focus(1, focal_length.exact, value(element.offset, cavity, setting))
-      :mirror(radius) => {
-        aim.turn(strength, value(element.tilt, cavity, setting))
-        if radius is some(curved) {
-          aim.focus(strength, curved.exact, value(element.offset, cavity, setting))
-        }
-      }
-    }
-  }
+  var aim = Aim()
+  for at in reverse 0..cavity.elements.size { aim.pass(at, cavity, setting) }
 
   if aim.by_position.is_zero() { return none }
   Aim { by_position, by_misalignment, .. } = take aim
@@ -110,7 +118,41 @@ pub fn drift(cavity: Cavity, setting: Setting) -> Fraction? {
   }
 }
 
-// Each of these three puts something in front of what the ray already passes through.
+// Returns how far the same beam is from an element's center. Just before that element, it has to be
+// aimed right for the far mirror, and with the opposite angle, for the first.
+pub fn walk_off(cavity: Cavity, setting: Setting, element: Size) -> Fraction? {
+  var out = Aim(), back = Aim()
+  for at in reverse element..cavity.elements.size { out.pass(at, cavity, setting) }
+  for at in 0..element { back.pass(at, cavity, setting) }
+
+  top = out.by_misalignment.mul(back.by_angle).add(back.by_misalignment.mul(out.by_angle))
+  bottom = out.by_position.mul(back.by_angle).add(back.by_position.mul(out.by_angle))
+  position = try Fraction.of(top.neg(), bottom)
+  position.minus(value(cavity.elements[element].offset, cavity, setting)).abs()
+}
+
+fn Aim.new() -> Aim {
+  (zero, one) = (Integer.from_int(0), Integer.from_int(1))
+  Aim { by_position: zero, by_angle: one, by_misalignment: zero }
+}
+
+// Puts one element in front of what the ray already passes through. An end mirror counts for half.
+fn Aim.pass(edit self, at: Size, cavity: Cavity, setting: Setting) {
+  element = cavity.elements[at]
+  strength = if at == 0 or at == cavity.elements.size - 1 { 1 } else { 2 }
+  match element.optic {
+    :gap(length) => @cross(value(length, cavity, setting))
+    :iris => {}
+    :lens(focal_length) => @focus(1, focal_length.exact, value(element.offset, cavity, setting))
+    :mirror(radius) => {
+      @turn(strength, value(element.tilt, cavity, setting))
+      if radius is some(curved) {
+        @focus(strength, curved.exact, value(element.offset, cavity, setting))
+      }
+    }
+  }
+}
+
 fn Aim.cross(edit self, length: Fraction) {
   @by_angle = @by_angle.mul(length.bottom).add(@by_position.mul(length.top))
   @by_position = @by_position.mul(length.bottom)

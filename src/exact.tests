@@ -1,4 +1,10 @@
-import ./helpers { nearest_float, whole_study }
+import sim
+import ./fraction { Numeral }
+import ./helpers {
+  draw_apertures, draw_cavity, draw_extreme_cavity, draw_study, nearest_float, wavelengths,
+  whole_study,
+}
+import ./model
 
 fn tilts(range: Str, size: Int) -> List<F64> {
   study = whole_study("mirror flat tilt {range}; mirror flat", size)
@@ -26,5 +32,34 @@ test "it agrees with the floats, apart from their rounding" {
     setting = study.setting(number)
     found = nearest_float(half_trace(study.cavity, setting)) else panic("it's small")
     expect found.is_near(study.cavity.round_trip(setting).matrix.half_trace(), 1e-11)
+  }
+}
+
+// This is the textbook's Gaussian beam, whose waist is on the flat mirror. Its Rayleigh range is
+// √(900 × 100) = 300 mm, so w² is 300 λ / π there, and ten times that on the far mirror.
+test "the beam spreads from the flat mirror, and runs through the far one's center of curvature" {
+  study = whole_study("mirror flat tilt 0.5 offset 0.25; gap 900; mirror 1000", 1)
+  (cavity, setting) = (study.cavity, study.setting(0))
+  wavelength = Fraction { top: Integer.from_int(1064), bottom: Integer.from_int(1) }
+  expect radius(cavity, setting, 0, wavelength)?.to_fixed(7) == "0.3187550"
+  expect radius(cavity, setting, 2, wavelength)?.to_fixed(7) == "1.0079910"
+  expect walk_off(cavity, setting, 0)?.to_fixed(7) == "0.2000000"
+  expect walk_off(cavity, setting, 2)?.to_fixed(7) == "0.5000000"
+}
+
+test "walk-offs and radii are the model's" (_run: u32) {
+  lines = draw_apertures(if Sim.below(3) > 0 { draw_cavity() } else { draw_extreme_cavity() })
+  (study, nanometers) = (draw_study(lines), sim.one_of(wavelengths))
+  wavelength = Numeral.parse(nanometers) else panic("it's a number")
+  number = Sim.below(study.grid.samples)
+  (cavity, setting) = (study.cavity, study.setting(number))
+  for aperture in cavity.apertures {
+    found = radius(cavity, setting, aperture.element, wavelength.exact).map(size => {
+      distance = walk_off(cavity, setting, aperture.element) else panic("it's stable")
+      [distance, size].map(part => model.lowest_terms(part.top, part.bottom))
+    })
+
+    expect (lines, number, found)
+      == (lines, number, model.exact_spot(lines, study.grid, number, aperture.element, nanometers))
   }
 }

@@ -7,6 +7,40 @@ import system
 pub data Fraction { top: Integer, bottom: Integer }
   where not bottom.negative and not bottom.is_zero()
 
+// Returns none if `bottom` is 0.
+pub fn Fraction.of(take top: Integer, take bottom: Integer) -> Fraction? {
+  if bottom.is_zero() { return none }
+  if bottom.negative {
+    Fraction { top: top.neg(), bottom: bottom.neg() }
+  } else {
+    Fraction { top, bottom }
+  }
+}
+
+pub fn Fraction.minus(self, other: Fraction) -> Fraction {
+  Fraction {
+    top: @top.mul(other.bottom).sub(other.top.mul(@bottom)),
+    bottom: @bottom.mul(other.bottom),
+  }
+}
+
+pub fn Fraction.abs(take self) -> Fraction {
+  Fraction { top, bottom } = take self
+  Fraction { top: top.magnitude.to_integer(), bottom }
+}
+
+// Rounds the root to this many decimals, and a half up.
+pub fn Fraction.fourth_root(self, places: Size) -> Fraction {
+  require not @top.negative
+
+  // Rounding down at each step gives the whole number of halves of the last decimal.
+  unit = Integer.from_int(10).pow(places)
+  scaled = @top.mul(unit.mul_int(2).pow(4)).magnitude
+  division = scaled.div_rem(@bottom.magnitude) else panic("a fraction's bottom isn't 0")
+  halves = division.quotient.sqrt().sqrt().to_integer()
+  Fraction { top: halves.add_int(1).shr(1), bottom: unit }
+}
+
 pub fn Fraction.is_above(self, other: Fraction) -> Bool {
   claim result == exceeds(self, other)
 

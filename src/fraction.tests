@@ -32,3 +32,18 @@ test "a number is read as it's written, or refused near the floats' limits" (_ru
   if digits != 0 and not (-323 <= exponent <= 305) and written(word) == "refused" { return }
   expect (word, written(word)) == (word, expected)
 }
+
+fn root(word: Str) -> Text {
+  number = Numeral.parse(word) else panic("it's a number")
+  number.exact.fourth_root(2).to_fixed(4)
+}
+
+// The fourth power of 0.125 is 0.000244140625.
+test root {
+  "0"                            => "0.0000"
+  "81"                           => "3.0000"
+  "2"                            => "1.1900"
+  "0.000244140625"               => "0.1300"
+  "0.00024414062499999999999999" => "0.1200"
+  "1e80"                         => "100000000000000000000.0000"
+}

@@ -111,3 +111,32 @@ pub fn draw_extreme_cavity() -> Text {
 
   lines.join("; ")
 }
+
+// With these, a clearance is often exactly 0, or too close to it for floats to tell.
+const diameters: List<Text> = [
+  "0.2", "0.2", "0.4", "0.2000000000000000000001", "0.6", "1", "1", "5",
+]
+
+pub const wavelengths: List<Text> = ["1064", "632.8", "0.001", "1e-320", "1e300"]
+
+// Takes a cavity that was drawn, and gives it at least one aperture or iris.
+pub fn draw_apertures(lines: Str) -> Text {
+  plain = lines.split(';').list()
+  sure = Sim.below(plain.size)
+  var dressed = List<Text>()
+  for at, line in plain {
+    diameter = sim.one_of(diameters)
+    dressed.push(
+      if at != sure and Sim.below(3) > 0 {
+        line
+      } else if not line.contains("gap") {
+        "{line} aperture {diameter}"
+      } else {
+        iris = "iris {diameter} {sim.one_of(["", "", "tilt 2", "offset 0.1", "offset -0.3"])}"
+        sim.one_of(["{line}; {iris}", "{iris}; {line}", "{line}; {iris}; gap 0.1"])
+      }
+    )
+  }
+
+  dressed.join(";")
+}

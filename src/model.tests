@@ -30,6 +30,8 @@ fn Ratio.times(self, other: Ratio) -> Ratio {
 
 fn Ratio.over(self, other: Ratio) -> Ratio { ratio(@top.mul(other.bottom), @bottom.mul(other.top)) }
 
+fn Ratio.size(self) -> Ratio { Ratio { ..self, top: @top.abs() } }
+
 fn Ratio.float(self) -> F64? { @top.divide_to_float(@bottom) }
 
 fn read_decimal(word: Str) -> Ratio {
@@ -42,7 +44,7 @@ fn read_decimal(word: Str) -> Ratio {
 
 // Rounds to six decimals, and a half away from zero.
 fn Ratio.printed(self) -> Text {
-  size = Ratio { ..self, top: @top.abs() }.times(whole(1_000_000)).plus(whole(1).over(whole(2)))
+  size = @size().times(whole(1_000_000)).plus(whole(1).over(whole(2)))
   millionths = size.top.div_rounded(size.bottom, :down) else panic("its bottom is positive")
   digits = millionths.decimal().pad_start(7, '0')
   sign = if @top.negative and not millionths.is_zero() { "-" } else { "" }
@@ -64,7 +66,7 @@ fn Reading.amount(edit self, word: Str, quantity: Str) -> Ratio {
 }
 
 // It carries a ray over `length`, bends it toward `offset` by `power`, and turns it by `turn`.
-data Part { length: Ratio, power: Ratio, offset: Ratio, turn: Ratio }
+data Part { length: Ratio, power: Ratio, offset: Ratio, turn: Ratio, diameter: Ratio? = none }
 
 fn Reading.part(edit self, line: Str) -> Part {
   @line += 1
@@ -73,6 +75,7 @@ fn Reading.part(edit self, line: Str) -> Part {
   match words[0] {
     "gap" => part.length = @amount(words[1], "length")
     "lens" => part.power = whole(1).over(read_decimal(words[1]))
+    "iris" => part.diameter = read_decimal(words[1])
     else => if words[1] != "flat" { part.power = whole(2).over(read_decimal(words[1])) }
   }
 
@@ -80,6 +83,8 @@ fn Reading.part(edit self, line: Str) -> Part {
     amount = @amount(pair[1], pair[0])
     if pair[0] == "offset" {
       part.offset = amount
+    } else if pair[0] == "aperture" {
+      part.diameter = amount
     } else if words[0] == "mirror" {
       part.turn = amount.over(whole(500))
     }
@@ -88,10 +93,11 @@ fn Reading.part(edit self, line: Str) -> Part {
   part
 }
 
-// Returns the position and the angle of a ray after a round trip.
-fn follow(parts: [Part], start_position: Int, start_angle: Int) -> (Ratio, Ratio) {
+// Returns the position and the angle of a ray after a round trip that starts at the part `from`.
+fn follow(parts: [Part], from: Int, start_position: Int, start_angle: Int) -> (Ratio, Ratio) {
   var position = whole(start_position), angle = whole(start_angle)
-  for part in parts[1..] + parts[..parts.size - 1].reversed() {
+  ring = parts[1..] + parts[..parts.size - 1].reversed()
+  for part in ring[from..] + ring[..from] {
     position = position.plus(part.length.times(angle))
     angle = angle.minus(part.power.times(position.minus(part.offset))).plus(part.turn)
   }
@@ -99,10 +105,13 @@ fn follow(parts: [Part], start_position: Int, start_angle: Int) -> (Ratio, Ratio
   (position, angle)
 }
 
+// Where the beam settles at one part, and the B and the half-trace of the round trip from there.
+data Beam { position: Ratio, b: Ratio, half_trace: Ratio }
+
 // Returns none if the cavity is unstable.
-fn drift_of(parts: [Part]) -> Ratio? {
-  (e, f) = follow(parts, 0, 0)
-  (shifted, turned) = (follow(parts, 1, 0), follow(parts, 0, 1))
+fn beam_at(parts: [Part], at: Int) -> Beam? {
+  (e, f) = follow(parts, at, 0, 0)
+  (shifted, turned) = (follow(parts, at, 1, 0), follow(parts, at, 0, 1))
   (a, b, c, d) = (shifted.0.minus(e), turned.0.minus(e), shifted.1.minus(f), turned.1.minus(f))
   sum = a.plus(d)
   if sum.minus(whole(2)).top.sign() >= 0 or sum.plus(whole(2)).top.sign() <= 0 { return none }
@@ -110,14 +119,41 @@ fn drift_of(parts: [Part]) -> Ratio? {
   // This solves for the ray that comes back as it left, by Cramer's rule.
   determinant = whole(1).minus(a).times(whole(1).minus(d)).minus(b.times(c))
   position = whole(1).minus(d).times(e).plus(b.times(f)).over(determinant)
-  Ratio { ..position, top: position.top.abs() }
+  Beam { position, b, half_trace: sum.over(whole(2)) }
 }
 
-// Returns a sample's drift, and its rows in a report.
-fn sample(lines: Str, grid: Grid, number: Int) -> (Ratio?, List<Text>) {
+fn drift_of(parts: [Part]) -> Ratio? { beam_at(parts, 0).map(beam => beam.position.size()) }
+
+fn Beam.radius(self, nanometers: Str?) -> Ratio {
+  wavelength = read_decimal(nanometers else return whole(0)).over(whole(1_000_000))
+  spread = wavelength.times(@b).over(read_decimal("3.141592653589793"))
+  fourth_power = spread.times(spread).over(whole(1).minus(@half_trace.times(@half_trace)))
+
+  // This finds, a bit at a time, the most millionths n for which n - 1/2 doesn't exceed the radius.
+  limit = fourth_power.top.mul(Integer.from_int(2_000_000).pow(4))
+  var millionths = Integer.from_int(0)
+  for bit in reverse 0
+      ..max(limit.magnitude.bit_length() - fourth_power.bottom.magnitude.bit_length(), 0) / 4 + 2 {
+    more = millionths.add(Integer.from_int(1).shl(bit))
+    if more.mul_int(2).sub_int(1).pow(4).mul(fourth_power.bottom).compare(limit) <= 0 {
+      millionths = more
+    }
+  }
+
+  ratio(millionths, Integer.from_int(1_000_000))
+}
+
+// Returns the walk-off and the radius at one part, or none if the cavity is unstable.
+fn spot_at(parts: [Part], at: Int, nanometers: Str?) -> (Ratio, Ratio)? {
+  beam = try beam_at(parts, at)
+  (beam.position.minus(parts[at].offset).size(), beam.radius(nanometers))
+}
+
+// Returns a sample's parts, and its rows in a report.
+fn sample(lines: Str, grid: Grid, number: Int) -> (List<Part>, List<Text>) {
   var reading = Reading { steps: grid.steps(number), size: grid.size }, parts = List<Part>()
   for line in lines.split(';') { parts.push(reading.part(line)) }
-  (drift_of(parts), reading.rows)
+  (parts, reading.rows)
 }
 
 pub fn lowest_terms(top: Integer, bottom: Integer) -> (Integer, Integer) {
@@ -127,7 +163,19 @@ pub fn lowest_terms(top: Integer, bottom: Integer) -> (Integer, Integer) {
 
 // Returns one sample's drift in lowest terms, or none if it's unstable.
 pub fn exact_drift(lines: Str, grid: Grid, number: Int) -> (Integer, Integer)? {
-  sample(lines, grid, number).0.map(found => (found.top, found.bottom))
+  drift_of(sample(lines, grid, number).0).map(found => (found.top, found.bottom))
+}
+
+// Returns one sample's walk-off and radius at an element in lowest terms, or none if it's unstable.
+pub fn exact_spot(
+  lines: Str,
+  grid: Grid,
+  number: Int,
+  at: Int,
+  nanometers: Str,
+) -> List<(Integer, Integer)>? {
+  (walk_off, radius) = try spot_at(sample(lines, grid, number).0, at, nanometers)
+  [(walk_off.top, walk_off.bottom), (radius.top, radius.bottom)]
 }
 
 // `worst` is a sample's number, and its drift as the nearest float. `report` is all on one line.
@@ -138,7 +186,8 @@ pub fn sweep(lines: Str, grid: Grid) -> Expected {
   var stable = 0, worst: (Int, Ratio)? = none
   var ending = "no worst drift, since no sample is stable"
   for number in 0..grid.samples {
-    (some(drift), rows) = sample(lines, grid, number) else continue
+    (parts, rows) = sample(lines, grid, number)
+    drift = drift_of(parts) else continue
     stable += 1
     if worst is some((_, held)) and drift.minus(held).top.sign() <= 0 { continue }
     worst = (number, drift)

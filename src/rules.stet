@@ -13,7 +13,7 @@ pub spec fn is_stable(cavity: Cavity, setting: Setting) -> Bool {
 pub spec fn half_trace(cavity: Cavity, setting: Setting) -> Ratio {
   opaque
 
-  trip = round_trip(cavity, setting)
+  trip = round_trip(cavity, setting, start: 0)
   sign = if trip.scale < 0 { -1 } else { 1 }
   Ratio { top: sign * (trip.a + trip.d), bottom: sign * 2 * trip.scale }
 }
@@ -21,15 +21,21 @@ pub spec fn half_trace(cavity: Cavity, setting: Setting) -> Ratio {
 // A ray matrix without its extra column. Each entry stands for itself divided by `scale`.
 pub spec data Transfer { a: Int, b: Int, c: Int, d: Int, scale: Int }
 
-// A ray leaves the first mirror, goes out to the last, and comes back to the first.
-pub spec fn round_trip(cavity: Cavity, setting: Setting) -> Transfer {
-  optics = cavity.elements.map(element => element.optic)
-  product(optics[1..] + optics[..optics.size - 1].reversed(), cavity, setting)
+pub spec fn round_trip(cavity: Cavity, setting: Setting, start: Int) -> Transfer {
+  product(path(cavity, start), cavity, setting)
 }
 
-pub spec fn product(path: [Optic], cavity: Cavity, setting: Setting) -> Transfer {
-  last = path.last() else return Transfer { a: 1, b: 0, c: 0, d: 1, scale: 1 }
-  times(transfer(last, cavity, setting), product(path[..path.size - 1], cavity, setting))
+// A ray leaves one element, goes out to the last, comes back to the first, and goes out again as
+// far as where it started.
+pub spec fn path(cavity: Cavity, start: Int) -> [Optic] {
+  optics = cavity.elements.map(element => element.optic)
+  if not (0 <= start < optics.size) { return [] }
+  optics[start + 1..] + optics[..optics.size - 1].reversed() + optics[1..start + 1]
+}
+
+pub spec fn product(optics: [Optic], cavity: Cavity, setting: Setting) -> Transfer {
+  last = optics.last() else return Transfer { a: 1, b: 0, c: 0, d: 1, scale: 1 }
+  times(transfer(last, cavity, setting), product(optics[..optics.size - 1], cavity, setting))
 }
 
 pub spec fn times(left: Transfer, right: Transfer) -> Transfer {
