@@ -1,8 +1,9 @@
 // A standing-wave cavity with its tolerances, and its round-trip matrix at any of their steps.
+import ./estimate { Estimate }
 import ./fraction { Numeral, PlainFloat }
 import ./grid { Setting }
 import ./optics { Matrix }
-import ./rounding { Product, Rounded }
+import ./rounding { Entries, Product, Rounded }
 import ./slopes { Slopes }
 
 pub table Quantity | unit: Str {
@@ -94,6 +95,14 @@ fn Cavity.value(self, amount: Amount, setting: Setting) -> F64 {
   }
 }
 
+// The ends of a range may cancel, so the error goes by the larger one.
+pub fn Cavity.estimate(self, amount: Amount, setting: Setting) -> Estimate {
+  Estimate.near(@value(amount, setting), Estimate.near(amount.largest(@ranges)).error)
+}
+
+// Returns true if nothing has a tilt or an offset, in any sample.
+pub fn Cavity.is_aligned(self) -> Bool { @turning == 0.0 }
+
 inline fn Cavity.matrix(self, element: Element, setting: Setting) -> Matrix {
   radians = @value(element.tilt, setting) / 1000.0
   offset = @value(element.offset, setting)
@@ -113,6 +122,22 @@ pub fn Cavity.round_trip(self, setting: Setting) -> Rounded {
   var outward = Product(@matrix(@elements[0], setting).half())
   for element in @elements[1..last] { outward = outward.then(@matrix(element, setting)) }
   outward.then(@matrix(@elements[last], setting).half()).and_back(@turning)
+}
+
+// Returns the matrix of the way out as far as each element, including it. The last is the whole way
+// out, as `round_trip` has it.
+pub fn Cavity.ways_out(self, setting: Setting) -> List<Entries> {
+  claim result.size == @elements.size
+
+  var outward = Product(optics.identity()), ways = List<Entries>()
+  ways.reserve(@elements.size)
+  for at, element in @elements {
+    matrix = @matrix(element, setting)
+    outward = outward.then(if at == 0 or at == @elements.size - 1 { matrix.half() } else { matrix })
+    ways.push(outward.entries(@turning))
+  }
+
+  ways
 }
 
 // Follows two rays along the way out, as `round_trip` does, for their slopes alone.

@@ -15,6 +15,45 @@ pub fn Estimate.error_times(self, other: Estimate) -> F64 {
   @error * (other.value.abs() + other.error) + @value.abs() * other.error
 }
 
+// Takes a float that's been rounded up to 8 times, and the error that it has apart from that. This
+// leaves room for the rounding of the error and of the ends, and for numbers that underflow.
+pub fn Estimate.near(value: F64, error: F64 = 0.0) -> Estimate {
+  Estimate { value, error: error + (value.abs() + error) * (8.0 * F64.epsilon()) + 1e-290 }
+}
+
+pub fn Estimate.plus(self, other: Estimate) -> Estimate {
+  Estimate.near(@value + other.value, @error + other.error)
+}
+
+pub fn Estimate.minus(self, other: Estimate) -> Estimate {
+  Estimate.near(@value - other.value, @error + other.error)
+}
+
+pub fn Estimate.times(self, other: Estimate) -> Estimate {
+  Estimate.near(@value * other.value, @error_times(other))
+}
+
+pub fn Estimate.over(self, divisor: Estimate) -> Estimate {
+  least_divisor = divisor.abs().least()
+  if not (least_divisor > 0.0) { return Estimate.unknown() }
+
+  quotient = @value / divisor.value
+  Estimate.near(quotient, @error / least_divisor + quotient.abs() * (divisor.error / least_divisor))
+}
+
+pub fn Estimate.abs(self) -> Estimate { Estimate { ..self, value: @value.abs() } }
+
+// The true number can't be negative.
+pub fn Estimate.sqrt(self) -> Estimate {
+  root = @value.sqrt()
+  Estimate.near(root, min(@error / root, @error.sqrt()))
+}
+
+// Arithmetic that overflowed leaves an infinity, or something that isn't a number.
+pub fn Estimate.or_unknown(self) -> Estimate {
+  if @value.is_finite() and @error.is_finite() { self } else { Estimate.unknown() }
+}
+
 // The true number is from `least` to `most`. An end that isn't a number rules nothing out.
 pub spec fn Estimate.holds(self, truth: Ratio) -> Bool {
   truth.bottom > 0 and is_at_most(@least(), truth) and is_at_least(@most(), truth)

@@ -24,6 +24,11 @@ pub fn Fraction.minus(self, other: Fraction) -> Fraction {
   }
 }
 
+// Multiplies by `count` / 2.
+pub fn Fraction.halves(self, count: Int) -> Fraction {
+  Fraction { top: @top.mul_int(count), bottom: @bottom.mul_int(2) }
+}
+
 pub fn Fraction.abs(take self) -> Fraction {
   Fraction { top, bottom } = take self
   Fraction { top: top.magnitude.to_integer(), bottom }

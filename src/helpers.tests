@@ -11,10 +11,14 @@ pub fn numeral(float: F64) -> Numeral { Numeral.parse("{float}") else panic("it'
 pub fn nearest_float(fraction: Fraction) -> F64? { fraction.top.divide_to_float(fraction.bottom) }
 
 // Takes a cavity's file with semicolons between its lines.
-pub fn whole_study(lines: Str, size: Count) -> Study {
+pub fn whole_study(lines: Str, size: Count, nanometers: Str? = none) -> Study {
   cavity = cavity_file.parse(lines.replace(";", "\n"))
   grid = Grid.whole(size, cavity.ranges.size) else panic("the grid is too large")
-  Study { cavity, grid }
+  Study {
+    cavity,
+    grid,
+    wavelength: nanometers.map(word => Numeral.parse(word) else panic("it's a number")),
+  }
 }
 
 // These make ties, near ties, drifts that cancel and cavities on the edge of stability common, and
@@ -65,10 +69,10 @@ pub fn draw_cavity() -> Text {
 }
 
 // Draws a grid of at most 30 samples for this cavity.
-pub fn draw_study(lines: Str) -> Study {
-  whole = whole_study(lines, 1 + Sim.below(5))
+pub fn draw_study(lines: Str, nanometers: Str? = none) -> Study {
+  whole = whole_study(lines, 1 + Sim.below(5), nanometers)
   if whole.grid.samples <= 30 { return whole }
-  Study { cavity: whole.cavity, grid: Grid.drawn(whole.grid.size, whole.grid.ranges, samples: 30) }
+  Study { ..whole, grid: Grid.drawn(whole.grid.size, whole.grid.ranges, samples: 30) }
 }
 
 // Draws a positive decimal of up to 20 digits, within `spread` powers of ten of 10^`scale`.
@@ -118,6 +122,10 @@ const diameters: List<Text> = [
 ]
 
 pub const wavelengths: List<Text> = ["1064", "632.8", "0.001", "1e-320", "1e300"]
+
+pub fn draw_wavelength() -> Text? {
+  if Sim.below(3) == 0 { none } else { sim.one_of(wavelengths) }
+}
 
 // Takes a cavity that was drawn, and gives it at least one aperture or iris.
 pub fn draw_apertures(lines: Str) -> Text {

@@ -46,6 +46,32 @@ fn peak(so_far: F64, entry: F64) -> F64 {
   if so_far > entry.abs() { so_far } else { entry.abs() }
 }
 
+fn Product.growth(self) -> F64 { @a * @d + @b * @c }
+
+// Returns the share of its peak by which an entry may be off, or none if that's too much to go by.
+fn Product.share(self) -> F64? {
+  share = 3.0 * @growth() * @count * error_per_element
+  if share < 0.01 { share } else { none }
+}
+
+// The entries of an augmented matrix, named as in optics.stet.
+pub data Entries { a: Estimate, b: Estimate, c: Estimate, d: Estimate, e: Estimate, f: Estimate }
+
+// `turning` is as in `and_back`. Between any two elements, B is at most twice the peaks' AB, and D
+// is at most their AD + BC. Those carry each turn into E and F.
+pub fn Product.entries(self, turning: F64) -> Entries {
+  share = @share() else F64.infinity()
+  Matrix { by_position, by_angle, by_misalignment } = @matrix
+  Entries {
+    a: Estimate { value: by_position.position, error: share * @a },
+    b: Estimate { value: by_angle.position, error: share * @b },
+    c: Estimate { value: by_position.angle, error: share * @c },
+    d: Estimate { value: by_angle.angle, error: share * @d },
+    e: Estimate { value: by_misalignment.position, error: share * (2.0 * @a * @b * turning) },
+    f: Estimate { value: by_misalignment.angle, error: share * (@growth() * turning) },
+  }
+}
+
 // Each entry of `matrix` is within the same entry of `error` of the truth. That's none if the
 // rounding may be as large as the entries.
 pub data Rounded { matrix: Matrix, error: Matrix? }
@@ -53,12 +79,10 @@ pub data Rounded { matrix: Matrix, error: Matrix? }
 // Takes the product as the way out, and returns the round trip. `turning` is at least the sum of
 // the sizes of the angles in its elements' extra columns, and of the terms that make them up.
 pub fn Product.and_back(self, turning: F64) -> Rounded {
-  growth = @a * @d + @b * @c
-  share = 3.0 * growth * @count * error_per_element
-  peaks = optics.augmented(@a, @b, @c, @d, f: growth * turning)
+  peaks = optics.augmented(@a, @b, @c, @d, f: @growth() * turning)
 
   // The round trip multiplies entries in pairs, which doubles the share that they may be off.
-  error = if share < 0.01 { some(peaks.and_back() * (2.0 * share)) } else { none }
+  error = @share().map(share => peaks.and_back() * (2.0 * share))
   Rounded { matrix: @matrix.and_back(), error }
 }
 

@@ -2,7 +2,10 @@ import big { Integer }
 import sim
 import ./exact
 import ./fraction { Fraction }
-import ./helpers { draw_cavity, draw_extreme_cavity, draw_study, nearest_float, whole_study }
+import ./helpers {
+  draw_apertures, draw_cavity, draw_extreme_cavity, draw_study, draw_wavelength, nearest_float,
+  whole_study,
+}
 import ./model
 import ./study { Study }
 
@@ -30,6 +33,11 @@ test "what the proofs suppose about rounding is true" (_run: u32) {
   claim every number in 0..study.grid.samples { study.bounds_hold(number) }
 }
 
+test "the bounds hold at apertures" (_run: u32) {
+  study = draw_study(draw_apertures(draw_cavity()), draw_wavelength())
+  claim every number in 0..study.grid.samples { study.bounds_hold(number) }
+}
+
 // What's left is then all rounding, so the bound has to go by the sizes of the terms that canceled.
 test "the bounds hold when misalignments cancel, on either side of the axis" {
   (tilt, offset) = each(("-0.7..0", "-0.21..0"), ("0..0.7", "0..0.21"), ("-0.7", "-0.21"))
@@ -37,6 +45,20 @@ test "the bounds hold when misalignments cancel, on either side of the axis" {
     "mirror -300 tilt {tilt} offset {offset}; gap 25.4; mirror 200",
     "mirror 200; gap 25.4; mirror -300 tilt {tilt} offset {offset}; gap 10; mirror 200",
     "mirror flat; lens -300 offset {offset}; lens 1000 offset {tilt}; gap 10; mirror 200",
+  )
+  study = whole_study(lines, 8)
+  claim every number in 0..study.grid.samples {
+    study.is_stable(number) and study.bounds_hold(number)
+  }
+}
+
+test "the bounds hold at apertures when misalignments cancel" {
+  (tilt, offset) = each(("-0.7..0", "-0.21..0"), ("0..0.7", "0..0.21"), ("-0.7", "-0.21"))
+  lines = each(
+    "mirror 200; gap 25.4; mirror -300 tilt {tilt} offset {offset}; gap 10; mirror 200 aperture 1",
+    "mirror flat; lens -300 offset {offset}; lens 1000 offset {tilt}; gap 10; iris 1; mirror 200",
+    "mirror flat aperture 1 offset {offset}; gap 10; mirror 300 tilt {tilt}",
+    "mirror flat; gap 10; iris 1 offset -0.3..0.4; mirror 300",
   )
   study = whole_study(lines, 8)
   claim every number in 0..study.grid.samples {
@@ -74,6 +96,12 @@ fn hard_samples(study: Study) -> List<Int> {
 
 test "the bounds hold in extreme cavities, and close to the edge" (_run: u32) {
   study = whole_study(draw_extreme_cavity(), (1 << 62) - 1)
+  numbers = hard_samples(study)
+  claim every number in numbers { study.bounds_hold(number) }
+}
+
+test "the bounds hold at the apertures of extreme cavities, and close to the edge" (_run: u32) {
+  study = whole_study(draw_apertures(draw_extreme_cavity()), (1 << 62) - 1, draw_wavelength())
   numbers = hard_samples(study)
   claim every number in numbers { study.bounds_hold(number) }
 }

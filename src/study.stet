@@ -1,13 +1,15 @@
-// Decides whether one sample is stable, and how far its beam drifts.
+// Decides whether one sample is stable, how far its beam drifts, and which apertures clip it.
 import ./cavity { Cavity }
 import ./estimate { Estimate, is_proper_is_right }
 import ./exact
-import ./fraction { Fraction, Ratio }
+import ./fraction { Fraction, Numeral, Ratio }
 import ./grid { Grid, Setting }
 import ./rules
+import ./spot { Spot }
 
-// A cavity, and the grid over its ranges.
-pub data Study { cavity: Cavity, grid: Grid } where grid.ranges == cavity.ranges.size
+// A cavity, the grid over its ranges, and the beam's wavelength in nm.
+pub data Study { cavity: Cavity, grid: Grid, wavelength: Numeral? = none }
+  where grid.ranges == cavity.ranges.size
 
 pub type Outcome = stable(drift: Estimate) | unstable
 
@@ -45,8 +47,24 @@ pub spec fn Study.drift(self, number: Int) -> Ratio {
   }
 }
 
+// How far the beam reaches from an aperture's center. It means nothing if the sample is unstable.
+pub spec fn Study.reach(self, aperture: Int, number: Int) -> Ratio {
+  opaque
+
+  claim result.bottom > 0
+
+  if 0 <= number < @grid.samples
+      and 0 <= aperture < @cavity.apertures.size
+      and @find_setting(number) is some(setting)
+      and Spot.find(@cavity, setting, aperture, @wavelength) is some(found) {
+    found.reach().ratio()
+  } else {
+    Ratio { top: 0, bottom: 1 }
+  }
+}
+
 // This is all that the proofs suppose about rounding, and it's only tested. The sample's true
-// half-trace and drift are within their estimates, and a verdict from its slopes is right.
+// half-trace, drift and reaches are within their estimates, and a verdict from its slopes is right.
 pub spec fn Study.bounds_hold(self, number: Int) -> Bool {
   opaque
 
@@ -55,6 +73,9 @@ pub spec fn Study.bounds_hold(self, number: Int) -> Bool {
   trip.half_trace().holds(rules.half_trace(@cavity, setting))
     and (if @cavity.slopes(setting).is_stable() is some(answer) { answer == @is_stable(number) })
     and (if @is_stable(number) { trip.drift().holds(@drift(number)) })
+    and (if @is_stable(number) {
+      every aperture, reach in @estimate_reaches(number) { reach.holds(@reach(aperture, number)) }
+    })
 }
 
 pub spec fn Study.all_bounds_hold(self) -> Bool {
@@ -87,6 +108,17 @@ pub fn Study.exact_drift(self, number: Int) -> Fraction {
   claim result.ratio() == @drift(number)
 
   exact.drift(@cavity, @setting(number)) else panic("a stable cavity has one beam")
+}
+
+// The sample has to be stable.
+pub fn Study.estimate_reaches(self, number: Int) -> List<Estimate> {
+  spot.estimate_reaches(@cavity, @setting(number), @wavelength)
+}
+
+// The sample has to be stable.
+pub fn Study.exact_spot(self, aperture: Size, number: Int) -> Spot {
+  Spot.find(@cavity, @setting(number), aperture, @wavelength)
+    else panic("a stable cavity has one beam")
 }
 
 // Returns whether the cavity is stable. Round numbers often put one right on the edge, where only
