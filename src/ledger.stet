@@ -15,7 +15,7 @@ pub type Part { study: Frozen<Study>, batch: Batch, tally: Tally }
   claim @tally.is_of(@study.value, @batch.start, @batch.end)
 
 pub fn Part.measure(study: Frozen<Study>, batch: Batch, bar: F64) -> Part {
-  proved require if study.value.all_bounds_hold() { is_reached(study.value, bar) }
+  proved require if study.value.all_bounds_hold() { is_reached(study.value, :drift, bar) }
 
   Part { study, batch, tally: Tally.of(study.value, batch.start, batch.end, bar) }
 }
@@ -41,10 +41,10 @@ pub type Ledger { study: Frozen<Study>, dealt: Int, out: List<Batch>, tally: Tal
       == stable_count(@study.value, 0, @dealt)
   }
 
-  claim if @study.value.all_bounds_hold() { @tally.names_a_stable_sample(@study.value) }
+  claim if @study.value.all_bounds_hold() { @tally.names_a_stable_sample(@study.value, :drift) }
   claim if @study.value.all_bounds_hold() {
     every number in 0..@dealt {
-      @tally.names_if_worst(@study.value, number)
+      @tally.names_if_worst(@study.value, :drift, number)
         or any batch in @out { batch.start <= number < batch.end }
     }
   }
@@ -65,19 +65,19 @@ pub fn Ledger.deal(edit self, size: Count) -> Batch? {
 }
 
 pub fn Ledger.add(edit self, done: Part) {
-  claim @tally.has_worst_of(old @tally, done.tally)
+  claim @tally.has_worst_of(old @tally, done.tally, :drift)
 
   if not done.study.value.is_same(@study.value) { panic("the batch is of another study") }
   at = @out.find(done.batch) else panic("a batch is handed in once, after it's dealt")
   sum = @tally.plus(done.tally)
   prove every number in 0..@dealt {
     if @study.value.all_bounds_hold()
-        and (@tally.names_if_worst(@study.value, number)
+        and (@tally.names_if_worst(@study.value, :drift, number)
           or done.batch.start <= number < done.batch.end) {
-      sum.names_if_worst(@study.value, number)
+      sum.names_if_worst(@study.value, :drift, number)
     }
   } by {
-    tally.adding_keeps_worst(@study.value, number, @tally, done.tally, sum)
+    tally.adding_keeps_worst(@study.value, :drift, number, @tally, done.tally, sum)
   }
 
   @tally = sum

@@ -1,97 +1,113 @@
-// Which of a study's samples is the worst, for claims. This is rule 4 in NOTES.md.
+// Which of a study's samples is the worst by some gauge, for claims. These are rules 4 and 7 in
+// NOTES.md.
 import ./estimate { Estimate, is_at_most, order_is_right }
-import ./study { Study }
+import ./study { Gauge, Study }
 
-// The sample is stable, no stable one drifts more, and no lower-numbered one drifts as much.
-pub spec fn is_worst(study: Study, number: Int) -> Bool {
+// The sample is stable, no stable one goes farther, and no lower-numbered one goes as far.
+pub spec fn is_worst(study: Study, gauge: Gauge, number: Int) -> Bool {
   opaque
 
   claim if result { study.is_stable(number) }
 
   study.is_stable(number) and every other in 0..study.grid.samples {
-    if study.is_stable(other) { holds_off(study, number, other) }
+    if study.is_stable(other) { holds_off(study, gauge, number, other) }
   }
 }
 
-// `other` doesn't drift more than `number`, and if it comes earlier, it drifts less.
-pub spec fn holds_off(study: Study, number: Int, other: Int) -> Bool {
+// `other` goes no farther than `number`, and if it comes earlier, it falls short.
+pub spec fn holds_off(study: Study, gauge: Gauge, number: Int, other: Int) -> Bool {
   opaque
 
-  not study.drift(other).exceeds(study.drift(number))
-    and (other >= number or study.drift(number).exceeds(study.drift(other)))
+  not study.distance(gauge, other).exceeds(study.distance(gauge, number))
+    and (other >= number or study.distance(gauge, number).exceeds(study.distance(gauge, other)))
 }
 
-pub proof fn holding_off_chains(study: Study, first: Int, second: Int, third: Int) {
-  claim if holds_off(study, first, second) and holds_off(study, second, third) {
-    holds_off(study, first, third)
+pub proof fn holding_off_chains(study: Study, gauge: Gauge, first: Int, second: Int, third: Int) {
+  claim if holds_off(study, gauge, first, second) and holds_off(study, gauge, second, third) {
+    holds_off(study, gauge, first, third)
   }
 }
 
 // Of two different samples, exactly one holds the other off.
-proof fn one_holds_off(study: Study, first: Int, second: Int) {
-  claim holds_off(study, first, second) or holds_off(study, second, first)
-  claim if holds_off(study, first, second) and holds_off(study, second, first) { first == second }
+proof fn one_holds_off(study: Study, gauge: Gauge, first: Int, second: Int) {
+  claim holds_off(study, gauge, first, second) or holds_off(study, gauge, second, first)
+  claim if holds_off(study, gauge, first, second) and holds_off(study, gauge, second, first) {
+    first == second
+  }
 }
 
-pub proof fn only_itself_holds_off_worst(study: Study, number: Int, other: Int) {
-  claim if is_worst(study, number) and study.is_stable(other) and holds_off(study, other, number) {
+pub proof fn only_itself_holds_off_worst(study: Study, gauge: Gauge, number: Int, other: Int) {
+  claim if is_worst(study, gauge, number)
+      and study.is_stable(other)
+      and holds_off(study, gauge, other, number) {
     other == number
   }
 }
 
-// Some stable sample drifts at least this much, unless it's minus infinity.
-pub spec fn is_reached(study: Study, bar: F64) -> Bool {
+// Some stable sample goes at least this far, unless it's minus infinity.
+pub spec fn is_reached(study: Study, gauge: Gauge, bar: F64) -> Bool {
   bar == -F64.infinity() or any number in 0..study.grid.samples {
-    study.is_stable(number) and is_at_most(bar, study.drift(number))
+    study.is_stable(number) and is_at_most(bar, study.distance(gauge, number))
   }
 }
 
 // Such a bar never hides the worst sample.
-pub proof fn worst_clears_bar(study: Study, number: Int, estimate: Estimate, bar: F64) {
-  require is_reached(study, bar), estimate.holds(study.drift(number))
+pub proof fn worst_clears_bar(
+  study: Study,
+  gauge: Gauge,
+  number: Int,
+  estimate: Estimate,
+  bar: F64,
+) {
+  require is_reached(study, gauge, bar), estimate.holds(study.distance(gauge, number))
 
-  claim if estimate.most() < bar { not is_worst(study, number) }
+  claim if estimate.most() < bar { not is_worst(study, gauge, number) }
 
   prove every other in 0..study.grid.samples {
-    if estimate.most() < bar and is_at_most(bar, study.drift(other)) {
-      not holds_off(study, number, other)
+    if estimate.most() < bar and is_at_most(bar, study.distance(gauge, other)) {
+      not holds_off(study, gauge, number, other)
     }
   } by {
-    order_is_right(study.drift(number), estimate.most(), bar, study.drift(other))
+    order_is_right(
+      study.distance(gauge, number),
+      estimate.most(),
+      bar,
+      study.distance(gauge, other),
+    )
   }
 }
 
 // If any sample is stable, one is the worst.
-pub proof fn some_sample_is_worst(study: Study, stable: Int) {
+pub proof fn some_sample_is_worst(study: Study, gauge: Gauge, stable: Int) {
   require study.is_stable(stable)
 
-  claim any number in 0..study.grid.samples { is_worst(study, number) }
+  claim any number in 0..study.grid.samples { is_worst(study, gauge, number) }
 
-  found = leader(study, stable, study.grid.samples)
-  unfold is_worst(study, found)
-  prove is_worst(study, found)
+  found = leader(study, gauge, stable, study.grid.samples)
+  unfold is_worst(study, gauge, found)
+  prove is_worst(study, gauge, found)
 }
 
 // A stable sample that holds off all those below `end`, given any stable one to start from.
-spec fn leader(study: Study, start: Int, end: Int) -> Int {
+spec fn leader(study: Study, gauge: Gauge, start: Int, end: Int) -> Int {
   require study.is_stable(start), 0 <= end <= study.grid.samples
   decreases end
 
   claim study.is_stable(result)
   claim every other in 0..end {
-    if study.is_stable(other) { holds_off(study, result, other) }
+    if study.is_stable(other) { holds_off(study, gauge, result, other) }
   }
 
   if end == 0 { return start }
-  (held, rival) = (leader(study, start, end - 1), end - 1)
-  if not study.is_stable(rival) or holds_off(study, held, rival) { return held }
+  (held, rival) = (leader(study, gauge, start, end - 1), end - 1)
+  if not study.is_stable(rival) or holds_off(study, gauge, held, rival) { return held }
 
-  proof one_holds_off(study, held, rival)
-  proof one_holds_off(study, rival, rival)
+  proof one_holds_off(study, gauge, held, rival)
+  proof one_holds_off(study, gauge, rival, rival)
   prove every other in 0..rival {
-    if study.is_stable(other) { holds_off(study, rival, other) }
+    if study.is_stable(other) { holds_off(study, gauge, rival, other) }
   } by {
-    holding_off_chains(study, rival, held, other)
+    holding_off_chains(study, gauge, rival, held, other)
   }
 
   rival

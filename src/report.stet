@@ -22,7 +22,7 @@ fn split(totals: Tally) -> Text {
   "{totals.stable.with_commas()} stable, {totals.unstable.with_commas()} unstable"
 }
 
-fn drift(worst: Worst) -> Text { "worst drift {worst.drift.to_fixed(decimals)} mm" }
+fn drift(worst: Worst) -> Text { "worst drift {worst.distance.to_fixed(decimals)} mm" }
 
 // Returns a table of the value that a sample takes in each range.
 fn settings(study: Study, number: Int) -> Text {

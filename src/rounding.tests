@@ -23,7 +23,7 @@ test "the true drift is within the bound" (_run: u32) {
   study = draw_study(draw_cavity())
   for number in 0..study.grid.samples {
     :stable(estimate) = study.measure(number) else continue
-    truth = nearest_float(study.exact_drift(number)) else panic("it's small")
+    truth = nearest_float(study.exact_distance(:drift, number)) else panic("it's small")
     expect estimate.least() <= truth <= estimate.most()
   }
 }
@@ -111,7 +111,7 @@ test "extreme cavities get the model's verdicts and drifts" (_run: u32) {
   study = whole_study(lines, (1 << 62) - 1)
   for number in hard_samples(study) {
     drift = match study.measure(number) {
-      :stable(_) => some(study.exact_drift(number))
+      :stable(_) => some(study.exact_distance(:drift, number))
       :unstable => none
     }
 

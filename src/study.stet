@@ -13,6 +13,10 @@ pub data Study { cavity: Cavity, grid: Grid, wavelength: Numeral? = none }
 
 pub type Outcome = stable(drift: Estimate) | unstable
 
+// A distance by which samples are ranked: the drift, or how far the beam reaches from the center of
+// one of the cavity's `apertures`.
+pub type Gauge = drift | reach(aperture: Size)
+
 pub fn Study.is_same(self, other: Study) -> Bool {
   claim if result { identical(self, other) }
 
@@ -33,33 +37,23 @@ pub spec fn Study.is_stable(self, number: Int) -> Bool {
 }
 
 // It means nothing if the sample is unstable.
-pub spec fn Study.drift(self, number: Int) -> Ratio {
+pub spec fn Study.distance(self, gauge: Gauge, number: Int) -> Ratio {
   opaque
 
   claim result.bottom > 0
 
-  if 0 <= number < @grid.samples
-      and @find_setting(number) is some(setting)
-      and exact.drift(@cavity, setting) is some(drift) {
-    drift.ratio()
+  if 0 <= number < @grid.samples and @find_distance(gauge, number) is some(distance) {
+    distance.ratio()
   } else {
     Ratio { top: 0, bottom: 1 }
   }
 }
 
-// How far the beam reaches from an aperture's center. It means nothing if the sample is unstable.
-pub spec fn Study.reach(self, aperture: Int, number: Int) -> Ratio {
-  opaque
-
-  claim result.bottom > 0
-
-  if 0 <= number < @grid.samples
-      and 0 <= aperture < @cavity.apertures.size
-      and @find_setting(number) is some(setting)
-      and Spot.find(@cavity, setting, aperture, @wavelength) is some(found) {
-    found.reach().ratio()
-  } else {
-    Ratio { top: 0, bottom: 1 }
+fn Study.find_distance(self, gauge: Gauge, number: Int) -> Fraction? {
+  setting = try @find_setting(number)
+  match gauge {
+    :drift => exact.drift(@cavity, setting)
+    :reach(aperture) => Spot.find(@cavity, setting, aperture, @wavelength)?.reach()
   }
 }
 
@@ -72,9 +66,11 @@ pub spec fn Study.bounds_hold(self, number: Int) -> Bool {
   trip = @cavity.round_trip(setting)
   trip.half_trace().holds(rules.half_trace(@cavity, setting))
     and (if @cavity.slopes(setting).is_stable() is some(answer) { answer == @is_stable(number) })
-    and (if @is_stable(number) { trip.drift().holds(@drift(number)) })
+    and (if @is_stable(number) { trip.drift().holds(@distance(:drift, number)) })
     and (if @is_stable(number) {
-      every aperture, reach in @estimate_reaches(number) { reach.holds(@reach(aperture, number)) }
+      every aperture, reach in @estimate_reaches(number) {
+        reach.holds(@distance(:reach(aperture), number))
+      }
     })
 }
 
@@ -84,7 +80,7 @@ pub spec fn Study.all_bounds_hold(self) -> Bool {
 
 pub fn Study.measure(self, number: Int) -> Outcome {
   claim if @bounds_hold(number) and result is :stable(drift) {
-    @is_stable(number) and drift.holds(@drift(number))
+    @is_stable(number) and drift.holds(@distance(:drift, number))
   }
 
   claim if @bounds_hold(number) and result is :unstable { not @is_stable(number) }
@@ -104,10 +100,10 @@ pub fn Study.measure(self, number: Int) -> Outcome {
 }
 
 // The sample has to be stable.
-pub fn Study.exact_drift(self, number: Int) -> Fraction {
-  claim result.ratio() == @drift(number)
+pub fn Study.exact_distance(self, gauge: Gauge, number: Int) -> Fraction {
+  claim result.ratio() == @distance(gauge, number)
 
-  exact.drift(@cavity, @setting(number)) else panic("a stable cavity has one beam")
+  @find_distance(gauge, number) else panic("a stable cavity has one beam")
 }
 
 // The sample has to be stable.

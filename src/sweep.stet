@@ -32,7 +32,9 @@ pub fn run(
   claim if succeeds { result.finished == study.grid.samples }
   claim if succeeds and study.all_bounds_hold() {
     result.stable == stable_count(study, 0, study.grid.samples)
-      and if result.worst is some(worst) { is_worst(study, worst.number) and worst.is_exact(study) }
+      and if result.worst is some(worst) {
+        is_worst(study, :drift, worst.number) and worst.is_exact(study, :drift)
+      }
   }
 
   frozen = Frozen.of(study)
@@ -43,7 +45,7 @@ pub fn run(
 
   totals = whole.totals_of(study)
   proof if study.all_bounds_hold() and totals.worst is some(worst) {
-    ranking.some_sample_is_worst(study, worst.number)
+    ranking.some_sample_is_worst(study, :drift, worst.number)
   }
 
   totals
@@ -51,7 +53,7 @@ pub fn run(
 
 // A proof knows only the type of what comes from another thread, so a bar comes with its study.
 type Scouted { study: Frozen<Study>, bar: F64 }
-  claim if @study.value.all_bounds_hold() { is_reached(@study.value, @bar) }
+  claim if @study.value.all_bounds_hold() { is_reached(@study.value, :drift, @bar) }
 
 // Measures every sample on other threads, so that this one is free to show the totals on time.
 fn share_out(study: Frozen<Study>, task_count: TaskCount) {
@@ -67,7 +69,7 @@ fn share_out(study: Frozen<Study>, task_count: TaskCount) {
 // samples often tie, and this saves settling the ties among those that can't be the worst. The
 // samples are drawn, since even spacing could meet the same step every time.
 fn scout(study: Study) -> F64 {
-  claim if study.all_bounds_hold() { is_reached(study, result) }
+  claim if study.all_bounds_hold() { is_reached(study, :drift, result) }
 
   var rng = random.new(0), bar = -F64.infinity()
   for _ in 0..min(study.grid.samples.isqrt(), max_scouted) {
@@ -84,7 +86,7 @@ fn watch(interval: Duration, show: fn(Tally)) {
 }
 
 fn work(study: Frozen<Study>, batch_size: Count, bar: F64) {
-  proved require if study.value.all_bounds_hold() { is_reached(study.value, bar) }
+  proved require if study.value.all_bounds_hold() { is_reached(study.value, :drift, bar) }
 
   var next = Shared.deal(batch_size)
   while next is some(batch) {

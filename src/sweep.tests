@@ -11,8 +11,8 @@ fn totals_agree(study: Study) -> Bool {
   totals.stable + totals.unstable == totals.finished
     and totals.finished <= study.grid.samples
     and match totals.worst {
-      some(worst) =>
-        study.measure(worst.number) is :stable(_) and worst.drift == study.exact_drift(worst.number)
+      some(worst) => study.measure(worst.number) is :stable(_)
+        and worst.distance == study.exact_distance(:drift, worst.number)
       none => totals.stable == 0
     }
 }
@@ -70,7 +70,7 @@ test "a sweep of any cavity agrees with exact fractions" (_run: u32) {
 
   expected = model.sweep(lines, study.grid)
   expect (lines, totals.stable) == (lines, expected.stable)
-  expect (lines, totals.worst.map(worst => (worst.number, nearest_float(worst.drift))))
+  expect (lines, totals.worst.map(worst => (worst.number, nearest_float(worst.distance))))
     == (lines, expected.worst)
 }
 

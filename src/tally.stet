@@ -2,17 +2,17 @@
 import ./estimate { Estimate, order_is_right }
 import ./fraction { Fraction, exceeds }
 import ./ranking { holding_off_chains, holds_off, is_reached, is_worst }
-import ./study { Study }
+import ./study { Gauge, Study }
 
-// The drift is exact, since floats would let their rounding choose between samples that tie.
-pub data Worst { number: Int, drift: Fraction }
+// The distance is exact, since floats would let their rounding choose between samples that tie.
+pub data Worst { number: Int, distance: Fraction }
 
 // A tie goes to the lower number, so that the order in which tasks finish doesn't matter.
 fn Worst.beats(self, other: Worst) -> Bool {
   if @number < other.number {
-    not other.drift.is_above(@drift)
+    not other.distance.is_above(@distance)
   } else {
-    @drift.is_above(other.drift)
+    @distance.is_above(other.distance)
   }
 }
 
@@ -21,20 +21,23 @@ fn worse(take first: Worst?, take second: Worst?) -> Worst? {
   if second is some(rival) and rival.beats(held) { rival } else { held }
 }
 
-// The rival doesn't drift more than this one, and if it has a lower number, it drifts less.
+// The rival goes no farther than this one, and if it has a lower number, it falls short.
 spec fn Worst.holds_off(self, rival: Worst) -> Bool {
-  not exceeds(rival.drift, @drift) and (rival.number >= @number or exceeds(@drift, rival.drift))
+  not exceeds(rival.distance, @distance)
+    and (rival.number >= @number or exceeds(@distance, rival.distance))
 }
 
-pub spec fn Worst.is_exact(self, study: Study) -> Bool { @drift.ratio() == study.drift(@number) }
+pub spec fn Worst.is_exact(self, study: Study, gauge: Gauge) -> Bool {
+  @distance.ratio() == study.distance(gauge, @number)
+}
 
-// Works out each of these stable samples' drifts exactly.
-fn worst_of(study: Study, numbers: [Int]) -> Worst? {
+// Works out each of these stable samples' distances exactly.
+fn worst_of(study: Study, gauge: Gauge, numbers: [Int]) -> Worst? {
   claim (result is none) == numbers.is_empty()
   claim if result is some(worst) {
     numbers.has(worst.number)
-      and worst.is_exact(study)
-      and every number in numbers { holds_off(study, worst.number, number) }
+      and worst.is_exact(study, gauge)
+      and every number in numbers { holds_off(study, gauge, worst.number, number) }
   }
 
   var worst: Worst? = none
@@ -42,18 +45,18 @@ fn worst_of(study: Study, numbers: [Int]) -> Worst? {
     invariant (worst is none) == (at == 0)
     invariant if worst is some(held) {
       numbers.has(held.number)
-        and held.is_exact(study)
-        and every other in numbers[..at] { holds_off(study, held.number, other) }
+        and held.is_exact(study, gauge)
+        and every other in numbers[..at] { holds_off(study, gauge, held.number, other) }
     }
 
-    rival = Worst { number, drift: study.exact_drift(number) }
-    prove rival.is_exact(study) and holds_off(study, number, number)
+    rival = Worst { number, distance: study.exact_distance(gauge, number) }
+    prove rival.is_exact(study, gauge) and holds_off(study, gauge, number, number)
     if worst is some(held) {
       if not rival.beats(held) { continue }
 
-      prove holds_off(study, number, held.number)
-      prove every other in numbers[..at] { holds_off(study, number, other) } by {
-        holding_off_chains(study, number, held.number, other)
+      prove holds_off(study, gauge, number, held.number)
+      prove every other in numbers[..at] { holds_off(study, gauge, number, other) } by {
+        holding_off_chains(study, gauge, number, held.number, other)
       }
     }
 
@@ -72,17 +75,17 @@ fn Candidate.trails(self, other: Candidate) -> Bool {
   most < least or (most == least and @number > other.number)
 }
 
-proof fn trailing_is_right(study: Study, behind: Candidate, ahead: Candidate) {
-  require behind.estimate.holds(study.drift(behind.number))
-  require ahead.estimate.holds(study.drift(ahead.number))
+proof fn trailing_is_right(study: Study, gauge: Gauge, behind: Candidate, ahead: Candidate) {
+  require behind.estimate.holds(study.distance(gauge, behind.number))
+  require ahead.estimate.holds(study.distance(gauge, ahead.number))
 
-  claim if behind.trails(ahead) { holds_off(study, ahead.number, behind.number) }
+  claim if behind.trails(ahead) { holds_off(study, gauge, ahead.number, behind.number) }
 
   order_is_right(
-    study.drift(behind.number),
+    study.distance(gauge, behind.number),
     behind.estimate.most(),
     ahead.estimate.least(),
-    study.drift(ahead.number),
+    study.distance(gauge, ahead.number),
   )
 }
 
@@ -111,7 +114,7 @@ fn stable_samples(study: Study, start: Int, end: Int) -> List<Candidate> {
   candidates
 }
 
-// Exact drifts are slow, so they're worked out only for the leader and those that may beat it.
+// Exact distances are slow, so they're worked out only for the leader and those that may beat it.
 fn contenders(candidates: [Candidate], bar: F64) -> List<Int> {
   claim result.is_empty() == candidates.is_empty()
   claim every number in result {
@@ -134,35 +137,36 @@ fn contenders(candidates: [Candidate], bar: F64) -> List<Int> {
   numbers
 }
 
-fn worst_among(study: Study, candidates: [Candidate], bar: F64) -> Worst? {
+fn worst_among(study: Study, gauge: Gauge, candidates: [Candidate], bar: F64) -> Worst? {
   spec estimates_hold = every candidate in candidates {
-    candidate.estimate.holds(study.drift(candidate.number))
+    candidate.estimate.holds(study.distance(gauge, candidate.number))
   }
 
   claim (result is none) == candidates.is_empty()
   claim if result is some(worst) {
-    worst.is_exact(study) and any candidate in candidates { candidate.number == worst.number }
+    worst.is_exact(study, gauge)
+      and any candidate in candidates { candidate.number == worst.number }
   }
 
   claim if result is some(worst) and estimates_hold {
     every candidate in candidates {
-      holds_off(study, worst.number, candidate.number) or candidate.estimate.most() < bar
+      holds_off(study, gauge, worst.number, candidate.number) or candidate.estimate.most() < bar
     }
   }
 
   numbers = contenders(candidates, bar)
-  worst = try worst_of(study, numbers)
+  worst = try worst_of(study, gauge, numbers)
 
   // The worst holds off the leader, and so also the samples that were left out for trailing it.
   prove every leader in candidates {
     every other in candidates {
       if estimates_hold and numbers.has(leader.number) and other.trails(leader) {
-        holds_off(study, worst.number, other.number)
+        holds_off(study, gauge, worst.number, other.number)
       }
     }
   } by {
-    trailing_is_right(study, other, leader)
-    holding_off_chains(study, worst.number, leader.number, other.number)
+    trailing_is_right(study, gauge, other, leader)
+    holding_off_chains(study, gauge, worst.number, leader.number, other.number)
   }
 
   worst
@@ -190,20 +194,20 @@ pub fn Tally.of(study: Study, start: Int, end: Int, bar: F64 = -F64.infinity()) 
   claim if study.all_bounds_hold() and result.worst is some(worst) {
     every number in start..end {
       if study.measure(number) is :stable(estimate) and not (estimate.most() < bar) {
-        holds_off(study, worst.number, number)
+        holds_off(study, :drift, worst.number, number)
       }
     }
   }
 
-  claim if (if study.all_bounds_hold() { is_reached(study, bar) }) {
+  claim if (if study.all_bounds_hold() { is_reached(study, :drift, bar) }) {
     result.is_of(study, start, end)
   }
 
   candidates = stable_samples(study, start, end)
-  worst = worst_among(study, candidates, bar)
+  worst = worst_among(study, :drift, candidates, bar)
   prove if study.all_bounds_hold() {
     every found in candidates {
-      study.is_stable(found.number) and found.estimate.holds(study.drift(found.number))
+      study.is_stable(found.number) and found.estimate.holds(study.distance(:drift, found.number))
     }
   }
 
@@ -222,13 +226,15 @@ pub fn Tally.of(study: Study, start: Int, end: Int, bar: F64 = -F64.infinity()) 
   }
 
   prove every candidate in candidates {
-    if study.all_bounds_hold() and is_reached(study, bar) and is_worst(study, candidate.number) {
+    if study.all_bounds_hold()
+        and is_reached(study, :drift, bar)
+        and is_worst(study, :drift, candidate.number) {
       worst is some(found) and found.number == candidate.number
     }
   } by {
-    ranking.worst_clears_bar(study, candidate.number, candidate.estimate, bar)
+    ranking.worst_clears_bar(study, :drift, candidate.number, candidate.estimate, bar)
     if worst is some(found) {
-      ranking.only_itself_holds_off_worst(study, candidate.number, found.number)
+      ranking.only_itself_holds_off_worst(study, :drift, candidate.number, found.number)
     }
   }
 
@@ -243,7 +249,7 @@ spec fn Tally.is_as_measured(self, study: Study, start: Int, end: Int) -> Bool {
     and if @worst is some(worst) {
       start <= worst.number < end
         and study.measure(worst.number) is :stable(_)
-        and worst.is_exact(study)
+        and worst.is_exact(study, :drift)
     }
 }
 
@@ -252,8 +258,8 @@ pub spec fn Tally.is_of(self, study: Study, start: Int, end: Int) -> Bool {
   @finished == end - start
     and if study.all_bounds_hold() {
       @stable == stable_count(study, start, end)
-        and @names_a_stable_sample(study)
-        and every number in start..end { @names_if_worst(study, number) }
+        and @names_a_stable_sample(study, :drift)
+        and every number in start..end { @names_if_worst(study, :drift, number) }
     }
 }
 
@@ -261,18 +267,27 @@ pub spec fn stable_count(study: Study, start: Int, end: Int) -> Int {
   range_list(start, end).count(number => study.is_stable(number))
 }
 
-pub spec fn Tally.names_a_stable_sample(self, study: Study) -> Bool {
-  if @worst is some(worst) { study.is_stable(worst.number) and worst.is_exact(study) }
+pub spec fn Tally.worst_by(self, gauge: Gauge) -> Worst? {
+  match gauge {
+    :drift => @worst
+    :reach(_) => none
+  }
 }
 
-pub spec fn Tally.names_if_worst(self, study: Study, number: Int) -> Bool {
-  if is_worst(study, number) { @worst is some(worst) and worst.number == number }
+pub spec fn Tally.names_a_stable_sample(self, study: Study, gauge: Gauge) -> Bool {
+  if @worst_by(gauge) is some(worst) {
+    study.is_stable(worst.number) and worst.is_exact(study, gauge)
+  }
+}
+
+pub spec fn Tally.names_if_worst(self, study: Study, gauge: Gauge, number: Int) -> Bool {
+  if is_worst(study, gauge, number) { @worst_by(gauge) is some(worst) and worst.number == number }
 }
 
 // Returns the totals for two separate groups of samples.
 pub fn Tally.plus(self, other: Tally) -> Tally {
   claim result.stable == @stable + other.stable and result.unstable == @unstable + other.unstable
-  claim result.has_worst_of(self, other)
+  claim result.has_worst_of(self, other, :drift)
 
   Tally {
     finished: @finished + other.finished,
@@ -283,28 +298,35 @@ pub fn Tally.plus(self, other: Tally) -> Tally {
 }
 
 // Its worst is one of the two, and holds off both.
-pub spec fn Tally.has_worst_of(self, first: Tally, second: Tally) -> Bool {
-  (identical(@worst, first.worst) or identical(@worst, second.worst))
-    and (if first.worst is some(rival) { @worst is some(worst) and worst.holds_off(rival) })
-    and (if second.worst is some(rival) { @worst is some(worst) and worst.holds_off(rival) })
+pub spec fn Tally.has_worst_of(self, first: Tally, second: Tally, gauge: Gauge) -> Bool {
+  (identical(@worst_by(gauge), first.worst_by(gauge))
+      or identical(@worst_by(gauge), second.worst_by(gauge)))
+    and (if first.worst_by(gauge) is some(rival) {
+      @worst_by(gauge) is some(worst) and worst.holds_off(rival)
+    })
+    and (if second.worst_by(gauge) is some(rival) {
+      @worst_by(gauge) is some(worst) and worst.holds_off(rival)
+    })
 }
 
 pub proof fn adding_keeps_worst(
   study: Study,
+  gauge: Gauge,
   number: Int,
   first: Tally,
   second: Tally,
   sum: Tally,
 ) {
-  require sum.has_worst_of(first, second)
-  require first.names_a_stable_sample(study), second.names_a_stable_sample(study)
+  require sum.has_worst_of(first, second, gauge)
+  require first.names_a_stable_sample(study, gauge), second.names_a_stable_sample(study, gauge)
 
-  claim if first.names_if_worst(study, number) or second.names_if_worst(study, number) {
-    sum.names_if_worst(study, number)
+  claim if first.names_if_worst(study, gauge, number)
+      or second.names_if_worst(study, gauge, number) {
+    sum.names_if_worst(study, gauge, number)
   }
 
   // The sum's worst is stable and holds off the study's worst, so it's that sample.
-  if sum.worst is some(worst) {
-    ranking.only_itself_holds_off_worst(study, number, worst.number)
+  if sum.worst_by(gauge) is some(worst) {
+    ranking.only_itself_holds_off_worst(study, gauge, number, worst.number)
   }
 }
