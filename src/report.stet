@@ -1,8 +1,9 @@
 // Words the totals for the user, who counts samples and steps from 1.
 import unicode
+import ./contest { Worst }
 import ./exact
 import ./study { Study }
-import ./tally { Tally, Worst }
+import ./tally { Tally }
 
 const decimals = 6
 

@@ -1,3 +1,4 @@
+import ./contest { Worst }
 import ./helpers { nearest_float, whole_study }
 
 // The gaps are 64, 112 and 160, of which the last is too long. A stable sample drifts by its
@@ -9,15 +10,6 @@ test "the worst drift is the first of those that tie" {
   first = Worst { number: 0, distance: study.exact_distance(:drift, 0) }
   expect nearest_float(first.distance) == 2.0
   expect Tally.of(study, 0, 9) == Tally { finished: 9, stable: 6, unstable: 3, worst: first }
-}
-
-test "only samples that may be the worst need exact drifts" {
-  candidates = stable_samples(whole_study(cavity, 3), 0, 9)
-  expect contenders(candidates, bar: 0.0).sorted() == [0, 1, 6, 7]
-  expect contenders(candidates, bar: 3.0).size == 1
-
-  aligned = whole_study("mirror flat; gap 64..100; mirror 128", 9)
-  expect contenders(stable_samples(aligned, 0, 9), bar: 0.0) == [0]
 }
 
 test "unstable samples have no drift" {
@@ -41,13 +33,4 @@ test "a drift that's just too large for a float is kept exactly" {
   study = whole_study("mirror flat; gap 0.25; mirror 4 offset 1.7976931348623158e308 tilt 3e293", 1)
   worst = Tally.of(study, 0, 1).worst else panic("it's stable")
   expect worst.distance.to_fixed(1) == "1797693134862315812{"0".repeat(290)}.0"
-}
-
-test "samples can be ranked by their reach at an aperture, as by their drift" {
-  // The offsets are -2, 0 and 2, so the last is the farthest from this aperture's center.
-  study = whole_study("mirror flat aperture 9 offset -1; gap 64; mirror 128 offset -2..2", 3)
-  reaches =
-    List.filled_by(3, number => Candidate { number, estimate: study.estimate_reaches(number)[0] })
-  worst = worst_among(study, :reach(0), reaches, bar: 0.0) else panic("they're stable")
-  expect (worst.number, nearest_float(worst.distance)) == (2, some(3.0))
 }
