@@ -1,6 +1,6 @@
 // A standing-wave cavity with its tolerances, and its round-trip matrix at any of their steps.
 import ./estimate { Estimate }
-import ./fraction { Numeral, PlainFloat }
+import ./fraction { Fraction, Numeral, PlainFloat }
 import ./grid { Setting }
 import ./optics { Matrix }
 import ./rounding { Entries, Product, Rounded }
@@ -31,6 +31,11 @@ pub data Element {
 // A clear opening, centered on its element's offset. `element` is a position in the cavity's
 // `elements`.
 pub data Aperture { line: Int, element: Size, diameter: Numeral }
+
+// Returns the distance from its center to its rim.
+pub fn Aperture.rim(self) -> Fraction { @diameter.exact.halves(1) }
+
+pub fn Aperture.estimate_rim(self) -> Estimate { Estimate.near(@diameter.float / 2.0) }
 
 // The elements run from one end mirror to the other. `turning` is the most that their tilts and
 // offsets can turn a ray in all, which sets the scale of a drift's rounding error.

@@ -115,6 +115,11 @@ pub fn Estimate.is_proper(self) -> Bool? {
   if @least() >= 1.0 or @most() <= -1.0 { false } else { none }
 }
 
+// Returns whether the true number is less than the other's, or none if the estimates can't tell.
+pub fn Estimate.is_below(self, other: Estimate) -> Bool? {
+  if @most() < other.least() { true } else if other.most() <= @least() { false } else { none }
+}
+
 pub proof fn is_proper_is_right(estimate: Estimate, truth: Ratio) {
   require estimate.holds(truth)
 

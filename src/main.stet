@@ -4,6 +4,7 @@ import cores
 import io
 import system
 import ./cavity_file
+import ./fraction { Numeral }
 import ./grid { Count, Grid }
 import ./report
 import ./study { Study }
@@ -17,15 +18,17 @@ const drawn_grid_size = 101
 // Sweeps a laser cavity's tolerances, and reports how many samples are stable and the worst beam
 // drift. FILE lists the elements from one end mirror to the other, in mm and mrad, with a line for
 // each, such as "mirror flat", "gap 90..110", "lens 150 offset 0..1" or "mirror 200 tilt -1..1".
+// With an aperture, as in "lens 150 aperture 5" or "iris 3", it also reports where the beam clips.
 data Options {
   file: cli.FileOrDash,
   grid: Count?,  // divide each range into N steps, and try every combination
   samples: Count?,  // try only N combinations, drawn at random (of 101 steps, without --grid)
+  wavelength: Text?,  // allow for the beam's radius at each aperture, at this wavelength in nm
   tasks: TaskCount?,  // share the work among N tasks (default: one for each core)
   interval: Interval = 500ms,  // how often to print the running totals, to standard error
 } where grid is not none or samples is not none, "give --grid or --samples"
 
-Options is cli.Cli { file as "FILE" }
+Options is cli.Cli { file as "FILE", wavelength as "--wavelength NM" }
 
 table Failure | exit_code: u8 {
   unfinished  | 1
@@ -45,6 +48,21 @@ fn choose_grid(options: Options, ranges: Size) -> Grid {
   }
 }
 
+fn read_wavelength(options: Options, apertures: Size) -> Numeral? {
+  word = try options.wavelength
+  nanometers = Numeral.parse_positive(word)
+    else fail Stop { failure: :bad_input, message: "--wavelength must be a number above 0" }
+
+  if apertures == 0 {
+    fail Stop {
+      failure: :bad_input,
+      message: "--wavelength needs an aperture or an iris in the file",
+    }
+  }
+
+  nanometers
+}
+
 fn read_study(options: Options) -> Study {
   bytes = io.reader_or_stdin(options.file.path()).read_all() catch e {
     fail Stop { failure: :bad_input, message: "{e}" }
@@ -56,7 +74,7 @@ fn read_study(options: Options) -> Study {
   }
 
   grid = choose_grid(options, cavity.ranges.size)
-  Study { cavity, grid }
+  Study { cavity, grid, wavelength: read_wavelength(options, cavity.apertures.size) }
 }
 
 fn run(options: Options) {

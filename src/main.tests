@@ -1,7 +1,7 @@
 // These tests run the real main on a simulated machine.
 import sim
 import server/scenarios { CommandResult, run_command, start_command }
-import ./helpers { draw_cavity, draw_extreme_cavity, draw_study }
+import ./helpers { draw_apertures, draw_cavity, draw_extreme_cavity, draw_study, draw_wavelength }
 import ./model
 
 // The beam settles opposite the far mirror's center of curvature, at offset + 200 mm * tilt.
@@ -51,14 +51,24 @@ fn report_on(lines: Str, options: Str) -> Text {
   result.stdout
 }
 
-test "the report on any cavity is the model's, word for word" (_run: u32) with scenarios {
-  lines = if Sim.below(2) == 0 { draw_cavity() } else { draw_extreme_cavity() }
+fn expect_models_report(lines: Str, nanometers: Str? = none) {
   grid = draw_study(lines).grid
-  options = "--grid {grid.size} {if grid.is_drawn { "--samples {grid.samples}" } else { "" }}"
+  var options = "--grid {grid.size}"
+  if grid.is_drawn { options.add(" --samples {grid.samples}") }
+  if nanometers is some(word) { options.add(" --wavelength {word}") }
   with_tool(() => {
     expect (lines, options, report_on(lines, options).words().list().join(" "))
-      == (lines, options, model.sweep(lines, grid).report)
+      == (lines, options, model.sweep(lines, grid, nanometers).report)
   })
+}
+
+test "the report on any cavity is the model's, word for word" (_run: u32) with scenarios {
+  expect_models_report(if Sim.below(2) == 0 { draw_cavity() } else { draw_extreme_cavity() })
+}
+
+test "the report on any cavity with apertures is the model's" (_run: u32) with scenarios {
+  lines = if Sim.below(4) > 0 { draw_cavity() } else { draw_extreme_cavity() }
+  expect_models_report(draw_apertures(lines), draw_wavelength())
 }
 
 test "a tie between gaps goes to the first" with scenarios {
@@ -289,5 +299,56 @@ test "a report that nobody reads isn't a success" with scenarios {
     process = start_command("in --grid 2")
     process.close_output()
     expect process.wait_for_exit(1m) == 3
+  })
+}
+
+test "a clearance of exactly 0 clips, and the least bit more doesn't" with scenarios {
+  // The beam is 0.5 mm off center, and at 1064 nm its radius is 1.007991 mm once it's rounded.
+  (diameter, options, expected) = each(
+    ("1", "", "0.00%: 0 clear, 1 clipped"),
+    ("1.0000000000000000000001", "", "100.00%: 1 clear, 0 clipped"),
+    ("4.023973", "--wavelength 1064", "0.00%: 0 clear, 1 clipped"),
+    ("4.0239730000000000000001", "--wavelength 1064", "100.00%: 1 clear, 0 clipped"),
+  )
+  with_tool(() => {
+    lines = "mirror flat tilt 0.5; gap 900; mirror 1000 aperture {diameter}"
+    expect report_on(lines, "--grid 1 {options}").contains("\nyield {expected}\n")
+  })
+}
+
+test "with no stable sample, only the yield is added" with scenarios {
+  expected = """
+    3 samples: 0 stable, 3 unstable
+    no worst drift, since no sample is stable
+    yield 0.00%: 0 clear, 0 clipped
+
+    """
+  with_tool(() => {
+    expect report_on(
+      "mirror flat aperture 5; gap 200..300; mirror 200",
+      "--grid 3 --wavelength 1064",
+    ) == expected
+  })
+}
+
+test "a gap can't have an aperture" with scenarios {
+  with_tool(() => {
+    expect run_command("- --grid 3", input: "mirror flat\ngap 100 aperture 3\nmirror 200\n")
+      == refusal(2, "line 2: a gap can't have an aperture, but an iris can go between two gaps")
+  })
+}
+
+test "a wavelength needs an aperture" with scenarios {
+  with_tool(() => {
+    expect run_command("- --grid 3 --wavelength 1064", input: "mirror flat\ngap 100\nmirror 200\n")
+      == refusal(2, "--wavelength needs an aperture or an iris in the file")
+  })
+}
+
+test "a wavelength is a number above 0" with scenarios {
+  word = each("0", "-0", "-1064", "red", "nan", "inf", "1e400", "1e-400", "500..600")
+  with_tool(() => {
+    expect run_command("- --grid 3 --wavelength {word}", input: "mirror flat\niris 1\nmirror 200")
+      == refusal(2, "--wavelength must be a number above 0")
   })
 }

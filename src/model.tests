@@ -182,7 +182,7 @@ pub fn exact_spot(
 pub data Expected { stable: Int, worst: (Int, F64?)?, report: Text }
 
 // Takes a cavity's file with semicolons between its lines.
-pub fn sweep(lines: Str, grid: Grid) -> Expected {
+pub fn sweep(lines: Str, grid: Grid, nanometers: Str? = none) -> Expected {
   var stable = 0, worst: (Int, Ratio)? = none
   var ending = "no worst drift, since no sample is stable"
   for number in 0..grid.samples {
@@ -199,6 +199,31 @@ pub fn sweep(lines: Str, grid: Grid) -> Expected {
   Expected {
     stable,
     worst: worst.map(((number, drift)) => (number, drift.float())),
-    report: "{counts} {ending}",
+    report: "{counts} {ending}{clipping(lines, grid, nanometers)}",
   }
+}
+
+// Returns what apertures add to the report.
+fn clipping(lines: Str, grid: Grid, nanometers: Str?) -> Text {
+  if not lines.contains("aperture") and not lines.contains("iris") { return "" }
+
+  var clear = 0, clipped = 0
+  for number in 0..grid.samples {
+    (parts, _) = sample(lines, grid, number)
+    if drift_of(parts) is none { continue }
+
+    var is_clear = true
+    for at, part in parts {
+      diameter = part.diameter else continue
+      (walk_off, radius) = spot_at(parts, at, nanometers) else panic("it's stable")
+      clearance = diameter.over(whole(2)).minus(walk_off).minus(read_decimal("1.5").times(radius))
+      if clearance.top.sign() <= 0 { is_clear = false }
+    }
+
+    if is_clear { clear += 1 } else { clipped += 1 }
+  }
+
+  digits = (10_000 * clear / grid.samples).zero_pad(3)
+  percent = "{digits[..digits.size - 2]}.{digits[digits.size - 2..]}"
+  " yield {percent}%: {clear} clear, {clipped} clipped"
 }

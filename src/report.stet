@@ -8,20 +8,41 @@ import ./tally { Tally }
 const decimals = 6
 
 pub fn progress(study: Study, totals: Tally) -> Text {
-  line = "{totals.finished.with_commas()} of {study.grid.samples.with_commas()}: {split(totals)}"
-  if totals.worst is some(worst) { "{line}, {drift(worst)}" } else { line }
+  var line =
+    "{totals.finished.with_commas()} of {study.grid.samples.with_commas()}: {split(totals)}"
+  if not study.cavity.apertures.is_empty() { line.add(", {stable_split(totals)}") }
+  if totals.worst is some(worst) { line.add(", {drift(worst)}") }
+  line
 }
 
 pub fn summary(study: Study, totals: Tally) -> Text {
-  counts = "{totals.finished.with_noun("sample")}: {split(totals)}\n"
-  worst = totals.worst else return "{counts}no worst drift, since no sample is stable\n"
-  number = (worst.number + 1).with_commas()
-  "{counts}{drift(worst)} at sample {number}\n{settings(study, worst.number)}"
+  var text = "{totals.finished.with_noun("sample")}: {split(totals)}\n"
+  text.add(match totals.worst {
+    some(worst) => "{drift(worst)} at {sample(worst)}\n{settings(study, worst.number)}"
+    none => "no worst drift, since no sample is stable\n"
+  })
+
+  if study.cavity.apertures.is_empty() { return text }
+
+  text.add("yield {percent(totals.clear, totals.finished)}: {stable_split(totals)}\n")
+  text
 }
 
 fn split(totals: Tally) -> Text {
   "{totals.stable.with_commas()} stable, {totals.unstable.with_commas()} unstable"
 }
+
+fn stable_split(totals: Tally) -> Text {
+  "{totals.clear.with_commas()} clear, {totals.clipped.with_commas()} clipped"
+}
+
+// Rounds down, so that 100.00% means all.
+fn percent(share: Int, whole: Int) -> Text {
+  hundredths = share.mul_div(10_000, whole, :floor) else panic("a sweep has at least one sample")
+  "{hundredths / 100}.{(hundredths % 100).zero_pad(2)}%"
+}
+
+fn sample(worst: Worst) -> Text { "sample {(worst.number + 1).with_commas()}" }
 
 fn drift(worst: Worst) -> Text { "worst drift {worst.distance.to_fixed(decimals)} mm" }
 

@@ -4,7 +4,7 @@
 // farthest.
 import big { Integer }
 import math { pi }
-import ./cavity { Cavity }
+import ./cavity { Aperture, Cavity }
 import ./estimate { Estimate }
 import ./exact
 import ./fraction { Fraction, Numeral }
@@ -27,7 +27,7 @@ pub fn Spot.find(cavity: Cavity, setting: Setting, aperture: Size, wavelength: N
 
 pub fn Spot.reach(self) -> Fraction { @walk_off.minus(@radius.halves(-3)) }
 
-pub fn Spot.clearance(self, diameter: Fraction) -> Fraction { diameter.halves(1).minus(@reach()) }
+pub fn Spot.clearance(self, aperture: Aperture) -> Fraction { aperture.rim().minus(@reach()) }
 
 // Returns a stable cavity's reach at each aperture, as the floats have it.
 pub fn estimate_reaches(cavity: Cavity, setting: Setting, wavelength: Numeral?) -> List<Estimate> {

@@ -1,14 +1,12 @@
 import ./helpers { nearest_float, whole_study }
 
-fn only_spot(lines: Str, nanometers: Str? = none) -> Spot {
-  whole_study(lines, 1, nanometers).exact_spot(0, 0)
-}
+fn only_spot(lines: Str) -> Spot { whole_study(lines, 1).exact_spot(0, 0) }
 
 test "the clearance is half the diameter, less the walk-off and 1.5 radii" {
-  spot = only_spot("mirror flat tilt 0.5; gap 900; mirror 1000 aperture 3.8", "1064")
-  diameter = Numeral.parse("3.8") else panic("it's a number")
+  study = whole_study("mirror flat tilt 0.5; gap 900; mirror 1000 aperture 3.8", 1, "1064")
+  spot = study.exact_spot(0, 0)
   expect spot.reach().to_fixed(9) == "2.011986500"
-  expect spot.clearance(diameter.exact).to_fixed(9) == "-0.111986500"
+  expect spot.clearance(study.cavity.apertures[0]).to_fixed(9) == "-0.111986500"
 }
 
 test "without a wavelength, the beam has no radius" {

@@ -17,6 +17,9 @@ pub type Outcome = stable(drift: Estimate) | unstable
 // one of the cavity's `apertures`.
 pub type Gauge = drift | reach(aperture: Size)
 
+// How a stable sample's beam fits one aperture.
+pub data Fit { reach: Estimate, is_clipped: Bool }
+
 pub fn Study.is_same(self, other: Study) -> Bool {
   claim if result { identical(self, other) }
 
@@ -58,7 +61,8 @@ fn Study.find_distance(self, gauge: Gauge, number: Int) -> Fraction? {
 }
 
 // This is all that the proofs suppose about rounding, and it's only tested. The sample's true
-// half-trace, drift and reaches are within their estimates, and a verdict from its slopes is right.
+// half-trace, drift, reaches and rims are within their estimates, and a verdict from its slopes is
+// right.
 pub spec fn Study.bounds_hold(self, number: Int) -> Bool {
   opaque
 
@@ -66,6 +70,9 @@ pub spec fn Study.bounds_hold(self, number: Int) -> Bool {
   trip = @cavity.round_trip(setting)
   trip.half_trace().holds(rules.half_trace(@cavity, setting))
     and (if @cavity.slopes(setting).is_stable() is some(answer) { answer == @is_stable(number) })
+    and (every aperture in @cavity.apertures {
+      aperture.estimate_rim().holds(aperture.rim().ratio())
+    })
     and (if @is_stable(number) { trip.drift().holds(@distance(:drift, number)) })
     and (if @is_stable(number) {
       every aperture, reach in @estimate_reaches(number) {
@@ -104,6 +111,19 @@ pub fn Study.exact_distance(self, gauge: Gauge, number: Int) -> Fraction {
   claim result.ratio() == @distance(gauge, number)
 
   @find_distance(gauge, number) else panic("a stable cavity has one beam")
+}
+
+// Returns a fit for each aperture. The sample has to be stable.
+pub fn Study.fits(self, number: Int) -> List<Fit> {
+  reaches = @estimate_reaches(number)
+  List.filled_by(reaches.size, aperture => {
+    reach = reaches[aperture]
+    opening = @cavity.apertures[aperture]
+    is_inside = reach.is_below(opening.estimate_rim())
+      else opening.rim().is_above(@exact_distance(:reach(aperture), number))
+
+    Fit { reach, is_clipped: not is_inside }
+  })
 }
 
 // The sample has to be stable.

@@ -1,4 +1,5 @@
 // Totals for some of a sweep's samples.
+import ./clipping { fit_all }
 import ./contest { Worst, stable_samples, worse, worst_among }
 import ./ranking { holds_off, is_reached, is_worst }
 import ./study { Gauge, Study }
@@ -7,10 +8,13 @@ pub type Tally {
   pub readonly finished: Int = 0,
   pub readonly stable: Int = 0,
   pub readonly unstable: Int = 0,
+  pub readonly clear: Int = 0,
+  pub readonly clipped: Int = 0,
   pub readonly worst: Worst? = none,
 }
   claim @stable + @unstable == @finished
-  claim @stable >= 0 and @unstable >= 0
+  claim @clear + @clipped == @stable
+  claim @clear >= 0 and @clipped >= 0 and @unstable >= 0
   claim (@worst is not none) == (@stable > 0)
 
 pub fn Tally.new() -> Tally { Tally {} }
@@ -69,8 +73,11 @@ pub fn Tally.of(study: Study, start: Int, end: Int, bar: F64 = -F64.infinity()) 
     }
   }
 
+  // With no apertures, every stable sample is clear, and needs no second look.
+  fitted = if study.cavity.apertures.is_empty() { [] } else { fit_all(study, candidates) }
   (finished, stable) = (end - start, candidates.size)
-  Tally { finished, stable, unstable: finished - stable, worst }
+  clipped = fitted.count(sample => sample.is_clipped())
+  Tally { finished, stable, unstable: finished - stable, clear: stable - clipped, clipped, worst }
 }
 
 // Each of these samples is counted once, as it was measured. This holds whatever the bounds are.
@@ -124,6 +131,8 @@ pub fn Tally.plus(self, other: Tally) -> Tally {
     finished: @finished + other.finished,
     stable: @stable + other.stable,
     unstable: @unstable + other.unstable,
+    clear: @clear + other.clear,
+    clipped: @clipped + other.clipped,
     worst: worse(copy @worst, other.worst),
   }
 }

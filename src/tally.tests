@@ -9,7 +9,8 @@ test "the worst drift is the first of those that tie" {
   study = whole_study(cavity, 3)
   first = Worst { number: 0, distance: study.exact_distance(:drift, 0) }
   expect nearest_float(first.distance) == 2.0
-  expect Tally.of(study, 0, 9) == Tally { finished: 9, stable: 6, unstable: 3, worst: first }
+  expect Tally.of(study, 0, 9)
+    == Tally { finished: 9, stable: 6, unstable: 3, clear: 6, worst: first }
 }
 
 test "unstable samples have no drift" {
