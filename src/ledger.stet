@@ -3,7 +3,7 @@
 // A proof can't follow a value through the tasks' lock, and knows only what its type says. So the
 // totals that pass through carry their study and their samples, which are checked on arrival.
 import ./grid { Count }
-import ./ranking { is_reached, is_worst }
+import ./ranking { Bars }
 import ./study { Study }
 import ./tally { Tally, stable_count }
 
@@ -14,10 +14,10 @@ pub data Batch { start: Int, end: Int }
 pub type Part { study: Frozen<Study>, batch: Batch, tally: Tally }
   claim @tally.is_of(@study.value, @batch.start, @batch.end)
 
-pub fn Part.measure(study: Frozen<Study>, batch: Batch, bar: F64) -> Part {
-  proved require if study.value.all_bounds_hold() { is_reached(study.value, :drift, bar) }
+pub fn Part.measure(study: Frozen<Study>, batch: Batch, bars: Bars) -> Part {
+  proved require if study.value.all_bounds_hold() { bars.are_reached(study.value) }
 
-  Part { study, batch, tally: Tally.of(study.value, batch.start, batch.end, bar) }
+  Part { study, batch, tally: Tally.of(study.value, batch.start, batch.end, bars) }
 }
 
 // Takes a part that has to be all of `study`.
@@ -50,7 +50,7 @@ pub type Ledger { study: Frozen<Study>, dealt: Int, out: List<Batch>, tally: Tal
   }
 
 pub fn Ledger.new(study: Frozen<Study>) -> Ledger {
-  Ledger { study, dealt: 0, out: [], tally: Tally() }
+  Ledger { study, dealt: 0, out: [], tally: Tally(study.cavity.apertures.size) }
 }
 
 pub fn Ledger.deal(edit self, size: Count) -> Batch? {

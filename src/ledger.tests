@@ -9,7 +9,7 @@ fn nine_samples(radius: Int = 128) -> Frozen<Study> {
 }
 
 fn part(study: Frozen<Study>, start: Int, end: Int) -> Part {
-  Part.measure(study, Batch { start, end }, bar: -F64.infinity())
+  Part.measure(study, Batch { start, end }, Bars {})
 }
 
 // Returns a ledger that has dealt 0..3, 3..6 and 6..9.

@@ -203,13 +203,16 @@ pub fn sweep(lines: Str, grid: Grid, nanometers: Str? = none) -> Expected {
   }
 }
 
+// What one aperture has seen so far. `ending` words its least clearance.
+data Seen { clips: Int = 0, least: Ratio? = none, ending: Text = "" }
+
 // Returns what apertures add to the report.
 fn clipping(lines: Str, grid: Grid, nanometers: Str?) -> Text {
   if not lines.contains("aperture") and not lines.contains("iris") { return "" }
 
-  var clear = 0, clipped = 0
+  var clear = 0, clipped = 0, by_line = Map<Int, Seen>()
   for number in 0..grid.samples {
-    (parts, _) = sample(lines, grid, number)
+    (parts, rows) = sample(lines, grid, number)
     if drift_of(parts) is none { continue }
 
     var is_clear = true
@@ -217,7 +220,17 @@ fn clipping(lines: Str, grid: Grid, nanometers: Str?) -> Text {
       diameter = part.diameter else continue
       (walk_off, radius) = spot_at(parts, at, nanometers) else panic("it's stable")
       clearance = diameter.over(whole(2)).minus(walk_off).minus(read_decimal("1.5").times(radius))
-      if clearance.top.sign() <= 0 { is_clear = false }
+      edit seen = by_line.get_or_insert(at + 1, Seen {})
+      if clearance.top.sign() <= 0 {
+        is_clear = false
+        seen.clips += 1
+      }
+
+      if seen.least is some(held) and clearance.minus(held).top.sign() >= 0 { continue }
+      seen.least = clearance
+      seen.ending = "least clearance {clearance.printed()} mm at sample {number + 1}:"
+      seen.ending.add(" walk-off {walk_off.printed()} mm, radius {radius.printed()} mm")
+      for row in rows { seen.ending.add(" {row}") }
     }
 
     if is_clear { clear += 1 } else { clipped += 1 }
@@ -225,5 +238,7 @@ fn clipping(lines: Str, grid: Grid, nanometers: Str?) -> Text {
 
   digits = (10_000 * clear / grid.samples).zero_pad(3)
   percent = "{digits[..digits.size - 2]}.{digits[digits.size - 2..]}"
-  " yield {percent}%: {clear} clear, {clipped} clipped"
+  var text = " yield {percent}%: {clear} clear, {clipped} clipped"
+  for line, seen in by_line { text.add(" line {line} clips {seen.clips}, {seen.ending}") }
+  text
 }

@@ -51,6 +51,16 @@ pub spec fn is_reached(study: Study, gauge: Gauge, bar: F64) -> Bool {
   }
 }
 
+// A bar for each gauge. An aperture that's past the end of `reaches` has none.
+pub data Bars { drift: F64 = -F64.infinity(), reaches: List<F64> = [] }
+
+pub fn Bars.reach(self, aperture: Int) -> F64 { @reaches.get(aperture) else -F64.infinity() }
+
+pub spec fn Bars.are_reached(self, study: Study) -> Bool {
+  is_reached(study, :drift, @drift)
+    and every aperture, bar in @reaches { is_reached(study, :reach(aperture), bar) }
+}
+
 // Such a bar never hides the worst sample.
 pub proof fn worst_clears_bar(
   study: Study,

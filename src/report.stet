@@ -1,7 +1,9 @@
 // Words the totals for the user, who counts samples and steps from 1.
 import unicode
+import ./clipping { ApertureTally }
 import ./contest { Worst }
 import ./exact
+import ./fraction { Fraction }
 import ./study { Study }
 import ./tally { Tally }
 
@@ -25,7 +27,19 @@ pub fn summary(study: Study, totals: Tally) -> Text {
   if study.cavity.apertures.is_empty() { return text }
 
   text.add("yield {percent(totals.clear, totals.finished)}: {stable_split(totals)}\n")
+  if totals.stable == 0 { return text }
+
+  for aperture, tally in totals.apertures { text.add(aperture_summary(study, aperture, tally)) }
   text
+}
+
+fn aperture_summary(study: Study, aperture: Size, tally: ApertureTally) -> Text {
+  tightest = tally.tightest else panic("some stable sample has the least clearance")
+  (opening, spot) = (study.cavity.apertures[aperture], study.exact_spot(aperture, tightest.number))
+  "line {opening.line} clips {tally.clips.with_commas()}, "
+    + "least clearance {millimeters(spot.clearance(opening))} at {sample(tightest)}: "
+    + "walk-off {millimeters(spot.walk_off)}, radius {millimeters(spot.radius)}\n"
+    + settings(study, tightest.number)
 }
 
 fn split(totals: Tally) -> Text {
@@ -44,7 +58,9 @@ fn percent(share: Int, whole: Int) -> Text {
 
 fn sample(worst: Worst) -> Text { "sample {(worst.number + 1).with_commas()}" }
 
-fn drift(worst: Worst) -> Text { "worst drift {worst.distance.to_fixed(decimals)} mm" }
+fn drift(worst: Worst) -> Text { "worst drift {millimeters(worst.distance)}" }
+
+fn millimeters(length: Fraction) -> Text { "{length.to_fixed(decimals)} mm" }
 
 // Returns a table of the value that a sample takes in each range.
 fn settings(study: Study, number: Int) -> Text {

@@ -128,6 +128,7 @@ pub fn Study.fits(self, number: Int) -> List<Fit> {
 
 // The sample has to be stable.
 pub fn Study.estimate_reaches(self, number: Int) -> List<Estimate> {
+  if @cavity.apertures.is_empty() { return [] }
   spot.estimate_reaches(@cavity, @setting(number), @wavelength)
 }
 

@@ -4,7 +4,7 @@ import random
 import tasks
 import ./grid { Count }
 import ./ledger { Ledger, Part }
-import ./ranking { is_reached, is_worst }
+import ./ranking { Bars, is_worst }
 import ./study { Study }
 import ./tally { Tally, stable_count }
 
@@ -51,33 +51,40 @@ pub fn run(
   totals
 }
 
-// A proof knows only the type of what comes from another thread, so a bar comes with its study.
-type Scouted { study: Frozen<Study>, bar: F64 }
-  claim if @study.value.all_bounds_hold() { is_reached(@study.value, :drift, @bar) }
+// A proof knows only the type of what comes from another thread, so bars come with their study.
+type Scouted { study: Frozen<Study>, bars: Bars }
+  claim if @study.value.all_bounds_hold() { @bars.are_reached(@study.value) }
 
 // Measures every sample on other threads, so that this one is free to show the totals on time.
 fn share_out(study: Frozen<Study>, task_count: TaskCount) {
-  scouted = cores.compute(() => Scouted { study, bar: scout(study.value) }) else fail Interrupted {}
+  scouted = cores.compute(() => Scouted { study, bars: scout(study.value) })
+    else fail Interrupted {}
   workers = min(task_count, cores.most_threads)
   batch_size = min(study.grid.samples.ceil_div(workers), max_batch_size)
   cores.each(1 + workers, core => {
-    if core > 0 { work(scouted.study, batch_size, scouted.bar) }
+    if core > 0 { work(scouted.study, batch_size, scouted.bars) }
   })
 }
 
-// Returns a drift that the sweep's worst is sure to reach, from a few of its samples. Neighboring
-// samples often tie, and this saves settling the ties among those that can't be the worst. The
-// samples are drawn, since even spacing could meet the same step every time.
-fn scout(study: Study) -> F64 {
-  claim if study.all_bounds_hold() { is_reached(study, :drift, result) }
+// Returns a drift that the sweep's worst is sure to reach, and the same for each aperture, from a
+// few of its samples. Neighboring samples often tie, and this saves settling the ties among those
+// that can't be the worst. The samples are drawn, since even spacing could meet the same step every
+// time.
+fn scout(study: Study) -> Bars {
+  claim if study.all_bounds_hold() { result.are_reached(study) }
 
-  var rng = random.new(0), bar = -F64.infinity()
+  var rng = random.new(0)
+  var bars = Bars { reaches: List.filled(study.cavity.apertures.size, -F64.infinity()) }
   for _ in 0..min(study.grid.samples.isqrt(), max_scouted) {
-    :stable(estimate) = study.measure(rng.below(study.grid.samples)) else continue
-    if estimate.least() > bar { bar = estimate.least() }
+    number = rng.below(study.grid.samples)
+    :stable(estimate) = study.measure(number) else continue
+    if estimate.least() > bars.drift { bars.drift = estimate.least() }
+    for aperture, reach in study.estimate_reaches(number) {
+      if reach.least() > bars.reaches[aperture] { bars.reaches[aperture] = reach.least() }
+    }
   }
 
-  bar
+  bars
 }
 
 fn watch(interval: Duration, show: fn(Tally)) {
@@ -85,14 +92,14 @@ fn watch(interval: Duration, show: fn(Tally)) {
   while tasks.sleep(interval) is :woke { show(Shared.totals()) }
 }
 
-fn work(study: Frozen<Study>, batch_size: Count, bar: F64) {
-  proved require if study.value.all_bounds_hold() { is_reached(study.value, :drift, bar) }
+fn work(study: Frozen<Study>, batch_size: Count, bars: Bars) {
+  proved require if study.value.all_bounds_hold() { bars.are_reached(study.value) }
 
   var next = Shared.deal(batch_size)
   while next is some(batch) {
     if not tasks.yield_now() { fail Interrupted {} }
 
-    done = Part.measure(study, batch, bar)
+    done = Part.measure(study, batch, bars)
     next = atomic Shared {
       Shared.add(done)
       Shared.deal(batch_size)

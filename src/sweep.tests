@@ -6,9 +6,16 @@ import ./model
 // Some of its gaps are too long, and its worst drift is a tie between samples far apart.
 const cavity = "mirror flat; gap 64..160; mirror 128 offset -2..2"
 
+// Each of its apertures clips some samples that the other doesn't, and many tie at each.
+const with_apertures =
+  "mirror flat aperture 5 offset 1; gap 64..160; iris 5 offset -1; mirror 128 offset -2..2"
+
 fn totals_agree(study: Study) -> Bool {
   totals = Shared.totals()
   totals.stable + totals.unstable == totals.finished
+    and totals.clear + totals.clipped == totals.stable
+    and totals.apertures.all(aperture => aperture.clips <= totals.clipped)
+    and totals.clipped <= totals.apertures.sum(aperture => aperture.clips)
     and totals.finished <= study.grid.samples
     and match totals.worst {
       some(worst) => study.measure(worst.number) is :stable(_)
@@ -18,7 +25,7 @@ fn totals_agree(study: Study) -> Bool {
 }
 
 test "the totals agree at every step, in whatever order the tasks run" {
-  study = whole_study(cavity, 4)
+  study = whole_study(each(cavity, with_apertures), 4)
   batch_size = each(1, 3, 100)
   with Shared = Ledger(Frozen.of(study)) {
     always(
@@ -33,7 +40,7 @@ test "the totals agree at every step, in whatever order the tasks run" {
 }
 
 test "the result is the same for any number of tasks" {
-  study = whole_study(cavity, 60)
+  study = whole_study(each(cavity, with_apertures), 60)
   expect run(study, each(1, 2, 7), 1s, _ => {}) == Tally.of(study, 0, 3600)
 }
 
@@ -76,7 +83,15 @@ test "a sweep of any cavity agrees with exact fractions" (_run: u32) {
 
 test "scouting finds a drift that few samples reach" {
   // The drift rises evenly to 0.1 mm.
-  expect 0.099 < scout(whole_study("mirror flat; gap 99..101; mirror 200 tilt 0..0.5", 3001)) <= 0.1
+  bars = scout(whole_study("mirror flat; gap 99..101; mirror 200 tilt 0..0.5", 3001))
+  expect 0.099 < bars.drift <= 0.1
+}
+
+test "scouting finds a reach for each aperture too" {
+  lines = "mirror flat aperture 1 offset -1; gap 99..101; mirror 200 tilt 0..0.5 aperture 1"
+  expect scout(whole_study(lines, 3001)).reaches is [near, far]
+    and 1.099 < near <= 1.1
+    and 0.099 < far <= 0.1
 }
 
 shared port Screen = Display { note, all }

@@ -1,7 +1,7 @@
 // Totals for some of a sweep's samples.
-import ./clipping { fit_all }
+import ./clipping { ApertureTally, fit_all }
 import ./contest { Worst, stable_samples, worse, worst_among }
-import ./ranking { holds_off, is_reached, is_worst }
+import ./ranking { Bars, holds_off, is_reached, is_worst }
 import ./study { Gauge, Study }
 
 pub type Tally {
@@ -11,35 +11,38 @@ pub type Tally {
   pub readonly clear: Int = 0,
   pub readonly clipped: Int = 0,
   pub readonly worst: Worst? = none,
+  pub readonly apertures: List<ApertureTally> = [],
 }
   claim @stable + @unstable == @finished
   claim @clear + @clipped == @stable
   claim @clear >= 0 and @clipped >= 0 and @unstable >= 0
   claim (@worst is not none) == (@stable > 0)
 
-pub fn Tally.new() -> Tally { Tally {} }
+pub fn Tally.new(apertures: Size) -> Tally {
+  Tally { apertures: List.filled(apertures, ApertureTally {}) }
+}
 
 // Measures the samples from `start` up to, but not including, `end`. Those that surely drift less
-// than `bar` aren't compared exactly, so if they all do, the worst is the one that the floats
+// than their bar aren't compared exactly, so if they all do, the worst is the one that the floats
 // favor.
-pub fn Tally.of(study: Study, start: Int, end: Int, bar: F64 = -F64.infinity()) -> Tally {
+pub fn Tally.of(study: Study, start: Int, end: Int, bars: Bars = Bars {}) -> Tally {
   require 0 <= start <= end <= study.grid.samples
 
   claim result.is_as_measured(study, start, end)
   claim if study.all_bounds_hold() and result.worst is some(worst) {
     every number in start..end {
-      if study.measure(number) is :stable(estimate) and not (estimate.most() < bar) {
+      if study.measure(number) is :stable(estimate) and not (estimate.most() < bars.drift) {
         holds_off(study, :drift, worst.number, number)
       }
     }
   }
 
-  claim if (if study.all_bounds_hold() { is_reached(study, :drift, bar) }) {
+  claim if (if study.all_bounds_hold() { bars.are_reached(study) }) {
     result.is_of(study, start, end)
   }
 
   candidates = stable_samples(study, start, end)
-  worst = worst_among(study, :drift, candidates, bar)
+  worst = worst_among(study, :drift, candidates, bars.drift)
   prove if study.all_bounds_hold() {
     every found in candidates {
       study.is_stable(found.number) and found.estimate.holds(study.distance(:drift, found.number))
@@ -62,12 +65,12 @@ pub fn Tally.of(study: Study, start: Int, end: Int, bar: F64 = -F64.infinity()) 
 
   prove every candidate in candidates {
     if study.all_bounds_hold()
-        and is_reached(study, :drift, bar)
+        and is_reached(study, :drift, bars.drift)
         and is_worst(study, :drift, candidate.number) {
       worst is some(found) and found.number == candidate.number
     }
   } by {
-    ranking.worst_clears_bar(study, :drift, candidate.number, candidate.estimate, bar)
+    ranking.worst_clears_bar(study, :drift, candidate.number, candidate.estimate, bars.drift)
     if worst is some(found) {
       ranking.only_itself_holds_off_worst(study, :drift, candidate.number, found.number)
     }
@@ -77,7 +80,12 @@ pub fn Tally.of(study: Study, start: Int, end: Int, bar: F64 = -F64.infinity()) 
   fitted = if study.cavity.apertures.is_empty() { [] } else { fit_all(study, candidates) }
   (finished, stable) = (end - start, candidates.size)
   clipped = fitted.count(sample => sample.is_clipped())
-  Tally { finished, stable, unstable: finished - stable, clear: stable - clipped, clipped, worst }
+  apertures = List.filled_by(study.cavity.apertures.size, aperture => {
+    ApertureTally.of(study, aperture, fitted, bars.reach(aperture))
+  })
+
+  (unstable, clear) = (finished - stable, stable - clipped)
+  Tally { finished, stable, unstable, clear, clipped, worst, apertures }
 }
 
 // Each of these samples is counted once, as it was measured. This holds whatever the bounds are.
@@ -108,7 +116,7 @@ pub spec fn stable_count(study: Study, start: Int, end: Int) -> Int {
 pub spec fn Tally.worst_by(self, gauge: Gauge) -> Worst? {
   match gauge {
     :drift => @worst
-    :reach(_) => none
+    :reach(aperture) => @apertures.get(aperture)?.tightest
   }
 }
 
@@ -124,6 +132,8 @@ pub spec fn Tally.names_if_worst(self, study: Study, gauge: Gauge, number: Int) 
 
 // Returns the totals for two separate groups of samples.
 pub fn Tally.plus(self, other: Tally) -> Tally {
+  require @apertures.size == other.apertures.size
+
   claim result.stable == @stable + other.stable and result.unstable == @unstable + other.unstable
   claim result.has_worst_of(self, other, :drift)
 
@@ -134,6 +144,7 @@ pub fn Tally.plus(self, other: Tally) -> Tally {
     clear: @clear + other.clear,
     clipped: @clipped + other.clipped,
     worst: worse(copy @worst, other.worst),
+    apertures: List.filled_by(@apertures.size, at => @apertures[at].plus(other.apertures[at])),
   }
 }
 
