@@ -29,7 +29,7 @@ pub fn Product.new(first: Matrix) -> Product {
   }.reaching(first)
 }
 
-pub fn Product.then(self, next: Matrix) -> Product { @reaching(@matrix.then(next)) }
+pub inline fn Product.then(self, next: Matrix) -> Product { @reaching(@matrix.then(next)) }
 
 fn Product.reaching(self, matrix: Matrix) -> Product {
   Product {
