@@ -4,6 +4,7 @@ import ./fraction { Fraction, Numeral, PlainFloat }
 import ./grid { Setting }
 import ./optics { Matrix }
 import ./rounding { Entries, Product, Rounded }
+import ./rules
 import ./slopes { Slopes }
 
 pub table Quantity | unit: Str {
@@ -33,7 +34,11 @@ pub data Element {
 pub data Aperture { line: Int, element: Size, diameter: Numeral }
 
 // Returns the distance from its center to its rim.
-pub fn Aperture.rim(self) -> Fraction { @diameter.exact.halves(1) }
+pub fn Aperture.rim(self) -> Fraction {
+  claim result.ratio() == rules.half(@diameter.exact.ratio())
+
+  @diameter.exact.halves(1)
+}
 
 pub fn Aperture.estimate_rim(self) -> Estimate { Estimate.near(@diameter.float / 2.0) }
 

@@ -120,6 +120,15 @@ pub fn Estimate.is_below(self, other: Estimate) -> Bool? {
   if @most() < other.least() { true } else if other.most() <= @least() { false } else { none }
 }
 
+pub proof fn is_below_is_right(first: Estimate, lower: Ratio, second: Estimate, higher: Ratio) {
+  require first.holds(lower), second.holds(higher)
+
+  claim if first.is_below(second) is some(answer) { answer == higher.exceeds(lower) }
+
+  order_is_right(lower, first.most(), second.least(), higher)
+  order_is_right(higher, second.most(), first.least(), lower)
+}
+
 pub proof fn is_proper_is_right(estimate: Estimate, truth: Ratio) {
   require estimate.holds(truth)
 

@@ -51,6 +51,12 @@ pub spec fn is_reached(study: Study, gauge: Gauge, bar: F64) -> Bool {
   }
 }
 
+pub proof fn least_is_reached(study: Study, gauge: Gauge, number: Int, estimate: Estimate) {
+  require study.is_stable(number), estimate.holds(study.distance(gauge, number))
+
+  claim is_reached(study, gauge, estimate.least())
+}
+
 // A bar for each gauge. An aperture that's past the end of `reaches` has none.
 pub data Bars { drift: F64 = -F64.infinity(), reaches: List<F64> = [] }
 

@@ -50,10 +50,20 @@ fn stable_split(totals: Tally) -> Text {
   "{totals.clear.with_commas()} clear, {totals.clipped.with_commas()} clipped"
 }
 
-// Rounds down, so that 100.00% means all.
 fn percent(share: Int, whole: Int) -> Text {
-  hundredths = share.mul_div(10_000, whole, :floor) else panic("a sweep has at least one sample")
+  hundredths = hundredths_of_percent(share, whole)
   "{hundredths / 100}.{(hundredths % 100).zero_pad(2)}%"
+}
+
+fn hundredths_of_percent(share: Int, whole: Int) -> Int {
+  require 0 <= share <= whole, whole > 0
+
+  claim result * whole <= share * 10_000 < (result + 1) * whole
+
+  // Nobody is told that every build passes when one doesn't.
+  claim (result == 10_000) == (share == whole)
+
+  share.mul_div(10_000, whole, :floor) else never
 }
 
 fn sample(worst: Worst) -> Text { "sample {(worst.number + 1).with_commas()}" }

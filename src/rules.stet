@@ -93,3 +93,21 @@ pub spec fn partway(low: Ratio, high: Ratio, share: Ratio) -> Ratio {
     bottom: low.bottom * high.bottom * share.bottom,
   }
 }
+
+pub spec fn half(ratio: Ratio) -> Ratio { Ratio { top: ratio.top, bottom: 2 * ratio.bottom } }
+
+// walk-off + 1.5 w
+pub spec fn reach(walk_off: Ratio, radius: Ratio) -> Ratio {
+  Ratio {
+    top: 2 * walk_off.top * radius.bottom + 3 * radius.top * walk_off.bottom,
+    bottom: 2 * walk_off.bottom * radius.bottom,
+  }
+}
+
+// D / 2 - reach
+pub spec fn clearance(diameter: Ratio, beam_reach: Ratio) -> Ratio {
+  Ratio {
+    top: diameter.top * beam_reach.bottom - 2 * beam_reach.top * diameter.bottom,
+    bottom: 2 * diameter.bottom * beam_reach.bottom,
+  }
+}

@@ -10,6 +10,7 @@ import ./exact
 import ./fraction { Fraction, Numeral }
 import ./grid { Setting }
 import ./rounding { Entries }
+import ./rules
 
 pub data Spot { walk_off: Fraction, radius: Fraction }
 
@@ -25,9 +26,23 @@ pub fn Spot.find(cavity: Cavity, setting: Setting, aperture: Size, wavelength: N
   Spot { walk_off: try exact.walk_off(cavity, setting, element), radius }
 }
 
-pub fn Spot.reach(self) -> Fraction { @walk_off.minus(@radius.halves(-3)) }
+pub fn Spot.reach(self) -> Fraction {
+  claim result.ratio() == rules.reach(@walk_off.ratio(), @radius.ratio())
 
-pub fn Spot.clearance(self, aperture: Aperture) -> Fraction { aperture.rim().minus(@reach()) }
+  @walk_off.minus(@radius.halves(-3))
+}
+
+pub fn Spot.clearance(self, aperture: Aperture) -> Fraction {
+  claim result.ratio() == rules.clearance(aperture.diameter.exact.ratio(), @reach().ratio())
+
+  // Whatever its radius, a beam whose center is on the rim or beyond it never passes.
+  claim if result.ratio().top > 0 and @radius.ratio().top >= 0 {
+    2 * @walk_off.ratio().top * aperture.diameter.exact.ratio().bottom
+      < aperture.diameter.exact.ratio().top * @walk_off.ratio().bottom
+  }
+
+  aperture.rim().minus(@reach())
+}
 
 // Returns a stable cavity's reach at each aperture, as the floats have it.
 pub fn estimate_reaches(cavity: Cavity, setting: Setting, wavelength: Numeral?) -> List<Estimate> {

@@ -1,6 +1,6 @@
 // Decides whether one sample is stable, how far its beam drifts, and which apertures clip it.
 import ./cavity { Cavity }
-import ./estimate { Estimate, is_proper_is_right }
+import ./estimate { Estimate, is_below_is_right, is_proper_is_right }
 import ./exact
 import ./fraction { Fraction, Numeral, Ratio }
 import ./grid { Grid, Setting }
@@ -60,6 +60,25 @@ fn Study.find_distance(self, gauge: Gauge, number: Int) -> Fraction? {
   }
 }
 
+// It means nothing if the sample is unstable.
+pub spec fn Study.clearance(self, aperture: Size, number: Int) -> Ratio {
+  opening = @cavity.apertures.get(aperture) else return Ratio { top: 1, bottom: 1 }
+  rules.clearance(opening.diameter.exact.ratio(), @distance(:reach(aperture), number))
+}
+
+pub spec fn Study.clips(self, aperture: Size, number: Int) -> Bool {
+  opaque
+
+  @is_stable(number) and @clearance(aperture, number).top <= 0
+}
+
+pub spec fn Study.is_clear(self, number: Int) -> Bool {
+  opaque
+
+  @is_stable(number)
+    and every aperture in 0..@cavity.apertures.size { @clearance(aperture, number).top > 0 }
+}
+
 // This is all that the proofs suppose about rounding, and it's only tested. The sample's true
 // half-trace, drift, reaches and rims are within their estimates, and a verdict from its slopes is
 // right.
@@ -71,7 +90,7 @@ pub spec fn Study.bounds_hold(self, number: Int) -> Bool {
   trip.half_trace().holds(rules.half_trace(@cavity, setting))
     and (if @cavity.slopes(setting).is_stable() is some(answer) { answer == @is_stable(number) })
     and (every aperture in @cavity.apertures {
-      aperture.estimate_rim().holds(aperture.rim().ratio())
+      aperture.estimate_rim().holds(rules.half(aperture.diameter.exact.ratio()))
     })
     and (if @is_stable(number) { trip.drift().holds(@distance(:drift, number)) })
     and (if @is_stable(number) {
@@ -115,25 +134,55 @@ pub fn Study.exact_distance(self, gauge: Gauge, number: Int) -> Fraction {
 
 // Returns a fit for each aperture. The sample has to be stable.
 pub fn Study.fits(self, number: Int) -> List<Fit> {
-  reaches = @estimate_reaches(number)
-  List.filled_by(reaches.size, aperture => {
-    reach = reaches[aperture]
-    opening = @cavity.apertures[aperture]
-    is_inside = reach.is_below(opening.estimate_rim())
-      else opening.rim().is_above(@exact_distance(:reach(aperture), number))
+  require 0 <= number < @grid.samples
 
-    Fit { reach, is_clipped: not is_inside }
-  })
+  claim result.size == @cavity.apertures.size
+  claim if @bounds_hold(number) and @is_stable(number) { @are_true_fits(result, number) }
+
+  reaches = @estimate_reaches(number)
+  List.filled_by(reaches.size, aperture => @fit(aperture, number, reaches[aperture]))
+}
+
+pub spec fn Study.are_true_fits(self, fits: [Fit], number: Int) -> Bool {
+  fits.size == @cavity.apertures.size and every aperture, fit in fits {
+    fit.reach.holds(@distance(:reach(aperture), number))
+      and fit.is_clipped == @clips(aperture, number)
+  }
+}
+
+fn Study.fit(self, aperture: Size, number: Int, reach: Estimate) -> Fit {
+  require aperture < @cavity.apertures.size
+
+  spec rim = rules.half(@cavity.apertures[aperture].diameter.exact.ratio())
+  spec estimates_hold = reach.holds(@distance(:reach(aperture), number))
+    and @cavity.apertures[aperture].estimate_rim().holds(rim)
+
+  claim identical(result.reach, reach)
+  claim if estimates_hold and @is_stable(number) { result.is_clipped == @clips(aperture, number) }
+
+  opening = @cavity.apertures[aperture]
+  proof if estimates_hold {
+    is_below_is_right(reach, @distance(:reach(aperture), number), opening.estimate_rim(), rim)
+  }
+
+  is_inside = reach.is_below(opening.estimate_rim())
+    else opening.rim().is_above(@exact_distance(:reach(aperture), number))
+
+  Fit { reach, is_clipped: not is_inside }
 }
 
 // The sample has to be stable.
 pub fn Study.estimate_reaches(self, number: Int) -> List<Estimate> {
+  claim result.size == @cavity.apertures.size
+
   if @cavity.apertures.is_empty() { return [] }
   spot.estimate_reaches(@cavity, @setting(number), @wavelength)
 }
 
 // The sample has to be stable.
 pub fn Study.exact_spot(self, aperture: Size, number: Int) -> Spot {
+  claim result.reach().ratio() == @distance(:reach(aperture), number)
+
   Spot.find(@cavity, @setting(number), aperture, @wavelength)
     else panic("a stable cavity has one beam")
 }

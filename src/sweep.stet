@@ -4,7 +4,7 @@ import random
 import tasks
 import ./grid { Count }
 import ./ledger { Ledger, Part }
-import ./ranking { Bars, is_worst }
+import ./ranking { Bars, is_worst, least_is_reached }
 import ./study { Study }
 import ./tally { Tally, stable_count }
 
@@ -76,10 +76,15 @@ fn scout(study: Study) -> Bars {
   var rng = random.new(0)
   var bars = Bars { reaches: List.filled(study.cavity.apertures.size, -F64.infinity()) }
   for _ in 0..min(study.grid.samples.isqrt(), max_scouted) {
+    invariant if study.all_bounds_hold() { bars.are_reached(study) }
+
     number = rng.below(study.grid.samples)
     :stable(estimate) = study.measure(number) else continue
     if estimate.least() > bars.drift { bars.drift = estimate.least() }
     for aperture, reach in study.estimate_reaches(number) {
+      invariant if study.all_bounds_hold() { bars.are_reached(study) }
+
+      proof if study.all_bounds_hold() { least_is_reached(study, :reach(aperture), number, reach) }
       if reach.least() > bars.reaches[aperture] { bars.reaches[aperture] = reach.least() }
     }
   }
