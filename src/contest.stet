@@ -2,7 +2,7 @@
 // compared exactly.
 import ./estimate { Estimate, order_is_right }
 import ./fraction { Fraction, exceeds }
-import ./ranking { holding_off_chains, holds_off }
+import ./ranking { holding_off_chains, holds_off, is_reached, is_worst }
 import ./study { Gauge, Study }
 
 // The distance is exact, since floats would let their rounding choose between samples that tie.
@@ -106,8 +106,30 @@ pub fn stable_samples(study: Study, start: Int, end: Int) -> List<Candidate> {
     }
   }
 
+  claim if study.all_bounds_hold() {
+    every found in result {
+      study.is_stable(found.number) and found.estimate.holds(study.distance(:drift, found.number))
+    }
+  }
+
+  claim if study.all_bounds_hold() {
+    result.map(found => found.number)
+      == range_list(start, end).filter(number => study.is_stable(number))
+  }
+
   var candidates = List<Candidate>()
   for number in start..end {
+    invariant if study.all_bounds_hold() {
+      every found in candidates {
+        study.is_stable(found.number) and found.estimate.holds(study.distance(:drift, found.number))
+      }
+    }
+
+    invariant if study.all_bounds_hold() {
+      candidates.map(found => found.number)
+        == range_list(start, number).filter(other => study.is_stable(other))
+    }
+
     :stable(estimate) = study.measure(number) else continue
     candidates.push(Candidate { number, estimate })
   }
@@ -155,6 +177,16 @@ pub fn worst_among(study: Study, gauge: Gauge, candidates: [Candidate], bar: F64
     }
   }
 
+  claim if estimates_hold
+      and is_reached(study, gauge, bar)
+      and every candidate in candidates { study.is_stable(candidate.number) } {
+    every candidate in candidates {
+      if is_worst(study, gauge, candidate.number) {
+        result is some(worst) and worst.number == candidate.number
+      }
+    }
+  }
+
   numbers = contenders(candidates, bar)
   worst = try worst_of(study, gauge, numbers)
 
@@ -168,6 +200,18 @@ pub fn worst_among(study: Study, gauge: Gauge, candidates: [Candidate], bar: F64
   } by {
     trailing_is_right(study, gauge, other, leader)
     holding_off_chains(study, gauge, worst.number, leader.number, other.number)
+  }
+
+  prove every candidate in candidates {
+    if estimates_hold
+        and is_reached(study, gauge, bar)
+        and study.is_stable(worst.number)
+        and is_worst(study, gauge, candidate.number) {
+      worst.number == candidate.number
+    }
+  } by {
+    ranking.worst_clears_bar(study, gauge, candidate.number, candidate.estimate, bar)
+    ranking.only_itself_holds_off_worst(study, gauge, candidate.number, worst.number)
   }
 
   worst

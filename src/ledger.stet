@@ -4,8 +4,8 @@
 // totals that pass through carry their study and their samples, which are checked on arrival.
 import ./grid { Count }
 import ./ranking { Bars }
-import ./study { Study }
-import ./tally { Tally, stable_count }
+import ./study { Gauge, Group, Study }
+import ./tally { Tally }
 
 // The samples from `start` up to, but not including, `end`.
 pub data Batch { start: Int, end: Int }
@@ -36,16 +36,24 @@ pub fn Part.totals_of(self, study: Study) -> Tally {
 pub type Ledger { study: Frozen<Study>, dealt: Int, out: List<Batch>, tally: Tally }
   claim 0 <= @dealt <= @study.grid.samples
   claim @tally.finished + @out.sum(batch => batch.end - batch.start) == @dealt
+  claim @tally.apertures.size == @study.cavity.apertures.size
   claim if @study.value.all_bounds_hold() {
-    @tally.stable + @out.sum(batch => stable_count(@study.value, batch.start, batch.end))
-      == stable_count(@study.value, 0, @dealt)
+    every group: Group {
+      @tally.count(group) + @out.sum(batch => @study.value.count(group, batch.start, batch.end))
+        == @study.value.count(group, 0, @dealt)
+    }
   }
 
-  claim if @study.value.all_bounds_hold() { @tally.names_a_stable_sample(@study.value, :drift) }
   claim if @study.value.all_bounds_hold() {
-    every number in 0..@dealt {
-      @tally.names_if_worst(@study.value, :drift, number)
-        or any batch in @out { batch.start <= number < batch.end }
+    every gauge: Gauge { @tally.names_a_stable_sample(@study.value, gauge) }
+  }
+
+  claim if @study.value.all_bounds_hold() {
+    every gauge: Gauge {
+      every number in 0..@dealt {
+        @tally.names_if_worst(@study.value, gauge, number)
+          or any batch in @out { batch.start <= number < batch.end }
+      }
     }
   }
 
@@ -65,19 +73,21 @@ pub fn Ledger.deal(edit self, size: Count) -> Batch? {
 }
 
 pub fn Ledger.add(edit self, done: Part) {
-  claim @tally.has_worst_of(old @tally, done.tally, :drift)
+  claim every gauge: Gauge { @tally.has_worst_of(old @tally, done.tally, gauge) }
 
   if not done.study.value.is_same(@study.value) { panic("the batch is of another study") }
   at = @out.find(done.batch) else panic("a batch is handed in once, after it's dealt")
   sum = @tally.plus(done.tally)
-  prove every number in 0..@dealt {
-    if @study.value.all_bounds_hold()
-        and (@tally.names_if_worst(@study.value, :drift, number)
-          or done.batch.start <= number < done.batch.end) {
-      sum.names_if_worst(@study.value, :drift, number)
+  prove every gauge: Gauge {
+    every number in 0..@dealt {
+      if @study.value.all_bounds_hold()
+          and (@tally.names_if_worst(@study.value, gauge, number)
+            or done.batch.start <= number < done.batch.end) {
+        sum.names_if_worst(@study.value, gauge, number)
+      }
     }
   } by {
-    tally.adding_keeps_worst(@study.value, :drift, number, @tally, done.tally, sum)
+    tally.adding_keeps_worst(@study.value, gauge, number, @tally, done.tally, sum)
   }
 
   @tally = sum

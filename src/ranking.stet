@@ -1,6 +1,8 @@
 // Which of a study's samples is the worst by some gauge, for claims. These are rules 4 and 7 in
 // NOTES.md.
 import ./estimate { Estimate, is_at_most, order_is_right }
+import ./fraction { Ratio }
+import ./rules
 import ./study { Gauge, Study }
 
 // The sample is stable, no stable one goes farther, and no lower-numbered one goes as far.
@@ -127,4 +129,43 @@ spec fn leader(study: Study, gauge: Gauge, start: Int, end: Int) -> Int {
   }
 
   rival
+}
+
+// The sample is stable, no stable one has less clearance at this aperture, and no lower-numbered
+// one has as little.
+pub spec fn is_tightest(study: Study, aperture: Size, number: Int) -> Bool {
+  study.is_stable(number) and every other in 0..study.grid.samples {
+    if study.is_stable(other) {
+      not study.clearance(aperture, number).exceeds(study.clearance(aperture, other))
+        and (other >= number
+          or study.clearance(aperture, other).exceeds(study.clearance(aperture, number)))
+    }
+  }
+}
+
+pub proof fn farthest_is_tightest(study: Study, aperture: Size, number: Int) {
+  require aperture < study.cavity.apertures.size
+
+  claim if is_worst(study, :reach(aperture), number) { is_tightest(study, aperture, number) }
+
+  spec diameter = study.cavity.apertures[aperture].diameter.exact.ratio()
+  prove every other in 0..study.grid.samples {
+    if holds_off(study, :reach(aperture), number, other) {
+      not study.clearance(aperture, number).exceeds(study.clearance(aperture, other))
+        and (other >= number
+          or study.clearance(aperture, other).exceeds(study.clearance(aperture, number)))
+    }
+  } by {
+    (own, others) =
+      (study.distance(:reach(aperture), number), study.distance(:reach(aperture), other))
+    more_reach_is_less_clearance(diameter, own, others)
+    more_reach_is_less_clearance(diameter, others, own)
+  }
+}
+
+proof fn more_reach_is_less_clearance(diameter: Ratio, first: Ratio, second: Ratio) {
+  require diameter.bottom > 0
+
+  claim first.exceeds(second)
+    == rules.clearance(diameter, second).exceeds(rules.clearance(diameter, first))
 }

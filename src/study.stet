@@ -79,6 +79,25 @@ pub spec fn Study.is_clear(self, number: Int) -> Bool {
     and every aperture in 0..@cavity.apertures.size { @clearance(aperture, number).top > 0 }
 }
 
+// The samples that one of the totals counts.
+pub spec type Group = stable | clear | clipped_by(aperture: Size)
+
+pub spec fn Study.is_in(self, group: Group, number: Int) -> Bool {
+  match group {
+    :stable => @is_stable(number)
+    :clear => @is_clear(number)
+    :clipped_by(aperture) => @clips(aperture, number)
+  }
+}
+
+pub spec fn Study.count(self, group: Group, start: Int, end: Int) -> Int {
+  range_list(start, end).count(number => @is_in(group, number))
+}
+
+pub spec fn Study.has(self, gauge: Gauge) -> Bool {
+  gauge is not :reach(aperture) or aperture < @cavity.apertures.size
+}
+
 // This is all that the proofs suppose about rounding, and it's only tested. The sample's true
 // half-trace, drift, reaches and rims are within their estimates, and a verdict from its slopes is
 // right.

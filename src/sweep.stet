@@ -4,9 +4,9 @@ import random
 import tasks
 import ./grid { Count }
 import ./ledger { Ledger, Part }
-import ./ranking { Bars, is_worst, least_is_reached }
+import ./ranking { Bars, is_tightest, is_worst, least_is_reached }
 import ./study { Study }
-import ./tally { Tally, stable_count }
+import ./tally { Tally }
 
 pub type TaskCount = Int where 1 <= it <= 256  // No program has more cores.
 
@@ -31,9 +31,19 @@ pub fn run(
 ) -> Tally {
   claim if succeeds { result.finished == study.grid.samples }
   claim if succeeds and study.all_bounds_hold() {
-    result.stable == stable_count(study, 0, study.grid.samples)
+    result.stable == study.count(:stable, 0, study.grid.samples)
       and if result.worst is some(worst) {
         is_worst(study, :drift, worst.number) and worst.is_exact(study, :drift)
+      }
+  }
+
+  claim if succeeds { result.apertures.size == study.cavity.apertures.size }
+  claim if succeeds and study.all_bounds_hold() {
+    result.clear == study.count(:clear, 0, study.grid.samples)
+      and every aperture, found in result.apertures {
+        found.clips == study.count(:clipped_by(aperture), 0, study.grid.samples)
+          and (found.tightest is not none) == (result.stable > 0)
+          and if found.tightest is some(tightest) { is_tightest(study, aperture, tightest.number) }
       }
   }
 
@@ -44,8 +54,19 @@ pub fn run(
   }
 
   totals = whole.totals_of(study)
-  proof if study.all_bounds_hold() and totals.worst is some(worst) {
-    ranking.some_sample_is_worst(study, :drift, worst.number)
+  proof if study.all_bounds_hold() { tally.whole_names_worst(study, totals, :drift) }
+  prove every aperture, found in totals.apertures {
+    if study.all_bounds_hold() {
+      found.clips == study.count(:clipped_by(aperture), 0, study.grid.samples)
+        and (found.tightest is not none) == (totals.stable > 0)
+        and if found.tightest is some(tightest) { is_tightest(study, aperture, tightest.number) }
+    }
+  } by {
+    tally.whole_names_worst(study, totals, :reach(aperture))
+    prove totals.count(:clipped_by(aperture)) == found.clips
+    if found.tightest is some(tightest) {
+      ranking.farthest_is_tightest(study, aperture, tightest.number)
+    }
   }
 
   totals

@@ -1,8 +1,8 @@
 // Totals for some of a sweep's samples.
-import ./clipping { ApertureTally, fit_all }
+import ./clipping { ApertureTally, Clipping }
 import ./contest { Worst, stable_samples, worse, worst_among }
 import ./ranking { Bars, holds_off, is_reached, is_worst }
-import ./study { Gauge, Study }
+import ./study { Gauge, Group, Study }
 
 pub type Tally {
   pub readonly finished: Int = 0,
@@ -43,49 +43,46 @@ pub fn Tally.of(study: Study, start: Int, end: Int, bars: Bars = Bars {}) -> Tal
 
   candidates = stable_samples(study, start, end)
   worst = worst_among(study, :drift, candidates, bars.drift)
-  prove if study.all_bounds_hold() {
-    every found in candidates {
-      study.is_stable(found.number) and found.estimate.holds(study.distance(:drift, found.number))
-    }
-  }
-
-  prove every number in start..end {
-    if study.all_bounds_hold() {
-      (study.measure(number) is :stable(_)) == study.is_stable(number)
-    }
-  }
-
-  prove if study.all_bounds_hold() { candidates.size == stable_count(study, start, end) } by {
-    count_same(
-      range_list(start, end),
-      number => study.measure(number) is :stable(_),
-      number => study.is_stable(number),
-    )
-  }
-
-  prove every candidate in candidates {
-    if study.all_bounds_hold()
-        and is_reached(study, :drift, bars.drift)
-        and is_worst(study, :drift, candidate.number) {
-      worst is some(found) and found.number == candidate.number
-    }
-  } by {
-    ranking.worst_clears_bar(study, :drift, candidate.number, candidate.estimate, bars.drift)
-    if worst is some(found) {
-      ranking.only_itself_holds_off_worst(study, :drift, candidate.number, found.number)
-    }
-  }
-
-  // With no apertures, every stable sample is clear, and needs no second look.
-  fitted = if study.cavity.apertures.is_empty() { [] } else { fit_all(study, candidates) }
+  Clipping { clipped, apertures } = Clipping.of(study, candidates, bars)
   (finished, stable) = (end - start, candidates.size)
-  clipped = fitted.count(sample => sample.is_clipped())
-  apertures = List.filled_by(study.cavity.apertures.size, aperture => {
-    ApertureTally.of(study, aperture, fitted, bars.reach(aperture))
-  })
-
   (unstable, clear) = (finished - stable, stable - clipped)
-  Tally { finished, stable, unstable, clear, clipped, worst, apertures }
+  totals = Tally { finished, stable, unstable, clear, clipped, worst, apertures }
+
+  proof if study.all_bounds_hold() and bars.are_reached(study) {
+    stable_ones_suffice(study, totals, candidates.map(found => found.number), start, end)
+  }
+
+  totals
+}
+
+// Apart from `finished`, true totals depend only on the stable samples, whose numbers these are.
+proof fn stable_ones_suffice(study: Study, totals: Tally, numbers: [Int], start: Int, end: Int) {
+  require numbers == range_list(start, end).filter(number => study.is_stable(number))
+  require totals.finished == end - start, totals.stable == numbers.size
+  require totals.clear == numbers.count(number => study.is_clear(number))
+  require totals.apertures.size == study.cavity.apertures.size
+  require every aperture, found in totals.apertures { found.is_of(study, aperture, numbers) }
+  require totals.names_a_stable_sample(study, :drift)
+  require every number in numbers { totals.names_if_worst(study, :drift, number) }
+
+  claim totals.is_of(study, start, end)
+
+  prove every group: Group { totals.count(group) == study.count(group, start, end) } by {
+    groups_are_stable(study, group, range_list(start, end))
+    cases group
+  }
+
+  filter_is(range_list(start, end), number => study.is_stable(number))
+  prove every number in start..end {
+    if study.is_stable(number) { numbers.has(number) }
+  } by {
+    prove range_list(start, end)[number - start] == number
+  }
+}
+
+proof fn groups_are_stable(study: Study, group: Group, numbers: [Int]) {
+  claim numbers.count(number => study.is_in(group, number))
+    == numbers.filter(number => study.is_stable(number)).count(number => study.is_in(group, number))
 }
 
 // Each of these samples is counted once, as it was measured. This holds whatever the bounds are.
@@ -99,18 +96,26 @@ spec fn Tally.is_as_measured(self, study: Study, start: Int, end: Int) -> Bool {
     }
 }
 
-// These are the true totals of the samples, and if the study's worst is among them, it's named.
+// These are the true totals of the samples, and if the study's worst by some gauge is among them,
+// it's named.
 pub spec fn Tally.is_of(self, study: Study, start: Int, end: Int) -> Bool {
   @finished == end - start
+    and @apertures.size == study.cavity.apertures.size
     and if study.all_bounds_hold() {
-      @stable == stable_count(study, start, end)
-        and @names_a_stable_sample(study, :drift)
-        and every number in start..end { @names_if_worst(study, :drift, number) }
+      (every group: Group { @count(group) == study.count(group, start, end) })
+        and (every gauge: Gauge { @names_a_stable_sample(study, gauge) })
+        and every gauge: Gauge {
+          every number in start..end { @names_if_worst(study, gauge, number) }
+        }
     }
 }
 
-pub spec fn stable_count(study: Study, start: Int, end: Int) -> Int {
-  range_list(start, end).count(number => study.is_stable(number))
+pub spec fn Tally.count(self, group: Group) -> Int {
+  match group {
+    :stable => @stable
+    :clear => @clear
+    :clipped_by(aperture) => @apertures.get(aperture)?.clips else 0
+  }
 }
 
 pub spec fn Tally.worst_by(self, gauge: Gauge) -> Worst? {
@@ -127,7 +132,9 @@ pub spec fn Tally.names_a_stable_sample(self, study: Study, gauge: Gauge) -> Boo
 }
 
 pub spec fn Tally.names_if_worst(self, study: Study, gauge: Gauge, number: Int) -> Bool {
-  if is_worst(study, gauge, number) { @worst_by(gauge) is some(worst) and worst.number == number }
+  if study.has(gauge) and is_worst(study, gauge, number) {
+    @worst_by(gauge) is some(worst) and worst.number == number
+  }
 }
 
 // Returns the totals for two separate groups of samples.
@@ -135,7 +142,9 @@ pub fn Tally.plus(self, other: Tally) -> Tally {
   require @apertures.size == other.apertures.size
 
   claim result.stable == @stable + other.stable and result.unstable == @unstable + other.unstable
-  claim result.has_worst_of(self, other, :drift)
+  claim result.apertures.size == @apertures.size
+  claim every group: Group { result.count(group) == @count(group) + other.count(group) }
+  claim every gauge: Gauge { result.has_worst_of(self, other, gauge) }
 
   Tally {
     finished: @finished + other.finished,
@@ -179,5 +188,23 @@ pub proof fn adding_keeps_worst(
   // The sum's worst is stable and holds off the study's worst, so it's that sample.
   if sum.worst_by(gauge) is some(worst) {
     ranking.only_itself_holds_off_worst(study, gauge, number, worst.number)
+  }
+}
+
+pub proof fn whole_names_worst(study: Study, whole: Tally, gauge: Gauge) {
+  require study.all_bounds_hold(), whole.is_of(study, 0, study.grid.samples), study.has(gauge)
+
+  claim (whole.worst_by(gauge) is not none) == (whole.stable > 0)
+  claim if whole.worst_by(gauge) is some(worst) {
+    is_worst(study, gauge, worst.number) and worst.is_exact(study, gauge)
+  }
+
+  prove whole.names_a_stable_sample(study, :drift) and whole.names_a_stable_sample(study, gauge)
+  prove whole.stable == study.count(:stable, 0, study.grid.samples)
+
+  if whole.worst is some(worst) { ranking.some_sample_is_worst(study, gauge, worst.number) }
+  if whole.worst_by(gauge) is some(worst) {
+    ranking.some_sample_is_worst(study, :drift, worst.number)
+    prove every number in 0..study.grid.samples { whole.names_if_worst(study, :drift, number) }
   }
 }
