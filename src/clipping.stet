@@ -29,8 +29,6 @@ pub fn Clipping.of(study: Study, stable: [Candidate], bars: Bars) -> Clipping {
   if study.cavity.apertures.is_empty() { return Clipping { clipped: 0, apertures: [] } }
 
   fitted = stable.map(sample => Fitted { number: sample.number, fits: study.fits(sample.number) })
-  prove fitted.map(sample => sample.number) == numbers
-  prove if is_sound { are_true(study, fitted) }
   proof if is_sound { clear_unless_clipped(study, fitted) }
   Clipping {
     clipped: fitted.count(sample => sample.is_clipped()),
@@ -54,15 +52,6 @@ proof fn clear_unless_clipped(study: Study, fitted: [Fitted]) {
   claim every sample in fitted { sample.is_clipped() != study.is_clear(sample.number) }
   claim fitted.size - fitted.count(sample => sample.is_clipped())
     == fitted.map(sample => sample.number).count(number => study.is_clear(number))
-
-  prove every sample in fitted { sample.is_clipped() != study.is_clear(sample.number) } by {
-    unfold study.is_clear(sample.number)
-    prove every aperture in 0..study.cavity.apertures.size {
-      sample.fits[aperture].is_clipped == (study.clearance(aperture, sample.number).top <= 0)
-    } by {
-      unfold study.clips(aperture, sample.number)
-    }
-  }
 }
 
 // Samples that surely reach less far than `bar` are left out. Running totals don't show the

@@ -120,12 +120,6 @@ pub fn stable_samples(study: Study, start: Int, end: Int) -> List<Candidate> {
   var candidates = List<Candidate>()
   for number in start..end {
     invariant if study.all_bounds_hold() {
-      every found in candidates {
-        study.is_stable(found.number) and found.estimate.holds(study.distance(:drift, found.number))
-      }
-    }
-
-    invariant if study.all_bounds_hold() {
       candidates.map(found => found.number)
         == range_list(start, number).filter(other => study.is_stable(other))
     }

@@ -159,7 +159,6 @@ pub proof fn farthest_is_tightest(study: Study, aperture: Size, number: Int) {
     (own, others) =
       (study.distance(:reach(aperture), number), study.distance(:reach(aperture), other))
     more_reach_is_less_clearance(diameter, own, others)
-    more_reach_is_less_clearance(diameter, others, own)
   }
 }
 

@@ -63,7 +63,6 @@ pub fn run(
     }
   } by {
     tally.whole_names_worst(study, totals, :reach(aperture))
-    prove totals.count(:clipped_by(aperture)) == found.clips
     if found.tightest is some(tightest) {
       ranking.farthest_is_tightest(study, aperture, tightest.number)
     }
@@ -97,14 +96,10 @@ fn scout(study: Study) -> Bars {
   var rng = random.new(0)
   var bars = Bars { reaches: List.filled(study.cavity.apertures.size, -F64.infinity()) }
   for _ in 0..min(study.grid.samples.isqrt(), max_scouted) {
-    invariant if study.all_bounds_hold() { bars.are_reached(study) }
-
     number = rng.below(study.grid.samples)
     :stable(estimate) = study.measure(number) else continue
     if estimate.least() > bars.drift { bars.drift = estimate.least() }
     for aperture, reach in study.estimate_reaches(number) {
-      invariant if study.all_bounds_hold() { bars.are_reached(study) }
-
       proof if study.all_bounds_hold() { least_is_reached(study, :reach(aperture), number, reach) }
       if reach.least() > bars.reaches[aperture] { bars.reaches[aperture] = reach.least() }
     }

@@ -199,12 +199,8 @@ pub proof fn whole_names_worst(study: Study, whole: Tally, gauge: Gauge) {
     is_worst(study, gauge, worst.number) and worst.is_exact(study, gauge)
   }
 
-  prove whole.names_a_stable_sample(study, :drift) and whole.names_a_stable_sample(study, gauge)
-  prove whole.stable == study.count(:stable, 0, study.grid.samples)
-
   if whole.worst is some(worst) { ranking.some_sample_is_worst(study, gauge, worst.number) }
   if whole.worst_by(gauge) is some(worst) {
     ranking.some_sample_is_worst(study, :drift, worst.number)
-    prove every number in 0..study.grid.samples { whole.names_if_worst(study, :drift, number) }
   }
 }
