@@ -29,3 +29,8 @@ test "arithmetic on estimates holds the true answer" (_run: u32) {
   claim first.abs().holds(Ratio { top: left.abs(), bottom: 1 })
   claim square.sqrt().holds(Ratio { top: right, bottom: 1 })
 }
+
+test "a product that underflows is still held" {
+  tiny = Estimate { value: 0.5.powi(600), error: 0.0 }
+  claim tiny.times(tiny).holds(Ratio { top: 1, bottom: 1 << 1200 })
+}
