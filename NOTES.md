@@ -19,7 +19,8 @@
    clipped equal to stable.
 7. Each aperture's least clearance belongs to a stable sample. No stable sample has less there, and no
    lower-numbered one has as little.
-8. Apertures cost nothing in a file that has none: its output and its speed don't depend on them.
+8. A file with no aperture or iris gives the same output as it did before there were apertures, as
+   quickly.
 
 ## Other rules
 - A gap's length may be a range, and the model is first-order. So tilt and offset never change the
@@ -61,3 +62,18 @@
 - Only the beam's radius is rounded before it's used. A clearance comes from the exact walk-off, so one
   that's printed as 0.000000 may or may not clip.
 - A diameter or a wavelength that's too large or too small for a float is refused too.
+
+### What apertures cost
+These times are for four cores. An unstable sample costs no more than it does without apertures.
+- With a few apertures, a sweep takes about 2.5 times as long as with none, and 3.5 times with
+  `--wavelength`. The first example in README.md, with an aperture on its lens and both mirrors, does
+  its 9.8 million samples in 0.7 s, or 0.9 s with `--wavelength`, against 0.3 s.
+- A sample that ties for an aperture's least clearance, or whose clearance is too close to that or to 0
+  for floats to tell, is worked out exactly. With `--wavelength`, too close is within a few millionths
+  of a mm. In a short cavity, a million such samples take 1 to 3 s for each aperture. Ties cost
+  nothing if there's no tilt, offset or wavelength.
+- Nearly all samples are too close if the focus is extremely tight. With a 1 mm lens between 1 m gaps
+  and three apertures, a million take 3 s, or 8 s with `--wavelength`. A 5 mm lens is as fast as usual.
+- Exact work is done for each aperture separately, so it adds up in a long cavity that has many. With
+  100 lenses that each have one, a million drawn samples take 3 s, or 7 s with `--wavelength`, against
+  0.6 s. With 1,000, even 100 samples take 5 s, or 20 s.

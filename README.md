@@ -1,7 +1,8 @@
 # resonator
 
 Sweeps the tilts, offsets and gap lengths of a laser cavity on all cores. It reports how many samples
-are stable, the worst beam drift at the first mirror, and which sample gave it.
+are stable, the worst beam drift at the first mirror, and which sample gave it. With apertures, it
+also says where the beam clips, and what share of the samples pass.
 
 Build it with `stet release -o out/resonator`. Then list the elements from one end mirror to the
 other, with lengths in mm and tilts in mrad. Save this as cavity.txt:
@@ -35,25 +36,66 @@ lowest-numbered is reported.
 | `mirror R` or `mirror flat` | R is the radius of curvature, and is positive for a concave mirror |
 | `lens F` | a thin lens, whose focal length F is positive if it converges |
 | `gap L` or `gap LOW..HIGH` | free space |
+| `iris D` | an aperture of diameter D that bends nothing, such as a laser rod's end. It can't be first or last |
 
 Any line may go on with `tilt` and `offset`, each with a range `LOW..HIGH` or a fixed value. So
 `tilt 0.5` is always 0.5, and a tolerance of ±0.5 is `tilt -0.5..0.5`. A positive tilt turns the
 reflected beam toward positive offsets. `#` starts a comment, and `-` as the file is standard input.
 
 The model is first-order, in one plane. In it, tilt and offset move the beam, but only a gap's length
-can make a stable cavity unstable. Tilting a lens, shifting a flat mirror, or doing either to a gap
-changes nothing.
+can make a stable cavity unstable. Tilting a lens or an iris, or tilting or shifting a gap, changes
+nothing. Shifting a flat mirror or an iris moves only its aperture.
+
+## Apertures
+A mirror or a lens may have one `aperture D`, in any order with its tilt and offset. D is its clear
+diameter in mm: one number above 0, and not a range. The center of an aperture or an iris moves with
+its offset, and tilt doesn't narrow it. Save this as rod.txt:
+
+    mirror flat  tilt -0.5..0.5
+    gap 450
+    iris 3       offset -0.1..0.1
+    gap 450
+    mirror 1000  aperture 3.8
+
+and give the wavelength in nm:
+
+    $ out/resonator rod.txt --grid 1001 --wavelength 1064
+    0 of 1,002,001: 0 stable, 0 unstable, 0 clear, 0 clipped
+    1,002,001 samples: 1,002,001 stable, 0 unstable
+    worst drift 0.050000 mm at sample 1
+      line 1  tilt    -0.500000  mrad  step 1 of 1,001
+      line 3  offset  -0.100000  mm    step 1 of 1,001
+    yield 77.62%: 777,777 clear, 224,224 clipped
+    line 3 clips 0, least clearance 0.263036 mm at sample 1,001: walk-off 0.375000 mm, radius 0.574643 mm
+      line 1  tilt     0.500000  mrad  step 1,001 of 1,001
+      line 3  offset  -0.100000  mm    step 1 of 1,001
+    line 5 clips 224,224, least clearance -0.111987 mm at sample 1: walk-off 0.500000 mm, radius 1.007991 mm
+      line 1  tilt    -0.500000  mrad  step 1 of 1,001
+      line 3  offset  -0.100000  mm    step 1 of 1,001
+
+At each aperture of a stable sample:
+- **Walk-off** is the distance from the aperture's center to the ray that repeats itself.
+- **Radius** is the beam's, w, and is 0 without `--wavelength`. With it, w² = λ|B| / (π√(1 − h²)),
+  where h is the half-trace, B belongs to the round trip that starts at that element, and π is
+  3.141592653589793. It's rounded to six decimals, halves up, before it's used.
+- **Clearance** is D/2 − walk-off − 1.5w. The aperture clips the sample if that's 0 or less, exactly.
+
+A stable sample is clipped if any aperture clips it, and otherwise clear. An unstable one is neither.
+The yield is the clear share of all the samples, rounded down. Each aperture's line counts the
+samples that it clips, whether or not others clip them too, and names the stable sample with the least
+clearance there, or the lowest-numbered of those that tie. NOTES.md says what apertures cost in time.
 
 ## Options
 | Option | Meaning |
 |-|-|
 | `--grid N` | N even steps in each range, ends included, in every combination |
 | `--samples N` | only N combinations, drawn at random from the grid, which has 101 steps without `--grid`. Each is drawn independently, so some may repeat and are counted again, and the worst case may be missed |
+| `--wavelength NM` | allow for the beam's radius at each aperture. The file has to have an aperture or an iris |
 | `--tasks N` | 1 to 256 tasks. The default is one for each core |
 | `--interval 2s` | the time between running totals. The default is 500ms |
 
-It needs `--grid`, `--samples` or both. It exits with 0 after a sweep, even if no sample is stable,
-with 2 for bad input, and with 3 if the report couldn't be written.
+It needs `--grid`, `--samples` or both. It exits with 0 after a sweep, even if no sample is stable
+or clear, with 2 for bad input, and with 3 if the report couldn't be written.
 
 ## What's proved, and what's tested
 The proofs start from the cavity as it was read, and end at the totals that the report is worded from.
@@ -63,9 +105,12 @@ Proved outright:
 - A sample has one step for each range, and that step is on the grid. Without `--samples`, there are
   as many samples as combinations, and no two have the same steps.
 - A range's exact values are evenly spaced, and none is outside it.
-- A half-trace that's worked out exactly is that of the round trip's matrices.
-- In all totals, running or final, stable plus unstable equals finished, and there's a worst drift
-  exactly when some sample is stable.
+- A half-trace that's worked out exactly is that of the round trip's matrices, and so is the B for a
+  beam's radius.
+- A clearance is D/2 − walk-off − 1.5w.
+- In all totals, running or final, stable plus unstable equals finished, clear plus clipped equals
+  stable, and there's a worst drift exactly when some sample is stable.
+- A share is rounded down to make a yield, so it's 100.00% only if it's the whole.
 - A finished sweep has counted as many samples as there are.
 
 Proved if the bounds on the floats' rounding are right:
@@ -73,6 +118,12 @@ Proved if the bounds on the floats' rounding are right:
 - A finished sweep's stable count is that of all its samples. The reported sample is stable, no stable
   one drifts more, and no lower-numbered one drifts as much. That holds for any number of tasks, in
   any order.
+- A finished sweep's clear count is that of the samples that are stable and have every clearance above
+  0, and each aperture's count is that of the stable samples whose clearance there is 0 or less. A
+  running total has the same counts for the batches that have been handed in.
+- If any sample is stable, a finished sweep names one for each aperture. It's stable, no stable one has
+  less clearance there, and no lower-numbered one has as little. That too holds for any number of
+  tasks, in any order.
 - A running total's worst drift is the exact drift of a stable sample, and comes from a batch that's
   been handed in.
 
@@ -81,14 +132,17 @@ stops with no report. The proofs about a finished sweep rest on this check.
 
 Only tested:
 - The bounds on rounding, which `Study.bounds_hold` in src/study.stet states. A sample's exact
-  half-trace and drift are within the bounds on their floats, and the floats' second look at a very
-  unstable cavity gives the right verdict or none. A test checks that statement on drawn cavities,
-  with numbers from all over the floats' range, on samples that close in on the edge of stability,
-  and on misalignments that cancel.
+  half-trace and drift, and each aperture's D/2 and walk-off + 1.5w, are within the bounds on their
+  floats, and the floats' second look at a very unstable cavity gives the right verdict or none. A
+  test checks that statement on drawn cavities, with numbers from all over the floats' range, on
+  samples that close in on the edge of stability, and on misalignments that cancel.
 - That the exact drift is where the beam settles. The proofs above take a sample's drift to be
   whatever `exact.drift` returns. It's compared with a model that follows rays in exact fractions,
   and so are whole sweeps of drawn cavities that are full of ties. The floats' matrices are compared
   with a ray that's followed through each element, and with the textbook geometry of two mirrors.
+- The walk-off and the radius themselves, with the radius's rounding. The proofs take them to be
+  whatever `Spot.find` returns. They're compared with the same model, and with the textbook's beam
+  between two mirrors.
 - That a sweep finishes, is shared among its tasks, and shows its running totals on time. That's
   tried in simulated task orders, with the totals checked at every step, and on real threads.
 - The report's wording, and its rounding to six decimals. The whole report on drawn cavities is
