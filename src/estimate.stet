@@ -15,8 +15,8 @@ pub fn Estimate.error_times(self, other: Estimate) -> F64 {
   @error * (other.value.abs() + other.error) + @value.abs() * other.error
 }
 
-// Takes a float that's been rounded up to 8 times, and the error that it has apart from that. This
-// leaves room for the rounding of the error and of the ends, and for numbers that underflow.
+// Takes a float that's been through at most 8 roundings, and the error that it has apart from that.
+// This leaves room for the rounding of the error and of the ends, and for numbers that underflow.
 pub fn Estimate.near(value: F64, error: F64 = 0.0) -> Estimate {
   Estimate { value, error: error + (value.abs() + error) * (8.0 * F64.epsilon()) + 1e-290 }
 }

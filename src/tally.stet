@@ -1,7 +1,7 @@
 // Totals for some of a sweep's samples.
 import ./clipping { ApertureTally, Clipping }
 import ./contest { Worst, stable_samples, worse, worst_among }
-import ./ranking { Bars, holds_off, is_reached, is_worst }
+import ./ranking { Bars, holds_off, is_worst }
 import ./study { Gauge, Group, Study }
 
 pub type Tally {
