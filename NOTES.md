@@ -1,9 +1,7 @@
 # Notes
 
 ## Open questions
-- **May the messages for an unknown word mention `iris` and `aperture`?** A file that has neither must
-  give the same output as before. So a misspelled `iris` still gets "expected mirror, lens or gap",
-  and a misspelled `aperture` gets "expected tilt or offset".
+None.
 
 ## Rules that must always hold
 1. A sample counts as stable exactly when the half-trace of its round-trip matrix lies strictly
@@ -19,8 +17,13 @@
    clipped equal to stable.
 7. Each aperture's least clearance belongs to a stable sample. No stable sample has less there, and no
    lower-numbered one has as little.
-8. A file with no aperture or iris gives the same output as it did before there were apertures, as
+8. A file with no aperture or iris gives the same report as it did before there were apertures, as
    quickly.
+9. A sample fails exactly when it's unstable or clipped. A report that begins "stopped" counts exactly
+   N failed samples, and the sample that it stopped at is one of them. It covers the samples up to and
+   including that one, and the rules above hold as if there were no others.
+10. Without `--stop-after`, every report is as it was before there was that option, and comes as
+    quickly. With it, the report is the same if fewer than N samples fail.
 
 ## Other rules
 - A gap's length may be a range, and the model is first-order. So tilt and offset never change the
@@ -62,6 +65,10 @@
 - Only the beam's radius is rounded before it's used. A clearance comes from the exact walk-off, so one
   that's printed as 0.000000 may or may not clip.
 - A diameter or a wavelength that's too large or too small for a float is refused too.
+- The messages for an unknown word name `iris` and `aperture`, in any file.
+- `--stop-after` takes a whole number of any size. One that's more than the samples is never reached.
+- With `--stop-after`, running totals are still out of all the samples, but never count one that's
+  past the stop.
 
 ### What apertures cost
 These times are for four cores. An unstable sample costs no more than it does without apertures.
