@@ -4,13 +4,13 @@ import ./cavity { Amount, Aperture, Cavity, Element, Optic, Quantity, Range }
 import ./fraction { Numeral }
 
 pub table Problem | message: Str {
-  unknown_element | "expected mirror, lens or gap, and then its size"
+  unknown_element | "expected mirror, lens, gap or iris, and then its size"
   bad_radius      | "a mirror's radius must be flat or a number other than 0"
   bad_focus       | "a lens's focal length must be a number other than 0"
   negative_gap    | "a gap's length can't be negative"
   bad_amount      | "expected a number, or a range such as -0.5..0.5"
   backward_range  | "a range's low end must come first"
-  bad_tolerance   | "expected tilt or offset, and then a number or a range"
+  bad_tolerance   | "expected tilt, offset or aperture, and then its value"
   repeated        | "tilt and offset may each be given only once"
   bad_diameter    | "an aperture's diameter must be one number above 0"
   second_aperture | "an element may have only one aperture, and an iris is one already"

@@ -263,6 +263,15 @@ test "input that can't be used is refused" with scenarios {
   })
 }
 
+test "an unknown word is refused with the words that would do" with scenarios {
+  with_tool(() => {
+    expect run_command("- --grid 3", input: "mirror flat\ngap 100\nirs 3\nmirror 200\n")
+      == refusal(2, "line 3: expected mirror, lens, gap or iris, and then its size")
+    expect run_command("- --grid 3", input: "mirror flat\ngap 100\nmirror 200 aperure 3\n")
+      == refusal(2, "line 3: expected tilt, offset or aperture, and then its value")
+  })
+}
+
 test "a wrong command line is refused" with scenarios {
   arguments = each(
     "in",
