@@ -1,5 +1,6 @@
 // Tries a batch's stable samples against the cavity's apertures.
 import ./contest { Candidate, Worst, worse, worst_among }
+import ./grid { Span }
 import ./ranking { Bars, is_reached, is_worst }
 import ./study { Fit, Study }
 
@@ -22,8 +23,10 @@ pub fn Clipping.of(study: Study, stable: [Candidate], bars: Bars) -> Clipping {
     stable.size - result.clipped == numbers.count(number => study.is_clear(number))
   }
 
-  claim if is_sound and bars.are_reached(study) {
-    every aperture, found in result.apertures { found.is_of(study, aperture, numbers) }
+  claim if is_sound
+      and bars.are_reached(study)
+      and every sample in stable { bars.span.has(sample.number) } {
+    every aperture, found in result.apertures { found.is_of(study, bars.span, aperture, numbers) }
   }
 
   if study.cavity.apertures.is_empty() { return Clipping { clipped: 0, apertures: [] } }
@@ -33,7 +36,7 @@ pub fn Clipping.of(study: Study, stable: [Candidate], bars: Bars) -> Clipping {
   Clipping {
     clipped: fitted.count(sample => sample.is_clipped()),
     apertures: List.filled_by(study.cavity.apertures.size, aperture => {
-      ApertureTally.of(study, aperture, fitted, bars.reach(aperture))
+      ApertureTally.of(study, aperture, fitted, bars)
     }),
   }
 }
@@ -54,28 +57,33 @@ proof fn clear_unless_clipped(study: Study, fitted: [Fitted]) {
     == fitted.map(sample => sample.number).count(number => study.is_clear(number))
 }
 
-// Samples that surely reach less far than `bar` are left out. Running totals don't show the
+// Samples that surely reach less far than the bar are left out. Running totals don't show the
 // tightest, so a batch can go without one, and then needs no exact arithmetic.
-fn ApertureTally.of(study: Study, aperture: Size, fitted: [Fitted], bar: F64) -> ApertureTally {
+fn ApertureTally.of(study: Study, aperture: Size, fitted: [Fitted], bars: Bars) -> ApertureTally {
   require aperture < study.cavity.apertures.size
 
-  spec is_sound = are_true(study, fitted) and is_reached(study, :reach(aperture), bar)
+  spec is_sound = are_true(study, fitted)
+    and is_reached(study, bars.span, :reach(aperture), bars.reach(aperture))
+    and every sample in fitted { bars.span.has(sample.number) }
+
   claim if is_sound {
-    result.is_of(study, aperture, fitted.map(sample => sample.number))
+    result.is_of(study, bars.span, aperture, fitted.map(sample => sample.number))
   }
 
+  bar = bars.reach(aperture)
   var rivals = List<Candidate>()
   for at, sample in fitted {
     invariant if is_sound {
       every rival in rivals {
         study.is_stable(rival.number)
+          and bars.span.has(rival.number)
           and rival.estimate.holds(study.distance(:reach(aperture), rival.number))
       }
     }
 
     invariant if is_sound {
       every other in fitted[..at] {
-        if is_worst(study, :reach(aperture), other.number) {
+        if is_worst(study, bars.span, :reach(aperture), other.number) {
           any rival in rivals { rival.number == other.number }
         }
       }
@@ -83,7 +91,7 @@ fn ApertureTally.of(study: Study, aperture: Size, fitted: [Fitted], bar: F64) ->
 
     estimate = sample.fits[aperture].reach
     proof if is_sound {
-      ranking.worst_clears_bar(study, :reach(aperture), sample.number, estimate, bar)
+      ranking.worst_clears_bar(study, bars.span, :reach(aperture), sample.number, estimate, bar)
     }
 
     if not (estimate.most() < bar) { rivals.push(Candidate { number: sample.number, estimate }) }
@@ -95,14 +103,22 @@ fn ApertureTally.of(study: Study, aperture: Size, fitted: [Fitted], bar: F64) ->
   }
 }
 
-// These are the true totals of the samples, and if the study's tightest is among them, it's named.
-pub spec fn ApertureTally.is_of(self, study: Study, aperture: Size, numbers: [Int]) -> Bool {
+// These are the true totals of the samples, and if the span's tightest is among them, it's named.
+pub spec fn ApertureTally.is_of(
+  self,
+  study: Study,
+  span: Span,
+  aperture: Size,
+  numbers: [Int],
+) -> Bool {
   @clips == numbers.count(number => study.clips(aperture, number))
     and (if @tightest is some(found) {
-      study.is_stable(found.number) and found.is_exact(study, :reach(aperture))
+      study.is_stable(found.number)
+        and span.has(found.number)
+        and found.is_exact(study, :reach(aperture))
     })
     and every number in numbers {
-      if is_worst(study, :reach(aperture), number) {
+      if is_worst(study, span, :reach(aperture), number) {
         @tightest is some(found) and found.number == number
       }
     }

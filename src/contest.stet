@@ -2,6 +2,7 @@
 // compared exactly.
 import ./estimate { Estimate, order_is_right }
 import ./fraction { Fraction, exceeds }
+import ./grid { Span }
 import ./ranking { holding_off_chains, holds_off, is_reached, is_worst }
 import ./study { Gauge, Study }
 
@@ -171,12 +172,14 @@ pub fn worst_among(study: Study, gauge: Gauge, candidates: [Candidate], bar: F64
     }
   }
 
-  claim if estimates_hold
-      and is_reached(study, gauge, bar)
-      and every candidate in candidates { study.is_stable(candidate.number) } {
-    every candidate in candidates {
-      if is_worst(study, gauge, candidate.number) {
-        result is some(worst) and worst.number == candidate.number
+  claim every span: Span {
+    if estimates_hold and is_reached(study, span, gauge, bar) and every candidate in candidates {
+      study.is_stable(candidate.number) and span.has(candidate.number)
+    } {
+      every candidate in candidates {
+        if is_worst(study, span, gauge, candidate.number) {
+          result is some(worst) and worst.number == candidate.number
+        }
       }
     }
   }
@@ -196,16 +199,19 @@ pub fn worst_among(study: Study, gauge: Gauge, candidates: [Candidate], bar: F64
     holding_off_chains(study, gauge, worst.number, leader.number, other.number)
   }
 
-  prove every candidate in candidates {
-    if estimates_hold
-        and is_reached(study, gauge, bar)
-        and study.is_stable(worst.number)
-        and is_worst(study, gauge, candidate.number) {
-      worst.number == candidate.number
+  prove every span: Span {
+    every candidate in candidates {
+      if estimates_hold
+          and is_reached(study, span, gauge, bar)
+          and study.is_stable(worst.number)
+          and span.has(worst.number)
+          and is_worst(study, span, gauge, candidate.number) {
+        worst.number == candidate.number
+      }
     }
   } by {
-    ranking.worst_clears_bar(study, gauge, candidate.number, candidate.estimate, bar)
-    ranking.only_itself_holds_off_worst(study, gauge, candidate.number, worst.number)
+    ranking.worst_clears_bar(study, span, gauge, candidate.number, candidate.estimate, bar)
+    ranking.only_itself_holds_off_worst(study, span, gauge, candidate.number, worst.number)
   }
 
   worst

@@ -28,6 +28,15 @@ pub fn Grid.drawn(size: Count, ranges: Size, samples: Count) -> Grid {
   Grid { size, ranges, samples, is_drawn: true }
 }
 
+// The samples from `start` up to, but not including, `end`.
+pub data Span { start: Int, end: Int }
+
+pub fn Span.size(self) -> Int { @end - @start }
+
+pub spec fn Span.has(self, number: Int) -> Bool { @start <= number < @end }
+
+pub fn Grid.all(self) -> Span { Span { start: 0, end: @samples } }
+
 // Returns the step that this sample takes in each range. It depends on nothing but the sample's
 // number, so any task can work on any sample.
 pub fn Grid.steps(self, number: Int) -> List<Int> {

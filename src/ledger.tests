@@ -9,12 +9,12 @@ fn nine_samples(radius: Int = 128) -> Frozen<Study> {
 }
 
 fn part(study: Frozen<Study>, start: Int, end: Int) -> Part {
-  Part.measure(study, Batch { start, end }, Bars {})
+  Part.measure(study, Span { start, end }, Bars { span: study.grid.all() })
 }
 
 // Returns a ledger that has dealt 0..3, 3..6 and 6..9.
 fn all_dealt(study: Frozen<Study>) -> Ledger {
-  var ledger = Ledger(study)
+  var ledger = Ledger(study, study.grid.all())
   while ledger.deal(3) is not none {}
   ledger
 }
@@ -23,10 +23,10 @@ test "batches can be handed in in any order" {
   study = nine_samples()
   var ledger = all_dealt(study)
   for start in each([0, 3, 6], [6, 3, 0], [3, 6, 0]) { ledger.add(part(study, start, start + 3)) }
-  expect ledger.close().totals_of(study.value) == Tally.of(study.value, 0, 9)
+  expect ledger.close().totals_of(study.value, study.grid.all()) == Tally.of(study.value, 0, 9)
 }
 
-type Slip = handed_in_twice | never_dealt | other_study | left_out | stopped_early
+type Slip = handed_in_twice | never_dealt | other_study | other_span | left_out | stopped_early
 
 fn make(slip: Slip) {
   study = nine_samples()
@@ -36,8 +36,13 @@ fn make(slip: Slip) {
     :handed_in_twice => ledger.add(part(study, 0, 3))
     :never_dealt => ledger.add(part(study, 3, 9))
     :other_study => ledger.add(part(nine_samples(radius: 129), 3, 6))
+    :other_span => {
+      batch = Span { start: 3, end: 6 }
+      ledger.add(Part.measure(study, batch, Bars { span: batch }))
+    }
     :left_out => _ = ledger.close()
-    :stopped_early => _ = Ledger(study).close().totals_of(study.value)
+    :stopped_early =>
+      _ = Ledger(study, study.grid.all()).close().totals_of(study.value, study.grid.all())
   }
 }
 
@@ -49,8 +54,8 @@ test "a slip in the tasks' work stops the sweep" {
 
 test "the last batch of the longest sweep ends at its last sample" {
   study = Study { cavity: nine_samples().cavity, grid: Grid.drawn(3, 2, samples: Int.max_value()) }
-  var ledger = Ledger(Frozen.of(study))
+  var ledger = Ledger(Frozen.of(study), study.grid.all())
   _ = ledger.deal(Int.max_value() - 5)
-  expect ledger.deal(1024) == Batch { start: Int.max_value() - 5, end: Int.max_value() }
+  expect ledger.deal(1024) == Span { start: Int.max_value() - 5, end: Int.max_value() }
   expect ledger.deal(1024) is none
 }

@@ -2,7 +2,7 @@
 import cores
 import random
 import tasks
-import ./grid { Count }
+import ./grid { Count, Span }
 import ./ledger { Ledger, Part }
 import ./ranking { Bars, is_tightest, is_worst, least_is_reached }
 import ./study { Study }
@@ -33,7 +33,7 @@ pub fn run(
   claim if succeeds and study.all_bounds_hold() {
     result.stable == study.count(:stable, 0, study.grid.samples)
       and if result.worst is some(worst) {
-        is_worst(study, :drift, worst.number) and worst.is_exact(study, :drift)
+        is_worst(study, study.grid.all(), :drift, worst.number) and worst.is_exact(study, :drift)
       }
   }
 
@@ -43,28 +43,38 @@ pub fn run(
       and every aperture, found in result.apertures {
         found.clips == study.count(:clipped_by(aperture), 0, study.grid.samples)
           and (found.tightest is not none) == (result.stable > 0)
-          and if found.tightest is some(tightest) { is_tightest(study, aperture, tightest.number) }
+          and if found.tightest is some(tightest) {
+            is_tightest(study, study.grid.all(), aperture, tightest.number)
+          }
       }
   }
 
   frozen = Frozen.of(study)
-  whole = with Shared = Ledger(frozen) {
-    tasks.cancel_when(() => share_out(frozen, task_count), () => watch(interval, show))
+  whole = with Shared = Ledger(frozen, study.grid.all()) {
+    tasks.cancel_when(
+      () => share_out(frozen, study.grid.all(), task_count),
+      () => watch(interval, show),
+    )
     Shared.close()
   }
 
-  totals = whole.totals_of(study)
-  proof if study.all_bounds_hold() { tally.whole_names_worst(study, totals, :drift) }
+  totals = whole.totals_of(study, study.grid.all())
+  proof if study.all_bounds_hold() {
+    tally.whole_names_worst(study, study.grid.all(), totals, :drift)
+  }
+
   prove every aperture, found in totals.apertures {
     if study.all_bounds_hold() {
       found.clips == study.count(:clipped_by(aperture), 0, study.grid.samples)
         and (found.tightest is not none) == (totals.stable > 0)
-        and if found.tightest is some(tightest) { is_tightest(study, aperture, tightest.number) }
+        and if found.tightest is some(tightest) {
+          is_tightest(study, study.grid.all(), aperture, tightest.number)
+        }
     }
   } by {
-    tally.whole_names_worst(study, totals, :reach(aperture))
+    tally.whole_names_worst(study, study.grid.all(), totals, :reach(aperture))
     if found.tightest is some(tightest) {
-      ranking.farthest_is_tightest(study, aperture, tightest.number)
+      ranking.farthest_is_tightest(study, study.grid.all(), aperture, tightest.number)
     }
   }
 
@@ -75,32 +85,35 @@ pub fn run(
 type Scouted { study: Frozen<Study>, bars: Bars }
   claim if @study.value.all_bounds_hold() { @bars.are_reached(@study.value) }
 
-// Measures every sample on other threads, so that this one is free to show the totals on time.
-fn share_out(study: Frozen<Study>, task_count: TaskCount) {
-  scouted = cores.compute(() => Scouted { study, bars: scout(study.value) })
+// Measures a span's samples on other threads, so that this one is free to show the totals on time.
+fn share_out(study: Frozen<Study>, span: Span, task_count: TaskCount) {
+  scouted = cores.compute(() => Scouted { study, bars: scout(study.value, span) })
     else fail Interrupted {}
   workers = min(task_count, cores.most_threads)
-  batch_size = min(study.grid.samples.ceil_div(workers), max_batch_size)
+  batch_size = min(span.size().ceil_div(workers), max_batch_size)
   cores.each(1 + workers, core => {
     if core > 0 { work(scouted.study, batch_size, scouted.bars) }
   })
 }
 
-// Returns a drift that the sweep's worst is sure to reach, and the same for each aperture, from a
+// Returns a drift that the span's worst is sure to reach, and the same for each aperture, from a
 // few of its samples. Neighboring samples often tie, and this saves settling the ties among those
 // that can't be the worst. The samples are drawn, since even spacing could meet the same step every
 // time.
-fn scout(study: Study) -> Bars {
+fn scout(study: Study, span: Span) -> Bars {
   claim if study.all_bounds_hold() { result.are_reached(study) }
 
   var rng = random.new(0)
-  var bars = Bars { reaches: List.filled(study.cavity.apertures.size, -F64.infinity()) }
-  for _ in 0..min(study.grid.samples.isqrt(), max_scouted) {
-    number = rng.below(study.grid.samples)
+  var bars = Bars { span, reaches: List.filled(study.cavity.apertures.size, -F64.infinity()) }
+  for _ in 0..min(span.size().isqrt(), max_scouted) {
+    number = span.start + rng.below(span.size())
     :stable(estimate) = study.measure(number) else continue
     if estimate.least() > bars.drift { bars.drift = estimate.least() }
     for aperture, reach in study.estimate_reaches(number) {
-      proof if study.all_bounds_hold() { least_is_reached(study, :reach(aperture), number, reach) }
+      proof if study.all_bounds_hold() {
+        least_is_reached(study, span, :reach(aperture), number, reach)
+      }
+
       if reach.least() > bars.reaches[aperture] { bars.reaches[aperture] = reach.least() }
     }
   }

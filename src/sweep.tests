@@ -10,6 +10,8 @@ const cavity = "mirror flat; gap 64..160; mirror 128 offset -2..2"
 const with_apertures =
   "mirror flat aperture 5 offset 1; gap 64..160; iris 5 offset -1; mirror 128 offset -2..2"
 
+fn scout_all(study: Study) -> Bars { scout(study, study.grid.all()) }
+
 fn totals_agree(study: Study) -> Bool {
   totals = Shared.totals()
   totals.stable + totals.unstable == totals.finished
@@ -27,11 +29,11 @@ fn totals_agree(study: Study) -> Bool {
 test "the totals agree at every step, in whatever order the tasks run" {
   study = whole_study(each(cavity, with_apertures), 4)
   batch_size = each(1, 3, 100)
-  with Shared = Ledger(Frozen.of(study)) {
+  with Shared = Ledger(Frozen.of(study), study.grid.all()) {
     always(
       () => totals_agree(study),
       () => {
-        simulate(() => cores.each(3, _ => work(Frozen.of(study), batch_size, scout(study))))
+        simulate(() => cores.each(3, _ => work(Frozen.of(study), batch_size, scout_all(study))))
       },
     )
 
@@ -44,11 +46,22 @@ test "the result is the same for any number of tasks" {
   expect run(study, each(1, 2, 7), 1s, _ => {}) == Tally.of(study, 0, 3600)
 }
 
+test "a span has its own worst, though samples outside it go farther" {
+  // The drift and the reach are least in the middle of the grid, and neighbors tie.
+  study = whole_study("mirror flat aperture 3; gap 99..101; mirror 128 offset -2..2", 20)
+  (start, end) = each((150, 250), (199, 200), (190, 400))
+  span = Span { start, end }
+  with Shared = Ledger(Frozen.of(study), span) {
+    share_out(Frozen.of(study), span, each(1, 3))
+    expect Shared.close().totals_of(study, span) == Tally.of(study, start, end)
+  }
+}
+
 // Returns the number of samples in each batch that was dealt.
 fn batch_sizes(samples: Count, task_count: TaskCount) -> List<Int> {
   study = Study { cavity: whole_study(cavity, 1).cavity, grid: Grid.drawn(101, 2, samples) }
-  with Shared = Ledger(Frozen.of(study)) {
-    share_out(Frozen.of(study), task_count)
+  with Shared = Ledger(Frozen.of(study), study.grid.all()) {
+    share_out(Frozen.of(study), study.grid.all(), task_count)
     Shared.deal.calls.filter_map(call => {
       batch = try (try call.result)
       batch.end - batch.start
@@ -70,8 +83,8 @@ test "a sweep of any cavity agrees with exact fractions" (_run: u32) {
   lines = draw_cavity()
   study = draw_study(lines)
   batch_size = sim.one_of([1, 4, 100])
-  totals = with Shared = Ledger(Frozen.of(study)) {
-    cores.each(3, _ => work(Frozen.of(study), batch_size, scout(study)))
+  totals = with Shared = Ledger(Frozen.of(study), study.grid.all()) {
+    cores.each(3, _ => work(Frozen.of(study), batch_size, scout_all(study)))
     Shared.totals()
   }
 
@@ -83,13 +96,13 @@ test "a sweep of any cavity agrees with exact fractions" (_run: u32) {
 
 test "scouting finds a drift that few samples reach" {
   // The drift rises evenly to 0.1 mm.
-  bars = scout(whole_study("mirror flat; gap 99..101; mirror 200 tilt 0..0.5", 3001))
+  bars = scout_all(whole_study("mirror flat; gap 99..101; mirror 200 tilt 0..0.5", 3001))
   expect 0.099 < bars.drift <= 0.1
 }
 
 test "scouting finds a reach for each aperture too" {
   lines = "mirror flat aperture 1 offset -1; gap 99..101; mirror 200 tilt 0..0.5 aperture 1"
-  expect scout(whole_study(lines, 3001)).reaches is [near, far]
+  expect scout_all(whole_study(lines, 3001)).reaches is [near, far]
     and 1.099 < near <= 1.1
     and 0.099 < far <= 0.1
 }
@@ -105,12 +118,12 @@ fn Display.all(self) -> List<Tally> { @totals }
 test "running totals are shown at the start and after each interval" with Screen = Display {} {
   sim.set_max_delay(0ms)
   study = whole_study(cavity, 2)
-  with Shared = Ledger(Frozen.of(study)) {
+  with Shared = Ledger(Frozen.of(study), study.grid.all()) {
     tasks.cancel_when(
       () => for _ in 0..3 {
         _ = tasks.sleep(700ms)
         batch = Shared.deal(1) else panic("there are four")
-        Shared.add(Part.measure(Frozen.of(study), batch, scout(study)))
+        Shared.add(Part.measure(Frozen.of(study), batch, scout_all(study)))
       },
       () => watch(400ms, totals => Screen.note(totals)),
     )

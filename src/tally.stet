@@ -1,6 +1,7 @@
 // Totals for some of a sweep's samples.
 import ./clipping { ApertureTally, Clipping }
 import ./contest { Worst, stable_samples, worse, worst_among }
+import ./grid { Span }
 import ./ranking { Bars, holds_off, is_worst }
 import ./study { Gauge, Group, Study }
 
@@ -27,6 +28,7 @@ pub fn Tally.new(apertures: Size) -> Tally {
 // favor.
 pub fn Tally.of(study: Study, start: Int, end: Int, bars: Bars = Bars {}) -> Tally {
   require 0 <= start <= end <= study.grid.samples
+  require bars.span.start <= start, end <= bars.span.end
 
   claim result.is_as_measured(study, start, end)
   claim if study.all_bounds_hold() and result.worst is some(worst) {
@@ -38,7 +40,7 @@ pub fn Tally.of(study: Study, start: Int, end: Int, bars: Bars = Bars {}) -> Tal
   }
 
   claim if (if study.all_bounds_hold() { bars.are_reached(study) }) {
-    result.is_of(study, start, end)
+    result.is_of(study, bars.span, start, end)
   }
 
   candidates = stable_samples(study, start, end)
@@ -49,23 +51,30 @@ pub fn Tally.of(study: Study, start: Int, end: Int, bars: Bars = Bars {}) -> Tal
   totals = Tally { finished, stable, unstable, clear, clipped, worst, apertures }
 
   proof if study.all_bounds_hold() and bars.are_reached(study) {
-    stable_ones_suffice(study, totals, candidates.map(found => found.number), start, end)
+    stable_ones_suffice(study, bars.span, totals, candidates.map(found => found.number), start, end)
   }
 
   totals
 }
 
 // Apart from `finished`, true totals depend only on the stable samples, whose numbers these are.
-proof fn stable_ones_suffice(study: Study, totals: Tally, numbers: [Int], start: Int, end: Int) {
+proof fn stable_ones_suffice(
+  study: Study,
+  span: Span,
+  totals: Tally,
+  numbers: [Int],
+  start: Int,
+  end: Int,
+) {
   require numbers == range_list(start, end).filter(number => study.is_stable(number))
   require totals.finished == end - start, totals.stable == numbers.size
   require totals.clear == numbers.count(number => study.is_clear(number))
   require totals.apertures.size == study.cavity.apertures.size
-  require every aperture, found in totals.apertures { found.is_of(study, aperture, numbers) }
-  require totals.names_a_stable_sample(study, :drift)
-  require every number in numbers { totals.names_if_worst(study, :drift, number) }
+  require every aperture, found in totals.apertures { found.is_of(study, span, aperture, numbers) }
+  require totals.names_a_stable_sample(study, span, :drift)
+  require every number in numbers { totals.names_if_worst(study, span, :drift, number) }
 
-  claim totals.is_of(study, start, end)
+  claim totals.is_of(study, span, start, end)
 
   prove every group: Group { totals.count(group) == study.count(group, start, end) } by {
     groups_are_stable(study, group, range_list(start, end))
@@ -96,16 +105,16 @@ spec fn Tally.is_as_measured(self, study: Study, start: Int, end: Int) -> Bool {
     }
 }
 
-// These are the true totals of the samples, and if the study's worst by some gauge is among them,
+// These are the true totals of the samples, and if the span's worst by some gauge is among them,
 // it's named.
-pub spec fn Tally.is_of(self, study: Study, start: Int, end: Int) -> Bool {
+pub spec fn Tally.is_of(self, study: Study, span: Span, start: Int, end: Int) -> Bool {
   @finished == end - start
     and @apertures.size == study.cavity.apertures.size
     and if study.all_bounds_hold() {
       (every group: Group { @count(group) == study.count(group, start, end) })
-        and (every gauge: Gauge { @names_a_stable_sample(study, gauge) })
+        and (every gauge: Gauge { @names_a_stable_sample(study, span, gauge) })
         and every gauge: Gauge {
-          every number in start..end { @names_if_worst(study, gauge, number) }
+          every number in start..end { @names_if_worst(study, span, gauge, number) }
         }
     }
 }
@@ -125,14 +134,20 @@ pub spec fn Tally.worst_by(self, gauge: Gauge) -> Worst? {
   }
 }
 
-pub spec fn Tally.names_a_stable_sample(self, study: Study, gauge: Gauge) -> Bool {
+pub spec fn Tally.names_a_stable_sample(self, study: Study, span: Span, gauge: Gauge) -> Bool {
   if @worst_by(gauge) is some(worst) {
-    study.is_stable(worst.number) and worst.is_exact(study, gauge)
+    study.is_stable(worst.number) and span.has(worst.number) and worst.is_exact(study, gauge)
   }
 }
 
-pub spec fn Tally.names_if_worst(self, study: Study, gauge: Gauge, number: Int) -> Bool {
-  if study.has(gauge) and is_worst(study, gauge, number) {
+pub spec fn Tally.names_if_worst(
+  self,
+  study: Study,
+  span: Span,
+  gauge: Gauge,
+  number: Int,
+) -> Bool {
+  if study.has(gauge) and is_worst(study, span, gauge, number) {
     @worst_by(gauge) is some(worst) and worst.number == number
   }
 }
@@ -171,6 +186,7 @@ pub spec fn Tally.has_worst_of(self, first: Tally, second: Tally, gauge: Gauge) 
 
 pub proof fn adding_keeps_worst(
   study: Study,
+  span: Span,
   gauge: Gauge,
   number: Int,
   first: Tally,
@@ -178,29 +194,33 @@ pub proof fn adding_keeps_worst(
   sum: Tally,
 ) {
   require sum.has_worst_of(first, second, gauge)
-  require first.names_a_stable_sample(study, gauge), second.names_a_stable_sample(study, gauge)
+  require first.names_a_stable_sample(study, span, gauge),
+    second.names_a_stable_sample(study, span, gauge)
 
-  claim if first.names_if_worst(study, gauge, number)
-      or second.names_if_worst(study, gauge, number) {
-    sum.names_if_worst(study, gauge, number)
+  claim if first.names_if_worst(study, span, gauge, number)
+      or second.names_if_worst(study, span, gauge, number) {
+    sum.names_if_worst(study, span, gauge, number)
   }
 
-  // The sum's worst is stable and holds off the study's worst, so it's that sample.
+  // The sum's worst is stable and holds off the span's worst, so it's that sample.
   if sum.worst_by(gauge) is some(worst) {
-    ranking.only_itself_holds_off_worst(study, gauge, number, worst.number)
+    ranking.only_itself_holds_off_worst(study, span, gauge, number, worst.number)
   }
 }
 
-pub proof fn whole_names_worst(study: Study, whole: Tally, gauge: Gauge) {
-  require study.all_bounds_hold(), whole.is_of(study, 0, study.grid.samples), study.has(gauge)
+pub proof fn whole_names_worst(study: Study, span: Span, whole: Tally, gauge: Gauge) {
+  require study.all_bounds_hold(), whole.is_of(study, span, span.start, span.end), study.has(gauge)
 
   claim (whole.worst_by(gauge) is not none) == (whole.stable > 0)
   claim if whole.worst_by(gauge) is some(worst) {
-    is_worst(study, gauge, worst.number) and worst.is_exact(study, gauge)
+    is_worst(study, span, gauge, worst.number) and worst.is_exact(study, gauge)
   }
 
-  if whole.worst is some(worst) { ranking.some_sample_is_worst(study, gauge, worst.number) }
+  if whole.worst is some(worst) {
+    ranking.some_sample_is_worst(study, span, gauge, worst.number)
+  }
+
   if whole.worst_by(gauge) is some(worst) {
-    ranking.some_sample_is_worst(study, :drift, worst.number)
+    ranking.some_sample_is_worst(study, span, :drift, worst.number)
   }
 }
