@@ -23,6 +23,9 @@ pub fn Tally.new(apertures: Size) -> Tally {
   Tally { apertures: List.filled(apertures, ApertureTally {}) }
 }
 
+// Returns how many of the samples are unstable or clipped.
+pub fn Tally.failed(self) -> Int { @unstable + @clipped }
+
 // Measures the samples from `start` up to, but not including, `end`. Those that surely drift less
 // than their bar aren't compared exactly, so if they all do, the worst is the one that the floats
 // favor.
