@@ -1,8 +1,7 @@
 // Finds the sample at which enough have failed, by sweeping one stage of the samples after another.
 //
-// Totals can't be cut back to an earlier sample. So a stage that may have gone too far is dropped,
-// and from then on each stage is half the size of the last, until a single sample reaches the
-// limit.
+// Totals can't be cut back to an earlier sample, so a stage that may have gone too far is dropped.
+// From then on, each stage is half the size of the last, until a single sample reaches the limit.
 import ./grid { Count, Span }
 import ./study { Study }
 import ./tally { Tally }

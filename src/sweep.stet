@@ -5,6 +5,7 @@ import tasks
 import ./grid { Count, Span }
 import ./ledger { Ledger, Part }
 import ./ranking { Bars, is_tightest, is_worst, least_is_reached }
+import ./stopping { Search }
 import ./study { Study }
 import ./tally { Tally }
 
@@ -16,7 +17,19 @@ const max_batch_size = 1024
 // About one sample in this many drifts more than all that were scouted.
 const max_scouted = 1024
 
+// Stages of about this length are worth starting the tasks for, and are soon shown or dropped.
+const stage_time = 100ms
+
 locked port Shared = Ledger { deal, add, totals, close }
+
+// A stage's samples may be past the stop, so running totals show only the stages that were kept.
+shared port Kept = Latest { set, totals }
+
+type Latest { tally: Tally }
+
+fn Latest.set(edit self, take tally: Tally) { @tally = tally }
+
+fn Latest.totals(self) -> Tally { @tally }
 
 // The sweep was canceled before all of its samples were finished.
 pub data Interrupted {}
@@ -53,7 +66,7 @@ pub fn run(
   whole = with Shared = Ledger(frozen, study.grid.all()) {
     tasks.cancel_when(
       () => share_out(frozen, study.grid.all(), task_count),
-      () => watch(interval, show),
+      () => watch(interval, () => show(Shared.totals())),
     )
     Shared.close()
   }
@@ -79,6 +92,46 @@ pub fn run(
   }
 
   totals
+}
+
+// Like `run`, but ends with the sample at which `limit` have failed, if there is one.
+pub fn run_until(
+  study: Study,
+  limit: Count,
+  task_count: TaskCount,
+  interval: Duration,
+  show: concurrent fn(Tally),
+) -> Tally {
+  with Kept = Latest { tally: Tally(study.cavity.apertures.size) } {
+    tasks.cancel_when(
+      () => sweep_stages(Frozen.of(study), limit, task_count),
+      () => watch(interval, () => show(Kept.totals())),
+    )
+  }
+}
+
+fn sweep_stages(study: Frozen<Study>, limit: Count, task_count: TaskCount) -> Tally {
+  var search = Search(study, limit), size: Count = 1
+  while search.next_stage(size) is some(stage) {
+    started = Clock.monotonic()
+    swept = with Shared = Ledger(study, stage) {
+      share_out(study, stage, task_count)
+      Shared.close()
+    }
+
+    search.add(swept.totals_of(study.value, stage))
+    Kept.set(search.tally)
+    size = next_stage_size(stage.size(), Clock.monotonic() - started, task_count)
+  }
+
+  search.tally
+}
+
+// Stages double, so that an early stop comes early. Slow ones only get as far as a full batch for
+// each task, since some of a batch's cost is the same for any size.
+fn next_stage_size(last: Count, took: Duration, task_count: TaskCount) -> Count {
+  if took < stage_time { return 2 * last }
+  min(2 * last, max(last / 2, task_count * max_batch_size))
 }
 
 // A proof knows only the type of what comes from another thread, so bars come with their study.
@@ -121,9 +174,9 @@ fn scout(study: Study, span: Span) -> Bars {
   bars
 }
 
-fn watch(interval: Duration, show: fn(Tally)) {
-  show(Shared.totals())
-  while tasks.sleep(interval) is :woke { show(Shared.totals()) }
+fn watch(interval: Duration, show: fn()) {
+  show()
+  while tasks.sleep(interval) is :woke { show() }
 }
 
 fn work(study: Frozen<Study>, batch_size: Count, bars: Bars) {

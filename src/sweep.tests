@@ -125,7 +125,7 @@ test "running totals are shown at the start and after each interval" with Screen
         batch = Shared.deal(1) else panic("there are four")
         Shared.add(Part.measure(Frozen.of(study), batch, scout_all(study)))
       },
-      () => watch(400ms, totals => Screen.note(totals)),
+      () => watch(400ms, () => Screen.note(Shared.totals())),
     )
   }
 
@@ -141,5 +141,39 @@ test "a canceled sweep doesn't pass for a finished one" {
   expect tasks.limit_waits(1ms, () => {
     _ = tasks.sleep(1s)
     run(whole_study(cavity, 4), 2, 1s, _ => {})
+  }) fails Interrupted {}
+}
+
+test "a sweep stops at the same sample, in whatever order the tasks run" {
+  // The last two of every four samples are unstable, and the apertures clip the first two.
+  (lines, limit, end) =
+    each((cavity, 1, 3), (cavity, 5, 11), (cavity, 8, 16), (cavity, 9, 16), (with_apertures, 5, 7))
+  study = whole_study(lines, 4)
+  totals = simulate(() => run_until(study, limit, 3, 1s, _ => {}))
+  expect totals == Tally.of(study, 0, end)
+}
+
+test "running totals are of the first samples, and never pass the stop" with Screen = Display {} {
+  study = whole_study(with_apertures, 4)
+  totals = simulate(() => run_until(study, 5, 3, 1us, so_far => Screen.note(so_far)))
+  shown = Screen.all()
+  expect shown[0].finished == 0 and shown.map(so_far => so_far.finished).is_sorted()
+  for so_far in shown {
+    expect so_far.finished <= totals.finished and so_far == Tally.of(study, 0, so_far.finished)
+  }
+}
+
+test next_stage_size {
+  1, 1ms, 4          => 2
+  1_000_000, 99ms, 4 => 2_000_000
+  1_000_000, 1s, 4   => 500_000
+  1, 1s, 4           => 2
+  4096, 1s, 4        => 4096
+}
+
+test "a canceled sweep doesn't pass for a stopped one" {
+  expect tasks.limit_waits(1ms, () => {
+    _ = tasks.sleep(1s)
+    run_until(whole_study(cavity, 4), 1, 2, 1s, _ => {})
   }) fails Interrupted {}
 }
