@@ -9,6 +9,7 @@ import ./grid { Count, Grid }
 import ./report
 import ./study { Study }
 import ./sweep { TaskCount }
+import ./tally { Tally }
 
 type Interval = Duration where it > 0s, "must be longer than 0s"
 
@@ -24,11 +25,14 @@ data Options {
   grid: Count?,  // divide each range into N steps, and try every combination
   samples: Count?,  // try only N combinations, drawn at random (of 101 steps, without --grid)
   wavelength: Text?,  // allow for the beam's radius at each aperture, at this wavelength in nm
+  stop_after: Text?,  // end the sweep with the Nth sample that's unstable or clipped
   tasks: TaskCount?,  // share the work among N tasks (default: one for each core)
   interval: Interval = 500ms,  // how often to print the running totals, to standard error
 } where grid is not none or samples is not none, "give --grid or --samples"
 
-Options is cli.Cli { file as "FILE", wavelength as "--wavelength NM" }
+Options is cli.Cli {
+  file as "FILE", wavelength as "--wavelength NM", stop_after as "--stop-after N"
+}
 
 table Failure | exit_code: u8 {
   unfinished  | 1
@@ -63,6 +67,23 @@ fn read_wavelength(options: Options, apertures: Size) -> Numeral? {
   nanometers
 }
 
+// A whole number that's too large for an Int is more than any sweep's samples, so it's no limit.
+fn read_limit(options: Options) -> Count? {
+  word = try options.stop_after
+  match word.to_int() {
+    some(number) if number >= 1 => number
+    none if is_digits(word.trim_prefix("+")) => none
+    else => fail Stop {
+      failure: :bad_input,
+      message: "--stop-after must be a whole number, 1 or more",
+    }
+  }
+}
+
+fn is_digits(word: Str) -> Bool {
+  not word.is_empty() and word.bytes.all(byte => byte.is_digit())
+}
+
 fn read_study(options: Options) -> Study {
   bytes = io.reader_or_stdin(options.file.path()).read_all() catch e {
     fail Stop { failure: :bad_input, message: "{e}" }
@@ -77,16 +98,21 @@ fn read_study(options: Options) -> Study {
   Study { cavity, grid, wavelength: read_wavelength(options, cavity.apertures.size) }
 }
 
+fn show_progress(study: Study, totals: Tally) { io.print_error(report.progress(study, totals)) }
+
 fn run(options: Options) {
+  limit = read_limit(options)
   study = read_study(options)
-  task_count = options.tasks else cores.count()
-  totals = sweep.run(study, task_count, options.interval, so_far => {
-    io.print_error(report.progress(study, so_far))
-  }) catch sweep.Interrupted {} {
+  (task_count, interval) = (options.tasks else cores.count(), options.interval)
+  totals = match limit {
+    none => sweep.run(study, task_count, interval, so_far => show_progress(study, so_far))
+    some(count) =>
+      sweep.run_until(study, count, task_count, interval, so_far => show_progress(study, so_far))
+  } catch sweep.Interrupted {} {
     fail Stop { failure: :unfinished, message: "the sweep was interrupted" }
   }
 
-  io.write_stdout(report.summary(study, totals)) catch e {
+  io.write_stdout(report.stop(study, totals, limit) + report.summary(study, totals)) catch e {
     fail Stop { failure: :lost_output, message: "the report was lost: {e}" }
   }
 }

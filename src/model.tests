@@ -182,10 +182,11 @@ pub fn exact_spot(
 pub data Expected { stable: Int, worst: (Int, F64?)?, report: Text }
 
 // Takes a cavity's file with semicolons between its lines.
-pub fn sweep(lines: Str, grid: Grid, nanometers: Str? = none) -> Expected {
+pub fn sweep(lines: Str, grid: Grid, nanometers: Str? = none, limit: Int? = none) -> Expected {
+  (samples, opening) = find_stop(lines, grid, nanometers, limit) else (grid.samples, "")
   var stable = 0, worst: (Int, Ratio)? = none
   var ending = "no worst drift, since no sample is stable"
-  for number in 0..grid.samples {
+  for number in 0..samples {
     (parts, rows) = sample(lines, grid, number)
     drift = drift_of(parts) else continue
     stable += 1
@@ -195,23 +196,55 @@ pub fn sweep(lines: Str, grid: Grid, nanometers: Str? = none) -> Expected {
     for row in rows { ending.add(" {row}") }
   }
 
-  counts = "{grid.samples.with_noun("sample")}: {stable} stable, {grid.samples - stable} unstable"
+  counts = "{samples.with_noun("sample")}: {stable} stable, {samples - stable} unstable"
   Expected {
     stable,
     worst: worst.map(((number, drift)) => (number, drift.float())),
-    report: "{counts} {ending}{clipping(lines, grid, nanometers)}",
+    report: "{opening}{counts} {ending}{clipping(lines, grid, samples, nanometers)}",
   }
+}
+
+// Returns why a sample fails, or none if it doesn't.
+fn fault_of(parts: [Part], nanometers: Str?) -> Text? {
+  if drift_of(parts) is none { return "unstable" }
+
+  for at, part in parts {
+    diameter = part.diameter else continue
+    (walk_off, radius) = spot_at(parts, at, nanometers) else panic("it's stable")
+    if diameter.minus(whole(2).times(walk_off)).minus(whole(3).times(radius)).top.sign() <= 0 {
+      return "clipped"
+    }
+  }
+
+  none
+}
+
+// Returns the sample at which `limit` have failed, counting from 1, and the report's words for it.
+fn find_stop(lines: Str, grid: Grid, nanometers: Str?, limit: Int?) -> (Int, Text)? {
+  var left = try limit
+  for number in 1..=grid.samples {
+    (parts, rows) = sample(lines, grid, number - 1)
+    fault = fault_of(parts, nanometers) else continue
+    left -= 1
+    if left > 0 { continue }
+
+    var opening = "stopped at sample {number} of {grid.samples}: {fault} "
+    for row in rows { opening.add("{row} ") }
+    return (number, opening)
+  }
+
+  none
 }
 
 // What one aperture has seen so far. `ending` words its least clearance.
 data Seen { clips: Int = 0, least: Ratio? = none, ending: Text = "" }
 
 // Returns what apertures add to the report.
-fn clipping(lines: Str, grid: Grid, nanometers: Str?) -> Text {
+fn clipping(lines: Str, grid: Grid, samples: Int, nanometers: Str?) -> Text {
   if not lines.contains("aperture") and not lines.contains("iris") { return "" }
 
   var clear = 0, clipped = 0, by_line = Map<Int, Seen>()
-  for number in 0..grid.samples {
+  for number in 0..samples {
     (parts, rows) = sample(lines, grid, number)
     if drift_of(parts) is none { continue }
 
@@ -236,7 +269,7 @@ fn clipping(lines: Str, grid: Grid, nanometers: Str?) -> Text {
     if is_clear { clear += 1 } else { clipped += 1 }
   }
 
-  digits = (10_000 * clear / grid.samples).zero_pad(3)
+  digits = (10_000 * clear / samples).zero_pad(3)
   percent = "{digits[..digits.size - 2]}.{digits[digits.size - 2..]}"
   var text = " yield {percent}%: {clear} clear, {clipped} clipped"
   for line, seen in by_line { text.add(" line {line} clips {seen.clips}, {seen.ending}") }

@@ -4,6 +4,7 @@ import ./clipping { ApertureTally }
 import ./contest { Worst }
 import ./exact
 import ./fraction { Fraction }
+import ./grid { Count }
 import ./study { Study }
 import ./tally { Tally }
 
@@ -17,10 +18,26 @@ pub fn progress(study: Study, totals: Tally) -> Text {
   line
 }
 
+// Returns the lines that begin the report if `limit` samples have failed, and otherwise nothing.
+pub fn stop(study: Study, totals: Tally, limit: Count?) -> Text {
+  if totals.failed() != limit { return "" }
+
+  last = totals.finished - 1
+  "stopped at {sample(last)} of {study.grid.samples.with_commas()}: {fault(study, last).name}\n"
+    + settings(study, last)
+}
+
+type Fault = unstable | clipped
+
+// The sample has to be one that failed.
+fn fault(study: Study, number: Int) -> Fault {
+  if study.measure(number) is :unstable { :unstable } else { :clipped }
+}
+
 pub fn summary(study: Study, totals: Tally) -> Text {
   var text = "{totals.finished.with_noun("sample")}: {split(totals)}\n"
   text.add(match totals.worst {
-    some(worst) => "{drift(worst)} at {sample(worst)}\n{settings(study, worst.number)}"
+    some(worst) => "{drift(worst)} at {sample(worst.number)}\n{settings(study, worst.number)}"
     none => "no worst drift, since no sample is stable\n"
   })
 
@@ -37,7 +54,7 @@ fn aperture_summary(study: Study, aperture: Size, tally: ApertureTally) -> Text 
   tightest = tally.tightest else panic("some stable sample has the least clearance")
   (opening, spot) = (study.cavity.apertures[aperture], study.exact_spot(aperture, tightest.number))
   "line {opening.line} clips {tally.clips.with_commas()}, "
-    + "least clearance {millimeters(spot.clearance(opening))} at {sample(tightest)}: "
+    + "least clearance {millimeters(spot.clearance(opening))} at {sample(tightest.number)}: "
     + "walk-off {millimeters(spot.walk_off)}, radius {millimeters(spot.radius)}\n"
     + settings(study, tightest.number)
 }
@@ -66,7 +83,7 @@ fn hundredths_of_percent(share: Int, whole: Int) -> Int {
   share.mul_div(10_000, whole, :floor) else never
 }
 
-fn sample(worst: Worst) -> Text { "sample {(worst.number + 1).with_commas()}" }
+fn sample(number: Int) -> Text { "sample {(number + 1).with_commas()}" }
 
 fn drift(worst: Worst) -> Text { "worst drift {millimeters(worst.distance)}" }
 
