@@ -20,6 +20,8 @@ pub fn progress(study: Study, totals: Tally) -> Text {
 
 // Returns the lines that begin the report if `limit` samples have failed, and otherwise nothing.
 pub fn stop(study: Study, totals: Tally, limit: Count?) -> Text {
+  claim result.is_empty() == (totals.unstable + totals.clipped != limit)
+
   if totals.failed() != limit { return "" }
 
   last = totals.finished - 1
@@ -31,6 +33,13 @@ type Fault = unstable | clipped
 
 // The sample has to be one that failed.
 fn fault(study: Study, number: Int) -> Fault {
+  claim if study.bounds_hold(number) and not study.is_clear(number) {
+    match result {
+      :unstable => not study.is_stable(number)
+      :clipped => any aperture in 0..study.cavity.apertures.size { study.clips(aperture, number) }
+    }
+  }
+
   if study.measure(number) is :unstable { :unstable } else { :clipped }
 }
 

@@ -13,6 +13,22 @@ pub type Search {
   pub readonly tally: Tally,
   narrowed_size: Count? = none,
 }
+  claim @tally.finished <= @study.grid.samples and @tally.failed() <= @limit
+  claim @tally.is_of_first(@study.value)
+  claim if @study.value.all_bounds_hold() and @tally.failed() == @limit {
+    not @study.value.is_clear(@tally.finished - 1)
+  }
+
+// Either exactly `limit` of the samples failed and the last is one of them, or fewer did and these
+// are all of the samples. This is rule 9 in NOTES.md.
+pub spec fn ends_right(study: Study, limit: Int, totals: Tally) -> Bool {
+  if totals.unstable + totals.clipped == limit {
+    totals.finished <= study.grid.samples
+      and if study.all_bounds_hold() { not study.is_clear(totals.finished - 1) }
+  } else {
+    totals.unstable + totals.clipped < limit and totals.finished == study.grid.samples
+  }
+}
 
 pub fn Search.new(study: Frozen<Study>, limit: Count) -> Search {
   Search { study, limit, tally: Tally(study.cavity.apertures.size) }
@@ -21,6 +37,9 @@ pub fn Search.new(study: Frozen<Study>, limit: Count) -> Search {
 // Returns the next samples to sweep, or none if the search is over. `size` is how many the caller
 // would like, which goes until a stage has been dropped.
 pub fn Search.next_stage(self, size: Count) -> Span? {
+  claim if result is none { ends_right(@study.value, @limit, @tally) }
+  claim if result is some(stage) { @is_next(stage) }
+
   start = @tally.finished
   if @tally.failed() == @limit or start == @study.grid.samples { return none }
 
@@ -28,9 +47,28 @@ pub fn Search.next_stage(self, size: Count) -> Span? {
   Span { start, end: start + min(wanted, @study.grid.samples - start) }
 }
 
-// Takes the totals of the next stage.
-pub fn Search.add(edit self, stage: Tally) {
-  is_kept = @tally.failed() + stage.failed() < @limit or stage.finished == 1
-  if is_kept { @tally = @tally.plus(stage) }
-  if not is_kept or @narrowed_size is not none { @narrowed_size = stage.finished.ceil_div(2) }
+pub spec fn Search.is_next(self, stage: Span) -> Bool {
+  @tally.failed() < @limit and @tally.finished == stage.start < stage.end <= @study.grid.samples
+}
+
+pub fn Search.add(edit self, stage: Span, totals: Tally) {
+  proved require @is_next(stage), totals.is_of(@study.value, stage, stage.start, stage.end)
+
+  claim identical(@study, old @study) and @limit == old @limit
+
+  is_kept = @tally.failed() + totals.failed() < @limit or stage.size() == 1
+  if is_kept {
+    sum = @tally.plus(totals)
+    proof tally.stages_join(@study.value, stage, @tally, totals, sum)
+    prove if @study.value.all_bounds_hold() and stage.size() == 1 and totals.failed() > 0 {
+      not @study.value.is_clear(stage.start)
+    } by {
+      prove totals.count(:clear) == 0
+      prove range_list(stage.start, stage.end) == [stage.start]
+    }
+
+    @tally = sum
+  }
+
+  if not is_kept or @narrowed_size is not none { @narrowed_size = stage.size().ceil_div(2) }
 }

@@ -4,7 +4,7 @@ import random
 import tasks
 import ./grid { Count, Span }
 import ./ledger { Ledger, Part }
-import ./ranking { Bars, is_tightest, is_worst, least_is_reached }
+import ./ranking { Bars, least_is_reached }
 import ./stopping { Search }
 import ./study { Study }
 import ./tally { Tally }
@@ -43,24 +43,7 @@ pub fn run(
   show: concurrent fn(Tally),
 ) -> Tally {
   claim if succeeds { result.finished == study.grid.samples }
-  claim if succeeds and study.all_bounds_hold() {
-    result.stable == study.count(:stable, 0, study.grid.samples)
-      and if result.worst is some(worst) {
-        is_worst(study, study.grid.all(), :drift, worst.number) and worst.is_exact(study, :drift)
-      }
-  }
-
-  claim if succeeds { result.apertures.size == study.cavity.apertures.size }
-  claim if succeeds and study.all_bounds_hold() {
-    result.clear == study.count(:clear, 0, study.grid.samples)
-      and every aperture, found in result.apertures {
-        found.clips == study.count(:clipped_by(aperture), 0, study.grid.samples)
-          and (found.tightest is not none) == (result.stable > 0)
-          and if found.tightest is some(tightest) {
-            is_tightest(study, study.grid.all(), aperture, tightest.number)
-          }
-      }
-  }
+  claim if succeeds { result.is_final(study) }
 
   frozen = Frozen.of(study)
   whole = with Shared = Ledger(frozen, study.grid.all()) {
@@ -72,25 +55,7 @@ pub fn run(
   }
 
   totals = whole.totals_of(study, study.grid.all())
-  proof if study.all_bounds_hold() {
-    tally.whole_names_worst(study, study.grid.all(), totals, :drift)
-  }
-
-  prove every aperture, found in totals.apertures {
-    if study.all_bounds_hold() {
-      found.clips == study.count(:clipped_by(aperture), 0, study.grid.samples)
-        and (found.tightest is not none) == (totals.stable > 0)
-        and if found.tightest is some(tightest) {
-          is_tightest(study, study.grid.all(), aperture, tightest.number)
-        }
-    }
-  } by {
-    tally.whole_names_worst(study, study.grid.all(), totals, :reach(aperture))
-    if found.tightest is some(tightest) {
-      ranking.farthest_is_tightest(study, study.grid.all(), aperture, tightest.number)
-    }
-  }
-
+  proof tally.whole_is_final(study, totals)
   totals
 }
 
@@ -102,6 +67,10 @@ pub fn run_until(
   interval: Duration,
   show: concurrent fn(Tally),
 ) -> Tally {
+  claim if succeeds {
+    result.is_final(study) and stopping.ends_right(study, limit, result)
+  }
+
   with Kept = Latest { tally: Tally(study.cavity.apertures.size) } {
     tasks.cancel_when(
       () => sweep_stages(Frozen.of(study), limit, task_count),
@@ -111,19 +80,26 @@ pub fn run_until(
 }
 
 fn sweep_stages(study: Frozen<Study>, limit: Count, task_count: TaskCount) -> Tally {
+  claim if succeeds {
+    result.is_final(study.value) and stopping.ends_right(study.value, limit, result)
+  }
+
   var search = Search(study, limit), size: Count = 1
   while search.next_stage(size) is some(stage) {
+    invariant identical(search.study, study) and search.limit == limit
+
     started = Clock.monotonic()
     swept = with Shared = Ledger(study, stage) {
       share_out(study, stage, task_count)
       Shared.close()
     }
 
-    search.add(swept.totals_of(study.value, stage))
+    search.add(stage, swept.totals_of(study.value, stage))
     Kept.set(search.tally)
     size = next_stage_size(stage.size(), Clock.monotonic() - started, task_count)
   }
 
+  proof tally.whole_is_final(study.value, search.tally)
   search.tally
 }
 
@@ -154,13 +130,19 @@ fn share_out(study: Frozen<Study>, span: Span, task_count: TaskCount) {
 // that can't be the worst. The samples are drawn, since even spacing could meet the same step every
 // time.
 fn scout(study: Study, span: Span) -> Bars {
+  require 0 <= span.start <= span.end <= study.grid.samples
+
+  claim result.span == span
   claim if study.all_bounds_hold() { result.are_reached(study) }
 
   var rng = random.new(0)
   var bars = Bars { span, reaches: List.filled(study.cavity.apertures.size, -F64.infinity()) }
   for _ in 0..min(span.size().isqrt(), max_scouted) {
+    invariant bars.span == span
+
     number = span.start + rng.below(span.size())
     :stable(estimate) = study.measure(number) else continue
+    proof if study.all_bounds_hold() { least_is_reached(study, span, :drift, number, estimate) }
     if estimate.least() > bars.drift { bars.drift = estimate.least() }
     for aperture, reach in study.estimate_reaches(number) {
       proof if study.all_bounds_hold() {

@@ -2,7 +2,7 @@
 import ./clipping { ApertureTally, Clipping }
 import ./contest { Worst, stable_samples, worse, worst_among }
 import ./grid { Span }
-import ./ranking { Bars, holds_off, is_worst }
+import ./ranking { Bars, holds_off, is_tightest, is_worst }
 import ./study { Gauge, Group, Study }
 
 pub type Tally {
@@ -211,7 +211,7 @@ pub proof fn adding_keeps_worst(
   }
 }
 
-pub proof fn whole_names_worst(study: Study, span: Span, whole: Tally, gauge: Gauge) {
+proof fn whole_names_worst(study: Study, span: Span, whole: Tally, gauge: Gauge) {
   require study.all_bounds_hold(), whole.is_of(study, span, span.start, span.end), study.has(gauge)
 
   claim (whole.worst_by(gauge) is not none) == (whole.stable > 0)
@@ -225,5 +225,74 @@ pub proof fn whole_names_worst(study: Study, span: Span, whole: Tally, gauge: Ga
 
   if whole.worst_by(gauge) is some(worst) {
     ranking.some_sample_is_worst(study, span, :drift, worst.number)
+  }
+}
+
+// These are the totals of the study's first samples, swept as if there were no others.
+pub spec fn Tally.is_of_first(self, study: Study) -> Bool {
+  @is_of(study, Span { start: 0, end: @finished }, 0, @finished)
+}
+
+pub proof fn stages_join(study: Study, stage: Span, first: Tally, second: Tally, sum: Tally) {
+  require first.is_of_first(study), first.finished == stage.start
+  require second.is_of(study, stage, stage.start, stage.end)
+  require sum.finished == stage.end, sum.apertures.size == first.apertures.size
+  require every group: Group { sum.count(group) == first.count(group) + second.count(group) }
+  require every gauge: Gauge { sum.has_worst_of(first, second, gauge) }
+
+  claim sum.is_of_first(study)
+
+  (early, whole) = (Span { start: 0, end: stage.start }, Span { start: 0, end: stage.end })
+  prove every gauge: Gauge {
+    every number in 0..stage.end {
+      if study.all_bounds_hold() { sum.names_if_worst(study, whole, gauge, number) }
+    }
+  } by {
+    ranking.worst_is_worst_of_part(study, whole, early, gauge, number)
+    ranking.worst_is_worst_of_part(study, whole, stage, gauge, number)
+    adding_keeps_worst(study, whole, gauge, number, first, second, sum)
+  }
+}
+
+// All that a report says of the study's first `finished` samples is true of them.
+pub spec fn Tally.is_final(self, study: Study) -> Bool {
+  span = Span { start: 0, end: @finished }
+  @apertures.size == study.cavity.apertures.size
+    and if study.all_bounds_hold() {
+      @stable == study.count(:stable, 0, @finished)
+        and @clear == study.count(:clear, 0, @finished)
+        and (if @worst is some(worst) {
+          is_worst(study, span, :drift, worst.number) and worst.is_exact(study, :drift)
+        })
+        and every aperture, found in @apertures {
+          found.clips == study.count(:clipped_by(aperture), 0, @finished)
+            and (found.tightest is not none) == (@stable > 0)
+            and if found.tightest is some(tightest) {
+              is_tightest(study, span, aperture, tightest.number)
+            }
+        }
+    }
+}
+
+pub proof fn whole_is_final(study: Study, whole: Tally) {
+  require whole.is_of_first(study)
+
+  claim whole.is_final(study)
+
+  span = Span { start: 0, end: whole.finished }
+  if study.all_bounds_hold() { whole_names_worst(study, span, whole, :drift) }
+  prove every aperture, found in whole.apertures {
+    if study.all_bounds_hold() {
+      found.clips == study.count(:clipped_by(aperture), 0, whole.finished)
+        and (found.tightest is not none) == (whole.stable > 0)
+        and if found.tightest is some(tightest) {
+          is_tightest(study, span, aperture, tightest.number)
+        }
+    }
+  } by {
+    whole_names_worst(study, span, whole, :reach(aperture))
+    if found.tightest is some(tightest) {
+      ranking.farthest_is_tightest(study, span, aperture, tightest.number)
+    }
   }
 }
