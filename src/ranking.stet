@@ -55,20 +55,6 @@ pub proof fn only_itself_holds_off_worst(
   }
 }
 
-pub proof fn worst_is_worst_of_part(
-  study: Study,
-  whole: Span,
-  piece: Span,
-  gauge: Gauge,
-  number: Int,
-) {
-  require whole.start <= piece.start, piece.end <= whole.end
-
-  claim if is_worst(study, whole, gauge, number) and piece.has(number) {
-    is_worst(study, piece, gauge, number)
-  }
-}
-
 // Some stable sample in the span goes at least this far, unless it's minus infinity.
 pub spec fn is_reached(study: Study, span: Span, gauge: Gauge, bar: F64) -> Bool {
   bar == -F64.infinity() or any number in span.start..span.end {

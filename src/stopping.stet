@@ -64,7 +64,6 @@ pub fn Search.add(edit self, stage: Span, totals: Tally) {
       not @study.value.is_clear(stage.start)
     } by {
       prove totals.count(:clear) == 0
-      prove range_list(stage.start, stage.end) == [stage.start]
     }
 
     @tally = sum

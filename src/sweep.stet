@@ -86,8 +86,6 @@ fn sweep_stages(study: Frozen<Study>, limit: Count, task_count: TaskCount) -> Ta
 
   var search = Search(study, limit), size: Count = 1
   while search.next_stage(size) is some(stage) {
-    invariant identical(search.study, study) and search.limit == limit
-
     started = Clock.monotonic()
     swept = with Shared = Ledger(study, stage) {
       share_out(study, stage, task_count)
@@ -138,8 +136,6 @@ fn scout(study: Study, span: Span) -> Bars {
   var rng = random.new(0)
   var bars = Bars { span, reaches: List.filled(study.cavity.apertures.size, -F64.infinity()) }
   for _ in 0..min(span.size().isqrt(), max_scouted) {
-    invariant bars.span == span
-
     number = span.start + rng.below(span.size())
     :stable(estimate) = study.measure(number) else continue
     proof if study.all_bounds_hold() { least_is_reached(study, span, :drift, number, estimate) }

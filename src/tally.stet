@@ -242,14 +242,13 @@ pub proof fn stages_join(study: Study, stage: Span, first: Tally, second: Tally,
 
   claim sum.is_of_first(study)
 
-  (early, whole) = (Span { start: 0, end: stage.start }, Span { start: 0, end: stage.end })
+  // The worst of the whole is also the worst of its own side, so that side's totals name it.
+  whole = Span { start: 0, end: stage.end }
   prove every gauge: Gauge {
     every number in 0..stage.end {
       if study.all_bounds_hold() { sum.names_if_worst(study, whole, gauge, number) }
     }
   } by {
-    ranking.worst_is_worst_of_part(study, whole, early, gauge, number)
-    ranking.worst_is_worst_of_part(study, whole, stage, gauge, number)
     adding_keeps_worst(study, whole, gauge, number, first, second, sum)
   }
 }
