@@ -1,0 +1,68 @@
+#!/bin/sh
+# Stops long sweeps early in the built program, $PROGRAM, on real threads.
+set -eu
+
+# This is the example in README.md. The whole grid would take minutes.
+cat > example <<END
+# The first mirror is the reference plane.
+mirror flat  tilt -0.5..0.5
+gap 100
+lens 150     offset -0.1..0.1
+gap 280..380
+mirror 200   tilt -0.5..0.5  offset -0.1..0.1
+END
+
+for tasks in 1 4 256; do
+  timeout 60 "$PROGRAM" example --grid 101 --stop-after 1 --tasks "$tasks" > report
+  diff report - <<END
+stopped at sample 714,071 of 10,510,100,501: unstable
+  line 2  tilt     -0.500000  mrad  step 1 of 101
+  line 4  offset   -0.100000  mm    step 1 of 101
+  line 5  length  350.000000  mm    step 71 of 101
+  line 6  tilt     -0.500000  mrad  step 1 of 101
+  line 6  offset   -0.100000  mm    step 1 of 101
+714,071 samples: 714,070 stable, 1 unstable
+worst drift 56.125000 mm at sample 714,070
+  line 2  tilt      0.500000  mrad  step 101 of 101
+  line 4  offset    0.100000  mm    step 101 of 101
+  line 5  length  349.000000  mm    step 70 of 101
+  line 6  tilt     -0.500000  mrad  step 1 of 101
+  line 6  offset   -0.100000  mm    step 1 of 101
+END
+done
+
+# A stop among drawn samples gives the report of a sweep that draws just that many.
+cat > cavity <<END
+mirror flat aperture 1
+gap 150.5..249.5
+mirror 200  tilt -1..2  offset -0.1..0.1  aperture 1.6
+END
+
+timeout 60 "$PROGRAM" cavity --samples 9223372036854775807 --wavelength 1064 --stop-after 2000000 \
+  --interval 1ms > stopped 2> totals
+last=$(tr -d , < stopped | awk 'NR == 1 { print $4 }')
+"$PROGRAM" cavity --samples "$last" --wavelength 1064 > drawn
+tail -n +5 stopped | diff - drawn
+tr -d , < drawn | awk '/^yield/ { clipped = $5 } NR == 1 { unstable = $5 }
+  END { exit !clipped || unstable + clipped != 2000000 }'
+
+# Its running totals add up, never go backward or past the stop, and some come in the middle.
+tr -d ',:' < totals | awk -v last="$last" '
+  $3 != "9223372036854775807" || $4 + $6 != $1 || $8 + $10 != $4 { print; wrong = 1 }
+  $1 < finished || $1 > last + 0 { print; wrong = 1 }
+  0 < $1 && $1 < last + 0 { midway += 1 }
+  { finished = $1 }
+  END { exit wrong || !midway }'
+
+# No sample fails here, and each row of gaps ties for a drift that's the worst so far.
+printf 'mirror flat\ngap 99..101\nmirror 200 tilt 0..0.5\n' > rising
+"$PROGRAM" rising --grid 3001 > whole
+timeout 60 "$PROGRAM" rising --grid 3001 --stop-after 1 | diff - whole
+
+# Every sample here is slow, so even one full batch, or scouting the whole grid, would take minutes.
+awk 'BEGIN {
+  print "mirror flat"
+  for (i = 0; i < 5000; i++) print "gap 10.4..10.5\nmirror flat"
+}' > slow
+timeout 60 "$PROGRAM" slow --samples 1000000000 --stop-after 2 > report
+grep -qx 'stopped at sample 2 of 1,000,000,000: unstable' report
