@@ -84,3 +84,14 @@ These times are for four cores. An unstable sample costs no more than it does wi
 - Exact work is done for each aperture separately, so it adds up in a long cavity that has many. With
   100 lenses that each have one, a million drawn samples take 3 s, or 7 s with `--wavelength`, against
   0.6 s. With 1,000, even 100 samples take 5 s, or 20 s.
+
+### What `--stop-after` costs
+These times are for four cores too.
+- The samples are swept in stages, which start at one sample and double until they take about 0.1 s,
+  or hold 1,024 samples for each task if that takes longer. Running totals move a stage at a time.
+- The stage that holds the stop is swept about twice, and nothing beyond it is. So an early stop may
+  cost three times as much as its samples alone. README.md's example takes 0.1 s.
+- A limit that's never reached usually costs next to nothing. But each stage works out its own worst
+  drift and least clearances exactly. So a sweep with thousands of ties in a row, or with 100
+  apertures, takes up to twice as long. One of just 100 samples takes 4 to 6 times as long, if the
+  cavity has 1,000 apertures or 20,000 elements.

@@ -85,17 +85,46 @@ The yield is the clear share of all the samples, rounded down. Each aperture's l
 samples that it clips, whether or not others clip them too, and names the stable sample with the least
 clearance there, or the lowest-numbered of those that tie. NOTES.md says what apertures cost in time.
 
+## Stopping early
+A sample fails if it's unstable or clipped. With `--stop-after N`, the sweep ends with the Nth that
+fails, counting from sample 1. All of this grid would take minutes:
+
+    $ out/resonator cavity.txt --grid 101 --stop-after 1
+    0 of 10,510,100,501: 0 stable, 0 unstable
+    stopped at sample 714,071 of 10,510,100,501: unstable
+      line 2  tilt     -0.500000  mrad  step 1 of 101
+      line 4  offset   -0.100000  mm    step 1 of 101
+      line 5  length  350.000000  mm    step 71 of 101
+      line 6  tilt     -0.500000  mrad  step 1 of 101
+      line 6  offset   -0.100000  mm    step 1 of 101
+    714,071 samples: 714,070 stable, 1 unstable
+    worst drift 56.125000 mm at sample 714,070
+      line 2  tilt      0.500000  mrad  step 101 of 101
+      line 4  offset    0.100000  mm    step 101 of 101
+      line 5  length  349.000000  mm    step 70 of 101
+      line 6  tilt     -0.500000  mrad  step 1 of 101
+      line 6  offset   -0.100000  mm    step 1 of 101
+
+The report begins with that sample, why it failed, and its settings. The rest is about the samples up
+to and including it, as if there were no others. If fewer than N fail, it's the usual report.
+
+**A stopped grid's yield says little about the whole grid.** A grid is swept in order, with the file's
+first range changing fastest, so its last ranges may never leave their first steps, as line 6's don't
+here. To estimate the yield, use `--samples`, which draws the same samples with `--stop-after` as
+without it.
+
 ## Options
 | Option | Meaning |
 |-|-|
 | `--grid N` | N even steps in each range, ends included, in every combination |
 | `--samples N` | only N combinations, drawn at random from the grid, which has 101 steps without `--grid`. Each is drawn independently, so some may repeat and are counted again, and the worst case may be missed |
 | `--wavelength NM` | allow for the beam's radius at each aperture. The file has to have an aperture or an iris |
+| `--stop-after N` | end the sweep with the Nth sample that's unstable or clipped. N is a whole number, 1 or more |
 | `--tasks N` | 1 to 256 tasks. The default is one for each core |
 | `--interval 2s` | the time between running totals. The default is 500ms |
 
-It needs `--grid`, `--samples` or both. It exits with 0 after a sweep, even if no sample is stable
-or clear, with 2 for bad input, and with 3 if the report couldn't be written.
+It needs `--grid`, `--samples` or both. It exits with 0 after a sweep, even if it stopped early or
+no sample is stable or clear, with 2 for bad input, and with 3 if the report couldn't be written.
 
 ## What's proved, and what's tested
 The proofs start from the cavity as it was read, and end at the totals that the report is worded from.
@@ -111,7 +140,8 @@ Proved outright:
 - In all totals, running or final, stable plus unstable equals finished, clear plus clipped equals
   stable, and there's a worst drift exactly when some sample is stable.
 - A share is rounded down to make a yield, so it's 100.00% only if it's the whole.
-- A finished sweep has counted as many samples as there are.
+- A finished sweep has counted as many samples as there are, unless `--stop-after N` stopped it. Then
+  its totals have exactly N that are unstable or clipped. If it wasn't stopped, they have fewer.
 
 Proved if the bounds on the floats' rounding are right:
 - A sample is stable exactly when its exact half-trace is strictly between -1 and 1.
@@ -124,6 +154,8 @@ Proved if the bounds on the floats' rounding are right:
 - If any sample is stable, a finished sweep names one for each aperture. It's stable, no stable one has
   less clearance there, and no lower-numbered one has as little. That too holds for any number of
   tasks, in any order.
+- The last sample of a stopped sweep is one that fails, and the reason that's found for it is true.
+  The three points above hold for the samples up to and including it, as if there were no others.
 - A running total's worst drift is the exact drift of a stable sample, and comes from a batch that's
   been handed in.
 
@@ -145,6 +177,8 @@ Only tested:
   between two mirrors.
 - That a sweep finishes, is shared among its tasks, and shows its running totals on time. That's
   tried in simulated task orders, with the totals checked at every step, and on real threads.
+- That a stop comes without working through the rest, that the running totals shown on the way are
+  those of the first samples and never pass it, and that the report's opening lines name it.
 - The report's wording, and its rounding to six decimals. The whole report on drawn cavities is
-  compared with the model's.
+  compared with the model's, with `--stop-after` and without.
 - Reading the file and the options, and the spread of random samples.
