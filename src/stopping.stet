@@ -34,8 +34,8 @@ pub fn Search.new(study: Frozen<Study>, limit: Count) -> Search {
   Search { study, limit, tally: Tally(study.cavity.apertures.size) }
 }
 
-// Returns the next samples to sweep, or none if the search is over. `size` is how many the caller
-// would like, which goes until a stage has been dropped.
+// Returns the next samples to sweep, or none if the search is over. The caller chooses their
+// `size` only until a stage has been dropped.
 pub fn Search.next_stage(self, size: Count) -> Span? {
   claim if result is none { ends_right(@study.value, @limit, @tally) }
   claim if result is some(stage) { @is_next(stage) }
