@@ -128,57 +128,54 @@ no sample is stable or clear, with 2 for bad input, and with 3 if the report cou
 
 ## What's proved, and what's tested
 The proofs start from the cavity as it was read, and end at the totals that the report is worded from.
-They cover the calls that return.
+They don't show that a sweep finishes, or how soon. They cover how drifts and clearances are compared
+and counted, but the formulas for a sample's drift, walk-off and beam radius are only tested.
 
 Proved outright:
 - A sample has one step for each range, and that step is on the grid. Without `--samples`, there are
   as many samples as combinations, and no two have the same steps.
 - A range's exact values are evenly spaced, and none is outside it.
-- A half-trace that's worked out exactly is that of the round trip's matrices, and so is the B for a
-  beam's radius.
+- A half-trace that's worked out exactly is that of the round trip's matrices.
 - A clearance is D/2 − walk-off − 1.5w.
 - In all totals, running or final, stable plus unstable equals finished, clear plus clipped equals
   stable, and there's a worst drift exactly when some sample is stable.
-- A share is rounded down to make a yield, so it's 100.00% only if it's the whole.
-- A finished sweep has counted as many samples as there are, unless `--stop-after N` stopped it. Then
-  its totals have exactly N that are unstable or clipped. If it wasn't stopped, they have fewer.
+- The rounding for a yield goes down, so it never turns less than 100% into 100.00%.
+- A sweep counts as many samples as there are, unless `--stop-after N` stops it. A stopped sweep counts
+  exactly N failures, and one that runs out of samples first counts fewer.
 
-Proved if the bounds on the floats' rounding are right:
+For speed, most samples are judged in floats, with a bound on how far rounding can have moved each
+number. Those bounds are only tested. If they're right, these are proved too, for any number of tasks:
 - A sample is stable exactly when its exact half-trace is strictly between -1 and 1.
-- A finished sweep's stable count is that of all its samples. The reported sample is stable, no stable
-  one drifts more, and no lower-numbered one drifts as much. That holds for any number of tasks, in
-  any order.
-- A finished sweep's clear count is that of the samples that are stable and have every clearance above
-  0, and each aperture's count is that of the stable samples whose clearance there is 0 or less. A
-  running total has the same counts for the batches that have been handed in.
-- If any sample is stable, a finished sweep names one for each aperture. It's stable, no stable one has
-  less clearance there, and no lower-numbered one has as little. That too holds for any number of
-  tasks, in any order.
-- The last sample of a stopped sweep is one that fails, and the reason that's found for it is true.
-  The three points above hold for the samples up to and including it, as if there were no others.
-- A running total's worst drift is the exact drift of a stable sample, and comes from a batch that's
-  been handed in.
+- The final counts are right: how many samples are stable, how many are clear, and how many each
+  aperture clips.
+- The sample with the worst drift is stable. No stable sample drifts more, and no lower-numbered one
+  drifts as much.
+- If any sample is stable, a stable one is named for each aperture. No stable sample has less
+  clearance there, and no lower-numbered one has as little.
+- A stopped sweep ends on a sample that fails, and the reason that's found for it is true. Its counts,
+  worst drift and least clearances are those of the samples up to and including that one.
+- The totals that are kept during a sweep have the right counts for the samples added so far, and
+  their worst drift is that of a stable sample.
 
-Checked as the sweep runs: that the tasks hand in every batch, and none twice. Otherwise the program
-stops with no report. The proofs about a finished sweep rest on this check.
+Checked as the sweep runs: that the tasks hand in each batch of samples exactly once. Otherwise the
+program stops with no report. The proofs about final totals rest on this check.
 
 Only tested:
-- The bounds on rounding, which `Study.bounds_hold` in src/study.stet states. A sample's exact
-  half-trace and drift, and each aperture's D/2 and walk-off + 1.5w, are within the bounds on their
-  floats, and the floats' second look at a very unstable cavity gives the right verdict or none. A
-  test checks that statement on drawn cavities, with numbers from all over the floats' range, on
-  samples that close in on the edge of stability, and on misalignments that cancel.
-- That the exact drift is where the beam settles. The proofs above take a sample's drift to be
-  whatever `exact.drift` returns. It's compared with a model that follows rays in exact fractions,
-  and so are whole sweeps of drawn cavities that are full of ties. The floats' matrices are compared
-  with a ray that's followed through each element, and with the textbook geometry of two mirrors.
-- The walk-off and the radius themselves, with the radius's rounding. The proofs take them to be
-  whatever `Spot.find` returns. They're compared with the same model, and with the textbook's beam
-  between two mirrors.
-- That a sweep finishes, is shared among its tasks, and shows its running totals on time. That's
-  tried in simulated task orders, with the totals checked at every step, and on real threads.
+- The bounds on rounding, and the floats' second look at a very unstable cavity. `Study.bounds_hold`
+  in src/study.stet says just what the proofs assume. It's tried on drawn cavities, with numbers from
+  all over the floats' range, on samples that close in on the edge of stability, and on misalignments
+  that cancel.
+- That a sample's drift is where the beam settles. It's compared with a model that follows rays in
+  exact fractions, and so are whole sweeps of drawn cavities that are full of ties. The floats'
+  matrices are compared with a ray that's followed through each element, and with the textbook
+  geometry of two mirrors.
+- The walk-off and the beam's radius, with its B and its rounding. They're compared with the same
+  model, and with the textbook's beam between two mirrors.
+- That a sweep finishes and is shared among its tasks, and that the running totals on the screen are
+  the ones that it keeps, and come on time. That's tried in simulated task orders, with the totals
+  checked at every step, and on real threads.
 - That a stop comes without working through the rest, that the running totals shown on the way are
   those of the first samples and never pass it, and that the report's opening lines name it.
-- The report's wording, and its rounding to six decimals. The whole report on drawn cavities is
-  compared with the model's, with `--stop-after` and without.
+- The report's wording, which counts the yield is made from, and the rounding to six decimals. The
+  whole report on drawn cavities is compared with the model's, with `--stop-after` and without.
 - Reading the file and the options, and the spread of random samples.
