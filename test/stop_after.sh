@@ -66,3 +66,107 @@ awk 'BEGIN {
 }' > slow
 timeout 60 "$PROGRAM" slow --samples 1000000000 --stop-after 2 > report
 grep -qx 'stopped at sample 2 of 1,000,000,000: unstable' report
+
+# Whole rows of these samples tie, for a drift or a clearance that isn't the worst.
+cat > rods <<END
+mirror flat aperture 10
+gap 100
+iris 3 offset -0.1..0.1
+gap 50
+iris 3 offset -0.1..0.1
+gap 100
+iris 3 offset -0.1..0.1
+gap 100
+mirror 1000 tilt -0.5..0.5 aperture 10
+END
+
+sed 's/tilt -0.5..0.5/tilt 0..0.9/' rods > rising_rods
+printf 'mirror flat\ngap 99..101\n%.0s' 1 2 3 > folded
+echo 'mirror 1000 tilt -0.5..0.5' >> folded
+
+timeout 60 "$PROGRAM" rods --grid 31 --wavelength 1064 --stop-after 1 > report
+diff report - <<END
+923,521 samples: 923,521 stable, 0 unstable
+worst drift 0.500000 mm at sample 1
+  line 3  offset  -0.100000  mm    step 1 of 31
+  line 5  offset  -0.100000  mm    step 1 of 31
+  line 7  offset  -0.100000  mm    step 1 of 31
+  line 9  tilt    -0.500000  mrad  step 1 of 31
+yield 100.00%: 923,521 clear, 0 clipped
+line 1 clips 0, least clearance 3.897119 mm at sample 1: walk-off 0.500000 mm, radius 0.401921 mm
+  line 3  offset  -0.100000  mm    step 1 of 31
+  line 5  offset  -0.100000  mm    step 1 of 31
+  line 7  offset  -0.100000  mm    step 1 of 31
+  line 9  tilt    -0.500000  mrad  step 1 of 31
+line 3 clips 0, least clearance 0.284010 mm at sample 31: walk-off 0.600000 mm, radius 0.410660 mm
+  line 3  offset   0.100000  mm    step 31 of 31
+  line 5  offset  -0.100000  mm    step 1 of 31
+  line 7  offset  -0.100000  mm    step 1 of 31
+  line 9  tilt    -0.500000  mrad  step 1 of 31
+line 5 clips 0, least clearance 0.268008 mm at sample 931: walk-off 0.600000 mm, radius 0.421328 mm
+  line 3  offset  -0.100000  mm    step 1 of 31
+  line 5  offset   0.100000  mm    step 31 of 31
+  line 7  offset  -0.100000  mm    step 1 of 31
+  line 9  tilt    -0.500000  mrad  step 1 of 31
+line 7 clips 0, least clearance 0.219324 mm at sample 28,831: walk-off 0.600000 mm, radius 0.453784 mm
+  line 3  offset  -0.100000  mm    step 1 of 31
+  line 5  offset  -0.100000  mm    step 1 of 31
+  line 7  offset   0.100000  mm    step 31 of 31
+  line 9  tilt    -0.500000  mrad  step 1 of 31
+line 9 clips 0, least clearance 3.752217 mm at sample 1: walk-off 0.500000 mm, radius 0.498522 mm
+  line 3  offset  -0.100000  mm    step 1 of 31
+  line 5  offset  -0.100000  mm    step 1 of 31
+  line 7  offset  -0.100000  mm    step 1 of 31
+  line 9  tilt    -0.500000  mrad  step 1 of 31
+END
+
+timeout 60 "$PROGRAM" rising_rods --grid 31 --wavelength 1064 --stop-after 1 > report
+diff report - <<END
+stopped at sample 714,985 of 923,521: clipped
+  line 3  offset  -0.100000  mm    step 1 of 31
+  line 5  offset  -0.100000  mm    step 1 of 31
+  line 7  offset  -0.100000  mm    step 1 of 31
+  line 9  tilt     0.720000  mrad  step 25 of 31
+714,985 samples: 714,985 stable, 0 unstable
+worst drift 0.720000 mm at sample 714,985
+  line 3  offset  -0.100000  mm    step 1 of 31
+  line 5  offset  -0.100000  mm    step 1 of 31
+  line 7  offset  -0.100000  mm    step 1 of 31
+  line 9  tilt     0.720000  mrad  step 25 of 31
+yield 99.99%: 714,984 clear, 1 clipped
+line 1 clips 0, least clearance 3.677119 mm at sample 714,985: walk-off 0.720000 mm, radius 0.401921 mm
+  line 3  offset  -0.100000  mm    step 1 of 31
+  line 5  offset  -0.100000  mm    step 1 of 31
+  line 7  offset  -0.100000  mm    step 1 of 31
+  line 9  tilt     0.720000  mrad  step 25 of 31
+line 3 clips 0, least clearance 0.064010 mm at sample 714,985: walk-off 0.820000 mm, radius 0.410660 mm
+  line 3  offset  -0.100000  mm    step 1 of 31
+  line 5  offset  -0.100000  mm    step 1 of 31
+  line 7  offset  -0.100000  mm    step 1 of 31
+  line 9  tilt     0.720000  mrad  step 25 of 31
+line 5 clips 0, least clearance 0.048008 mm at sample 714,985: walk-off 0.820000 mm, radius 0.421328 mm
+  line 3  offset  -0.100000  mm    step 1 of 31
+  line 5  offset  -0.100000  mm    step 1 of 31
+  line 7  offset  -0.100000  mm    step 1 of 31
+  line 9  tilt     0.720000  mrad  step 25 of 31
+line 7 clips 1, least clearance -0.000676 mm at sample 714,985: walk-off 0.820000 mm, radius 0.453784 mm
+  line 3  offset  -0.100000  mm    step 1 of 31
+  line 5  offset  -0.100000  mm    step 1 of 31
+  line 7  offset  -0.100000  mm    step 1 of 31
+  line 9  tilt     0.720000  mrad  step 25 of 31
+line 9 clips 0, least clearance 3.532217 mm at sample 714,985: walk-off 0.720000 mm, radius 0.498522 mm
+  line 3  offset  -0.100000  mm    step 1 of 31
+  line 5  offset  -0.100000  mm    step 1 of 31
+  line 7  offset  -0.100000  mm    step 1 of 31
+  line 9  tilt     0.720000  mrad  step 25 of 31
+END
+
+timeout 60 "$PROGRAM" folded --grid 61 --stop-after 1 > report
+diff report - <<END
+13,845,841 samples: 13,845,841 stable, 0 unstable
+worst drift 0.500000 mm at sample 1
+  line 2  length  99.000000  mm    step 1 of 61
+  line 4  length  99.000000  mm    step 1 of 61
+  line 6  length  99.000000  mm    step 1 of 61
+  line 7  tilt    -0.500000  mrad  step 1 of 61
+END

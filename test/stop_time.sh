@@ -1,0 +1,47 @@
+#!/bin/sh
+# Times --stop-after in the built program, $PROGRAM. This goes by processor time, so that a busy
+# machine doesn't matter.
+set -eu
+
+tasks=2
+late=0
+
+# Sweeps a cavity that has semicolons between its lines, and prints the seconds for each task.
+seconds() {
+  echo "$1" | tr ';' '\n' > cavity
+  (timeout 120 "$PROGRAM" cavity $2 --tasks "$tasks" --interval 100ms > report 2> totals; times) \
+    | tr ms '  ' | awk -v tasks="$tasks" 'END { print (60 * ($1 + $3) + $2 + $4) / tasks }'
+}
+
+# Takes a cavity, its options, a limit, and the cavity whose samples are the ones to compare with.
+expect_in_time() {
+  alone=$(seconds "$4" "$2")
+  mv report alone
+  stopped=$(seconds "$1" "$2 --stop-after $3")
+  test -s report
+  if awk "BEGIN { exit $stopped <= 3 * $alone + 1 }"; then
+    echo "$stopped s, against $alone s alone: $1 with $2 --stop-after $3"
+    late=1
+  fi
+}
+
+# Nothing fails in these, so the report is the whole grid's.
+expect_whole_in_time() {
+  expect_in_time "$1" "$2" 1 "$1"
+  diff alone report
+}
+
+# The irises' offsets never move the beam, so all the samples with the same tilt tie.
+iris='iris 3 offset -0.1..0.1'
+rods="mirror flat aperture 10; gap 100; $iris; gap 50; $iris; gap 100; $iris; gap 100; mirror 1000"
+expect_whole_in_time "$rods tilt -0.5..0.5 aperture 10" "--grid 41 --wavelength 1064"
+
+# This one stops late, and even its whole grid is quick.
+rising="$rods tilt 0..0.9 aperture 10"
+expect_in_time "$rising" "--grid 41 --wavelength 1064" 1 "$rising"
+grep -q '^stopped at sample 2,205,473 ' report
+
+fold='mirror flat; gap 99..101'
+expect_whole_in_time "$fold; $fold; $fold; mirror 1000 tilt -0.5..0.5" "--grid 81"
+
+exit "$late"
