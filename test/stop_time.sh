@@ -1,6 +1,6 @@
 #!/bin/sh
-# Times --stop-after in the built program, $PROGRAM. This goes by processor time, so that a busy
-# machine doesn't matter.
+# Checks that the built program, $PROGRAM, takes at most three times as long with --stop-after as its
+# samples do alone, plus a second. This goes by processor time, so that a busy machine doesn't matter.
 set -eu
 
 tasks=2
@@ -43,5 +43,26 @@ grep -q '^stopped at sample 2,205,473 ' report
 
 fold='mirror flat; gap 99..101'
 expect_whole_in_time "$fold; $fold; $fold; mirror 1000 tilt -0.5..0.5" "--grid 81"
+
+# In each of these, one range sets the drift, and the others make ties. It's tried in each place in
+# the file, so that the ties come in short rows and long, and with the worst row first and last.
+# A length with many digits makes each tie slow.
+gaps="gap 99..101.$(printf '%01500d' 1); $fold; $fold"
+for range in -0.9..0 0..0.9; do
+  for rim in '' 'aperture 10'; do
+    for lines in \
+      "mirror 1000 tilt $range; $gaps; $fold; mirror flat $rim" \
+      "mirror flat; $gaps; lens 1000 offset $range; gap 99..101; mirror flat $rim" \
+      "mirror flat; $gaps; $fold; mirror 1000 tilt $range $rim"
+    do
+      expect_whole_in_time "$lines" "--grid 17"
+    done
+  done
+done
+
+# Drawn samples come in no order, and with many apertures, a few ties cost a lot.
+guide=$(awk 'BEGIN { for (i = 0; i < 100; i++) printf "lens 20000 aperture 4 offset 0.05; gap 1;" }')
+flat='mirror flat tilt -0.1..0.1'
+expect_whole_in_time "$flat; gap 100..101; $guide gap 100; $flat" "--samples 300000 --wavelength 1064"
 
 exit "$late"
