@@ -60,6 +60,15 @@ pub fn Ledger.new(study: Frozen<Study>, span: Span) -> Ledger {
   Ledger { study, span, dealt: span.start, out: [], tally: Tally(study.cavity.apertures.size) }
 }
 
+// Goes on from the totals of the study's first samples, as far as `end`.
+pub fn Ledger.after(study: Frozen<Study>, take first: Tally, end: Int) -> Ledger {
+  require first.finished <= end <= study.grid.samples
+  proved require first.is_of_first(study.value)
+
+  proof tally.first_stay_true(study.value, first, end)
+  Ledger { study, span: Span { start: 0, end }, dealt: first.finished, out: [], tally: first }
+}
+
 pub fn Ledger.deal(edit self, size: Count) -> Span? {
   claim (result is none) == (old @dealt == @span.end)
   claim if result is some(batch) { old @dealt == batch.start < batch.end == @dealt }

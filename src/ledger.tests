@@ -26,6 +26,13 @@ test "batches can be handed in in any order" {
   expect ledger.close().totals_of(study.value, study.grid.all()) == Tally.of(study.value, 0, 9)
 }
 
+test "a ledger can go on from the first samples' totals" {
+  (study, start) = (nine_samples(), each(0..=9))
+  var ledger = Ledger.after(study, Tally.of(study.value, 0, start), 9)
+  while ledger.deal(2) is some(batch) { ledger.add(part(study, batch.start, batch.end)) }
+  expect ledger.close().totals_of(study.value, study.grid.all()) == Tally.of(study.value, 0, 9)
+}
+
 type Slip = handed_in_twice | never_dealt | other_study | other_span | left_out | stopped_early
 
 fn make(slip: Slip) {

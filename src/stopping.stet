@@ -51,23 +51,13 @@ pub spec fn Search.is_next(self, stage: Span) -> Bool {
   @tally.failed() < @limit and @tally.finished == stage.start < stage.end <= @study.grid.samples
 }
 
-pub fn Search.add(edit self, stage: Span, totals: Tally) {
-  proved require @is_next(stage), totals.is_of(@study.value, stage, stage.start, stage.end)
+// `totals` has the stage and all the samples before it.
+pub fn Search.add(edit self, stage: Span, take totals: Tally) {
+  proved require @is_next(stage), totals.finished == stage.end, totals.is_of_first(@study.value)
 
   claim identical(@study, old @study) and @limit == old @limit
 
-  is_kept = @tally.failed() + totals.failed() < @limit or stage.size() == 1
-  if is_kept {
-    sum = @tally.plus(totals)
-    proof tally.stages_join(@study.value, stage, @tally, totals, sum)
-    prove if @study.value.all_bounds_hold() and stage.size() == 1 and totals.failed() > 0 {
-      not @study.value.is_clear(stage.start)
-    } by {
-      prove totals.count(:clear) == 0
-    }
-
-    @tally = sum
-  }
-
+  is_kept = totals.failed() < @limit or stage.size() == 1
+  if is_kept { @tally = totals }
   if not is_kept or @narrowed_size is not none { @narrowed_size = stage.size().ceil_div(2) }
 }

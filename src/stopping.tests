@@ -5,7 +5,7 @@ import ./helpers { draw_apertures, draw_cavity, draw_study, whole_study }
 fn search_with(study: Study, limit: Count, choose_size: fn() -> Count) -> (Tally, List<Int>) {
   var search = Search(Frozen.of(study), limit), sizes = List<Int>()
   while search.next_stage(choose_size()) is some(stage) {
-    search.add(stage, Tally.of(study, stage.start, stage.end))
+    search.add(stage, Tally.of(study, 0, stage.end))
     sizes.push(stage.size())
   }
 

@@ -87,12 +87,13 @@ fn sweep_stages(study: Frozen<Study>, limit: Count, task_count: TaskCount) -> Ta
   var search = Search(study, limit), size: Count = 1
   while search.next_stage(size) is some(stage) {
     started = Clock.monotonic()
-    swept = with Shared = Ledger(study, stage) {
-      share_out(study, stage, task_count)
+    so_far = Span { start: 0, end: stage.end }
+    swept = with Shared = Ledger.after(study, copy search.tally, stage.end) {
+      share_out(study, so_far, task_count)
       Shared.close()
     }
 
-    search.add(stage, swept.totals_of(study.value, stage))
+    search.add(stage, swept.totals_of(study.value, so_far))
     Kept.set(search.tally)
     size = next_stage_size(stage.size(), Clock.monotonic() - started, task_count)
   }
@@ -112,12 +113,14 @@ fn next_stage_size(last: Count, took: Duration, task_count: TaskCount) -> Count 
 type Scouted { study: Frozen<Study>, bars: Bars }
   claim if @study.value.all_bounds_hold() { @bars.are_reached(@study.value) }
 
-// Measures a span's samples on other threads, so that this one is free to show the totals on time.
+// Measures the rest of a span's samples on other threads, so that this one is free to show the
+// totals on time.
 fn share_out(study: Frozen<Study>, span: Span, task_count: TaskCount) {
+  left = span.size() - Shared.totals().finished
   scouted = cores.compute(() => Scouted { study, bars: scout(study.value, span) })
     else fail Interrupted {}
   workers = min(task_count, cores.most_threads)
-  batch_size = min(span.size().ceil_div(workers), max_batch_size)
+  batch_size = min(left.ceil_div(workers), max_batch_size)
   cores.each(1 + workers, core => {
     if core > 0 { work(scouted.study, batch_size, scouted.bars) }
   })

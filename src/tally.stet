@@ -233,24 +233,11 @@ pub spec fn Tally.is_of_first(self, study: Study) -> Bool {
   @is_of(study, Span { start: 0, end: @finished }, 0, @finished)
 }
 
-pub proof fn stages_join(study: Study, stage: Span, first: Tally, second: Tally, sum: Tally) {
-  require first.is_of_first(study), first.finished == stage.start
-  require second.is_of(study, stage, stage.start, stage.end)
-  require sum.finished == stage.end, sum.apertures.size == first.apertures.size
-  require every group: Group { sum.count(group) == first.count(group) + second.count(group) }
-  require every gauge: Gauge { sum.has_worst_of(first, second, gauge) }
+// If the worst of more samples is among the first ones, it's the worst of those too.
+pub proof fn first_stay_true(study: Study, first: Tally, end: Int) {
+  require first.is_of_first(study), first.finished <= end
 
-  claim sum.is_of_first(study)
-
-  // The worst of the whole is also the worst of its own side, so that side's totals name it.
-  whole = Span { start: 0, end: stage.end }
-  prove every gauge: Gauge {
-    every number in 0..stage.end {
-      if study.all_bounds_hold() { sum.names_if_worst(study, whole, gauge, number) }
-    }
-  } by {
-    adding_keeps_worst(study, whole, gauge, number, first, second, sum)
-  }
+  claim first.is_of(study, Span { start: 0, end }, 0, first.finished)
 }
 
 // All that a report says of the study's first `finished` samples is true of them.
