@@ -144,6 +144,17 @@ pub fn Study.measure(self, number: Int) -> Outcome {
   if is_stable { :stable(trip.drift()) } else { :unstable }
 }
 
+// Returns true if the sample is unstable or clipped.
+pub fn Study.is_failure(self, number: Int) -> Bool {
+  claim if @bounds_hold(number) { result == not @is_clear(number) }
+
+  @measure(number) is :unstable or @fits(number).any(fit => fit.is_clipped)
+}
+
+pub spec fn Study.failures(self, start: Int, end: Int) -> Int {
+  range_list(start, end).count(number => @is_failure(number))
+}
+
 // The sample has to be stable.
 pub fn Study.exact_distance(self, gauge: Gauge, number: Int) -> Fraction {
   claim result.ratio() == @distance(gauge, number)
