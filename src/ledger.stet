@@ -69,6 +69,8 @@ pub fn Ledger.after(study: Frozen<Study>, take first: Tally, end: Int) -> Ledger
   Ledger { study, span: Span { start: 0, end }, dealt: first.finished, out: [], tally: first }
 }
 
+pub fn Ledger.set(edit self, take other: Ledger) { self = other }
+
 pub fn Ledger.deal(edit self, size: Count) -> Span? {
   claim (result is none) == (old @dealt == @span.end)
   claim if result is some(batch) { old @dealt == batch.start < batch.end == @dealt }

@@ -5,6 +5,9 @@
 // order, so none that's past the stop is ever used.
 import ./grid { Count, Span }
 import ./study { Study }
+import ./tally { Tally }
+
+const elements_between_asks = 32
 
 // A batch to count. It's no use going on once `most` of it have failed.
 pub data Job { batch: Span, most: Count }
@@ -15,18 +18,22 @@ pub type Counted { study: Frozen<Study>, job: Job, end: Int, failed: Int }
   claim @failed == @study.value.failures(@job.batch.start, @end) and @failed <= @job.most
   claim if @failed == @job.most { @study.value.is_failure(@end - 1) }
 
-// Counts at least one sample, and asks `has_time` before each of the others.
+// Counts at least one sample, and goes on while it `has_time`. Asking that costs as much as
+// following a few elements, so it's asked after several samples of a short cavity.
 pub fn Counted.of(study: Frozen<Study>, job: Job, has_time: fn() -> Bool) -> Counted {
   require 0 <= job.batch.start < job.batch.end <= study.grid.samples
 
-  var end = job.batch.start, failed = 0
-  loop {
+  var end = job.batch.start, failed = 0, followed = 0
+  while end < job.batch.end and failed < job.most {
     if study.value.is_failure(end) { failed += 1 }
     end += 1
-    if end == job.batch.end or failed == job.most or not has_time() {
-      return Counted { study, job, end, failed }
-    }
+    followed += study.cavity.elements.size
+    if followed < elements_between_asks { continue }
+    if not has_time() { break }
+    followed = 0
   }
+
+  Counted { study, job, end, failed }
 }
 
 // The first `counted` samples are all in the report, and `failed` of them fail. Each of the rest
@@ -45,6 +52,18 @@ pub type Lookahead {
   claim if @failed == @limit { @study.value.is_failure(@counted - 1) }
 
 pub fn Lookahead.new(study: Frozen<Study>, limit: Count) -> Lookahead { Lookahead { study, limit } }
+
+// Skips any samples that a sweep has already been through.
+pub fn Lookahead.catch_up(edit self, swept: Tally) {
+  proved require swept.is_of_first(@study.value), swept.finished <= @study.grid.samples
+  proved require swept.failed() < @limit
+
+  claim identical(@study, old @study) and @limit == old @limit
+
+  if swept.finished <= @counted { return }
+  (counted, failed) = (swept.finished, swept.failed())
+  self = Lookahead { study: @study, limit: @limit, counted, failed, dealt: counted }
+}
 
 // Returns true if the samples that were counted are all of the report's.
 pub fn Lookahead.is_over(self) -> Bool { @failed == @limit or @counted == @study.grid.samples }
@@ -88,3 +107,5 @@ fn Lookahead.take_up(edit self, next: Counted) {
     @put_back.push(Span { start: @counted, end: next.end })
   }
 }
+
+pub fn Lookahead.close(self) -> Lookahead { self }

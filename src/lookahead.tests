@@ -1,6 +1,5 @@
 import sim
 import ./helpers { draw_apertures, draw_cavity, draw_study, whole_study }
-import ./tally { Tally }
 
 test "counting ends where sweeping one sample at a time does, whatever the tasks do" (_run: u32) {
   lines = if Sim.below(2) == 0 { draw_cavity() } else { draw_apertures(draw_cavity()) }
@@ -43,7 +42,10 @@ test "a count that may have run past the stop is done again" {
 test "a count looks no further than its last failure, or than its time allows" {
   job = Job { batch: Span { start: 90, end: 200 }, most: 2 }
   expect Counted.of(failing_from_100(), job, () => true).end == 102
-  expect Counted.of(failing_from_100(), job, () => false).end == 91
+  expect Counted.of(failing_from_100(), job, () => false).end == 101
+
+  long = Frozen.of(whole_study("mirror flat; {"gap 1; ".repeat(30)}mirror 200 tilt 0..1", 256))
+  expect Counted.of(long, job, () => false).end == 91
 }
 
 test "the clear samples after the last failure aren't counted" {
@@ -51,4 +53,15 @@ test "the clear samples after the last failure aren't counted" {
   var ahead = Lookahead(study, 1)
   while ahead.deal(9, 1) is some(job) { ahead.add(Counted.of(study, job, () => true)) }
   expect ahead.counted == 1
+}
+
+test "counting can go on from a sweep that's behind it or ahead of it" {
+  (study, swept) = (failing_from_100(), each(0, 1, 50, 104))
+  var ahead = Lookahead(study, 5)
+  jobs = List.filled_by(3, _ => ahead.deal(1, 1) else panic("there are more"))
+  for at in [0, 2] { ahead.add(Counted.of(study, jobs[at], () => true)) }
+  ahead.catch_up(Tally.of(study.value, 0, swept))
+  if swept <= 1 { ahead.add(Counted.of(study, jobs[1], () => true)) }
+  while ahead.deal(9, 1) is some(job) { ahead.add(Counted.of(study, job, () => true)) }
+  expect (ahead.counted, ahead.failed) == (105, 5)
 }

@@ -4,8 +4,9 @@ import random
 import tasks
 import ./grid { Count, Span }
 import ./ledger { Ledger, Part }
+import ./lookahead { Counted, Lookahead }
+import ./pace { Pace, stage_time }
 import ./ranking { Bars, least_is_reached }
-import ./stopping { Search }
 import ./study { Study }
 import ./tally { Tally }
 
@@ -17,19 +18,9 @@ const max_batch_size = 1024
 // About one sample in this many drifts more than all that were scouted.
 const max_scouted = 1024
 
-// Stages of about this length are worth starting the tasks for, and are soon shown or dropped.
-const stage_time = 100ms
+locked port Shared = Ledger { set, deal, add, totals, close }
 
-locked port Shared = Ledger { deal, add, totals, close }
-
-// A stage's samples may be past the stop, so running totals show only the stages that were kept.
-shared port Kept = Latest { set, totals }
-
-type Latest { tally: Tally }
-
-fn Latest.set(edit self, take tally: Tally) { @tally = tally }
-
-fn Latest.totals(self) -> Tally { @tally }
+locked port Ahead = Lookahead { deal, add, close }
 
 // The sweep was canceled before all of its samples were finished.
 pub data Interrupted {}
@@ -67,46 +58,105 @@ pub fn run_until(
   interval: Duration,
   show: concurrent fn(Tally),
 ) -> Tally {
-  claim if succeeds {
-    result.is_final(study) and stopping.ends_right(study, limit, result)
-  }
+  claim if succeeds { result.is_final(study) and ends_right(study, limit, result) }
 
-  with Kept = Latest { tally: Tally(study.cavity.apertures.size) } {
+  frozen = Frozen.of(study)
+  with Shared = Ledger(frozen, study.grid.all()) {
     tasks.cancel_when(
-      () => sweep_stages(Frozen.of(study), limit, task_count),
-      () => watch(interval, () => show(Kept.totals())),
+      () => sweep_until(frozen, limit, task_count),
+      () => watch(interval, () => show(Shared.totals())),
     )
   }
 }
 
-fn sweep_stages(study: Frozen<Study>, limit: Count, task_count: TaskCount) -> Tally {
-  claim if succeeds {
-    result.is_final(study.value) and stopping.ends_right(study.value, limit, result)
+// Either exactly `limit` of the samples failed and the last is one of them, or fewer did and these
+// are all of the samples. This is rule 9 in NOTES.md.
+spec fn ends_right(study: Study, limit: Int, totals: Tally) -> Bool {
+  if totals.unstable + totals.clipped == limit {
+    totals.finished <= study.grid.samples
+      and if study.all_bounds_hold() { not study.is_clear(totals.finished - 1) }
+  } else {
+    totals.unstable + totals.clipped < limit and totals.finished == study.grid.samples
   }
-
-  var search = Search(study, limit), size: Count = 1
-  while search.next_stage(size) is some(stage) {
-    started = Clock.monotonic()
-    so_far = Span { start: 0, end: stage.end }
-    swept = with Shared = Ledger.after(study, copy search.tally, stage.end) {
-      share_out(study, so_far, task_count)
-      Shared.close()
-    }
-
-    search.add(stage, swept.totals_of(study.value, so_far))
-    Kept.set(search.tally)
-    size = next_stage_size(stage.size(), Clock.monotonic() - started, task_count)
-  }
-
-  proof tally.whole_is_final(study.value, search.tally)
-  search.tally
 }
 
-// Stages double, so that an early stop comes early. Slow ones only get as far as a full batch for
-// each task, since some of a batch's cost is the same for any size.
-fn next_stage_size(last: Count, took: Duration, task_count: TaskCount) -> Count {
-  if took < stage_time { return 2 * last }
-  min(2 * last, max(last / 2, task_count * max_batch_size))
+// Sweeps a stage and counts ahead by turns, until the end is known, and then sweeps the rest.
+// Totals can't be cut back, so a stage that reaches the limit is dropped, and `Shared` never sees
+// it.
+fn sweep_until(study: Frozen<Study>, limit: Count, task_count: TaskCount) -> Tally {
+  claim if succeeds {
+    result.is_final(study.value) and ends_right(study.value, limit, result)
+  }
+
+  // With more tasks than cores, those that are past the stop would hold up the others.
+  workers = min(task_count, cores.count())
+  var kept = Tally(study.cavity.apertures.size), ahead = Lookahead(study, limit), pace = Pace()
+  while not ahead.is_over() {
+    started = Clock.monotonic()
+    end = kept.finished + min(pace.size, study.grid.samples - kept.finished)
+    totals = with Shared = Ledger.after(study, copy kept, end) { finish(study, end, workers) }
+    took = Clock.monotonic() - started
+    time = if totals.failed() < limit {
+      kept = totals
+      ahead.catch_up(kept)
+      Shared.set(Ledger.after(study, copy kept, end))
+      pace.after_kept(took)
+    } else {
+      pace.after_dropped(took)
+    }
+
+    before = ahead.counted
+    ahead = count_ahead(ahead, time, workers)
+    pace.note_counting(ahead.counted - before, Clock.monotonic() - started - took)
+  }
+
+  Shared.set(Ledger.after(study, kept, ahead.counted))
+  whole = finish(study, ahead.counted, task_count)
+  proof tally.whole_is_final(study.value, whole)
+  whole
+}
+
+// `Shared` has to be for the samples below `end`. Sweeps the rest of them, and returns their
+// totals.
+fn finish(study: Frozen<Study>, end: Int, task_count: TaskCount) -> Tally {
+  claim if succeeds { result.finished == end and result.is_of_first(study.value) }
+
+  span = Span { start: 0, end }
+  share_out(study, span, task_count)
+  Shared.close().totals_of(study.value, span)
+}
+
+fn count_ahead(take ahead: Lookahead, time: Duration, task_count: TaskCount) -> Lookahead {
+  claim if succeeds {
+    identical(result.study.value, ahead.study.value) and result.limit == ahead.limit
+  }
+
+  (study, limit) = (copy ahead.study, ahead.limit)
+  workers = min(task_count, cores.most_threads)
+  further = with Ahead = ahead {
+    cores.each(1 + workers, core => {
+      if core > 0 { count(study, time, workers) }
+    })
+
+    Ahead.close()
+  }
+
+  if not further.study.value.is_same(study.value) or further.limit != limit {
+    panic("this is the count of another sweep")
+  }
+
+  further
+}
+
+// A slow batch is handed in a piece at a time, so that a task soon learns if it's past the stop.
+fn count(study: Frozen<Study>, time: Duration, task_count: TaskCount) {
+  deadline = Clock.monotonic() + time
+  while Ahead.deal(max_batch_size, task_count) is some(job) {
+    pause = min(Clock.monotonic() + stage_time, deadline)
+    Ahead.add(Counted.of(study, job, () => Clock.monotonic() < pause))
+    if not tasks.yield_now() { fail Interrupted {} }
+    if Clock.monotonic() >= deadline { return }
+  }
 }
 
 // A proof knows only the type of what comes from another thread, so bars come with their study.
@@ -117,6 +167,8 @@ type Scouted { study: Frozen<Study>, bars: Bars }
 // totals on time.
 fn share_out(study: Frozen<Study>, span: Span, task_count: TaskCount) {
   left = span.size() - Shared.totals().finished
+  if left == 0 { return }
+
   scouted = cores.compute(() => Scouted { study, bars: scout(study.value, span) })
     else fail Interrupted {}
   workers = min(task_count, cores.most_threads)

@@ -153,22 +153,20 @@ test "a sweep stops at the same sample, in whatever order the tasks run" {
   expect totals == Tally.of(study, 0, end)
 }
 
-test "running totals are of the first samples, and never pass the stop" with Screen = Display {} {
+test "running totals never go backward, or count a sample past the stop" with Screen = Display {} {
   study = whole_study(with_apertures, 4)
   totals = simulate(() => run_until(study, 5, 3, 1us, so_far => Screen.note(so_far)))
   shown = Screen.all()
   expect shown[0].finished == 0 and shown.map(so_far => so_far.finished).is_sorted()
-  for so_far in shown {
-    expect so_far.finished <= totals.finished and so_far == Tally.of(study, 0, so_far.finished)
-  }
-}
 
-test next_stage_size {
-  1, 1ms, 4          => 2
-  1_000_000, 99ms, 4 => 2_000_000
-  1_000_000, 1s, 4   => 500_000
-  1, 1s, 4           => 2
-  4096, 1s, 4        => 4096
+  // These are the totals for every choice among the report's samples.
+  var choices: List<Tally> = [Tally.of(study, 0, 0)]
+  for number in 0..totals.finished {
+    sample = Tally.of(study, number, number + 1)
+    choices += choices.map(others => others.plus(sample))
+  }
+
+  for so_far in shown { expect choices.has(so_far) }
 }
 
 test "a canceled sweep doesn't pass for a stopped one" {
