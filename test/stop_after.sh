@@ -170,3 +170,40 @@ worst drift 0.500000 mm at sample 1
   line 6  length  99.000000  mm    step 1 of 61
   line 7  tilt    -0.500000  mrad  step 1 of 61
 END
+
+# The samples up to the stop are unstable, and slow ones follow it.
+cat > edge <<END
+mirror 150 aperture 10
+gap 10
+iris 3 offset -0.1..0.1
+gap 10
+iris 3 offset -0.1..0.1
+gap 10
+iris 3 offset -0.1..0.1
+gap 169.9..189.9
+mirror 200 aperture 10
+END
+
+timeout 60 "$PROGRAM" edge --grid 171 --wavelength 1064 --stop-after 5000000 > report
+diff report - <<END
+stopped at sample 5,000,000 of 855,036,081: unstable
+  line 3  offset    0.052941  mm  step 131 of 171
+  line 5  offset    0.098824  mm  step 170 of 171
+  line 7  offset    0.100000  mm  step 171 of 171
+  line 8  length  169.900000  mm  step 1 of 171
+5,000,000 samples: 0 stable, 5,000,000 unstable
+no worst drift, since no sample is stable
+yield 0.00%: 0 clear, 0 clipped
+END
+
+timeout 60 "$PROGRAM" edge --grid 165 --stop-after 4400000 > report
+diff report - <<END
+stopped at sample 4,400,000 of 741,200,625: unstable
+  line 3  offset    0.032927  mm  step 110 of 165
+  line 5  offset    0.023171  mm  step 102 of 165
+  line 7  offset    0.096341  mm  step 162 of 165
+  line 8  length  169.900000  mm  step 1 of 165
+4,400,000 samples: 0 stable, 4,400,000 unstable
+no worst drift, since no sample is stable
+yield 0.00%: 0 clear, 0 clipped
+END

@@ -23,6 +23,11 @@ expect_in_time() {
     echo "$stopped s, against $alone s alone: $1 with $2 --stop-after $3"
     late=1
   fi
+
+  if uniq -c totals | awk '$1 > 30 { stuck = 1 } END { exit !stuck }'; then
+    echo "the running totals stood still for 3 s: $1 with $2 --stop-after $3"
+    late=1
+  fi
 }
 
 # Nothing fails in these, so the report is the whole grid's.
@@ -64,5 +69,12 @@ done
 guide=$(awk 'BEGIN { for (i = 0; i < 100; i++) printf "lens 20000 aperture 4 offset 0.05; gap 1;" }')
 flat='mirror flat tilt -0.1..0.1'
 expect_whole_in_time "$flat; gap 100..101; $guide gap 100; $flat" "--samples 300000 --wavelength 1064"
+
+# The first step of the last gap is unstable, and holds the stop. The next is stable, and all of its
+# samples tie.
+near="mirror 150 aperture 10; gap 10; $iris; gap 10; $iris; gap 10; $iris"
+far='mirror 200 aperture 10'
+expect_in_time "$near; gap 169.9..189.9; $far" "--grid 171 --wavelength 1064" 5000000 \
+  "$near; gap 169.9; $far"
 
 exit "$late"
