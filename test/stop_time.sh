@@ -36,6 +36,11 @@ expect_whole_in_time() {
   diff alone report
 }
 
+# Prints some lines as many times as it's told.
+repeat() {
+  awk -v count="$1" -v lines="$2" 'BEGIN { while (count--) printf "%s; ", lines }'
+}
+
 # The irises' offsets never move the beam, so all the samples with the same tilt tie.
 iris='iris 3 offset -0.1..0.1'
 rods="mirror flat aperture 10; gap 100; $iris; gap 50; $iris; gap 100; $iris; gap 100; mirror 1000"
@@ -66,7 +71,7 @@ for range in -0.9..0 0..0.9; do
 done
 
 # Drawn samples come in no order, and with many apertures, a few ties cost a lot.
-guide=$(awk 'BEGIN { for (i = 0; i < 100; i++) printf "lens 20000 aperture 4 offset 0.05; gap 1;" }')
+guide=$(repeat 100 'lens 20000 aperture 4 offset 0.05; gap 1')
 flat='mirror flat tilt -0.1..0.1'
 expect_whole_in_time "$flat; gap 100..101; $guide gap 100; $flat" "--samples 300000 --wavelength 1064"
 
@@ -76,5 +81,21 @@ near="mirror 150 aperture 10; gap 10; $iris; gap 10; $iris; gap 10; $iris"
 far='mirror 200 aperture 10'
 expect_in_time "$near; gap 169.9..189.9; $far" "--grid 171 --wavelength 1064" 5000000 \
   "$near; gap 169.9; $far"
+
+# In each of these, the samples up to the stop are quick, and those of the last gap's next step are
+# slow. First they're slow to rank, and the stop comes at several distances before them.
+irises=$(repeat 30 'gap 2.5; iris 8')
+for limit in 900000 1000000 1030301; do
+  expect_in_time "$near; $irises gap 94.9..114.9; $far" "--grid 101 --wavelength 1064" "$limit" \
+    "$near; $irises gap 94.9; $far"
+done
+
+# Then they're on the edge of stability, and so slow even to count. The first of them fail.
+folds="mirror flat tilt -1..1; $(repeat 2000 'gap 10.4; mirror flat tilt 0.1')"
+for limit in 1 3; do
+  expect_in_time "$folds gap 10..50010; mirror 20820" "--grid 5001" "$limit" \
+    "$folds gap 10; mirror 20820"
+  grep -q "^stopped at sample 5,00$((1 + limit)) " report
+done
 
 exit "$late"
