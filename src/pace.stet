@@ -15,6 +15,12 @@ pub type Pace { pub readonly size: Count = 1, counted: Int = 0, counting_time: D
 
 pub fn Pace.new() -> Pace { Pace {} }
 
+// Returns how long the next stage may take before it's dropped, since its slow samples may be past
+// the stop. The very next sample can't be.
+pub fn Pace.time_limit(self) -> Duration {
+  if @size == 1 { forever } else { stage_time * 4 }
+}
+
 // These two return how long to count ahead before the next stage.
 pub fn Pace.after_kept(edit self, took: Duration) -> Duration {
   is_quick =

@@ -18,3 +18,7 @@ test "after a dropped stage, counting gets most of the time, and stages start sm
   var pace = pace_at(1000)
   expect pace.after_dropped(10ms) == 40ms and pace.size == 1
 }
+
+test "only a stage of one sample may take any time" {
+  expect pace_at(1).time_limit() == forever and pace_at(2).time_limit() == 120ms
+}

@@ -94,9 +94,9 @@ fn sweep_until(study: Frozen<Study>, limit: Count, task_count: TaskCount) -> Tal
   while not ahead.is_over() {
     started = Clock.monotonic()
     end = kept.finished + min(pace.size, study.grid.samples - kept.finished)
-    totals = with Shared = Ledger.after(study, copy kept, end) { finish(study, end, workers) }
+    swept = try_stage(study, kept, end, pace.time_limit(), workers)
     took = Clock.monotonic() - started
-    time = if totals.failed() < limit {
+    time = if swept is some(totals) and totals.failed() < limit {
       kept = totals
       ahead.catch_up(kept)
       Shared.set(Ledger.after(study, copy kept, end))
@@ -116,13 +116,30 @@ fn sweep_until(study: Frozen<Study>, limit: Count, task_count: TaskCount) -> Tal
   whole
 }
 
+// Returns the totals of the samples below `end`, or none if they take longer than `time`.
+fn try_stage(
+  study: Frozen<Study>,
+  kept: Tally,
+  end: Int,
+  time: Duration,
+  task_count: TaskCount,
+) -> Tally? {
+  proved require kept.is_of_first(study.value)
+
+  claim if result is some(totals) { totals.finished == end and totals.is_of_first(study.value) }
+
+  with Shared = Ledger.after(study, kept, end) {
+    tasks.limit_waits(time, () => finish(study, end, task_count)) catch Interrupted {} { none }
+  }
+}
+
 // `Shared` has to be for the samples below `end`. Sweeps the rest of them, and returns their
 // totals.
 fn finish(study: Frozen<Study>, end: Int, task_count: TaskCount) -> Tally {
   claim if succeeds { result.finished == end and result.is_of_first(study.value) }
 
   span = Span { start: 0, end }
-  share_out(study, span, task_count)
+  share_out(study, span, task_count, is_prompt: true)
   Shared.close().totals_of(study.value, span)
 }
 
@@ -165,7 +182,7 @@ type Scouted { study: Frozen<Study>, bars: Bars }
 
 // Measures the rest of a span's samples on other threads, so that this one is free to show the
 // totals on time.
-fn share_out(study: Frozen<Study>, span: Span, task_count: TaskCount) {
+fn share_out(study: Frozen<Study>, span: Span, task_count: TaskCount, is_prompt: Bool = false) {
   left = span.size() - Shared.totals().finished
   if left == 0 { return }
 
@@ -174,7 +191,7 @@ fn share_out(study: Frozen<Study>, span: Span, task_count: TaskCount) {
   workers = min(task_count, cores.most_threads)
   batch_size = min(left.ceil_div(workers), max_batch_size)
   cores.each(1 + workers, core => {
-    if core > 0 { work(scouted.study, batch_size, scouted.bars) }
+    if core > 0 { work(scouted.study, batch_size, scouted.bars, is_prompt) }
   })
 }
 
@@ -212,14 +229,21 @@ fn watch(interval: Duration, show: fn()) {
   while tasks.sleep(interval) is :woke { show() }
 }
 
-fn work(study: Frozen<Study>, batch_size: Count, bars: Bars) {
+// If it `is_prompt`, a cancel or a deadline ends it even in the middle of a batch. That costs a few
+// percent.
+fn work(study: Frozen<Study>, batch_size: Count, bars: Bars, is_prompt: Bool = false) {
   proved require if study.value.all_bounds_hold() { bars.are_reached(study.value) }
 
   var next = Shared.deal(batch_size)
   while next is some(batch) {
     if not tasks.yield_now() { fail Interrupted {} }
 
-    done = Part.measure(study, batch, bars)
+    done = if is_prompt {
+      cores.compute(() => Part.measure(study, batch, bars)) else fail Interrupted {}
+    } else {
+      Part.measure(study, batch, bars)
+    }
+
     next = atomic Shared {
       Shared.add(done)
       Shared.deal(batch_size)

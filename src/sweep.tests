@@ -175,3 +175,10 @@ test "a canceled sweep doesn't pass for a stopped one" {
     run_until(whole_study(cavity, 4), 1, 2, 1s, _ => {})
   }) fails Interrupted {}
 }
+
+test "a stage that runs out of time has no totals" {
+  study = whole_study(with_apertures, 4)
+  kept = Tally.of(study, 0, 3)
+  expect try_stage(Frozen.of(study), kept, 9, forever, 3) == Tally.of(study, 0, 9)
+  expect try_stage(Frozen.of(study), kept, 9, 0s, 3) is none
+}
