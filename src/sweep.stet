@@ -22,6 +22,11 @@ locked port Shared = Ledger { set, deal, add, totals, close }
 
 locked port Ahead = Lookahead { deal, add, close }
 
+// Where a task measures its batches. Once threads have been started many times, exact arithmetic on
+// them is half as fast, unless it has its own heap. Only on a helper does a deadline end a batch in
+// the middle, but long fractions are slow there.
+type Place = thread | own_heap | helper
+
 // The sweep was canceled before all of its samples were finished.
 pub data Interrupted {}
 
@@ -111,7 +116,7 @@ fn sweep_until(study: Frozen<Study>, limit: Count, task_count: TaskCount) -> Tal
   }
 
   Shared.set(Ledger.after(study, kept, ahead.counted))
-  whole = finish(study, ahead.counted, task_count)
+  whole = finish(study, ahead.counted, task_count, :own_heap)
   proof tally.whole_is_final(study.value, whole)
   whole
 }
@@ -129,17 +134,19 @@ fn try_stage(
   claim if result is some(totals) { totals.finished == end and totals.is_of_first(study.value) }
 
   with Shared = Ledger.after(study, kept, end) {
-    tasks.limit_waits(time, () => finish(study, end, task_count)) catch Interrupted {} { none }
+    tasks.limit_waits(time, () => finish(study, end, task_count, :helper)) catch Interrupted {} {
+      none
+    }
   }
 }
 
 // `Shared` has to be for the samples below `end`. Sweeps the rest of them, and returns their
 // totals.
-fn finish(study: Frozen<Study>, end: Int, task_count: TaskCount) -> Tally {
+fn finish(study: Frozen<Study>, end: Int, task_count: TaskCount, place: Place) -> Tally {
   claim if succeeds { result.finished == end and result.is_of_first(study.value) }
 
   span = Span { start: 0, end }
-  share_out(study, span, task_count, is_prompt: true)
+  share_out(study, span, task_count, place)
   Shared.close().totals_of(study.value, span)
 }
 
@@ -182,7 +189,7 @@ type Scouted { study: Frozen<Study>, bars: Bars }
 
 // Measures the rest of a span's samples on other threads, so that this one is free to show the
 // totals on time.
-fn share_out(study: Frozen<Study>, span: Span, task_count: TaskCount, is_prompt: Bool = false) {
+fn share_out(study: Frozen<Study>, span: Span, task_count: TaskCount, place: Place = :thread) {
   left = span.size() - Shared.totals().finished
   if left == 0 { return }
 
@@ -191,7 +198,7 @@ fn share_out(study: Frozen<Study>, span: Span, task_count: TaskCount, is_prompt:
   workers = min(task_count, cores.most_threads)
   batch_size = min(left.ceil_div(workers), max_batch_size)
   cores.each(1 + workers, core => {
-    if core > 0 { work(scouted.study, batch_size, scouted.bars, is_prompt) }
+    if core > 0 { work(scouted.study, batch_size, scouted.bars, place) }
   })
 }
 
@@ -229,19 +236,17 @@ fn watch(interval: Duration, show: fn()) {
   while tasks.sleep(interval) is :woke { show() }
 }
 
-// If it `is_prompt`, a cancel or a deadline ends it even in the middle of a batch. That costs a few
-// percent.
-fn work(study: Frozen<Study>, batch_size: Count, bars: Bars, is_prompt: Bool = false) {
+fn work(study: Frozen<Study>, batch_size: Count, bars: Bars, place: Place = :thread) {
   proved require if study.value.all_bounds_hold() { bars.are_reached(study.value) }
 
   var next = Shared.deal(batch_size)
   while next is some(batch) {
     if not tasks.yield_now() { fail Interrupted {} }
 
-    done = if is_prompt {
-      cores.compute(() => Part.measure(study, batch, bars)) else fail Interrupted {}
-    } else {
-      Part.measure(study, batch, bars)
+    done = match place {
+      :thread => Part.measure(study, batch, bars)
+      :own_heap => in_own_heap(() => Part.measure(study, batch, bars))
+      :helper => cores.compute(() => Part.measure(study, batch, bars)) else fail Interrupted {}
     }
 
     next = atomic Shared {
@@ -249,4 +254,8 @@ fn work(study: Frozen<Study>, batch_size: Count, bars: Bars, is_prompt: Bool = f
       Shared.deal(batch_size)
     }
   }
+}
+
+fn in_own_heap<R: Copy + Owned>(compute: concurrent fn() -> R) -> R {
+  tasks.isolated(compute) catch tasks.StopReport(stop) { panic("a batch was stopped: {stop}") }
 }
