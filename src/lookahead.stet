@@ -12,20 +12,21 @@ const elements_between_asks = 32
 // A batch to count. It's no use going on once `most` of it have failed.
 pub data Job { batch: Span, most: Count }
 
-// How many failed, of the job's samples below `end`.
-pub type Counted { study: Frozen<Study>, job: Job, end: Int, failed: Int }
-  claim 0 <= @job.batch.start < @end <= @study.grid.samples
-  claim @failed == @study.value.failures(@job.batch.start, @end) and @failed <= @job.most
-  claim if @failed == @job.most { @study.value.is_failure(@end - 1) }
+// How many failed, of the batch's samples below `end`.
+pub type Counted { study: Frozen<Study>, batch: Span, end: Int, failed: Int, last_failed: Bool }
+  claim 0 <= @batch.start < @end <= @study.grid.samples
+  claim @failed == @study.value.failures(@batch.start, @end)
+  claim if @last_failed { @study.value.is_failure(@end - 1) }
 
 // Counts at least one sample, and goes on while it `has_time`. Asking that costs as much as
 // following a few elements, so it's asked after several samples of a short cavity.
 pub fn Counted.of(study: Frozen<Study>, job: Job, has_time: fn() -> Bool) -> Counted {
   require 0 <= job.batch.start < job.batch.end <= study.grid.samples
 
-  var end = job.batch.start, failed = 0, followed = 0
+  var end = job.batch.start, failed = 0, last_failed = false, followed = 0
   while end < job.batch.end and failed < job.most {
-    if study.value.is_failure(end) { failed += 1 }
+    last_failed = study.value.is_failure(end)
+    if last_failed { failed += 1 }
     end += 1
     followed += study.cavity.elements.size
     if followed < elements_between_asks { continue }
@@ -33,7 +34,7 @@ pub fn Counted.of(study: Frozen<Study>, job: Job, has_time: fn() -> Bool) -> Cou
     followed = 0
   }
 
-  Counted { study, job, end, failed }
+  Counted { study, batch: job.batch, end, failed, last_failed }
 }
 
 // The first `counted` samples are all in the report, and `failed` of them fail. Each of the rest
@@ -86,7 +87,7 @@ pub fn Lookahead.deal(edit self, largest: Count, task_count: Count) -> Job? {
 }
 
 pub fn Lookahead.add(edit self, take done: Counted) {
-  batch = done.job.batch
+  batch = done.batch
   if done.end < batch.end { @put_back.push(Span { ..batch, start: done.end }) }
   @early[batch.start] = done
   while not @is_over() and @early.swap_remove(@counted) is some(next) { @take_up(next) }
@@ -95,12 +96,12 @@ pub fn Lookahead.add(edit self, take done: Counted) {
 // A count that was dealt before all the earlier failures were known may have run past the stop.
 // It's then done again.
 fn Lookahead.take_up(edit self, next: Counted) {
-  require not @is_over(), next.job.batch.start == @counted
+  require not @is_over(), next.batch.start == @counted
 
   if not next.study.value.is_same(@study.value) { panic("the batch is of another study") }
 
   wanted = @limit - @failed
-  if next.failed < wanted or next.job.most == wanted {
+  if next.failed < wanted or (next.failed == wanted and next.last_failed) {
     @counted = next.end
     @failed += next.failed
   } else {

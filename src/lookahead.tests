@@ -65,3 +65,11 @@ test "counting can go on from a sweep that's behind it or ahead of it" {
   while ahead.deal(9, 1) is some(job) { ahead.add(Counted.of(study, job, () => true)) }
   expect (ahead.counted, ahead.failed) == (105, 5)
 }
+
+test "a count that ends on the stop isn't done again" {
+  study = Frozen.of(whole_study("mirror flat; gap 200..300; mirror 200", 9))
+  var ahead = Lookahead(study, 3)
+  jobs = List.filled_by(4, _ => ahead.deal(1, 4) else panic("there are more"))
+  for job in jobs { ahead.add(Counted.of(study, job, () => true)) }
+  expect ahead.is_over() and ahead.counted == 3
+}

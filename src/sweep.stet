@@ -85,7 +85,7 @@ spec fn ends_right(study: Study, limit: Int, totals: Tally) -> Bool {
   }
 }
 
-// Sweeps a stage and counts ahead by turns, until the end is known, and then sweeps the rest.
+// Counts ahead and sweeps a stage by turns, until the end is known, and then sweeps the rest.
 // Totals can't be cut back, so a stage that reaches the limit is dropped, and `Shared` never sees
 // it.
 fn sweep_until(study: Frozen<Study>, limit: Count, task_count: TaskCount) -> Tally {
@@ -96,23 +96,26 @@ fn sweep_until(study: Frozen<Study>, limit: Count, task_count: TaskCount) -> Tal
   // With more tasks than cores, those that are past the stop would hold up the others.
   workers = min(task_count, cores.count())
   var kept = Tally(study.cavity.apertures.size), ahead = Lookahead(study, limit), pace = Pace()
-  while not ahead.is_over() {
-    started = Clock.monotonic()
+  var time_to_count = 0s
+  loop {
+    (before, started) = (ahead.counted, Clock.monotonic())
+    ahead = count_ahead(ahead, time_to_count, workers)
+    if ahead.is_over() { break }
+
+    counted = Clock.monotonic()
+    pace.note_counting(ahead.counted - before, counted - started)
+
     end = kept.finished + min(pace.size, study.grid.samples - kept.finished)
     swept = try_stage(study, kept, end, pace.time_limit(), workers)
-    took = Clock.monotonic() - started
-    time = if swept is some(totals) and totals.failed() < limit {
+    took = Clock.monotonic() - counted
+    if swept is some(totals) and totals.failed() < limit {
       kept = totals
       ahead.catch_up(kept)
       Shared.set(Ledger.after(study, copy kept, end))
-      pace.after_kept(took)
+      time_to_count = pace.after_kept(took)
     } else {
-      pace.after_dropped(took)
+      time_to_count = pace.after_dropped(took)
     }
-
-    before = ahead.counted
-    ahead = count_ahead(ahead, time, workers)
-    pace.note_counting(ahead.counted - before, Clock.monotonic() - started - took)
   }
 
   Shared.set(Ledger.after(study, kept, ahead.counted))
@@ -177,7 +180,7 @@ fn count(study: Frozen<Study>, time: Duration, task_count: TaskCount) {
   deadline = Clock.monotonic() + time
   while Ahead.deal(max_batch_size, task_count) is some(job) {
     pause = min(Clock.monotonic() + stage_time, deadline)
-    Ahead.add(Counted.of(study, job, () => Clock.monotonic() < pause))
+    Ahead.add(in_own_heap(() => Counted.of(study, job, () => Clock.monotonic() < pause)))
     if not tasks.yield_now() { fail Interrupted {} }
     if Clock.monotonic() >= deadline { return }
   }
