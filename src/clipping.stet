@@ -19,6 +19,7 @@ pub fn Clipping.of(study: Study, stable: [Candidate], bars: Bars) -> Clipping {
     and every sample in stable { study.is_stable(sample.number) }
 
   claim 0 <= result.clipped <= stable.size and result.apertures.size == study.cavity.apertures.size
+  claim result.clipped == numbers.count(number => study.is_measured_to_clip(number))
   claim if is_sound {
     stable.size - result.clipped == numbers.count(number => study.is_clear(number))
   }

@@ -113,6 +113,9 @@ pub fn stable_samples(study: Study, start: Int, end: Int) -> List<Candidate> {
     }
   }
 
+  claim result.map(found => found.number)
+    == range_list(start, end).filter(number => study.is_measured_stable(number))
+
   claim if study.all_bounds_hold() {
     result.map(found => found.number)
       == range_list(start, end).filter(number => study.is_stable(number))
@@ -120,6 +123,8 @@ pub fn stable_samples(study: Study, start: Int, end: Int) -> List<Candidate> {
 
   var candidates = List<Candidate>()
   for number in start..end {
+    invariant candidates.map(found => found.number)
+      == range_list(start, number).filter(other => study.is_measured_stable(other))
     invariant if study.all_bounds_hold() {
       candidates.map(found => found.number)
         == range_list(start, number).filter(other => study.is_stable(other))

@@ -33,6 +33,10 @@ pub fn Part.totals_of(self, study: Study, span: Span) -> Tally {
 pub type Ledger { study: Frozen<Study>, span: Span, dealt: Int, out: List<Span>, tally: Tally }
   claim 0 <= @span.start <= @dealt <= @span.end <= @study.grid.samples
   claim @tally.finished + @out.sum(batch => batch.end - batch.start) == @dealt - @span.start
+  claim @tally.unstable
+      + @tally.clipped
+      + @out.sum(batch => @study.value.failures(batch.start, batch.end))
+    == @study.value.failures(@span.start, @dealt)
   claim @tally.apertures.size == @study.cavity.apertures.size
   claim if @study.value.all_bounds_hold() {
     every group: Group {

@@ -16,7 +16,7 @@ pub data Job { batch: Span, most: Count }
 pub type Counted { study: Frozen<Study>, batch: Span, end: Int, failed: Int, last_failed: Bool }
   claim 0 <= @batch.start < @end <= @study.grid.samples
   claim @failed == @study.value.failures(@batch.start, @end)
-  claim if @last_failed { @study.value.is_failure(@end - 1) }
+  claim if @last_failed and @study.value.all_bounds_hold() { not @study.value.is_clear(@end - 1) }
 
 // Counts at least one sample, and goes on while it `has_time`. Asking that costs as much as
 // following a few elements, so it's asked after several samples of a short cavity.
@@ -50,7 +50,9 @@ pub type Lookahead {
 }
   claim 0 <= @counted <= @study.grid.samples
   claim @failed == @study.value.failures(0, @counted) and @failed <= @limit
-  claim if @failed == @limit { @study.value.is_failure(@counted - 1) }
+  claim if @failed == @limit and @study.value.all_bounds_hold() {
+    not @study.value.is_clear(@counted - 1)
+  }
 
 pub fn Lookahead.new(study: Frozen<Study>, limit: Count) -> Lookahead { Lookahead { study, limit } }
 

@@ -146,13 +146,34 @@ pub fn Study.measure(self, number: Int) -> Outcome {
 
 // Returns true if the sample is unstable or clipped.
 pub fn Study.is_failure(self, number: Int) -> Bool {
+  claim result == @is_measured_to_fail(number)
   claim if @bounds_hold(number) { result == not @is_clear(number) }
 
   @measure(number) is :unstable or @fits(number).any(fit => fit.is_clipped)
 }
 
+// Counting and sweeping agree on these, whatever the bounds are.
+pub spec fn Study.is_measured_to_fail(self, number: Int) -> Bool {
+  not @is_measured_stable(number) or @is_measured_to_clip(number)
+}
+
+pub spec fn Study.is_measured_stable(self, number: Int) -> Bool {
+  0 <= number < @grid.samples and @find_outcome(number) is some(:stable(_))
+}
+
+pub spec fn Study.is_measured_to_clip(self, number: Int) -> Bool {
+  0 <= number < @grid.samples
+    and @find_fits(number) is some(fits)
+    and fits.any(fit => fit.is_clipped)
+}
+
+// Like `find_setting`, these two are for claims.
+fn Study.find_outcome(self, number: Int) -> Outcome? { @measure(number) }
+
+fn Study.find_fits(self, number: Int) -> List<Fit>? { @fits(number) }
+
 pub spec fn Study.failures(self, start: Int, end: Int) -> Int {
-  range_list(start, end).count(number => @is_failure(number))
+  range_list(start, end).count(number => @is_measured_to_fail(number))
 }
 
 // The sample has to be stable.

@@ -98,6 +98,9 @@ fn sweep_until(study: Frozen<Study>, limit: Count, task_count: TaskCount) -> Tal
   var kept = Tally(study.cavity.apertures.size), ahead = Lookahead(study, limit), pace = Pace()
   var time_to_count = 0s
   loop {
+    invariant kept.is_of_first(study.value)
+    invariant identical(ahead.study.value, study.value) and ahead.limit == limit
+
     (before, started) = (ahead.counted, Clock.monotonic())
     ahead = count_ahead(ahead, time_to_count, workers)
     if ahead.is_over() { break }
@@ -134,7 +137,9 @@ fn try_stage(
 ) -> Tally? {
   proved require kept.is_of_first(study.value)
 
-  claim if result is some(totals) { totals.finished == end and totals.is_of_first(study.value) }
+  claim if result is some(totals) {
+    totals.finished == end <= study.grid.samples and totals.is_of_first(study.value)
+  }
 
   with Shared = Ledger.after(study, kept, end) {
     tasks.limit_waits(time, () => finish(study, end, task_count, :helper)) catch Interrupted {} {
@@ -201,7 +206,7 @@ fn share_out(study: Frozen<Study>, span: Span, task_count: TaskCount, place: Pla
   workers = min(task_count, cores.most_threads)
   batch_size = min(left.ceil_div(workers), max_batch_size)
   cores.each(1 + workers, core => {
-    if core > 0 { work(scouted.study, batch_size, scouted.bars, place) }
+    if core > 0 { work(scouted, batch_size, place) }
   })
 }
 
@@ -239,17 +244,17 @@ fn watch(interval: Duration, show: fn()) {
   while tasks.sleep(interval) is :woke { show() }
 }
 
-fn work(study: Frozen<Study>, batch_size: Count, bars: Bars, place: Place = :thread) {
-  proved require if study.value.all_bounds_hold() { bars.are_reached(study.value) }
+fn Scouted.measure(self, batch: Span) -> Part { Part.measure(@study, batch, @bars) }
 
+fn work(scouted: Scouted, batch_size: Count, place: Place = :thread) {
   var next = Shared.deal(batch_size)
   while next is some(batch) {
     if not tasks.yield_now() { fail Interrupted {} }
 
     done = match place {
-      :thread => Part.measure(study, batch, bars)
-      :own_heap => in_own_heap(() => Part.measure(study, batch, bars))
-      :helper => cores.compute(() => Part.measure(study, batch, bars)) else fail Interrupted {}
+      :thread => scouted.measure(batch)
+      :own_heap => in_own_heap(() => scouted.measure(batch))
+      :helper => cores.compute(() => scouted.measure(batch)) else fail Interrupted {}
     }
 
     next = atomic Shared {

@@ -12,6 +12,8 @@ const with_apertures =
 
 fn scout_all(study: Study) -> Bars { scout(study, study.grid.all()) }
 
+fn scouted(study: Study) -> Scouted { Scouted { study: Frozen.of(study), bars: scout_all(study) } }
+
 fn totals_agree(study: Study) -> Bool {
   totals = Shared.totals()
   totals.stable + totals.unstable == totals.finished
@@ -33,7 +35,7 @@ test "the totals agree at every step, in whatever order the tasks run" {
     always(
       () => totals_agree(study),
       () => {
-        simulate(() => cores.each(3, _ => work(Frozen.of(study), batch_size, scout_all(study))))
+        simulate(() => cores.each(3, _ => work(scouted(study), batch_size)))
       },
     )
 
@@ -84,7 +86,7 @@ test "a sweep of any cavity agrees with exact fractions" (_run: u32) {
   study = draw_study(lines)
   batch_size = sim.one_of([1, 4, 100])
   totals = with Shared = Ledger(Frozen.of(study), study.grid.all()) {
-    cores.each(3, _ => work(Frozen.of(study), batch_size, scout_all(study)))
+    cores.each(3, _ => work(scouted(study), batch_size))
     Shared.totals()
   }
 

@@ -53,11 +53,20 @@ pub fn Tally.of(study: Study, start: Int, end: Int, bars: Bars = Bars {}) -> Tal
   (unstable, clear) = (finished - stable, stable - clipped)
   totals = Tally { finished, stable, unstable, clear, clipped, worst, apertures }
 
+  proof failures_add_up(study, range_list(start, end))
   proof if study.all_bounds_hold() and bars.are_reached(study) {
     stable_ones_suffice(study, bars.span, totals, candidates.map(found => found.number), start, end)
   }
 
   totals
+}
+
+// A sample that fails is unstable, or else is one of the stable ones and is clipped.
+proof fn failures_add_up(study: Study, numbers: [Int]) {
+  spec stable = numbers.filter(number => study.is_measured_stable(number))
+
+  claim numbers.count(number => study.is_measured_to_fail(number))
+    == numbers.size - stable.size + stable.count(number => study.is_measured_to_clip(number))
 }
 
 // Apart from `finished`, true totals depend only on the stable samples, whose numbers these are.
@@ -71,6 +80,7 @@ proof fn stable_ones_suffice(
 ) {
   require numbers == range_list(start, end).filter(number => study.is_stable(number))
   require totals.finished == end - start, totals.stable == numbers.size
+  require totals.unstable + totals.clipped == study.failures(start, end)
   require totals.clear == numbers.count(number => study.is_clear(number))
   require totals.apertures.size == study.cavity.apertures.size
   require every aperture, found in totals.apertures { found.is_of(study, span, aperture, numbers) }
@@ -81,6 +91,12 @@ proof fn stable_ones_suffice(
 
   prove every group: Group { totals.count(group) == study.count(group, start, end) } by {
     groups_are_stable(study, group, range_list(start, end))
+    if group is :clipped_by(aperture) {
+      prove aperture < totals.apertures.size
+        or numbers.count(number => study.clips(aperture, number)) == 0
+      prove totals.count(group) == numbers.count(number => study.clips(aperture, number))
+    }
+
     cases group
   }
 
@@ -112,6 +128,7 @@ spec fn Tally.is_as_measured(self, study: Study, start: Int, end: Int) -> Bool {
 // it's named.
 pub spec fn Tally.is_of(self, study: Study, span: Span, start: Int, end: Int) -> Bool {
   @finished == end - start
+    and @unstable + @clipped == study.failures(start, end)
     and @apertures.size == study.cavity.apertures.size
     and if study.all_bounds_hold() {
       (every group: Group { @count(group) == study.count(group, start, end) })
@@ -160,6 +177,7 @@ pub fn Tally.plus(self, other: Tally) -> Tally {
   require @apertures.size == other.apertures.size
 
   claim result.stable == @stable + other.stable and result.unstable == @unstable + other.unstable
+  claim result.clipped == @clipped + other.clipped
   claim result.apertures.size == @apertures.size
   claim every group: Group { result.count(group) == @count(group) + other.count(group) }
   claim every gauge: Gauge { result.has_worst_of(self, other, gauge) }
