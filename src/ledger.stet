@@ -69,7 +69,6 @@ pub fn Ledger.after(study: Frozen<Study>, take first: Tally, end: Int) -> Ledger
   require first.finished <= end <= study.grid.samples
   proved require first.is_of_first(study.value)
 
-  proof tally.first_stay_true(study.value, first, end)
   Ledger { study, span: Span { start: 0, end }, dealt: first.finished, out: [], tally: first }
 }
 

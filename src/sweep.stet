@@ -98,7 +98,6 @@ fn sweep_until(study: Frozen<Study>, limit: Count, task_count: TaskCount) -> Tal
   var kept = Tally(study.cavity.apertures.size), ahead = Lookahead(study, limit), pace = Pace()
   var time_to_count = 0s
   loop {
-    invariant kept.is_of_first(study.value)
     invariant identical(ahead.study.value, study.value) and ahead.limit == limit
 
     (before, started) = (ahead.counted, Clock.monotonic())

@@ -251,13 +251,6 @@ pub spec fn Tally.is_of_first(self, study: Study) -> Bool {
   @is_of(study, Span { start: 0, end: @finished }, 0, @finished)
 }
 
-// If the worst of more samples is among the first ones, it's the worst of those too.
-pub proof fn first_stay_true(study: Study, first: Tally, end: Int) {
-  require first.is_of_first(study), first.finished <= end
-
-  claim first.is_of(study, Span { start: 0, end }, 0, first.finished)
-}
-
 // All that a report says of the study's first `finished` samples is true of them.
 pub spec fn Tally.is_final(self, study: Study) -> Bool {
   span = Span { start: 0, end: @finished }
