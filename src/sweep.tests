@@ -178,6 +178,18 @@ test "a canceled sweep doesn't pass for a stopped one" {
   }) fails Interrupted {}
 }
 
+test "tasks that count at the same time find the same stop, in whatever order they run" {
+  (limit, end) = each((1, 3), (5, 11), (8, 16), (9, 16))
+  time = each(0s, 1s)
+  found = simulate(() => {
+    var ahead = Lookahead(Frozen.of(whole_study(cavity, 4)), limit)
+    while not ahead.is_over() { ahead = count_ahead(ahead, time, 3) }
+    ahead.counted
+  })
+
+  expect found == end
+}
+
 test "a stage that runs out of time has no totals" {
   study = whole_study(with_apertures, 4)
   kept = Tally.of(study, 0, 3)

@@ -4,7 +4,7 @@
 set -eu
 
 tasks=2
-late=0
+wrong=0
 
 # Sweeps a cavity that has semicolons between its lines, and prints the seconds for each task.
 seconds() {
@@ -21,12 +21,13 @@ expect_in_time() {
   test -s report
   if awk "BEGIN { exit $stopped <= 3 * $alone + 1 }"; then
     echo "$stopped s, against $alone s alone: $1 with $2 --stop-after $3"
-    late=1
+    wrong=1
   fi
 
+  if grep -v '^[0-9,]* of [0-9,]*: [0-9,]* stable, ' totals; then wrong=1; fi
   if uniq -c totals | awk '$1 > 30 { stuck = 1 } END { exit !stuck }'; then
     echo "the running totals stood still for 3 s: $1 with $2 --stop-after $3"
-    late=1
+    wrong=1
   fi
 }
 
@@ -98,4 +99,4 @@ for limit in 1 3; do
   grep -q "^stopped at sample 5,00$((1 + limit)) " report
 done
 
-exit "$late"
+exit "$wrong"
