@@ -30,6 +30,14 @@ The first line is a running total. Those go to standard error, and the report to
 Drifts are compared exactly, going by the file's decimals, and of samples that tie, the
 lowest-numbered is reported.
 
+**A grid can miss the worst case, since only its steps are tried.** `mirror 100 tilt 1`,
+`gap 99..101`, `mirror 100` has no unstable sample with `--grid 10`, though a gap of 100 is unstable.
+And near the edge of stability, the worst drift and the least clearance can depend on how many steps
+there are. The gap above crosses that edge at 350 mm, and the worst drift is 16.75 mm with 25 steps,
+56.125 mm with 101 and 562.375 mm with 1,001. None of those is the cavity's worst, as the drift keeps
+growing toward the edge. So before you quote a worst figure, see that it holds with more steps, above
+all if only some of the samples are stable.
+
 ## The cavity's file
 | Line | Meaning |
 |-|-|
@@ -110,13 +118,20 @@ to and including it, as if there were no others. If fewer than N fail, it's the 
 
 **A stopped grid's yield says little about the whole grid.** A grid is swept in order, with the file's
 first range changing fastest, so its last ranges may never leave their first steps, as line 6's don't
-here. To estimate the yield, use `--samples`, which draws the same samples with `--stop-after` as
-without it.
+here.
+
+**A stopped draw's yield rests only on the samples up to the stop.** `--samples` draws the same samples
+with `--stop-after` as without it, but a small N ends it after just a few. rod.txt with
+`--samples 1000000 --wavelength 1064` yields 76.23%, and with `--stop-after 1` it yields 91.66%, from
+12 samples. For a yield that you can trust, use `--samples` without `--stop-after`: 10,000 samples are
+nearly always within one percentage point of the whole grid's yield, and a million within a tenth. Or
+make N large, and check how many samples the report covers. With `--stop-after 10000`, rod.txt yields
+76.33%, from 42,253.
 
 ## Options
 | Option | Meaning |
 |-|-|
-| `--grid N` | N even steps in each range, ends included, in every combination |
+| `--grid N` | N even steps in each range, ends included, in every combination. The worst case may lie between steps, and be missed |
 | `--samples N` | only N combinations, drawn at random from the grid, which has 101 steps without `--grid`. Each is drawn independently, so some may repeat and are counted again, and the worst case may be missed |
 | `--wavelength NM` | allow for the beam's radius at each aperture. The file has to have an aperture or an iris |
 | `--stop-after N` | end the sweep with the Nth sample that's unstable or clipped. N is a whole number, 1 or more |

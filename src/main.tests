@@ -625,3 +625,38 @@ test "a limit may be of any size" with scenarios {
     expect run_command("in --grid 4 --stop-after {word}") == run_command("in --grid 4")
   })
 }
+
+test "a stopped draw's yield rests only on the samples up to the stop" with scenarios {
+  lines = "mirror flat tilt -0.5..0.5; gap 450; iris 3 offset -0.1..0.1; gap 450; "
+    + "mirror 1000 aperture 3.8"
+  with_tool(() => {
+    expect report_on(lines, "--samples 1000000 --wavelength 1064 --stop-after 1")
+      .contains("yield 91.66%: 11 clear, 1 clipped\n")
+  })
+}
+
+test "a grid misses an unstable gap that's between its steps" with scenarios {
+  expected = """
+    10 samples: 10 stable, 0 unstable
+    worst drift 0.001010 mm at sample 10
+      line 2  length  101.000000  mm  step 10 of 10
+
+    """
+  expect_report("mirror 100 tilt 1; gap 99..101; mirror 100", "--grid 10 --stop-after 1", expected)
+}
+
+test "near the edge of stability, the worst drift depends on the steps" with scenarios {
+  lines = "mirror flat tilt 0.5; gap 100; lens 150 offset 0.1; gap 280..380; "
+    + "mirror 200 tilt -0.5 offset -0.1"
+  expected = """
+    1,001 samples: 700 stable, 301 unstable
+    worst drift 562.375000 mm at sample 700
+      line 4  length  349.900000  mm  step 700 of 1,001
+
+    """
+  with_tool(() => {
+    expect report_on(lines, "--grid 25").contains("worst drift 16.750000 mm")
+    expect report_on(lines, "--grid 101").contains("worst drift 56.125000 mm")
+    expect report_on(lines, "--grid 1001") == expected
+  })
+}
