@@ -24,6 +24,9 @@ None.
    including that one, and the rules above hold as if there were no others.
 10. Without `--stop-after`, every report is as it was before there was that option, and comes as
     quickly. With it, the report is the same if fewer than N samples fail.
+11. A sweep with `--stop-after` takes at most about three times as long as the samples in its report
+    would take alone without it, plus a second. That's so in any order of the file's lines, and
+    whatever comes after the stop, except as README.md says.
 
 ## Other rules
 - A gap's length may be a range, and the model is first-order. So tilt and offset never change the
@@ -68,7 +71,7 @@ None.
 - The messages for an unknown word name `iris` and `aperture`, in any file.
 - `--stop-after` takes a whole number of any size. One that's more than the samples is never reached.
 - With `--stop-after`, running totals are still out of all the samples, but never count one that's
-  past the stop.
+  past the stop. They keep moving, though not evenly, and needn't be those of the very first samples.
 
 ### What apertures cost
 These times are for four cores. An unstable sample costs no more than it does without apertures.
@@ -87,11 +90,10 @@ These times are for four cores. An unstable sample costs no more than it does wi
 
 ### What `--stop-after` costs
 These times are for four cores too.
-- The samples are swept in stages, which start at one sample and double until they take about 0.1 s,
-  or hold 1,024 samples for each task if that takes longer. Running totals move a stage at a time.
-- The stage that holds the stop is swept about twice, and nothing beyond it is. So an early stop may
-  cost three times as much as its samples alone. README.md's example takes 0.1 s.
-- A limit that's never reached usually costs next to nothing. But each stage works out its own worst
-  drift and least clearances exactly. So a sweep with thousands of ties in a row, or with 100
-  apertures, takes up to twice as long. One of just 100 samples takes 4 to 6 times as long, if the
-  cavity has 1,000 apertures or 20,000 elements.
+- A sweep with few ties takes about a tenth longer than its samples alone. README.md's example takes
+  under 0.1 s.
+- If ties for the worst so far, or a cavity's length, make sweeping less than half as fast as just
+  counting the failures, most of the time goes to counting until the end is known. The running totals
+  then creep, a few times a second, and catch up afterward. Such a sweep takes up to about 2.5 times as
+  long as its samples alone, even if the limit is never reached.
+- Until the end is known, at most one task for each core is at work, whatever `--tasks` says.

@@ -116,6 +116,14 @@ fails, counting from sample 1. All of this grid would take minutes:
 The report begins with that sample, why it failed, and its settings. The rest is about the samples up
 to and including it, as if there were no others. If fewer than N fail, it's the usual report.
 
+Such a sweep takes at most about three times as long as the samples in its report would take alone,
+plus a second, and usually one to two times. Its running totals keep moving, and never count a sample
+past the stop. There's one exception. Each core may finish a sample or a few that are past the stop,
+so a cavity in which a single sample takes seconds can cost that much more. Only a sample that's right
+on the edge of stability or of clipping can be so slow, and only in a huge cavity. One takes about a
+second with 40,000 elements, with 1,000 apertures, or with numbers of a few hundred thousand digits,
+and four times as long with twice as many.
+
 **A stopped grid's yield says little about the whole grid.** A grid is swept in order, with the file's
 first range changing fastest, so its last ranges may never leave their first steps, as line 6's don't
 here.
@@ -189,8 +197,9 @@ Only tested:
 - That a sweep finishes and is shared among its tasks, and that the running totals on the screen are
   the ones that it keeps, and come on time. That's tried in simulated task orders, with the totals
   checked at every step, and on real threads.
-- That a stop comes without working through the rest, that the running totals shown on the way are
-  those of the first samples and never pass it, and that the report's opening lines name it.
+- That a stop comes in time, that the running totals shown on the way keep moving and never pass it,
+  and that the report's opening lines name it. The built program is timed against the same samples
+  alone, with the ranges in several orders, and with slow samples after the stop.
 - The report's wording, which counts the yield is made from, and the rounding to six decimals. The
   whole report on drawn cavities is compared with the model's, with `--stop-after` and without.
 - Reading the file and the options, and the spread of random samples.

@@ -86,8 +86,8 @@ spec fn ends_right(study: Study, limit: Int, totals: Tally) -> Bool {
 }
 
 // Counts ahead and sweeps a stage by turns, until the end is known, and then sweeps the rest.
-// Totals can't be cut back, so a stage that reaches the limit is dropped, and `Shared` never sees
-// it.
+// Totals can't be cut back, so a stage that reaches the limit is dropped. The running totals in
+// `Shared` have only the stages that were kept.
 fn sweep_until(study: Frozen<Study>, limit: Count, task_count: TaskCount) -> Tally {
   claim if succeeds {
     result.is_final(study.value) and ends_right(study.value, limit, result)
