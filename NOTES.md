@@ -90,8 +90,8 @@ These times are for four cores. An unstable sample costs no more than it does wi
 
 ### What `--stop-after` costs
 These times are for four cores too.
-- A sweep with few ties takes about a tenth longer than its samples alone. README.md's example takes
-  under 0.1 s.
+- A sweep with few ties takes a tenth to a quarter longer than its samples alone. README.md's example
+  takes under 0.1 s.
 - If ties for the worst so far, or a cavity's length, make sweeping less than half as fast as just
   counting the failures, most of the time goes to counting until the end is known. The running totals
   then creep, a few times a second, and catch up afterward. Such a sweep takes up to about 2.5 times as
