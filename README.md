@@ -118,11 +118,12 @@ to and including it, as if there were no others. If fewer than N fail, it's the 
 
 Such a sweep takes at most about three times as long as the samples in its report would take alone,
 plus a second, and usually one to two times. Its running totals keep moving, and never count a sample
-past the stop. There's one exception. Each core may finish a sample or a few that are past the stop,
+past the stop. There are two exceptions. Each core may finish a few samples that are past the stop,
 so a cavity in which a single sample takes seconds can cost that much more. That needs a huge cavity,
 and a sample that's too near the edge of stability or of clipping for floats to tell. It adds about a
 second with 40,000 elements, with 1,000 apertures, or with numbers of 200,000 digits, and grows quickly
-beyond that.
+beyond that. And if the variable `STET_CORES` is set below `--tasks`, only that many tasks look for the
+stop, so that part is slower in proportion.
 
 **A stopped grid's yield says little about the whole grid.** A grid is swept in order, with the file's
 first range changing fastest, so its last ranges may never leave their first steps, as line 6's don't
