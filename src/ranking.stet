@@ -1,5 +1,4 @@
-// Which of a span's samples is the worst by some gauge, for claims. These are rules 4 and 7 in
-// NOTES.md.
+// Which of a span's samples is the worst by some gauge, for claims. This is rule 4 in NOTES.md.
 import ./estimate { Estimate, is_at_most, order_is_right }
 import ./fraction { Ratio }
 import ./grid { Span }

@@ -75,7 +75,7 @@ pub fn run_until(
 }
 
 // Either exactly `limit` of the samples failed and the last is one of them, or fewer did and these
-// are all of the samples. This is rule 9 in NOTES.md.
+// are all of the samples. This is rule 7 in NOTES.md.
 spec fn ends_right(study: Study, limit: Int, totals: Tally) -> Bool {
   if totals.unstable + totals.clipped == limit {
     totals.finished <= study.grid.samples
