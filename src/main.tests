@@ -15,6 +15,19 @@ fn with_tool(scene: fn()) {
   scenarios.run(main, autostart: false, files: [("in", cavity)], scene)
 }
 
+// Returns the report on a cavity that has semicolons between its lines.
+fn report_on(lines: Str, options: Str) -> Text {
+  result = run_command("- {options}", input: lines.replace(";", "\n"))
+  expect result.exit_code == 0
+  result.stdout
+}
+
+// The whole report has to be the expected one, however many tasks there are.
+fn expect_report(lines: Str, options: Str, expected: Str) {
+  tasks = each("", "--tasks 1", "--tasks 7")
+  with_tool(() => { expect report_on(lines, "{options} {tasks}") == expected })
+}
+
 fn refusal(exit_code: Int, message: Str) -> CommandResult {
   CommandResult { exit_code, stderr: "resonator: {message}\n" }
 }
@@ -42,13 +55,6 @@ test "drawn samples come from the grid, and are the same in every run" with scen
     expect drawn == run_command("in --samples 2000 --grid 2 --tasks 3").stdout
     expect run_command("in --samples 10").stdout.contains(" of 101\n")
   })
-}
-
-// Returns the report on a cavity that has semicolons between its lines.
-fn report_on(lines: Str, options: Str) -> Text {
-  result = run_command("- {options}", input: lines.replace(";", "\n"))
-  expect result.exit_code == 0
-  result.stdout
 }
 
 fn expect_models_report(lines: Str, nanometers: Str? = none, limit: Int? = none) {
@@ -90,11 +96,7 @@ test "a tie between gaps goes to the first" with scenarios {
       line 3  tilt    -0.500000  mrad  step 1 of 101
 
     """
-  options = each("", "--tasks 1", "--tasks 7")
-  with_tool(() => {
-    expect report_on("mirror flat; gap 99..101; mirror 200 tilt -0.5..0.5", "--grid 101 {options}")
-      == expected
-  })
+  expect_report("mirror flat; gap 99..101; mirror 200 tilt -0.5..0.5", "--grid 101", expected)
 }
 
 test "a tie between opposite offsets goes to the first" with scenarios {
@@ -105,10 +107,7 @@ test "a tie between opposite offsets goes to the first" with scenarios {
       line 3  offset  -0.050000  mm  step 1 of 3
 
     """
-  with_tool(() => {
-    expect report_on("mirror flat; gap 10..210; mirror 500 offset -0.05..0.05", "--grid 3")
-      == expected
-  })
+  expect_report("mirror flat; gap 10..210; mirror 500 offset -0.05..0.05", "--grid 3", expected)
 }
 
 test "a tie at the end of a range goes to the first gap" with scenarios {
@@ -119,10 +118,7 @@ test "a tie at the end of a range goes to the first gap" with scenarios {
       line 2  length  10.000000  mm    step 1 of 3
 
     """
-  with_tool(() => {
-    expect report_on("mirror 1000 tilt -2..2; gap 10..10.1; mirror flat tilt 0.05", "--grid 3")
-      == expected
-  })
+  expect_report("mirror 1000 tilt -2..2; gap 10..10.1; mirror flat tilt 0.05", "--grid 3", expected)
 }
 
 test "a tie is found when both mirrors are misaligned" with scenarios {
@@ -133,12 +129,11 @@ test "a tie is found when both mirrors are misaligned" with scenarios {
       line 3  tilt    -0.250000  mrad  step 1 of 5
 
     """
-  with_tool(() => {
-    expect report_on(
-      "mirror 200 tilt -1 offset -0.1; gap 25.4..74.4; mirror flat tilt -0.25..0.25",
-      "--grid 5",
-    ) == expected
-  })
+  expect_report(
+    "mirror 200 tilt -1 offset -0.1; gap 25.4..74.4; mirror flat tilt -0.25..0.25",
+    "--grid 5",
+    expected,
+  )
 }
 
 test "a tie goes to the first sample that's stable" with scenarios {
@@ -148,9 +143,7 @@ test "a tie goes to the first sample that's stable" with scenarios {
       line 2  length  5.000000  mm  step 2 of 51
 
     """
-  with_tool(() => {
-    expect report_on("mirror flat; gap 0..250; mirror 200 tilt 0.5", "--grid 51") == expected
-  })
+  expect_report("mirror flat; gap 0..250; mirror 200 tilt 0.5", "--grid 51", expected)
 }
 
 test "a drift that's larger beyond the printed decimals wins" with scenarios {
@@ -161,10 +154,11 @@ test "a drift that's larger beyond the printed decimals wins" with scenarios {
       line 3  offset   0.100000  mm  step 101 of 101
 
     """
-  with_tool(() => {
-    expect report_on("mirror flat; gap 99..101; mirror 200 offset -0.1..0.1000001", "--grid 101")
-      == expected
-  })
+  expect_report(
+    "mirror flat; gap 99..101; mirror 200 offset -0.1..0.1000001",
+    "--grid 101",
+    expected,
+  )
 }
 
 test "a drift that's larger by less than a float can hold wins" with scenarios {
@@ -198,10 +192,11 @@ test "a range is swept even if floats can't tell its ends apart" with scenarios 
 }
 
 test "a sample whose half-trace rounds to 1 has its exact drift" with scenarios {
-  with_tool(() => {
-    expect report_on("mirror flat; gap 1e-18; mirror 200 tilt 0.5", "--grid 1")
-      == "1 sample: 1 stable, 0 unstable\nworst drift 0.100000 mm at sample 1\n"
-  })
+  expect_report(
+    "mirror flat; gap 1e-18; mirror 200 tilt 0.5",
+    "--grid 1",
+    "1 sample: 1 stable, 0 unstable\nworst drift 0.100000 mm at sample 1\n",
+  )
 }
 
 test "a printed drift is rounded once, from the exact one" with scenarios {
@@ -212,10 +207,11 @@ test "a printed drift is rounded once, from the exact one" with scenarios {
     ("200 offset 0.0000035", "0.000004"),
     ("200 offset 123456789012.123456", "123456789012.123456"),
   )
-  with_tool(() => {
-    expect report_on("mirror flat; gap 10; mirror {far_mirror}", "--grid 1")
-      == "1 sample: 1 stable, 0 unstable\nworst drift {expected} mm at sample 1\n"
-  })
+  expect_report(
+    "mirror flat; gap 10; mirror {far_mirror}",
+    "--grid 1",
+    "1 sample: 1 stable, 0 unstable\nworst drift {expected} mm at sample 1\n",
+  )
 }
 
 test "a printed setting is rounded once, from the exact one" with scenarios {
@@ -249,19 +245,19 @@ test "minus zero is zero" with scenarios {
 }
 
 test "a cavity with no ranges has one sample" with scenarios {
-  with_tool(() => {
-    expect run_command("- --grid 9", input: "mirror flat\ngap 50\nmirror 200 tilt 1").stdout
-      == "1 sample: 1 stable, 0 unstable\nworst drift 0.200000 mm at sample 1\n"
-  })
+  expect_report(
+    "mirror flat; gap 50; mirror 200 tilt 1",
+    "--grid 9",
+    "1 sample: 1 stable, 0 unstable\nworst drift 0.200000 mm at sample 1\n",
+  )
 }
 
 test "with no stable sample, there's no worst drift" with scenarios {
-  with_tool(() => {
-    result = run_command("- --grid 3", input: "mirror flat tilt -1..1\ngap 50\nmirror flat")
-    expect result.exit_code == 0
-    expect result.stdout
-      == "3 samples: 0 stable, 3 unstable\nno worst drift, since no sample is stable\n"
-  })
+  expect_report(
+    "mirror flat tilt -1..1; gap 50; mirror flat",
+    "--grid 3",
+    "3 samples: 0 stable, 3 unstable\nno worst drift, since no sample is stable\n",
+  )
 }
 
 test "input that can't be used is refused" with scenarios {
@@ -343,12 +339,11 @@ test "with no stable sample, only the yield is added" with scenarios {
     yield 0.00%: 0 clear, 0 clipped
 
     """
-  with_tool(() => {
-    expect report_on(
-      "mirror flat aperture 5; gap 200..300; mirror 200",
-      "--grid 3 --wavelength 1064",
-    ) == expected
-  })
+  expect_report(
+    "mirror flat aperture 5; gap 200..300; mirror 200",
+    "--grid 3 --wavelength 1064",
+    expected,
+  )
 }
 
 test "a gap can't have an aperture" with scenarios {
@@ -384,7 +379,7 @@ test "a beam that just touches an aperture is clipped" with scenarios {
       line 1  tilt  -0.500000  mrad  step 1 of 5
 
     """
-  with_tool(() => { expect report_on(lines, "--grid 5") == expected })
+  expect_report(lines, "--grid 5", expected)
 }
 
 test "a wavelength gives the beam a radius" with scenarios {
@@ -398,9 +393,7 @@ test "a wavelength gives the beam a radius" with scenarios {
       line 1  tilt  -0.500000  mrad  step 1 of 5
 
     """
-  with_tool(() => {
-    expect report_on(lines, "--grid 5 --wavelength 1064") == expected
-  })
+  expect_report(lines, "--grid 5 --wavelength 1064", expected)
 }
 
 test "each aperture counts what it clips, whether or not another does too" with scenarios {
@@ -419,7 +412,7 @@ test "each aperture counts what it clips, whether or not another does too" with 
       line 5  tilt     2.000000  mrad  step 3 of 3
 
     """
-  with_tool(() => { expect report_on(lines, "--grid 3") == expected })
+  expect_report(lines, "--grid 3", expected)
 }
 
 test "unstable samples lower the yield, and have no clearance" with scenarios {
@@ -435,9 +428,7 @@ test "unstable samples lower the yield, and have no clearance" with scenarios {
       line 2  length  175.000000  mm  step 4 of 7
 
     """
-  with_tool(() => {
-    expect report_on(lines, "--grid 7 --wavelength 632.8") == expected
-  })
+  expect_report(lines, "--grid 7 --wavelength 632.8", expected)
 }
 
 test "a report with apertures is the same for any number of tasks" with scenarios {
@@ -466,10 +457,7 @@ test "a report with apertures is the same for any number of tasks" with scenario
       line 5  offset   -0.100000  mm    step 1 of 7
 
     """
-  tasks = each(1, 7)
-  with_tool(() => {
-    expect report_on(lines, "--grid 7 --wavelength 1064 --tasks {tasks}") == expected
-  })
+  expect_report(lines, "--grid 7 --wavelength 1064", expected)
 }
 
 test "a clearance that's less by less than a float can hold is the least" with scenarios {
@@ -487,11 +475,6 @@ test "samples tie if their radii do once they're rounded" with scenarios {
       "--grid 3 --wavelength 1064",
     ).contains("least clearance 0.223951 mm at sample 1: walk-off 0.000000 mm, radius 0.184033 mm")
   })
-}
-
-fn expect_report(lines: Str, options: Str, expected: Str) {
-  tasks = each("", "--tasks 1", "--tasks 7")
-  with_tool(() => { expect report_on(lines, "{options} {tasks}") == expected })
 }
 
 test "a sweep stops at the first sample that's unstable" with scenarios {
@@ -657,6 +640,7 @@ test "near the edge of stability, the worst drift depends on the steps" with sce
   with_tool(() => {
     expect report_on(lines, "--grid 25").contains("worst drift 16.750000 mm")
     expect report_on(lines, "--grid 101").contains("worst drift 56.125000 mm")
-    expect report_on(lines, "--grid 1001") == expected
   })
+
+  expect_report(lines, "--grid 1001", expected)
 }
