@@ -55,6 +55,33 @@ test "drawn samples come from the grid, and are the same in every run" with scen
   })
 }
 
+test "comments and blank lines count as lines, and tabs and CR LF are allowed" with scenarios {
+  lines = "# A HeNe tube.\r\n\r\nmirror flat  # The output coupler.\r\ngap\t240..260\r\n"
+    + "mirror 600 offset -0.05..0.1 tilt 0.25\r\n"
+  expected = """
+    9 samples: 9 stable, 0 unstable
+    worst drift 0.250000 mm at sample 7
+      line 4  length  240.000000  mm  step 1 of 3
+      line 5  offset    0.100000  mm  step 3 of 3
+
+    """
+  expect_report(lines, "--grid 3", expected)
+}
+
+test "a single step is the middle of each range, and a range with equal ends is fixed"
+    with scenarios {
+  lines = "mirror flat tilt 0.1..0.1; gap 90..110; mirror 200 tilt -0.000007..0 offset 0..0.5"
+  expected = """
+    1 sample: 1 stable, 0 unstable
+    worst drift 0.259999 mm at sample 1
+      line 2  length  100.000000  mm    step 1 of 1
+      line 3  tilt     -0.000004  mrad  step 1 of 1
+      line 3  offset    0.250000  mm    step 1 of 1
+
+    """
+  expect_report(lines, "--grid 1", expected)
+}
+
 test "a cavity with no ranges has one sample" with scenarios {
   expect_report(
     "mirror flat; gap 50; mirror 200 tilt 1",

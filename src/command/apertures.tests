@@ -63,6 +63,29 @@ test "each aperture counts what it clips, whether or not another does too" with 
   expect_report(lines, "--grid 3", expected)
 }
 
+test "a folded cavity clips at its fold and at its far end" with scenarios {
+  lines = "mirror flat tilt -0.2..0.2; gap 150; mirror 800 tilt 0..0.3 aperture 1.4; "
+    + "gap 100..140; lens -4000 offset 0.05; gap 60; mirror -5000 aperture 1.3"
+  expected = """
+    27 samples: 27 stable, 0 unstable
+    worst drift 0.350409 mm at sample 9
+      line 1  tilt      0.200000  mrad  step 3 of 3
+      line 3  tilt      0.300000  mrad  step 3 of 3
+      line 4  length  100.000000  mm    step 1 of 3
+    yield 44.44%: 12 clear, 15 clipped
+    line 3 clips 15, least clearance -0.273143 mm at sample 27: walk-off 0.379185 mm, radius 0.395972 mm
+      line 1  tilt      0.200000  mrad  step 3 of 3
+      line 3  tilt      0.300000  mrad  step 3 of 3
+      line 4  length  140.000000  mm    step 3 of 3
+    line 7 clips 10, least clearance -0.190244 mm at sample 9: walk-off 0.360975 mm, radius 0.319513 mm
+      line 1  tilt      0.200000  mrad  step 3 of 3
+      line 3  tilt      0.300000  mrad  step 3 of 3
+      line 4  length  100.000000  mm    step 1 of 3
+
+    """
+  expect_report(lines, "--grid 3 --wavelength 1030", expected)
+}
+
 test "unstable samples lower the yield, and have no clearance" with scenarios {
   lines = "mirror flat aperture 1; gap 100..250; mirror 200 aperture 1.2 tilt 0.5"
   expected = """

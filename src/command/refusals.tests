@@ -40,10 +40,27 @@ test "a gap can't have an aperture" with scenarios {
   })
 }
 
+test "a refusal's line number counts blank lines" with scenarios {
+  input = "mirror flat\n\ngap 100.000000000000001..100\nmirror 200\n"
+  with_tool(() => {
+    expect run_command("- --grid 3", input: input)
+      == refusal("line 3: a range's low end must come first")
+  })
+}
+
 test "a range is backward even if floats can't tell its ends apart" with scenarios {
   with_tool(() => {
     expect run_command("- --grid 3", input: "mirror 100\ngap 100.000000000000001..100\nmirror 100")
       == refusal("line 2: a range's low end must come first")
+  })
+}
+
+test "the first grid that's too large to count is refused" with scenarios {
+  // 2,097,152 cubed is 2^63.
+  input = "mirror flat tilt -1..1\ngap 99..101\nmirror 200 tilt -1..1\n"
+  with_tool(() => {
+    expect run_command("- --grid 2097152", input: input)
+      == refusal("2097152 steps in each of 3 ranges are too many combinations; add --samples")
   })
 }
 

@@ -116,6 +116,37 @@ test "a limit may be of any size" with scenarios {
   })
 }
 
+test "a limit that's too large for an Int is never reached, though a sample fails" with scenarios {
+  lines = "mirror 100 tilt 1; gap 99.999999..100.000001; mirror 100"
+  expected = """
+    21 samples: 20 stable, 1 unstable
+    worst drift 0.000000 mm at sample 21
+      line 2  length  100.000001  mm  step 21 of 21
+
+    """
+  expect_report(lines, "--grid 21 --stop-after 99999999999999999999", expected)
+}
+
+test "a draw that repeats one sample stops at the Nth repeat" with scenarios {
+  // Its clearance is exactly 0, and the stop is past the first full batch.
+  lines = "mirror flat; gap 99..101; mirror 200 tilt 0..1 aperture 0.2"
+  expected = """
+    stopped at sample 1,200 of 5,000: clipped
+      line 2  length  100.000000  mm    step 1 of 1
+      line 3  tilt      0.500000  mrad  step 1 of 1
+    1,200 samples: 1,200 stable, 0 unstable
+    worst drift 0.100000 mm at sample 1
+      line 2  length  100.000000  mm    step 1 of 1
+      line 3  tilt      0.500000  mrad  step 1 of 1
+    yield 0.00%: 0 clear, 1,200 clipped
+    line 3 clips 1,200, least clearance 0.000000 mm at sample 1: walk-off 0.100000 mm, radius 0.000000 mm
+      line 2  length  100.000000  mm    step 1 of 1
+      line 3  tilt      0.500000  mrad  step 1 of 1
+
+    """
+  expect_report(lines, "--grid 1 --samples 5000 --stop-after 1200", expected)
+}
+
 test "a stop among drawn samples gives the report on just that many" with scenarios {
   with_tool(() => {
     stopped = run_command("in --samples 1000000000 --stop-after 300").stdout.lines()
