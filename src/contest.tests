@@ -1,4 +1,4 @@
-import ./helpers { nearest_float, whole_study }
+import ./helpers { nearest_float, tied_cavity, whole_study }
 
 test "samples can be ranked by their reach at an aperture, as by their drift" {
   // The offsets are -2, 0 and 2, so the last is the farthest from this aperture's center.
@@ -10,8 +10,7 @@ test "samples can be ranked by their reach at an aperture, as by their drift" {
 }
 
 test "only samples that may be the worst need exact drifts" {
-  candidates =
-    stable_samples(whole_study("mirror flat; gap 64..160; mirror 128 offset -2..2", 3), 0, 9)
+  candidates = stable_samples(whole_study(tied_cavity, 3), 0, 9)
   expect contenders(candidates, bar: 0.0).sorted() == [0, 1, 6, 7]
   expect contenders(candidates, bar: 3.0).size == 1
 

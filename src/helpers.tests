@@ -21,6 +21,11 @@ pub fn whole_study(lines: Str, size: Count, nanometers: Str? = none) -> Study {
   }
 }
 
+// With three steps, its gaps are 64, 112 and 160, of which the last is too long. A stable sample
+// drifts by its offset, so samples 0, 1, 6 and 7 tie for the worst. With any number of steps, some
+// gaps are too long, and samples that are far apart tie.
+pub const tied_cavity = "mirror flat; gap 64..160; mirror 128 offset -2..2"
+
 // These make ties, near ties, drifts that cancel and cavities on the edge of stability common, and
 // numbers that are halfway between two that can be printed.
 const radii: List<Text> = ["flat", "flat", "200", "200", "50.8", "7000", "-1000"]

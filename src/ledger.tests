@@ -1,12 +1,9 @@
 import sim
 import tasks
 import ./grid { Grid }
-import ./helpers { whole_study }
+import ./helpers { tied_cavity, whole_study }
 
-// Its worst drift is a tie between samples 0, 1, 6 and 7.
-fn nine_samples(radius: Int = 128) -> Frozen<Study> {
-  Frozen.of(whole_study("mirror flat; gap 64..160; mirror {radius} offset -2..2", 3))
-}
+fn nine_samples() -> Frozen<Study> { Frozen.of(whole_study(tied_cavity, 3)) }
 
 fn part(study: Frozen<Study>, start: Int, end: Int) -> Part {
   Part.measure(study, Span { start, end }, Bars { span: study.grid.all() })
@@ -42,7 +39,10 @@ fn make(slip: Slip) {
   match slip {
     :handed_in_twice => ledger.add(part(study, 0, 3))
     :never_dealt => ledger.add(part(study, 3, 9))
-    :other_study => ledger.add(part(nine_samples(radius: 129), 3, 6))
+    :other_study => {
+      other = whole_study(tied_cavity.replace("mirror 128", "mirror 129"), 3)
+      ledger.add(part(Frozen.of(other), 3, 6))
+    }
     :other_span => {
       batch = Span { start: 3, end: 6 }
       ledger.add(Part.measure(study, batch, Bars { span: batch }))

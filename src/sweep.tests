@@ -1,12 +1,10 @@
 import sim { always }
 import ./grid { Grid }
-import ./helpers { draw_cavity, draw_study, nearest_float, whole_study }
+import ./helpers { draw_cavity, draw_study, nearest_float, tied_cavity, whole_study }
 import ./model
 
-// Some of its gaps are too long, and its worst drift is a tie between samples far apart.
-const cavity = "mirror flat; gap 64..160; mirror 128 offset -2..2"
-
-// Each of its apertures clips some samples that the other doesn't, and many tie at each.
+// This is `tied_cavity` with two apertures. Each clips some samples that the other doesn't, and
+// many tie at each.
 const with_apertures =
   "mirror flat aperture 5 offset 1; gap 64..160; iris 5 offset -1; mirror 128 offset -2..2"
 
@@ -29,7 +27,7 @@ fn totals_agree(study: Study) -> Bool {
 }
 
 test "the totals agree at every step, in whatever order the tasks run" {
-  study = whole_study(each(cavity, with_apertures), 4)
+  study = whole_study(each(tied_cavity, with_apertures), 4)
   batch_size = each(1, 3, 100)
   with Shared = Ledger(Frozen.of(study), study.grid.all()) {
     always(
@@ -44,7 +42,7 @@ test "the totals agree at every step, in whatever order the tasks run" {
 }
 
 test "the result is the same for any number of tasks" {
-  study = whole_study(each(cavity, with_apertures), 60)
+  study = whole_study(each(tied_cavity, with_apertures), 60)
   expect run(study, each(1, 2, 7), 1s, _ => {}) == Tally.of(study, 0, 3600)
 }
 
@@ -61,7 +59,7 @@ test "a span has its own worst, though samples outside it go farther" {
 
 // Returns the number of samples in each batch that was dealt.
 fn batch_sizes(samples: Count, task_count: TaskCount) -> List<Int> {
-  study = Study { cavity: whole_study(cavity, 1).cavity, grid: Grid.drawn(101, 2, samples) }
+  study = Study { cavity: whole_study(tied_cavity, 1).cavity, grid: Grid.drawn(101, 2, samples) }
   with Shared = Ledger(Frozen.of(study), study.grid.all()) {
     share_out(Frozen.of(study), study.grid.all(), task_count)
     Shared.deal.calls.filter_map(call => {
@@ -119,7 +117,7 @@ fn Display.all(self) -> List<Tally> { @totals }
 
 test "running totals are shown at the start and after each interval" with Screen = Display {} {
   sim.set_max_delay(0ms)
-  study = whole_study(cavity, 2)
+  study = whole_study(tied_cavity, 2)
   with Shared = Ledger(Frozen.of(study), study.grid.all()) {
     tasks.cancel_when(
       () => for _ in 0..3 {
@@ -142,14 +140,19 @@ test "a sweep finds the worst of drifts that overflow" {
 test "a canceled sweep doesn't pass for a finished one" {
   expect tasks.limit_waits(1ms, () => {
     _ = tasks.sleep(1s)
-    run(whole_study(cavity, 4), 2, 1s, _ => {})
+    run(whole_study(tied_cavity, 4), 2, 1s, _ => {})
   }) fails Interrupted {}
 }
 
 test "a sweep stops at the same sample, in whatever order the tasks run" {
   // The last two of every four samples are unstable, and the apertures clip the first two.
-  (lines, limit, end) =
-    each((cavity, 1, 3), (cavity, 5, 11), (cavity, 8, 16), (cavity, 9, 16), (with_apertures, 5, 7))
+  (lines, limit, end) = each(
+    (tied_cavity, 1, 3),
+    (tied_cavity, 5, 11),
+    (tied_cavity, 8, 16),
+    (tied_cavity, 9, 16),
+    (with_apertures, 5, 7),
+  )
   study = whole_study(lines, 4)
   totals = simulate(() => run_until(study, limit, 3, 1s, _ => {}))
   expect totals == Tally.of(study, 0, end)
@@ -174,7 +177,7 @@ test "running totals never go backward, or count a sample past the stop" with Sc
 test "a canceled sweep doesn't pass for a stopped one" {
   expect tasks.limit_waits(1ms, () => {
     _ = tasks.sleep(1s)
-    run_until(whole_study(cavity, 4), 1, 2, 1s, _ => {})
+    run_until(whole_study(tied_cavity, 4), 1, 2, 1s, _ => {})
   }) fails Interrupted {}
 }
 
@@ -182,7 +185,7 @@ test "tasks that count at the same time find the same stop, in whatever order th
   (limit, end) = each((1, 3), (5, 11), (8, 16), (9, 16))
   time = each(0s, 1s)
   found = simulate(() => {
-    var ahead = Lookahead(Frozen.of(whole_study(cavity, 4)), limit)
+    var ahead = Lookahead(Frozen.of(whole_study(tied_cavity, 4)), limit)
     while not ahead.is_over() { ahead = count_ahead(ahead, time, 3) }
     ahead.counted
   })

@@ -1,12 +1,8 @@
 import ./contest { Worst }
-import ./helpers { nearest_float, whole_study }
-
-// The gaps are 64, 112 and 160, of which the last is too long. A stable sample drifts by its
-// offset.
-const cavity = "mirror flat; gap 64..160; mirror 128 offset -2..2"
+import ./helpers { nearest_float, tied_cavity, whole_study }
 
 test "the worst drift is the first of those that tie" {
-  study = whole_study(cavity, 3)
+  study = whole_study(tied_cavity, 3)
   first = Worst { number: 0, distance: study.exact_distance(:drift, 0) }
   expect nearest_float(first.distance) == 2.0
   expect Tally.of(study, 0, 9)
@@ -14,11 +10,11 @@ test "the worst drift is the first of those that tie" {
 }
 
 test "unstable samples have no drift" {
-  expect Tally.of(whole_study(cavity, 3), 2, 3) == Tally { finished: 1, unstable: 1 }
+  expect Tally.of(whole_study(tied_cavity, 3), 2, 3) == Tally { finished: 1, unstable: 1 }
 }
 
 test "the totals are the same wherever the samples are split, and in either order" {
-  study = whole_study(cavity, 3)
+  study = whole_study(tied_cavity, 3)
   split = each(0..10)
   (early, late) = (Tally.of(study, 0, split), Tally.of(study, split, 9))
   expect early.plus(late) == Tally.of(study, 0, 9)
