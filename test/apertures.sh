@@ -1,8 +1,9 @@
 #!/bin/sh
 # Runs millions of samples with apertures through the built program, $PROGRAM, on real threads.
 set -eu
+. "$(dirname "$0")/helpers.sh"
 
-# This is the example in README.md.
+# This is rod.txt in README.md.
 cat > example <<END
 mirror flat  tilt -0.5..0.5
 gap 450
@@ -30,12 +31,7 @@ done
 
 # Half of the gaps are stable. The beam is 200 mm * tilt from the far mirror's center, so the 17
 # tilts above 1.5 mrad clip.
-cat > cavity <<END
-mirror flat
-gap 150.5..249.5
-mirror 200  tilt -1..2  offset -0.1..0.1  aperture 0.6
-END
-
+save cavity 'mirror flat; gap 150.5..249.5; mirror 200 tilt -1..2 offset -0.1..0.1 aperture 0.6'
 "$PROGRAM" cavity --grid 100 > report
 grep -qx 'yield 41.50%: 415,000 clear, 85,000 clipped' report
 grep -q '^line 3 clips 85,000, least clearance -0.100000 mm at sample 9,901: ' report
@@ -44,24 +40,17 @@ grep -q '^line 3 clips 85,000, least clearance -0.100000 mm at sample 9,901: ' r
 "$PROGRAM" cavity --samples 1000000 --wavelength 1064 --tasks 7 > together
 diff alone together
 
-# In every running total, clear plus clipped equals stable, and some come in the middle of the sweep.
+# Running totals count the clear and the clipped too.
 "$PROGRAM" cavity --grid 200 --tasks 4 --interval 1ms > /dev/null 2> totals
-tr -d ',:' < totals | awk '
-  $9 != "clear" || $11 != "clipped" || $8 + $10 != $4 || $4 + $6 != $1 { print; wrong = 1 }
-  0 < $10 && $1 < $3 { midway += 1 }
-  END { exit wrong || !midway }'
+expect_running_totals totals apertures 8000000
 
 # Every sample ties, with a clearance of exactly 0.
-printf 'mirror flat\ngap 99..101\nmirror 200 tilt 0.5 aperture 0.2\n' > all_tie
+save all_tie 'mirror flat; gap 99..101; mirror 200 tilt 0.5 aperture 0.2'
 timeout 60 "$PROGRAM" all_tie --grid 200000 > report
 grep -qx 'yield 0.00%: 0 clear, 200,000 clipped' report
 grep -q '^line 3 clips 200,000, least clearance 0.000000 mm at sample 1: ' report
 
 # Each of a hundred apertures gets its line.
-awk 'BEGIN {
-  print "mirror flat"
-  for (i = 0; i < 100; i++) print "gap 10.5\nlens 100 offset -0.1..0.1 aperture 3"
-  print "mirror flat"
-}' > long
+save long "mirror flat; $(repeat 100 'gap 10.5; lens 100 offset -0.1..0.1 aperture 3') mirror flat"
 timeout 60 "$PROGRAM" long --samples 10000 --wavelength 1064 > report
 [ "$(grep -c '^line [0-9]* clips ' report)" -eq 100 ]

@@ -1,17 +1,10 @@
 #!/bin/sh
 # Stops long sweeps early in the built program, $PROGRAM, on real threads.
 set -eu
+. "$(dirname "$0")/helpers.sh"
 
 # This is the example in README.md. The whole grid would take minutes.
-cat > example <<END
-# The first mirror is the reference plane.
-mirror flat  tilt -0.5..0.5
-gap 100
-lens 150     offset -0.1..0.1
-gap 280..380
-mirror 200   tilt -0.5..0.5  offset -0.1..0.1
-END
-
+save example "$readme_cavity"
 for tasks in 1 4 256; do
   timeout 60 "$PROGRAM" example --grid 101 --stop-after 1 --tasks "$tasks" > report
   diff report - <<END
@@ -45,44 +38,22 @@ last=$(tr -d , < stopped | awk 'NR == 1 { print $4 }')
 tail -n +5 stopped | diff - drawn
 tr -d , < drawn | awk '/^yield/ { clipped = $5 } NR == 1 { unstable = $5 }
   END { exit !clipped || unstable + clipped != 2000000 }'
-
-# Its running totals add up, never go backward or past the stop, and some come in the middle.
-tr -d ',:' < totals | awk -v last="$last" '
-  $3 != "9223372036854775807" || $4 + $6 != $1 || $8 + $10 != $4 { print; wrong = 1 }
-  $1 < finished || $1 > last + 0 { print; wrong = 1 }
-  0 < $1 && $1 < last + 0 { midway += 1 }
-  { finished = $1 }
-  END { exit wrong || !midway }'
+expect_running_totals totals apertures 9223372036854775807 "$last"
 
 # No sample fails here, and each row of gaps ties for a drift that's the worst so far.
-printf 'mirror flat\ngap 99..101\nmirror 200 tilt 0..0.5\n' > rising
+save rising 'mirror flat; gap 99..101; mirror 200 tilt 0..0.5'
 "$PROGRAM" rising --grid 3001 > whole
 timeout 60 "$PROGRAM" rising --grid 3001 --stop-after 1 | diff - whole
 
 # Every sample here is slow, so even one full batch, or scouting the whole grid, would take minutes.
-awk 'BEGIN {
-  print "mirror flat"
-  for (i = 0; i < 5000; i++) print "gap 10.4..10.5\nmirror flat"
-}' > slow
+save slow "$(slow_cavity 5000)"
 timeout 60 "$PROGRAM" slow --samples 1000000000 --stop-after 2 > report
 grep -qx 'stopped at sample 2 of 1,000,000,000: unstable' report
 
 # Whole rows of these samples tie, for a drift or a clearance that isn't the worst.
-cat > rods <<END
-mirror flat aperture 10
-gap 100
-iris 3 offset -0.1..0.1
-gap 50
-iris 3 offset -0.1..0.1
-gap 100
-iris 3 offset -0.1..0.1
-gap 100
-mirror 1000 tilt -0.5..0.5 aperture 10
-END
-
-sed 's/tilt -0.5..0.5/tilt 0..0.9/' rods > rising_rods
-printf 'mirror flat\ngap 99..101\n%.0s' 1 2 3 > folded
-echo 'mirror 1000 tilt -0.5..0.5' >> folded
+save rods "$(rods -0.5..0.5)"
+save rising_rods "$(rods 0..0.9)"
+save folded "$folded"
 
 timeout 60 "$PROGRAM" rods --grid 31 --wavelength 1064 --stop-after 1 > report
 diff report - <<END
@@ -172,18 +143,7 @@ worst drift 0.500000 mm at sample 1
 END
 
 # The samples up to the stop are unstable, and slow ones follow it.
-cat > edge <<END
-mirror 150 aperture 10
-gap 10
-iris 3 offset -0.1..0.1
-gap 10
-iris 3 offset -0.1..0.1
-gap 10
-iris 3 offset -0.1..0.1
-gap 169.9..189.9
-mirror 200 aperture 10
-END
-
+save edge "$(near_the_edge 'gap 169.9..189.9')"
 timeout 60 "$PROGRAM" edge --grid 171 --wavelength 1064 --stop-after 5000000 > report
 diff report - <<END
 stopped at sample 5,000,000 of 855,036,081: unstable

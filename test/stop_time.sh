@@ -1,14 +1,17 @@
 #!/bin/sh
 # Checks that the built program, $PROGRAM, takes at most three times as long with --stop-after as its
 # samples do alone, plus a second. This goes by processor time, so that a busy machine doesn't matter.
+# It needs the optimized program that `stet test --thorough --scripts` builds. The quick build warns
+# of slow tasks on standard error, where this allows only running totals.
 set -eu
+. "$(dirname "$0")/helpers.sh"
 
 tasks=2
 wrong=0
 
 # Sweeps a cavity that has semicolons between its lines, and prints the seconds for each task.
 seconds() {
-  echo "$1" | tr ';' '\n' > cavity
+  save cavity "$1"
   (timeout 120 "$PROGRAM" cavity $2 --tasks "$tasks" --interval 100ms > report 2> totals; times) \
     | tr ms '  ' | awk -v tasks="$tasks" 'END { print (60 * ($1 + $3) + $2 + $4) / tasks }'
 }
@@ -37,27 +40,20 @@ expect_whole_in_time() {
   diff alone report
 }
 
-# Prints some lines as many times as it's told.
-repeat() {
-  awk -v count="$1" -v lines="$2" 'BEGIN { while (count--) printf "%s; ", lines }'
-}
-
-# The irises' offsets never move the beam, so all the samples with the same tilt tie.
-iris='iris 3 offset -0.1..0.1'
-rods="mirror flat aperture 10; gap 100; $iris; gap 50; $iris; gap 100; $iris; gap 100; mirror 1000"
-expect_whole_in_time "$rods tilt -0.5..0.5 aperture 10" "--grid 41 --wavelength 1064"
+# Whole rows of these samples tie.
+expect_whole_in_time "$(rods -0.5..0.5)" "--grid 41 --wavelength 1064"
 
 # This one stops late, and even its whole grid is quick.
-rising="$rods tilt 0..0.9 aperture 10"
+rising=$(rods 0..0.9)
 expect_in_time "$rising" "--grid 41 --wavelength 1064" 1 "$rising"
 grep -q '^stopped at sample 2,205,473 ' report
 
-fold='mirror flat; gap 99..101'
-expect_whole_in_time "$fold; $fold; $fold; mirror 1000 tilt -0.5..0.5" "--grid 81"
+expect_whole_in_time "$folded" "--grid 81"
 
 # In each of these, one range sets the drift, and the others make ties. It's tried in each place in
 # the file, so that the ties come in short rows and long, and with the worst row first and last.
 # A length with many digits makes each tie slow.
+fold='mirror flat; gap 99..101'
 gaps="gap 99..101.$(printf '%01500d' 1); $fold; $fold"
 for range in -0.9..0 0..0.9; do
   for rim in '' 'aperture 10'; do
@@ -78,17 +74,15 @@ expect_whole_in_time "$flat; gap 100..101; $guide gap 100; $flat" "--samples 300
 
 # The first step of the last gap is unstable, and holds the stop. The next is stable, and all of its
 # samples tie.
-near="mirror 150 aperture 10; gap 10; $iris; gap 10; $iris; gap 10; $iris"
-far='mirror 200 aperture 10'
-expect_in_time "$near; gap 169.9..189.9; $far" "--grid 171 --wavelength 1064" 5000000 \
-  "$near; gap 169.9; $far"
+expect_in_time "$(near_the_edge 'gap 169.9..189.9')" "--grid 171 --wavelength 1064" 5000000 \
+  "$(near_the_edge 'gap 169.9')"
 
 # In each of these, the samples up to the stop are quick, and those of the last gap's next step are
 # slow. First they're slow to rank, and the stop comes at several distances before them.
 irises=$(repeat 30 'gap 2.5; iris 8')
 for limit in 900000 1000000 1030301; do
-  expect_in_time "$near; $irises gap 94.9..114.9; $far" "--grid 101 --wavelength 1064" "$limit" \
-    "$near; $irises gap 94.9; $far"
+  expect_in_time "$(near_the_edge "$irises gap 94.9..114.9")" "--grid 101 --wavelength 1064" \
+    "$limit" "$(near_the_edge "$irises gap 94.9")"
 done
 
 # Then they're on the edge of stability, and so slow even to count. The first of them fail.
