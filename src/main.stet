@@ -34,34 +34,33 @@ Options is cli.Cli {
   file as "FILE", wavelength as "--wavelength NM", stop_after as "--stop-after N"
 }
 
-table Failure | exit_code: u8 {
+table Trouble | exit_code: u8 {
   unfinished  | 1
   bad_input   | 2
   lost_output | 3
 }
 
-data Stop { failure: Failure, message: Text }
+// Why the command ends without a report, and what to tell the user.
+data Complaint { trouble: Trouble, message: Text }
+
+fn bad_input(take message: Text) -> Complaint { Complaint { trouble: :bad_input, message } }
 
 fn choose_grid(options: Options, ranges: Size) -> Grid {
   size = options.grid else drawn_grid_size
   if options.samples is some(samples) { return Grid.drawn(size, ranges, samples) }
 
-  Grid.whole(size, ranges) else fail Stop {
-    failure: :bad_input,
-    message: "{size} steps in each of {ranges} ranges are too many combinations; add --samples",
-  }
+  Grid.whole(size, ranges) else fail bad_input(
+    "{size} steps in each of {ranges} ranges are too many combinations; add --samples"
+  )
 }
 
 fn read_wavelength(options: Options, apertures: Size) -> Numeral? {
   word = try options.wavelength
-  nanometers = Numeral.parse_positive(word)
-    else fail Stop { failure: :bad_input, message: "--wavelength must be a number above 0" }
+  nanometers =
+    Numeral.parse_positive(word) else fail bad_input("--wavelength must be a number above 0")
 
   if apertures == 0 {
-    fail Stop {
-      failure: :bad_input,
-      message: "--wavelength needs an aperture or an iris in the file",
-    }
+    fail bad_input("--wavelength needs an aperture or an iris in the file")
   }
 
   nanometers
@@ -73,10 +72,7 @@ fn read_limit(options: Options) -> Count? {
   match word.to_int() {
     some(number) if number >= 1 => number
     none if is_digits(word.trim_prefix("+")) => none
-    else => fail Stop {
-      failure: :bad_input,
-      message: "--stop-after must be a whole number, 1 or more",
-    }
+    else => fail bad_input("--stop-after must be a whole number, 1 or more")
   }
 }
 
@@ -85,14 +81,10 @@ fn is_digits(word: Str) -> Bool {
 }
 
 fn read_study(options: Options) -> Study {
-  bytes = io.reader_or_stdin(options.file.path()).read_all() catch e {
-    fail Stop { failure: :bad_input, message: "{e}" }
-  }
+  bytes = io.reader_or_stdin(options.file.path()).read_all() catch e { fail bad_input("{e}") }
 
   // Only a comment can hold text that isn't ASCII, so its encoding doesn't matter.
-  cavity = cavity_file.parse(bytes.utf8_lossy()) catch e {
-    fail Stop { failure: :bad_input, message: "{e}" }
-  }
+  cavity = cavity_file.parse(bytes.utf8_lossy()) catch e { fail bad_input("{e}") }
 
   grid = choose_grid(options, cavity.ranges.size)
   Study { cavity, grid, wavelength: read_wavelength(options, cavity.apertures.size) }
@@ -109,18 +101,18 @@ fn run(options: Options) {
     some(count) =>
       sweep.run_until(study, count, task_count, interval, so_far => show_progress(study, so_far))
   } catch sweep.Interrupted {} {
-    fail Stop { failure: :unfinished, message: "the sweep was interrupted" }
+    fail Complaint { trouble: :unfinished, message: "the sweep was interrupted" }
   }
 
   io.write_stdout(report.stop(study, totals, limit) + report.summary(study, totals)) catch e {
-    fail Stop { failure: :lost_output, message: "the report was lost: {e}" }
+    fail Complaint { trouble: :lost_output, message: "the report was lost: {e}" }
   }
 }
 
 fn main() -> u8 {
   options = cli.read<Options>("resonator") catch e { return cli.report(e) }
-  run(options) catch stop {
-    return io.report(stop.failure.exit_code, "resonator: {system.unquoted_line(stop.message)}")
+  run(options) catch Complaint { trouble, message } {
+    return io.report(trouble.exit_code, "resonator: {system.unquoted_line(message)}")
   }
 
   0
