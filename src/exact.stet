@@ -17,12 +17,8 @@ pub fn half_trace(cavity: Cavity, setting: Setting) -> Fraction {
   claim result.ratio() == rules.half_trace(cavity, setting)
 
   trip = round_trip(cavity, setting, start: 0)
-  (top, bottom) = (trip.a.add(trip.d), trip.scale.mul_int(2))
-  if bottom.negative {
-    Fraction { top: top.neg(), bottom: bottom.neg() }
-  } else {
-    Fraction { top, bottom }
-  }
+  Fraction.of(trip.a.add(trip.d), trip.scale.mul_int(2))
+    else panic("no radius or focal length is 0")
 }
 
 // Returns the beam's radius at an element, rounded to six decimals, and a half up. `wavelength` is

@@ -17,6 +17,17 @@ pub fn Fraction.of(take top: Integer, take bottom: Integer) -> Fraction? {
   }
 }
 
+pub fn Fraction.zero() -> Fraction {
+  Fraction { top: Integer.from_int(0), bottom: Integer.from_int(1) }
+}
+
+pub fn Fraction.plus(self, other: Fraction) -> Fraction {
+  Fraction {
+    top: @top.mul(other.bottom).add(other.top.mul(@bottom)),
+    bottom: @bottom.mul(other.bottom),
+  }
+}
+
 pub fn Fraction.minus(self, other: Fraction) -> Fraction {
   Fraction {
     top: @top.mul(other.bottom).sub(other.top.mul(@bottom)),
@@ -89,10 +100,7 @@ pub type PlainFloat = F64 where not it.is_nan() and it.bits() != u64(1 << 63)
 // the float, so the fraction is kept out of line.
 pub data Numeral { exact: Frozen<Fraction>, float: PlainFloat }
 
-pub fn Numeral.zero() -> Numeral {
-  exact = Fraction { top: Integer.from_int(0), bottom: Integer.from_int(1) }
-  Numeral { exact: Frozen.of(exact), float: 0.0 }
-}
+pub fn Numeral.zero() -> Numeral { Numeral { exact: Frozen.of(Fraction.zero()), float: 0.0 } }
 
 // Returns none unless the word is a decimal that's neither too large nor too small for a float.
 pub fn Numeral.parse(word: Str) -> Numeral? {

@@ -2,7 +2,6 @@
 // times its radius, and the clearance is what that leaves of half the diameter. A diameter is the
 // same in every sample, so the sample with the least clearance is the one whose beam reaches
 // farthest.
-import big { Integer }
 import math { pi }
 import ./cavity { Aperture, Cavity }
 import ./estimate { Estimate }
@@ -20,7 +19,7 @@ pub fn Spot.find(cavity: Cavity, setting: Setting, aperture: Size, wavelength: N
   element = cavity.apertures[aperture].element
   radius = match wavelength {
     some(nanometers) => try exact.radius(cavity, setting, element, nanometers.exact)
-    none => Fraction { top: Integer.from_int(0), bottom: Integer.from_int(1) }
+    none => Fraction.zero()
   }
 
   Spot { walk_off: try exact.walk_off(cavity, setting, element), radius }
@@ -29,7 +28,7 @@ pub fn Spot.find(cavity: Cavity, setting: Setting, aperture: Size, wavelength: N
 pub fn Spot.reach(self) -> Fraction {
   claim result.ratio() == rules.reach(@walk_off.ratio(), @radius.ratio())
 
-  @walk_off.minus(@radius.halves(-3))
+  @walk_off.plus(@radius.halves(3))
 }
 
 pub fn Spot.clearance(self, aperture: Aperture) -> Fraction {
