@@ -14,6 +14,8 @@ pub data ApertureTally { clips: Int = 0, tightest: Worst? = none }
 data Fitted { number: Int, fits: List<Fit> }
 
 pub fn Clipping.of(study: Study, stable: [Candidate], bars: Bars) -> Clipping {
+  require bars.reaches.size == study.cavity.apertures.size
+
   spec numbers = stable.map(sample => sample.number)
   spec is_sound = study.all_bounds_hold()
     and every sample in stable { study.is_stable(sample.number) }
@@ -61,17 +63,17 @@ proof fn clear_unless_clipped(study: Study, fitted: [Fitted]) {
 // Samples that surely reach less far than the bar are left out. Running totals don't show the
 // tightest, so a batch can go without one, and then needs no exact arithmetic.
 fn ApertureTally.of(study: Study, aperture: Size, fitted: [Fitted], bars: Bars) -> ApertureTally {
-  require aperture < study.cavity.apertures.size
+  require aperture < study.cavity.apertures.size == bars.reaches.size
 
   spec is_sound = are_true(study, fitted)
-    and is_reached(study, bars.span, :reach(aperture), bars.reach(aperture))
+    and is_reached(study, bars.span, :reach(aperture), bars.reaches[aperture])
     and every sample in fitted { bars.span.has(sample.number) }
 
   claim if is_sound {
     result.is_of(study, bars.span, aperture, fitted.map(sample => sample.number))
   }
 
-  bar = bars.reach(aperture)
+  bar = bars.reaches[aperture]
   var rivals = List<Candidate>()
   for at, sample in fitted {
     invariant if is_sound {

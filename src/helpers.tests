@@ -3,7 +3,9 @@ import sim
 import ./cavity_file
 import ./fraction { Fraction, Numeral }
 import ./grid { Count, Grid }
+import ./ranking { Bars }
 import ./study { Study }
+import ./tally { Tally }
 
 pub fn numeral(float: F64) -> Numeral { Numeral.parse("{float}") else panic("it's not finite") }
 
@@ -19,6 +21,11 @@ pub fn whole_study(lines: Str, size: Count, nanometers: Str? = none) -> Study {
     grid,
     wavelength: nanometers.map(word => Numeral.parse(word) else panic("it's a number")),
   }
+}
+
+// Measures the samples from `start` up to `end` in one batch, with no bar to rule any out.
+pub fn tally_of(study: Study, start: Int, end: Int) -> Tally {
+  Tally.of(study, start, end, Bars(study, study.grid.all()))
 }
 
 // With three steps, its gaps are 64, 112 and 160, of which the last is too long. A stable sample

@@ -1,12 +1,12 @@
 import sim
 import tasks
 import ./grid { Grid }
-import ./helpers { tied_cavity, whole_study }
+import ./helpers { tally_of, tied_cavity, whole_study }
 
 fn nine_samples() -> Frozen<Study> { Frozen.of(whole_study(tied_cavity, 3)) }
 
 fn part(study: Frozen<Study>, start: Int, end: Int) -> Part {
-  Part.measure(study, Span { start, end }, Bars { span: study.grid.all() })
+  Part.measure(study, Span { start, end }, Bars(study.value, study.grid.all()))
 }
 
 // Returns a ledger that has dealt 0..3, 3..6 and 6..9.
@@ -20,14 +20,14 @@ test "batches can be handed in in any order" {
   study = nine_samples()
   var ledger = all_dealt(study)
   for start in each([0, 3, 6], [6, 3, 0], [3, 6, 0]) { ledger.add(part(study, start, start + 3)) }
-  expect ledger.close().totals_of(study.value, study.grid.all()) == Tally.of(study.value, 0, 9)
+  expect ledger.close().totals_of(study.value, study.grid.all()) == tally_of(study.value, 0, 9)
 }
 
 test "a ledger can go on from the first samples' totals" {
   (study, start) = (nine_samples(), each(0..=9))
-  var ledger = Ledger.after(study, Tally.of(study.value, 0, start), 9)
+  var ledger = Ledger.after(study, tally_of(study.value, 0, start), 9)
   while ledger.deal(2) is some(batch) { ledger.add(part(study, batch.start, batch.end)) }
-  expect ledger.close().totals_of(study.value, study.grid.all()) == Tally.of(study.value, 0, 9)
+  expect ledger.close().totals_of(study.value, study.grid.all()) == tally_of(study.value, 0, 9)
 }
 
 type Slip = handed_in_twice | never_dealt | other_study | other_span | left_out | stopped_early
@@ -45,7 +45,7 @@ fn make(slip: Slip) {
     }
     :other_span => {
       batch = Span { start: 3, end: 6 }
-      ledger.add(Part.measure(study, batch, Bars { span: batch }))
+      ledger.add(Part.measure(study, batch, Bars(study.value, batch)))
     }
     :left_out => _ = ledger.close()
     :stopped_early =>

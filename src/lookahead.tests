@@ -1,5 +1,5 @@
 import sim
-import ./helpers { draw_apertures, draw_cavity, draw_study, whole_study }
+import ./helpers { draw_apertures, draw_cavity, draw_study, tally_of, whole_study }
 
 test "counting ends where sweeping one sample at a time does, whatever the tasks do" (_run: u32) {
   lines = if Sim.below(2) == 0 { draw_cavity() } else { draw_apertures(draw_cavity()) }
@@ -7,7 +7,7 @@ test "counting ends where sweeping one sample at a time does, whatever the tasks
   limit = 1 + Sim.below(sim.one_of([2, 31]))
   var end = 0, failed = 0
   while failed < limit and end < study.grid.samples {
-    if Tally.of(study.value, end, end + 1).clear == 0 { failed += 1 }
+    if tally_of(study.value, end, end + 1).clear == 0 { failed += 1 }
     end += 1
   }
 
@@ -60,7 +60,7 @@ test "counting can go on from a sweep that's behind it or ahead of it" {
   var ahead = Lookahead(study, 5)
   jobs = List.filled_by(3, _ => ahead.deal(1, 1) else panic("there are more"))
   for at in [0, 2] { ahead.add(Counted.of(study, jobs[at], () => true)) }
-  ahead.catch_up(Tally.of(study.value, 0, swept))
+  ahead.catch_up(tally_of(study.value, 0, swept))
   if swept <= 1 { ahead.add(Counted.of(study, jobs[1], () => true)) }
   while ahead.deal(9, 1) is some(job) { ahead.add(Counted.of(study, job, () => true)) }
   expect (ahead.counted, ahead.failed) == (105, 5)

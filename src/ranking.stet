@@ -73,15 +73,14 @@ pub proof fn least_is_reached(
   claim is_reached(study, span, gauge, estimate.least())
 }
 
-// A bar for each gauge, in the search for the worst of `span`. An aperture that's past the end of
-// `reaches` has none.
-pub data Bars {
-  span: Span = Span { start: 0, end: Int.max_value() },
-  drift: F64 = -F64.infinity(),
-  reaches: List<F64> = [],
-}
+// A bar for each gauge, in the search for the worst of `span`.
+pub data Bars { span: Span, drift: F64, reaches: List<F64> }
 
-pub fn Bars.reach(self, aperture: Int) -> F64 { @reaches.get(aperture) else -F64.infinity() }
+// Returns bars that rule out no sample.
+pub fn Bars.new(study: Study, span: Span) -> Bars {
+  lowest = -F64.infinity()
+  Bars { span, drift: lowest, reaches: List.filled(study.cavity.apertures.size, lowest) }
+}
 
 pub spec fn Bars.are_reached(self, study: Study) -> Bool {
   is_reached(study, @span, :drift, @drift)

@@ -1,16 +1,16 @@
-import ./helpers { whole_study }
+import ./helpers { tally_of, whole_study }
 
 test "with an aperture, running totals count the clear and the clipped" {
   study = whole_study("mirror flat tilt -0.5..0.5; gap 900; mirror 1000 aperture 1", 5)
-  expect progress(study, Tally.of(study, 0, 0))
+  expect progress(study, tally_of(study, 0, 0))
     == "0 of 5: 0 stable, 0 unstable, 0 clear, 0 clipped"
-  expect progress(study, Tally.of(study, 0, 4))
+  expect progress(study, tally_of(study, 0, 4))
     == "4 of 5: 4 stable, 0 unstable, 3 clear, 1 clipped, worst drift 0.050000 mm"
 }
 
 test "without one, they don't" {
   study = whole_study("mirror flat tilt -0.5..0.5; gap 900; mirror 1000", 5)
-  expect progress(study, Tally.of(study, 0, 4))
+  expect progress(study, tally_of(study, 0, 4))
     == "4 of 5: 4 stable, 0 unstable, worst drift 0.050000 mm"
 }
 

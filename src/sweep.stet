@@ -220,7 +220,7 @@ fn scout(study: Study, span: Span) -> Bars {
   claim if study.all_bounds_hold() { result.are_reached(study) }
 
   var rng = random.new(0)
-  var bars = Bars { span, reaches: List.filled(study.cavity.apertures.size, -F64.infinity()) }
+  var bars = Bars(study, span)
   for _ in 0..min(span.size().isqrt(), max_scouted) {
     number = span.start + rng.below(span.size())
     :stable(estimate) = study.measure(number) else continue

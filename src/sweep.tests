@@ -1,6 +1,6 @@
 import sim { always }
 import ./grid { Grid }
-import ./helpers { draw_cavity, draw_study, nearest_float, tied_cavity, whole_study }
+import ./helpers { draw_cavity, draw_study, nearest_float, tally_of, tied_cavity, whole_study }
 import ./model
 
 // This is `tied_cavity` with two apertures. Each clips some samples that the other doesn't, and
@@ -37,13 +37,13 @@ test "the totals agree at every step, in whatever order the tasks run" {
       },
     )
 
-    expect Shared.totals() == Tally.of(study, 0, 16)
+    expect Shared.totals() == tally_of(study, 0, 16)
   }
 }
 
 test "the result is the same for any number of tasks" {
   study = whole_study(each(tied_cavity, with_apertures), 60)
-  expect run(study, each(1, 2, 7), 1s, _ => {}) == Tally.of(study, 0, 3600)
+  expect run(study, each(1, 2, 7), 1s, _ => {}) == tally_of(study, 0, 3600)
 }
 
 test "a span has its own worst, though samples outside it go farther" {
@@ -53,7 +53,7 @@ test "a span has its own worst, though samples outside it go farther" {
   span = Span { start, end }
   with Shared = Ledger(Frozen.of(study), span) {
     share_out(Frozen.of(study), span, each(1, 3))
-    expect Shared.close().totals_of(study, span) == Tally.of(study, start, end)
+    expect Shared.close().totals_of(study, span) == tally_of(study, start, end)
   }
 }
 
@@ -129,7 +129,7 @@ test "running totals are shown at the start and after each interval" with Screen
     )
   }
 
-  expect Screen.all() == [0, 0, 1, 1, 2, 2].map(end => Tally.of(study, 0, end))
+  expect Screen.all() == [0, 0, 1, 1, 2, 2].map(end => tally_of(study, 0, end))
 }
 
 test "a sweep finds the worst of drifts that overflow" {
@@ -155,7 +155,7 @@ test "a sweep stops at the same sample, in whatever order the tasks run" {
   )
   study = whole_study(lines, 4)
   totals = simulate(() => run_until(study, limit, 3, 1s, _ => {}))
-  expect totals == Tally.of(study, 0, end)
+  expect totals == tally_of(study, 0, end)
 }
 
 test "running totals never go backward, or count a sample past the stop" with Screen = Display {} {
@@ -165,9 +165,9 @@ test "running totals never go backward, or count a sample past the stop" with Sc
   expect shown[0].finished == 0 and shown.map(so_far => so_far.finished).is_sorted()
 
   // These are the totals for every choice among the report's samples.
-  var choices: List<Tally> = [Tally.of(study, 0, 0)]
+  var choices: List<Tally> = [tally_of(study, 0, 0)]
   for number in 0..totals.finished {
-    sample = Tally.of(study, number, number + 1)
+    sample = tally_of(study, number, number + 1)
     choices += choices.map(others => others.plus(sample))
   }
 
@@ -195,7 +195,7 @@ test "tasks that count at the same time find the same stop, in whatever order th
 
 test "a stage that runs out of time has no totals" {
   study = whole_study(with_apertures, 4)
-  kept = Tally.of(study, 0, 3)
-  expect try_stage(Frozen.of(study), kept, 9, forever, 3) == Tally.of(study, 0, 9)
+  kept = tally_of(study, 0, 3)
+  expect try_stage(Frozen.of(study), kept, 9, forever, 3) == tally_of(study, 0, 9)
   expect try_stage(Frozen.of(study), kept, 9, 0s, 3) is none
 }

@@ -29,9 +29,10 @@ pub fn Tally.failed(self) -> Int { @unstable + @clipped }
 // Measures the samples from `start` up to, but not including, `end`. Those that surely drift less
 // than their bar aren't compared exactly, so if they all do, the worst is the one that the floats
 // favor.
-pub fn Tally.of(study: Study, start: Int, end: Int, bars: Bars = Bars {}) -> Tally {
+pub fn Tally.of(study: Study, start: Int, end: Int, bars: Bars) -> Tally {
   require 0 <= start <= end <= study.grid.samples
   require bars.span.start <= start, end <= bars.span.end
+  require bars.reaches.size == study.cavity.apertures.size
 
   claim result.is_as_measured(study, start, end)
   claim if study.all_bounds_hold() and result.worst is some(worst) {
