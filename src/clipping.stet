@@ -1,6 +1,6 @@
 // Tries a batch's stable samples against the cavity's apertures.
 import ./contest { Candidate, Worst, worse, worst_among }
-import ./grid { Span }
+import ./grid { Batch }
 import ./ranking { Bars, is_reached, is_worst }
 import ./study { Fit, Study }
 
@@ -28,8 +28,8 @@ pub fn Clipping.of(study: Study, stable: [Candidate], bars: Bars) -> Clipping {
 
   claim if is_sound
       and bars.are_reached(study)
-      and every sample in stable { bars.span.has(sample.number) } {
-    every aperture, found in result.apertures { found.is_of(study, bars.span, aperture, numbers) }
+      and every sample in stable { sample.number < bars.extent } {
+    every aperture, found in result.apertures { found.is_of(study, bars.extent, aperture, numbers) }
   }
 
   if study.cavity.apertures.is_empty() { return Clipping { clipped: 0, apertures: [] } }
@@ -66,11 +66,11 @@ fn ApertureTally.of(study: Study, aperture: Size, fitted: [Fitted], bars: Bars) 
   require aperture < study.cavity.apertures.size == bars.reaches.size
 
   spec is_sound = are_true(study, fitted)
-    and is_reached(study, bars.span, :reach(aperture), bars.reaches[aperture])
-    and every sample in fitted { bars.span.has(sample.number) }
+    and is_reached(study, bars.extent, :reach(aperture), bars.reaches[aperture])
+    and every sample in fitted { sample.number < bars.extent }
 
   claim if is_sound {
-    result.is_of(study, bars.span, aperture, fitted.map(sample => sample.number))
+    result.is_of(study, bars.extent, aperture, fitted.map(sample => sample.number))
   }
 
   bar = bars.reaches[aperture]
@@ -79,14 +79,14 @@ fn ApertureTally.of(study: Study, aperture: Size, fitted: [Fitted], bars: Bars) 
     invariant if is_sound {
       every rival in rivals {
         study.is_stable(rival.number)
-          and bars.span.has(rival.number)
+          and rival.number < bars.extent
           and rival.estimate.holds(study.distance(:reach(aperture), rival.number))
       }
     }
 
     invariant if is_sound {
       every other in fitted[..at] {
-        if is_worst(study, bars.span, :reach(aperture), other.number) {
+        if is_worst(study, bars.extent, :reach(aperture), other.number) {
           any rival in rivals { rival.number == other.number }
         }
       }
@@ -94,7 +94,7 @@ fn ApertureTally.of(study: Study, aperture: Size, fitted: [Fitted], bars: Bars) 
 
     estimate = sample.fits[aperture].reach
     proof if is_sound {
-      ranking.worst_clears_bar(study, bars.span, :reach(aperture), sample.number, estimate, bar)
+      ranking.worst_clears_bar(study, bars.extent, :reach(aperture), sample.number, estimate, bar)
     }
 
     if not (estimate.most() < bar) { rivals.push(Candidate { number: sample.number, estimate }) }
@@ -106,22 +106,22 @@ fn ApertureTally.of(study: Study, aperture: Size, fitted: [Fitted], bars: Bars) 
   }
 }
 
-// These are the true totals of the samples, and if the span's tightest is among them, it's named.
+// These are the true totals of the samples, and if the sweep's tightest is among them, it's named.
 pub spec fn ApertureTally.is_of(
   self,
   study: Study,
-  span: Span,
+  extent: Int,
   aperture: Size,
   numbers: [Int],
 ) -> Bool {
   @clips == numbers.count(number => study.clips(aperture, number))
     and (if @tightest is some(found) {
       study.is_stable(found.number)
-        and span.has(found.number)
+        and found.number < extent
         and found.is_exact(study, :reach(aperture))
     })
     and every number in numbers {
-      if is_worst(study, span, :reach(aperture), number) {
+      if is_worst(study, extent, :reach(aperture), number) {
         @tightest is some(found) and found.number == number
       }
     }

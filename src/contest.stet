@@ -2,7 +2,7 @@
 // compared exactly.
 import ./estimate { Estimate, order_is_right }
 import ./fraction { Fraction, exceeds }
-import ./grid { Span }
+import ./grid { Batch }
 import ./ranking { holding_off_chains, holds_off, is_reached, is_worst }
 import ./study { Gauge, Study }
 
@@ -177,12 +177,12 @@ pub fn worst_among(study: Study, gauge: Gauge, candidates: [Candidate], bar: F64
     }
   }
 
-  claim every span: Span {
-    if estimates_hold and is_reached(study, span, gauge, bar) and every candidate in candidates {
-      study.is_stable(candidate.number) and span.has(candidate.number)
+  claim every extent: Int {
+    if estimates_hold and is_reached(study, extent, gauge, bar) and every candidate in candidates {
+      study.is_stable(candidate.number) and candidate.number < extent
     } {
       every candidate in candidates {
-        if is_worst(study, span, gauge, candidate.number) {
+        if is_worst(study, extent, gauge, candidate.number) {
           result is some(worst) and worst.number == candidate.number
         }
       }
@@ -204,19 +204,19 @@ pub fn worst_among(study: Study, gauge: Gauge, candidates: [Candidate], bar: F64
     holding_off_chains(study, gauge, worst.number, leader.number, other.number)
   }
 
-  prove every span: Span {
+  prove every extent: Int {
     every candidate in candidates {
       if estimates_hold
-          and is_reached(study, span, gauge, bar)
+          and is_reached(study, extent, gauge, bar)
           and study.is_stable(worst.number)
-          and span.has(worst.number)
-          and is_worst(study, span, gauge, candidate.number) {
+          and worst.number < extent
+          and is_worst(study, extent, gauge, candidate.number) {
         worst.number == candidate.number
       }
     }
   } by {
-    ranking.worst_clears_bar(study, span, gauge, candidate.number, candidate.estimate, bar)
-    ranking.only_itself_holds_off_worst(study, span, gauge, candidate.number, worst.number)
+    ranking.worst_clears_bar(study, extent, gauge, candidate.number, candidate.estimate, bar)
+    ranking.only_itself_holds_off_worst(study, extent, gauge, candidate.number, worst.number)
   }
 
   worst

@@ -1,5 +1,8 @@
 // Numbers the samples of a sweep. Every range is divided into the same number of steps, and a
 // sample is one step of each range.
+//
+// A sweep always covers a grid's first samples, and its `extent` is how many. That's all of them,
+// unless it has a limit on failures. Tasks take those samples a batch at a time.
 import random
 
 pub type Count = Int where it >= 1
@@ -29,13 +32,7 @@ pub fn Grid.drawn(size: Count, ranges: Size, samples: Count) -> Grid {
 }
 
 // The samples from `start` up to, but not including, `end`.
-pub data Span { start: Int, end: Int }
-
-pub fn Span.size(self) -> Int { @end - @start }
-
-pub spec fn Span.has(self, number: Int) -> Bool { @start <= number < @end }
-
-pub fn Grid.all(self) -> Span { Span { start: 0, end: @samples } }
+pub data Batch { start: Int, end: Int }
 
 // Returns the step that this sample takes in each range. It depends on nothing but the sample's
 // number, so any task can work on any sample.

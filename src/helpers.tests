@@ -2,7 +2,7 @@
 import sim
 import ./cavity_file
 import ./fraction { Fraction, Numeral }
-import ./grid { Count, Grid }
+import ./grid { Batch, Count, Grid }
 import ./ranking { Bars }
 import ./study { Study }
 import ./tally { Tally }
@@ -25,7 +25,7 @@ pub fn whole_study(lines: Str, size: Count, nanometers: Str? = none) -> Study {
 
 // Measures the samples from `start` up to `end` in one batch, with no bar to rule any out.
 pub fn tally_of(study: Study, start: Int, end: Int) -> Tally {
-  Tally.of(study, start, end, Bars(study, study.grid.all()))
+  Tally.of(study, Batch { start, end }, Bars(study, study.grid.samples))
 }
 
 // With three steps, its gaps are 64, 112 and 160, of which the last is too long. A stable sample

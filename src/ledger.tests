@@ -6,12 +6,12 @@ import ./helpers { tally_of, tied_cavity, whole_study }
 fn nine_samples() -> Frozen<Study> { Frozen.of(whole_study(tied_cavity, 3)) }
 
 fn part(study: Frozen<Study>, start: Int, end: Int) -> Part {
-  Part.measure(study, Span { start, end }, Bars(study.value, study.grid.all()))
+  Part.measure(study, Batch { start, end }, Bars(study.value, study.grid.samples))
 }
 
 // Returns a ledger that has dealt 0..3, 3..6 and 6..9.
 fn all_dealt(study: Frozen<Study>) -> Ledger {
-  var ledger = Ledger(study, study.grid.all())
+  var ledger = Ledger(study, study.grid.samples)
   while ledger.deal(3) is not none {}
   ledger
 }
@@ -20,17 +20,17 @@ test "batches can be handed in in any order" {
   study = nine_samples()
   var ledger = all_dealt(study)
   for start in each([0, 3, 6], [6, 3, 0], [3, 6, 0]) { ledger.add(part(study, start, start + 3)) }
-  expect ledger.close().totals_of(study.value, study.grid.all()) == tally_of(study.value, 0, 9)
+  expect ledger.close().totals_of(study.value, study.grid.samples) == tally_of(study.value, 0, 9)
 }
 
 test "a ledger can go on from the first samples' totals" {
   (study, start) = (nine_samples(), each(0..=9))
   var ledger = Ledger.after(study, tally_of(study.value, 0, start), 9)
   while ledger.deal(2) is some(batch) { ledger.add(part(study, batch.start, batch.end)) }
-  expect ledger.close().totals_of(study.value, study.grid.all()) == tally_of(study.value, 0, 9)
+  expect ledger.close().totals_of(study.value, study.grid.samples) == tally_of(study.value, 0, 9)
 }
 
-type Slip = handed_in_twice | never_dealt | other_study | other_span | left_out | stopped_early
+type Slip = handed_in_twice | never_dealt | other_study | other_extent | left_out | stopped_early
 
 fn make(slip: Slip) {
   study = nine_samples()
@@ -43,13 +43,11 @@ fn make(slip: Slip) {
       other = whole_study(tied_cavity.replace("mirror 128", "mirror 129"), 3)
       ledger.add(part(Frozen.of(other), 3, 6))
     }
-    :other_span => {
-      batch = Span { start: 3, end: 6 }
-      ledger.add(Part.measure(study, batch, Bars(study.value, batch)))
-    }
+    :other_extent =>
+      ledger.add(Part.measure(study, Batch { start: 3, end: 6 }, Bars(study.value, 6)))
     :left_out => _ = ledger.close()
     :stopped_early =>
-      _ = Ledger(study, study.grid.all()).close().totals_of(study.value, study.grid.all())
+      _ = Ledger(study, study.grid.samples).close().totals_of(study.value, study.grid.samples)
   }
 }
 
@@ -61,8 +59,8 @@ test "a slip in the tasks' work stops the sweep" {
 
 test "the last batch of the longest sweep ends at its last sample" {
   study = Study { cavity: nine_samples().cavity, grid: Grid.drawn(3, 2, samples: Int.max_value()) }
-  var ledger = Ledger(Frozen.of(study), study.grid.all())
+  var ledger = Ledger(Frozen.of(study), study.grid.samples)
   _ = ledger.deal(Int.max_value() - 5)
-  expect ledger.deal(1024) == Span { start: Int.max_value() - 5, end: Int.max_value() }
+  expect ledger.deal(1024) == Batch { start: Int.max_value() - 5, end: Int.max_value() }
   expect ledger.deal(1024) is none
 }

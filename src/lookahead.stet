@@ -3,17 +3,17 @@
 //
 // Tasks count batches in any order, and may break one off. The counts are taken up in the samples'
 // order, so none that's past the stop is ever used.
-import ./grid { Count, Span }
+import ./grid { Batch, Count }
 import ./study { Study }
 import ./tally { Tally }
 
 const elements_between_asks = 32
 
 // A batch to count. It's no use going on once `most` of it have failed.
-pub data Job { batch: Span, most: Count }
+pub data Job { batch: Batch, most: Count }
 
 // How many failed, of the batch's samples below `end`.
-pub type Counted { study: Frozen<Study>, batch: Span, end: Int, failed: Int, last_failed: Bool }
+pub type Counted { study: Frozen<Study>, batch: Batch, end: Int, failed: Int, last_failed: Bool }
   claim 0 <= @batch.start < @end <= @study.grid.samples
   claim @failed == @study.value.failures(@batch.start, @end)
   claim if @last_failed and @study.value.all_bounds_hold() { not @study.value.is_clear(@end - 1) }
@@ -45,7 +45,7 @@ pub type Lookahead {
   pub readonly counted: Int = 0,
   pub readonly failed: Int = 0,
   dealt: Int = 0,
-  put_back: List<Span> = [],
+  put_back: List<Batch> = [],
   early: Map<Int, Counted> = Map(),
 }
   claim 0 <= @counted <= @study.grid.samples
@@ -83,14 +83,14 @@ pub fn Lookahead.deal(edit self, largest: Count, task_count: Count) -> Job? {
 
   if @dealt == @study.grid.samples { return none }
   size = min(1 + @dealt / task_count / 4, largest)
-  batch = Span { start: @dealt, end: @dealt + min(size, @study.grid.samples - @dealt) }
+  batch = Batch { start: @dealt, end: @dealt + min(size, @study.grid.samples - @dealt) }
   @dealt = batch.end
   Job { batch, most }
 }
 
 pub fn Lookahead.add(edit self, take done: Counted) {
   batch = done.batch
-  if done.end < batch.end { @put_back.push(Span { ..batch, start: done.end }) }
+  if done.end < batch.end { @put_back.push(Batch { ..batch, start: done.end }) }
   @early[batch.start] = done
   while not @is_over() and @early.swap_remove(@counted) is some(next) { @take_up(next) }
 }
@@ -107,7 +107,7 @@ fn Lookahead.take_up(edit self, next: Counted) {
     @counted = next.end
     @failed += next.failed
   } else {
-    @put_back.push(Span { start: @counted, end: next.end })
+    @put_back.push(Batch { start: @counted, end: next.end })
   }
 }
 

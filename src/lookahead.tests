@@ -40,7 +40,7 @@ test "a count that may have run past the stop is done again" {
 }
 
 test "a count looks no further than its last failure, or than its time allows" {
-  job = Job { batch: Span { start: 90, end: 200 }, most: 2 }
+  job = Job { batch: Batch { start: 90, end: 200 }, most: 2 }
   expect Counted.of(failing_from_100(), job, () => true).end == 102
   expect Counted.of(failing_from_100(), job, () => false).end == 101
 

@@ -1,18 +1,19 @@
-// Which of a span's samples is the worst by some gauge, for claims. This is rule 4 in NOTES.md.
+// Which of a study's first `extent` samples is the worst by some gauge, for claims. This is rule 4
+// in NOTES.md.
 import ./estimate { Estimate, is_at_most, order_is_right }
 import ./fraction { Ratio }
-import ./grid { Span }
+import ./grid { Batch }
 import ./rules
 import ./study { Gauge, Study }
 
-// The sample is a stable one of the span's. No stable one there goes farther, and no lower-numbered
-// one goes as far.
-pub spec fn is_worst(study: Study, span: Span, gauge: Gauge, number: Int) -> Bool {
+// The sample is a stable one of the sweep's. No stable one there goes farther, and no
+// lower-numbered one goes as far.
+pub spec fn is_worst(study: Study, extent: Int, gauge: Gauge, number: Int) -> Bool {
   opaque
 
-  claim if result { study.is_stable(number) and span.has(number) }
+  claim if result { study.is_stable(number) and number < extent }
 
-  study.is_stable(number) and span.has(number) and every other in span.start..span.end {
+  study.is_stable(number) and number < extent and every other in 0..extent {
     if study.is_stable(other) { holds_off(study, gauge, number, other) }
   }
 }
@@ -41,66 +42,66 @@ proof fn one_holds_off(study: Study, gauge: Gauge, first: Int, second: Int) {
 
 pub proof fn only_itself_holds_off_worst(
   study: Study,
-  span: Span,
+  extent: Int,
   gauge: Gauge,
   number: Int,
   other: Int,
 ) {
-  claim if is_worst(study, span, gauge, number)
+  claim if is_worst(study, extent, gauge, number)
       and study.is_stable(other)
-      and span.has(other)
+      and other < extent
       and holds_off(study, gauge, other, number) {
     other == number
   }
 }
 
-// Some stable sample in the span goes at least this far, unless it's minus infinity.
-pub spec fn is_reached(study: Study, span: Span, gauge: Gauge, bar: F64) -> Bool {
-  bar == -F64.infinity() or any number in span.start..span.end {
+// Some stable sample of the sweep's goes at least this far, unless it's minus infinity.
+pub spec fn is_reached(study: Study, extent: Int, gauge: Gauge, bar: F64) -> Bool {
+  bar == -F64.infinity() or any number in 0..extent {
     study.is_stable(number) and is_at_most(bar, study.distance(gauge, number))
   }
 }
 
 pub proof fn least_is_reached(
   study: Study,
-  span: Span,
+  extent: Int,
   gauge: Gauge,
   number: Int,
   estimate: Estimate,
 ) {
-  require study.is_stable(number), span.has(number), estimate.holds(study.distance(gauge, number))
+  require study.is_stable(number), number < extent, estimate.holds(study.distance(gauge, number))
 
-  claim is_reached(study, span, gauge, estimate.least())
+  claim is_reached(study, extent, gauge, estimate.least())
 }
 
-// A bar for each gauge, in the search for the worst of `span`.
-pub data Bars { span: Span, drift: F64, reaches: List<F64> }
+// A bar for each gauge, in the search for the worst of the first `extent` samples.
+pub data Bars { extent: Int, drift: F64, reaches: List<F64> }
 
 // Returns bars that rule out no sample.
-pub fn Bars.new(study: Study, span: Span) -> Bars {
+pub fn Bars.new(study: Study, extent: Int) -> Bars {
   lowest = -F64.infinity()
-  Bars { span, drift: lowest, reaches: List.filled(study.cavity.apertures.size, lowest) }
+  Bars { extent, drift: lowest, reaches: List.filled(study.cavity.apertures.size, lowest) }
 }
 
 pub spec fn Bars.are_reached(self, study: Study) -> Bool {
-  is_reached(study, @span, :drift, @drift)
-    and every aperture, bar in @reaches { is_reached(study, @span, :reach(aperture), bar) }
+  is_reached(study, @extent, :drift, @drift)
+    and every aperture, bar in @reaches { is_reached(study, @extent, :reach(aperture), bar) }
 }
 
 // Such a bar never hides the worst sample.
 pub proof fn worst_clears_bar(
   study: Study,
-  span: Span,
+  extent: Int,
   gauge: Gauge,
   number: Int,
   estimate: Estimate,
   bar: F64,
 ) {
-  require is_reached(study, span, gauge, bar), estimate.holds(study.distance(gauge, number))
+  require is_reached(study, extent, gauge, bar), estimate.holds(study.distance(gauge, number))
 
-  claim if estimate.most() < bar { not is_worst(study, span, gauge, number) }
+  claim if estimate.most() < bar { not is_worst(study, extent, gauge, number) }
 
-  prove every other in span.start..span.end {
+  prove every other in 0..extent {
     if estimate.most() < bar and is_at_most(bar, study.distance(gauge, other)) {
       not holds_off(study, gauge, number, other)
     }
@@ -115,33 +116,33 @@ pub proof fn worst_clears_bar(
 }
 
 // If any sample is stable, one is the worst.
-pub proof fn some_sample_is_worst(study: Study, span: Span, gauge: Gauge, stable: Int) {
-  require study.is_stable(stable), span.has(stable)
+pub proof fn some_sample_is_worst(study: Study, extent: Int, gauge: Gauge, stable: Int) {
+  require study.is_stable(stable), stable < extent
 
-  claim any number in span.start..span.end { is_worst(study, span, gauge, number) }
+  claim any number in 0..extent { is_worst(study, extent, gauge, number) }
 
-  found = leader(study, gauge, stable, span.start, span.end)
-  unfold is_worst(study, span, gauge, found)
-  prove is_worst(study, span, gauge, found)
+  found = leader(study, gauge, stable, extent)
+  unfold is_worst(study, extent, gauge, found)
+  prove is_worst(study, extent, gauge, found)
 }
 
-// A stable sample that holds off all those in `start..end`. It's one of those, or else `stable`.
-spec fn leader(study: Study, gauge: Gauge, stable: Int, start: Int, end: Int) -> Int {
-  require study.is_stable(stable), start <= end
-  decreases end - start
+// A stable sample that holds off all those below `end`. It's one of those, or else `stable`.
+spec fn leader(study: Study, gauge: Gauge, stable: Int, end: Int) -> Int {
+  require study.is_stable(stable), end >= 0
+  decreases end
 
-  claim study.is_stable(result) and (result == stable or start <= result < end)
-  claim every other in start..end {
+  claim study.is_stable(result) and (result == stable or result < end)
+  claim every other in 0..end {
     if study.is_stable(other) { holds_off(study, gauge, result, other) }
   }
 
-  if end == start { return stable }
-  (held, rival) = (leader(study, gauge, stable, start, end - 1), end - 1)
+  if end == 0 { return stable }
+  (held, rival) = (leader(study, gauge, stable, end - 1), end - 1)
   if not study.is_stable(rival) or holds_off(study, gauge, held, rival) { return held }
 
   proof one_holds_off(study, gauge, held, rival)
   proof one_holds_off(study, gauge, rival, rival)
-  prove every other in start..rival {
+  prove every other in 0..rival {
     if study.is_stable(other) { holds_off(study, gauge, rival, other) }
   } by {
     holding_off_chains(study, gauge, rival, held, other)
@@ -150,10 +151,10 @@ spec fn leader(study: Study, gauge: Gauge, stable: Int, start: Int, end: Int) ->
   rival
 }
 
-// The sample is a stable one of the span's. No stable one there has less clearance at this
+// The sample is a stable one of the sweep's. No stable one there has less clearance at this
 // aperture, and no lower-numbered one has as little.
-pub spec fn is_tightest(study: Study, span: Span, aperture: Size, number: Int) -> Bool {
-  study.is_stable(number) and span.has(number) and every other in span.start..span.end {
+pub spec fn is_tightest(study: Study, extent: Int, aperture: Size, number: Int) -> Bool {
+  study.is_stable(number) and number < extent and every other in 0..extent {
     if study.is_stable(other) {
       not study.clearance(aperture, number).exceeds(study.clearance(aperture, other))
         and (other >= number
@@ -162,15 +163,15 @@ pub spec fn is_tightest(study: Study, span: Span, aperture: Size, number: Int) -
   }
 }
 
-pub proof fn farthest_is_tightest(study: Study, span: Span, aperture: Size, number: Int) {
+pub proof fn farthest_is_tightest(study: Study, extent: Int, aperture: Size, number: Int) {
   require aperture < study.cavity.apertures.size
 
-  claim if is_worst(study, span, :reach(aperture), number) {
-    is_tightest(study, span, aperture, number)
+  claim if is_worst(study, extent, :reach(aperture), number) {
+    is_tightest(study, extent, aperture, number)
   }
 
   spec diameter = study.cavity.apertures[aperture].diameter.exact.ratio()
-  prove every other in span.start..span.end {
+  prove every other in 0..extent {
     if holds_off(study, :reach(aperture), number, other) {
       not study.clearance(aperture, number).exceeds(study.clearance(aperture, other))
         and (other >= number

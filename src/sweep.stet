@@ -2,7 +2,7 @@
 import cores
 import random
 import tasks
-import ./grid { Count, Span }
+import ./grid { Batch, Count }
 import ./ledger { Ledger, Part }
 import ./lookahead { Counted, Lookahead }
 import ./pace { Pace, stage_time }
@@ -42,15 +42,15 @@ pub fn run(
   claim if succeeds { result.is_final(study) }
 
   frozen = Frozen.of(study)
-  whole = with Shared = Ledger(frozen, study.grid.all()) {
+  whole = with Shared = Ledger(frozen, study.grid.samples) {
     tasks.cancel_when(
-      () => share_out(frozen, study.grid.all(), task_count),
+      () => share_out(frozen, study.grid.samples, task_count),
       () => watch(interval, () => show(Shared.totals())),
     )
     Shared.close()
   }
 
-  totals = whole.totals_of(study, study.grid.all())
+  totals = whole.totals_of(study, study.grid.samples)
   proof tally.whole_is_final(study, totals)
   totals
 }
@@ -66,7 +66,7 @@ pub fn run_until(
   claim if succeeds { result.is_final(study) and ends_right(study, limit, result) }
 
   frozen = Frozen.of(study)
-  with Shared = Ledger(frozen, study.grid.all()) {
+  with Shared = Ledger(frozen, study.grid.samples) {
     tasks.cancel_when(
       () => sweep_until(frozen, limit, task_count),
       () => watch(interval, () => show(Shared.totals())),
@@ -152,9 +152,8 @@ fn try_stage(
 fn finish(study: Frozen<Study>, end: Int, task_count: TaskCount, place: Place) -> Tally {
   claim if succeeds { result.finished == end and result.is_of_first(study.value) }
 
-  span = Span { start: 0, end }
-  share_out(study, span, task_count, place)
-  Shared.close().totals_of(study.value, span)
+  share_out(study, end, task_count, place)
+  Shared.close().totals_of(study.value, end)
 }
 
 fn count_ahead(take ahead: Lookahead, time: Duration, task_count: TaskCount) -> Lookahead {
@@ -194,13 +193,13 @@ fn count(study: Frozen<Study>, time: Duration, task_count: TaskCount) {
 type Scouted { study: Frozen<Study>, bars: Bars }
   claim if @study.value.all_bounds_hold() { @bars.are_reached(@study.value) }
 
-// Measures the rest of a span's samples on other threads, so that this one is free to show the
-// totals on time.
-fn share_out(study: Frozen<Study>, span: Span, task_count: TaskCount, place: Place = :thread) {
-  left = span.size() - Shared.totals().finished
+// Measures the rest of the first `extent` samples on other threads, so that this one is free to
+// show the totals on time.
+fn share_out(study: Frozen<Study>, extent: Int, task_count: TaskCount, place: Place = :thread) {
+  left = extent - Shared.totals().finished
   if left == 0 { return }
 
-  scouted = cores.compute(() => Scouted { study, bars: scout(study.value, span) })
+  scouted = cores.compute(() => Scouted { study, bars: scout(study.value, extent) })
     else fail Interrupted {}
   workers = min(task_count, cores.most_threads)
   batch_size = min(left.ceil_div(workers), max_batch_size)
@@ -209,26 +208,26 @@ fn share_out(study: Frozen<Study>, span: Span, task_count: TaskCount, place: Pla
   })
 }
 
-// Returns a drift that the span's worst is sure to reach, and the same for each aperture, from a
+// Returns a drift that the sweep's worst is sure to reach, and the same for each aperture, from a
 // few of its samples. Neighboring samples often tie, and this saves settling the ties among those
 // that can't be the worst. The samples are drawn, since even spacing could meet the same step every
 // time.
-fn scout(study: Study, span: Span) -> Bars {
-  require 0 <= span.start <= span.end <= study.grid.samples
+fn scout(study: Study, extent: Int) -> Bars {
+  require 0 <= extent <= study.grid.samples
 
-  claim result.span == span
+  claim result.extent == extent
   claim if study.all_bounds_hold() { result.are_reached(study) }
 
   var rng = random.new(0)
-  var bars = Bars(study, span)
-  for _ in 0..min(span.size().isqrt(), max_scouted) {
-    number = span.start + rng.below(span.size())
+  var bars = Bars(study, extent)
+  for _ in 0..min(extent.isqrt(), max_scouted) {
+    number = rng.below(extent)
     :stable(estimate) = study.measure(number) else continue
-    proof if study.all_bounds_hold() { least_is_reached(study, span, :drift, number, estimate) }
+    proof if study.all_bounds_hold() { least_is_reached(study, extent, :drift, number, estimate) }
     if estimate.least() > bars.drift { bars.drift = estimate.least() }
     for aperture, reach in study.estimate_reaches(number) {
       proof if study.all_bounds_hold() {
-        least_is_reached(study, span, :reach(aperture), number, reach)
+        least_is_reached(study, extent, :reach(aperture), number, reach)
       }
 
       if reach.least() > bars.reaches[aperture] { bars.reaches[aperture] = reach.least() }
@@ -243,7 +242,7 @@ fn watch(interval: Duration, show: fn()) {
   while tasks.sleep(interval) is :woke { show() }
 }
 
-fn Scouted.measure(self, batch: Span) -> Part { Part.measure(@study, batch, @bars) }
+fn Scouted.measure(self, batch: Batch) -> Part { Part.measure(@study, batch, @bars) }
 
 fn work(scouted: Scouted, batch_size: Count, place: Place = :thread) {
   var next = Shared.deal(batch_size)

@@ -1,7 +1,7 @@
 // Totals for some of a sweep's samples.
 import ./clipping { ApertureTally, Clipping }
 import ./contest { Worst, stable_samples, worse, worst_among }
-import ./grid { Span }
+import ./grid { Batch }
 import ./ranking { Bars, holds_off, is_tightest, is_worst }
 import ./study { Gauge, Group, Study }
 
@@ -26,17 +26,15 @@ pub fn Tally.new(apertures: Size) -> Tally {
 // Returns how many of the samples are unstable or clipped.
 pub fn Tally.failed(self) -> Int { @unstable + @clipped }
 
-// Measures the samples from `start` up to, but not including, `end`. Those that surely drift less
-// than their bar aren't compared exactly, so if they all do, the worst is the one that the floats
-// favor.
-pub fn Tally.of(study: Study, start: Int, end: Int, bars: Bars) -> Tally {
-  require 0 <= start <= end <= study.grid.samples
-  require bars.span.start <= start, end <= bars.span.end
+// Measures a batch's samples. Those that surely drift less than their bar aren't compared exactly,
+// so if they all do, the worst is the one that the floats favor.
+pub fn Tally.of(study: Study, batch: Batch, bars: Bars) -> Tally {
+  require 0 <= batch.start <= batch.end <= study.grid.samples, batch.end <= bars.extent
   require bars.reaches.size == study.cavity.apertures.size
 
-  claim result.is_as_measured(study, start, end)
+  claim result.is_as_measured(study, batch)
   claim if study.all_bounds_hold() and result.worst is some(worst) {
-    every number in start..end {
+    every number in batch.start..batch.end {
       if study.measure(number) is :stable(estimate) and not (estimate.most() < bars.drift) {
         holds_off(study, :drift, worst.number, number)
       }
@@ -44,9 +42,10 @@ pub fn Tally.of(study: Study, start: Int, end: Int, bars: Bars) -> Tally {
   }
 
   claim if (if study.all_bounds_hold() { bars.are_reached(study) }) {
-    result.is_of(study, bars.span, start, end)
+    result.is_of(study, bars.extent, batch)
   }
 
+  Batch { start, end } = batch
   candidates = stable_samples(study, start, end)
   worst = worst_among(study, :drift, candidates, bars.drift)
   Clipping { clipped, apertures } = Clipping.of(study, candidates, bars)
@@ -56,7 +55,7 @@ pub fn Tally.of(study: Study, start: Int, end: Int, bars: Bars) -> Tally {
 
   proof failures_add_up(study, range_list(start, end))
   proof if study.all_bounds_hold() and bars.are_reached(study) {
-    stable_ones_suffice(study, bars.span, totals, candidates.map(found => found.number), start, end)
+    stable_ones_suffice(study, bars.extent, totals, candidates.map(found => found.number), batch)
   }
 
   totals
@@ -73,25 +72,29 @@ proof fn failures_add_up(study: Study, numbers: [Int]) {
 // Apart from `finished`, true totals depend only on the stable samples, whose numbers these are.
 proof fn stable_ones_suffice(
   study: Study,
-  span: Span,
+  extent: Int,
   totals: Tally,
   numbers: [Int],
-  start: Int,
-  end: Int,
+  batch: Batch,
 ) {
-  require numbers == range_list(start, end).filter(number => study.is_stable(number))
-  require totals.finished == end - start, totals.stable == numbers.size
-  require totals.unstable + totals.clipped == study.failures(start, end)
+  require numbers == range_list(batch.start, batch.end).filter(number => study.is_stable(number))
+  require totals.finished == batch.end - batch.start, totals.stable == numbers.size
+  require totals.unstable + totals.clipped == study.failures(batch.start, batch.end)
   require totals.clear == numbers.count(number => study.is_clear(number))
   require totals.apertures.size == study.cavity.apertures.size
-  require every aperture, found in totals.apertures { found.is_of(study, span, aperture, numbers) }
-  require totals.names_a_stable_sample(study, span, :drift)
-  require every number in numbers { totals.names_if_worst(study, span, :drift, number) }
+  require every aperture, found in totals.apertures {
+    found.is_of(study, extent, aperture, numbers)
+  }
 
-  claim totals.is_of(study, span, start, end)
+  require totals.names_a_stable_sample(study, extent, :drift)
+  require every number in numbers { totals.names_if_worst(study, extent, :drift, number) }
 
-  prove every group: Group { totals.count(group) == study.count(group, start, end) } by {
-    groups_are_stable(study, group, range_list(start, end))
+  claim totals.is_of(study, extent, batch)
+
+  prove every group: Group {
+    totals.count(group) == study.count(group, batch.start, batch.end)
+  } by {
+    groups_are_stable(study, group, range_list(batch.start, batch.end))
     if group is :clipped_by(aperture) {
       prove aperture < totals.apertures.size
         or numbers.count(number => study.clips(aperture, number)) == 0
@@ -101,11 +104,11 @@ proof fn stable_ones_suffice(
     cases group
   }
 
-  filter_is(range_list(start, end), number => study.is_stable(number))
-  prove every number in start..end {
+  filter_is(range_list(batch.start, batch.end), number => study.is_stable(number))
+  prove every number in batch.start..batch.end {
     if study.is_stable(number) { numbers.has(number) }
   } by {
-    prove range_list(start, end)[number - start] == number
+    prove range_list(batch.start, batch.end)[number - batch.start] == number
   }
 }
 
@@ -114,8 +117,10 @@ proof fn groups_are_stable(study: Study, group: Group, numbers: [Int]) {
     == numbers.filter(number => study.is_stable(number)).count(number => study.is_in(group, number))
 }
 
-// Each of these samples is counted once, as it was measured. This holds whatever the bounds are.
-spec fn Tally.is_as_measured(self, study: Study, start: Int, end: Int) -> Bool {
+// Each of the batch's samples is counted once, as it was measured. This holds whatever the bounds
+// are.
+spec fn Tally.is_as_measured(self, study: Study, batch: Batch) -> Bool {
+  Batch { start, end } = batch
   @finished == end - start
     and @stable == range_list(start, end).count(number => study.measure(number) is :stable(_))
     and if @worst is some(worst) {
@@ -125,17 +130,18 @@ spec fn Tally.is_as_measured(self, study: Study, start: Int, end: Int) -> Bool {
     }
 }
 
-// These are the true totals of the samples, and if the span's worst by some gauge is among them,
+// These are the true totals of the batch, and if the sweep's worst by some gauge is among them,
 // it's named.
-pub spec fn Tally.is_of(self, study: Study, span: Span, start: Int, end: Int) -> Bool {
+pub spec fn Tally.is_of(self, study: Study, extent: Int, batch: Batch) -> Bool {
+  Batch { start, end } = batch
   @finished == end - start
     and @unstable + @clipped == study.failures(start, end)
     and @apertures.size == study.cavity.apertures.size
     and if study.all_bounds_hold() {
       (every group: Group { @count(group) == study.count(group, start, end) })
-        and (every gauge: Gauge { @names_a_stable_sample(study, span, gauge) })
+        and (every gauge: Gauge { @names_a_stable_sample(study, extent, gauge) })
         and every gauge: Gauge {
-          every number in start..end { @names_if_worst(study, span, gauge, number) }
+          every number in start..end { @names_if_worst(study, extent, gauge, number) }
         }
     }
 }
@@ -155,20 +161,20 @@ pub spec fn Tally.worst_by(self, gauge: Gauge) -> Worst? {
   }
 }
 
-pub spec fn Tally.names_a_stable_sample(self, study: Study, span: Span, gauge: Gauge) -> Bool {
+pub spec fn Tally.names_a_stable_sample(self, study: Study, extent: Int, gauge: Gauge) -> Bool {
   if @worst_by(gauge) is some(worst) {
-    study.is_stable(worst.number) and span.has(worst.number) and worst.is_exact(study, gauge)
+    study.is_stable(worst.number) and worst.number < extent and worst.is_exact(study, gauge)
   }
 }
 
 pub spec fn Tally.names_if_worst(
   self,
   study: Study,
-  span: Span,
+  extent: Int,
   gauge: Gauge,
   number: Int,
 ) -> Bool {
-  if study.has(gauge) and is_worst(study, span, gauge, number) {
+  if study.has(gauge) and is_worst(study, extent, gauge, number) {
     @worst_by(gauge) is some(worst) and worst.number == number
   }
 }
@@ -208,7 +214,7 @@ pub spec fn Tally.has_worst_of(self, first: Tally, second: Tally, gauge: Gauge) 
 
 pub proof fn adding_keeps_worst(
   study: Study,
-  span: Span,
+  extent: Int,
   gauge: Gauge,
   number: Int,
   first: Tally,
@@ -216,57 +222,56 @@ pub proof fn adding_keeps_worst(
   sum: Tally,
 ) {
   require sum.has_worst_of(first, second, gauge)
-  require first.names_a_stable_sample(study, span, gauge),
-    second.names_a_stable_sample(study, span, gauge)
+  require first.names_a_stable_sample(study, extent, gauge),
+    second.names_a_stable_sample(study, extent, gauge)
 
-  claim if first.names_if_worst(study, span, gauge, number)
-      or second.names_if_worst(study, span, gauge, number) {
-    sum.names_if_worst(study, span, gauge, number)
+  claim if first.names_if_worst(study, extent, gauge, number)
+      or second.names_if_worst(study, extent, gauge, number) {
+    sum.names_if_worst(study, extent, gauge, number)
   }
 
-  // The sum's worst is stable and holds off the span's worst, so it's that sample.
+  // The sum's worst is stable and holds off the sweep's worst, so it's that sample.
   if sum.worst_by(gauge) is some(worst) {
-    ranking.only_itself_holds_off_worst(study, span, gauge, number, worst.number)
+    ranking.only_itself_holds_off_worst(study, extent, gauge, number, worst.number)
   }
 }
 
-proof fn whole_names_worst(study: Study, span: Span, whole: Tally, gauge: Gauge) {
-  require study.all_bounds_hold(), whole.is_of(study, span, span.start, span.end), study.has(gauge)
+proof fn whole_names_worst(study: Study, whole: Tally, gauge: Gauge) {
+  require study.all_bounds_hold(), whole.is_of_first(study), study.has(gauge)
 
   claim (whole.worst_by(gauge) is not none) == (whole.stable > 0)
   claim if whole.worst_by(gauge) is some(worst) {
-    is_worst(study, span, gauge, worst.number) and worst.is_exact(study, gauge)
+    is_worst(study, whole.finished, gauge, worst.number) and worst.is_exact(study, gauge)
   }
 
   if whole.worst is some(worst) {
-    ranking.some_sample_is_worst(study, span, gauge, worst.number)
+    ranking.some_sample_is_worst(study, whole.finished, gauge, worst.number)
   }
 
   if whole.worst_by(gauge) is some(worst) {
-    ranking.some_sample_is_worst(study, span, :drift, worst.number)
+    ranking.some_sample_is_worst(study, whole.finished, :drift, worst.number)
   }
 }
 
 // These are the totals of the study's first samples, swept as if there were no others.
 pub spec fn Tally.is_of_first(self, study: Study) -> Bool {
-  @is_of(study, Span { start: 0, end: @finished }, 0, @finished)
+  @is_of(study, @finished, Batch { start: 0, end: @finished })
 }
 
 // All that a report says of the study's first `finished` samples is true of them.
 pub spec fn Tally.is_final(self, study: Study) -> Bool {
-  span = Span { start: 0, end: @finished }
   @apertures.size == study.cavity.apertures.size
     and if study.all_bounds_hold() {
       @stable == study.count(:stable, 0, @finished)
         and @clear == study.count(:clear, 0, @finished)
         and (if @worst is some(worst) {
-          is_worst(study, span, :drift, worst.number) and worst.is_exact(study, :drift)
+          is_worst(study, @finished, :drift, worst.number) and worst.is_exact(study, :drift)
         })
         and every aperture, found in @apertures {
           found.clips == study.count(:clipped_by(aperture), 0, @finished)
             and (found.tightest is not none) == (@stable > 0)
             and if found.tightest is some(tightest) {
-              is_tightest(study, span, aperture, tightest.number)
+              is_tightest(study, @finished, aperture, tightest.number)
             }
         }
     }
@@ -277,20 +282,19 @@ pub proof fn whole_is_final(study: Study, whole: Tally) {
 
   claim whole.is_final(study)
 
-  span = Span { start: 0, end: whole.finished }
-  if study.all_bounds_hold() { whole_names_worst(study, span, whole, :drift) }
+  if study.all_bounds_hold() { whole_names_worst(study, whole, :drift) }
   prove every aperture, found in whole.apertures {
     if study.all_bounds_hold() {
       found.clips == study.count(:clipped_by(aperture), 0, whole.finished)
         and (found.tightest is not none) == (whole.stable > 0)
         and if found.tightest is some(tightest) {
-          is_tightest(study, span, aperture, tightest.number)
+          is_tightest(study, whole.finished, aperture, tightest.number)
         }
     }
   } by {
-    whole_names_worst(study, span, whole, :reach(aperture))
+    whole_names_worst(study, whole, :reach(aperture))
     if found.tightest is some(tightest) {
-      ranking.farthest_is_tightest(study, span, aperture, tightest.number)
+      ranking.farthest_is_tightest(study, whole.finished, aperture, tightest.number)
     }
   }
 }
