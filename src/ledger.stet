@@ -19,7 +19,7 @@ pub fn Part.measure(study: Frozen<Study>, batch: Batch, bars: Bars) -> Part {
 
 // Takes a part that has to be all of the first `extent` samples of `study`.
 pub fn Part.totals_of(self, study: Study, extent: Int) -> Tally {
-  claim result.finished == extent and result.is_of_first(study)
+  claim result.finished == extent and result.is_final(study)
 
   if not @study.value.is_same(study)
       or @extent != extent
@@ -27,6 +27,7 @@ pub fn Part.totals_of(self, study: Study, extent: Int) -> Tally {
     panic("these are the totals of other samples")
   }
 
+  proof tally.whole_is_final(study, @tally)
   @tally
 }
 
@@ -60,18 +61,12 @@ pub type Ledger { study: Frozen<Study>, extent: Int, dealt: Int, out: List<Batch
     }
   }
 
-pub fn Ledger.new(study: Frozen<Study>, extent: Int) -> Ledger {
-  require 0 <= extent <= study.grid.samples
+// Goes on from the totals of the study's first samples, if any have been swept, as far as `extent`.
+pub fn Ledger.new(study: Frozen<Study>, take first: Tally, extent: Int) -> Ledger {
+  require first.finished <= extent <= study.grid.samples
+  proved require first.is_final(study.value)
 
-  Ledger { study, extent, dealt: 0, out: [], tally: Tally(study.cavity.apertures.size) }
-}
-
-// Goes on from the totals of the study's first samples, as far as `end`.
-pub fn Ledger.after(study: Frozen<Study>, take first: Tally, end: Int) -> Ledger {
-  require first.finished <= end <= study.grid.samples
-  proved require first.is_of_first(study.value)
-
-  Ledger { study, extent: end, dealt: first.finished, out: [], tally: first }
+  Ledger { study, extent, dealt: first.finished, out: [], tally: first }
 }
 
 pub fn Ledger.set(edit self, take other: Ledger) { self = other }

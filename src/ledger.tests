@@ -5,13 +5,17 @@ import ./helpers { tally_of, tied_cavity, whole_study }
 
 fn nine_samples() -> Frozen<Study> { Frozen.of(whole_study(tied_cavity, 3)) }
 
+fn new_ledger(study: Frozen<Study>) -> Ledger {
+  Ledger(study, Tally(study.value), study.grid.samples)
+}
+
 fn part(study: Frozen<Study>, start: Int, end: Int) -> Part {
   Part.measure(study, Batch { start, end }, Bars(study.value, study.grid.samples))
 }
 
 // Returns a ledger that has dealt 0..3, 3..6 and 6..9.
 fn all_dealt(study: Frozen<Study>) -> Ledger {
-  var ledger = Ledger(study, study.grid.samples)
+  var ledger = new_ledger(study)
   while ledger.deal(3) is not none {}
   ledger
 }
@@ -25,7 +29,7 @@ test "batches can be handed in in any order" {
 
 test "a ledger can go on from the first samples' totals" {
   (study, start) = (nine_samples(), each(0..=9))
-  var ledger = Ledger.after(study, tally_of(study.value, 0, start), 9)
+  var ledger = Ledger(study, tally_of(study.value, 0, start), 9)
   while ledger.deal(2) is some(batch) { ledger.add(part(study, batch.start, batch.end)) }
   expect ledger.close().totals_of(study.value, study.grid.samples) == tally_of(study.value, 0, 9)
 }
@@ -46,8 +50,7 @@ fn make(slip: Slip) {
     :other_extent =>
       ledger.add(Part.measure(study, Batch { start: 3, end: 6 }, Bars(study.value, 6)))
     :left_out => _ = ledger.close()
-    :stopped_early =>
-      _ = Ledger(study, study.grid.samples).close().totals_of(study.value, study.grid.samples)
+    :stopped_early => _ = new_ledger(study).close().totals_of(study.value, study.grid.samples)
   }
 }
 
@@ -59,7 +62,7 @@ test "a slip in the tasks' work stops the sweep" {
 
 test "the last batch of the longest sweep ends at its last sample" {
   study = Study { cavity: nine_samples().cavity, grid: Grid.drawn(3, 2, samples: Int.max_value()) }
-  var ledger = Ledger(Frozen.of(study), study.grid.samples)
+  var ledger = new_ledger(Frozen.of(study))
   _ = ledger.deal(Int.max_value() - 5)
   expect ledger.deal(1024) == Batch { start: Int.max_value() - 5, end: Int.max_value() }
   expect ledger.deal(1024) is none

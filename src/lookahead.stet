@@ -58,7 +58,7 @@ pub fn Lookahead.new(study: Frozen<Study>, limit: Count) -> Lookahead { Lookahea
 
 // Skips any samples that a sweep has already been through.
 pub fn Lookahead.catch_up(edit self, swept: Tally) {
-  proved require swept.is_of_first(@study.value), swept.finished <= @study.grid.samples
+  proved require swept.is_final(@study.value), swept.finished <= @study.grid.samples
   proved require swept.failed() < @limit
 
   claim identical(@study, old @study) and @limit == old @limit

@@ -42,7 +42,7 @@ pub fn run(
   claim if succeeds { result.is_final(study) }
 
   frozen = Frozen.of(study)
-  whole = with Shared = Ledger(frozen, study.grid.samples) {
+  whole = with Shared = Ledger(frozen, Tally(study), study.grid.samples) {
     tasks.cancel_when(
       () => share_out(frozen, study.grid.samples, task_count),
       () => watch(interval, () => show(Shared.totals())),
@@ -50,9 +50,7 @@ pub fn run(
     Shared.close()
   }
 
-  totals = whole.totals_of(study, study.grid.samples)
-  proof tally.whole_is_final(study, totals)
-  totals
+  whole.totals_of(study, study.grid.samples)
 }
 
 // Like `run`, but ends with the sample at which `limit` have failed, if there is one.
@@ -66,7 +64,7 @@ pub fn run_until(
   claim if succeeds { result.is_final(study) and ends_right(study, limit, result) }
 
   frozen = Frozen.of(study)
-  with Shared = Ledger(frozen, study.grid.samples) {
+  with Shared = Ledger(frozen, Tally(study), study.grid.samples) {
     tasks.cancel_when(
       () => sweep_until(frozen, limit, task_count),
       () => watch(interval, () => show(Shared.totals())),
@@ -95,7 +93,7 @@ fn sweep_until(study: Frozen<Study>, limit: Count, task_count: TaskCount) -> Tal
 
   // With more tasks than cores, those that are past the stop would hold up the others.
   workers = min(task_count, cores.count())
-  var kept = Tally(study.cavity.apertures.size), ahead = Lookahead(study, limit), pace = Pace()
+  var kept = Tally(study.value), ahead = Lookahead(study, limit), pace = Pace()
   var time_to_count = 0s
   loop {
     invariant identical(ahead.study.value, study.value) and ahead.limit == limit
@@ -113,17 +111,15 @@ fn sweep_until(study: Frozen<Study>, limit: Count, task_count: TaskCount) -> Tal
     if swept is some(totals) and totals.failed() < limit {
       kept = totals
       ahead.catch_up(kept)
-      Shared.set(Ledger.after(study, copy kept, end))
+      Shared.set(Ledger(study, copy kept, end))
       time_to_count = pace.after_kept(took)
     } else {
       time_to_count = pace.after_dropped(took)
     }
   }
 
-  Shared.set(Ledger.after(study, kept, ahead.counted))
-  whole = finish(study, ahead.counted, task_count, :own_heap)
-  proof tally.whole_is_final(study.value, whole)
-  whole
+  Shared.set(Ledger(study, kept, ahead.counted))
+  finish(study, ahead.counted, task_count, :own_heap)
 }
 
 // Returns the totals of the samples below `end`, or none if they take longer than `time`.
@@ -134,13 +130,13 @@ fn try_stage(
   time: Duration,
   task_count: TaskCount,
 ) -> Tally? {
-  proved require kept.is_of_first(study.value)
+  proved require kept.is_final(study.value)
 
   claim if result is some(totals) {
-    totals.finished == end <= study.grid.samples and totals.is_of_first(study.value)
+    totals.finished == end <= study.grid.samples and totals.is_final(study.value)
   }
 
-  with Shared = Ledger.after(study, kept, end) {
+  with Shared = Ledger(study, kept, end) {
     tasks.limit_waits(time, () => finish(study, end, task_count, :helper)) catch Interrupted {} {
       none
     }
@@ -150,7 +146,7 @@ fn try_stage(
 // `Shared` has to be for the samples below `end`. Sweeps the rest of them, and returns their
 // totals.
 fn finish(study: Frozen<Study>, end: Int, task_count: TaskCount, place: Place) -> Tally {
-  claim if succeeds { result.finished == end and result.is_of_first(study.value) }
+  claim if succeeds { result.finished == end and result.is_final(study.value) }
 
   share_out(study, end, task_count, place)
   Shared.close().totals_of(study.value, end)

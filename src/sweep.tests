@@ -8,6 +8,8 @@ import ./model
 const with_apertures =
   "mirror flat aperture 5 offset 1; gap 64..160; iris 5 offset -1; mirror 128 offset -2..2"
 
+fn new_ledger(study: Study) -> Ledger { Ledger(Frozen.of(study), Tally(study), study.grid.samples) }
+
 fn scout_all(study: Study) -> Bars { scout(study, study.grid.samples) }
 
 fn scouted(study: Study) -> Scouted { Scouted { study: Frozen.of(study), bars: scout_all(study) } }
@@ -29,7 +31,7 @@ fn totals_agree(study: Study) -> Bool {
 test "the totals agree at every step, in whatever order the tasks run" {
   study = whole_study(each(tied_cavity, with_apertures), 4)
   batch_size = each(1, 3, 100)
-  with Shared = Ledger(Frozen.of(study), study.grid.samples) {
+  with Shared = new_ledger(study) {
     always(
       () => totals_agree(study),
       () => {
@@ -50,7 +52,7 @@ test "the first samples have their own worst, though later ones go farther" {
   // The drift and the reach rise through the grid, and neighbors tie.
   study = whole_study("mirror flat aperture 3; gap 99..101; mirror 128 offset 0..2", 20)
   (swept, extent) = each((0, 250), (150, 250), (199, 200), (190, 400))
-  with Shared = Ledger.after(Frozen.of(study), tally_of(study, 0, swept), extent) {
+  with Shared = Ledger(Frozen.of(study), tally_of(study, 0, swept), extent) {
     share_out(Frozen.of(study), extent, each(1, 3))
     expect Shared.close().totals_of(study, extent) == tally_of(study, 0, extent)
   }
@@ -59,7 +61,7 @@ test "the first samples have their own worst, though later ones go farther" {
 // Returns the number of samples in each batch that was dealt.
 fn batch_sizes(samples: Count, task_count: TaskCount) -> List<Int> {
   study = Study { cavity: whole_study(tied_cavity, 1).cavity, grid: Grid.drawn(101, 2, samples) }
-  with Shared = Ledger(Frozen.of(study), study.grid.samples) {
+  with Shared = new_ledger(study) {
     share_out(Frozen.of(study), study.grid.samples, task_count)
     Shared.deal.calls.filter_map(call => {
       batch = try (try call.result)
@@ -82,7 +84,7 @@ test "a sweep of any cavity agrees with exact fractions" (_run: u32) {
   lines = draw_cavity()
   study = draw_study(lines)
   batch_size = sim.one_of([1, 4, 100])
-  totals = with Shared = Ledger(Frozen.of(study), study.grid.samples) {
+  totals = with Shared = new_ledger(study) {
     cores.each(3, _ => work(scouted(study), batch_size))
     Shared.totals()
   }
@@ -117,7 +119,7 @@ fn Display.all(self) -> List<Tally> { @totals }
 test "running totals are shown at the start and after each interval" with Screen = Display {} {
   sim.set_max_delay(0ms)
   study = whole_study(tied_cavity, 2)
-  with Shared = Ledger(Frozen.of(study), study.grid.samples) {
+  with Shared = new_ledger(study) {
     tasks.cancel_when(
       () => for _ in 0..3 {
         _ = tasks.sleep(700ms)

@@ -19,8 +19,9 @@ pub type Tally {
   claim @clear >= 0 and @clipped >= 0 and @unstable >= 0
   claim (@worst is not none) == (@stable > 0)
 
-pub fn Tally.new(apertures: Size) -> Tally {
-  Tally { apertures: List.filled(apertures, ApertureTally {}) }
+// Returns the totals of no samples.
+pub fn Tally.new(study: Study) -> Tally {
+  Tally { apertures: List.filled(study.cavity.apertures.size, ApertureTally {}) }
 }
 
 // Returns how many of the samples are unstable or clipped.
@@ -237,7 +238,9 @@ pub proof fn adding_keeps_worst(
 }
 
 proof fn whole_names_worst(study: Study, whole: Tally, gauge: Gauge) {
-  require study.all_bounds_hold(), whole.is_of_first(study), study.has(gauge)
+  require study.all_bounds_hold(),
+    whole.is_of(study, whole.finished, Batch { start: 0, end: whole.finished }),
+    study.has(gauge)
 
   claim (whole.worst_by(gauge) is not none) == (whole.stable > 0)
   claim if whole.worst_by(gauge) is some(worst) {
@@ -253,14 +256,10 @@ proof fn whole_names_worst(study: Study, whole: Tally, gauge: Gauge) {
   }
 }
 
-// These are the totals of the study's first samples, swept as if there were no others.
-pub spec fn Tally.is_of_first(self, study: Study) -> Bool {
-  @is_of(study, @finished, Batch { start: 0, end: @finished })
-}
-
-// All that a report says of the study's first `finished` samples is true of them.
+// These are the totals of the study's first `finished` samples, swept as if there were no others.
+// A longer sweep can go on from them, and all that a report says of them is true.
 pub spec fn Tally.is_final(self, study: Study) -> Bool {
-  @apertures.size == study.cavity.apertures.size
+  @is_of(study, @finished, Batch { start: 0, end: @finished })
     and if study.all_bounds_hold() {
       @stable == study.count(:stable, 0, @finished)
         and @clear == study.count(:clear, 0, @finished)
@@ -278,7 +277,7 @@ pub spec fn Tally.is_final(self, study: Study) -> Bool {
 }
 
 pub proof fn whole_is_final(study: Study, whole: Tally) {
-  require whole.is_of_first(study)
+  require whole.is_of(study, whole.finished, Batch { start: 0, end: whole.finished })
 
   claim whole.is_final(study)
 
