@@ -1,7 +1,8 @@
 // Tries a batch's stable samples against the cavity's apertures.
 import ./contest { Candidate, Worst, worse, worst_among }
 import ./grid { Batch }
-import ./ranking { Bars, is_reached, is_worst }
+import ./ranking { is_reached, is_worst }
+import ./scouting { Bars }
 import ./study { Fit, Study }
 
 // `clipped` counts the samples that any aperture clips.

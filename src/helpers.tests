@@ -3,7 +3,7 @@ import sim
 import ./cavity_file
 import ./fraction { Fraction, Numeral }
 import ./grid { Batch, Count, Grid }
-import ./ranking { Bars }
+import ./scouting { Bars }
 import ./study { Study }
 import ./tally { Tally }
 

@@ -3,7 +3,7 @@
 // A proof can't follow a value through the tasks' lock, and knows only what its type says. So the
 // totals that pass through carry their study and their samples, which are checked on arrival.
 import ./grid { Batch, Count }
-import ./ranking { Bars }
+import ./scouting { Scouted }
 import ./study { Gauge, Group, Study }
 import ./tally { Tally }
 
@@ -11,9 +11,8 @@ import ./tally { Tally }
 pub type Part { study: Frozen<Study>, extent: Int, batch: Batch, tally: Tally }
   claim @tally.is_of(@study.value, @extent, @batch)
 
-pub fn Part.measure(study: Frozen<Study>, batch: Batch, bars: Bars) -> Part {
-  proved require if study.value.all_bounds_hold() { bars.are_reached(study.value) }
-
+pub fn Part.measure(scouted: Scouted, batch: Batch) -> Part {
+  Scouted { study, bars } = scouted
   Part { study, extent: bars.extent, batch, tally: Tally.of(study.value, batch, bars) }
 }
 

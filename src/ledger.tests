@@ -10,7 +10,7 @@ fn new_ledger(study: Frozen<Study>) -> Ledger {
 }
 
 fn part(study: Frozen<Study>, start: Int, end: Int) -> Part {
-  Part.measure(study, Batch { start, end }, Bars(study.value, study.grid.samples))
+  Part.measure(Scouted.of(study, study.grid.samples), Batch { start, end })
 }
 
 // Returns a ledger that has dealt 0..3, 3..6 and 6..9.
@@ -47,8 +47,7 @@ fn make(slip: Slip) {
       other = whole_study(tied_cavity.replace("mirror 128", "mirror 129"), 3)
       ledger.add(part(Frozen.of(other), 3, 6))
     }
-    :other_extent =>
-      ledger.add(Part.measure(study, Batch { start: 3, end: 6 }, Bars(study.value, 6)))
+    :other_extent => ledger.add(Part.measure(Scouted.of(study, 6), Batch { start: 3, end: 6 }))
     :left_out => _ = ledger.close()
     :stopped_early => _ = new_ledger(study).close().totals_of(study.value, study.grid.samples)
   }

@@ -74,21 +74,7 @@ pub proof fn least_is_reached(
   claim is_reached(study, extent, gauge, estimate.least())
 }
 
-// A bar for each gauge, in the search for the worst of the first `extent` samples.
-pub data Bars { extent: Int, drift: F64, reaches: List<F64> }
-
-// Returns bars that rule out no sample.
-pub fn Bars.new(study: Study, extent: Int) -> Bars {
-  lowest = -F64.infinity()
-  Bars { extent, drift: lowest, reaches: List.filled(study.cavity.apertures.size, lowest) }
-}
-
-pub spec fn Bars.are_reached(self, study: Study) -> Bool {
-  is_reached(study, @extent, :drift, @drift)
-    and every aperture, bar in @reaches { is_reached(study, @extent, :reach(aperture), bar) }
-}
-
-// Such a bar never hides the worst sample.
+// A bar that's reached never hides the worst sample.
 pub proof fn worst_clears_bar(
   study: Study,
   extent: Int,

@@ -1,12 +1,11 @@
 // Shares a study's samples among tasks, each on a core of its own.
 import cores
-import random
 import tasks
 import ./grid { Batch, Count }
 import ./ledger { Ledger, Part }
 import ./lookahead { Counted, Lookahead }
 import ./pace { Pace, stage_time }
-import ./ranking { Bars, least_is_reached }
+import ./scouting { Scouted }
 import ./study { Study }
 import ./tally { Tally }
 
@@ -14,9 +13,6 @@ pub type TaskCount = Int where 1 <= it <= 256  // No program has more cores.
 
 // Taking the lock costs more than measuring a sample, so tasks hand in their samples in batches.
 const max_batch_size = 1024
-
-// About one sample in this many drifts more than all that were scouted.
-const max_scouted = 1024
 
 locked port Shared = Ledger { set, deal, add, totals, close }
 
@@ -185,18 +181,13 @@ fn count(study: Frozen<Study>, time: Duration, task_count: TaskCount) {
   }
 }
 
-// A proof knows only the type of what comes from another thread, so bars come with their study.
-type Scouted { study: Frozen<Study>, bars: Bars }
-  claim if @study.value.all_bounds_hold() { @bars.are_reached(@study.value) }
-
 // Measures the rest of the first `extent` samples on other threads, so that this one is free to
 // show the totals on time.
 fn share_out(study: Frozen<Study>, extent: Int, task_count: TaskCount, place: Place = :thread) {
   left = extent - Shared.totals().finished
   if left == 0 { return }
 
-  scouted = cores.compute(() => Scouted { study, bars: scout(study.value, extent) })
-    else fail Interrupted {}
+  scouted = cores.compute(() => Scouted.of(study, extent)) else fail Interrupted {}
   workers = min(task_count, cores.most_threads)
   batch_size = min(left.ceil_div(workers), max_batch_size)
   cores.each(1 + workers, core => {
@@ -204,41 +195,10 @@ fn share_out(study: Frozen<Study>, extent: Int, task_count: TaskCount, place: Pl
   })
 }
 
-// Returns a drift that the sweep's worst is sure to reach, and the same for each aperture, from a
-// few of its samples. Neighboring samples often tie, and this saves settling the ties among those
-// that can't be the worst. The samples are drawn, since even spacing could meet the same step every
-// time.
-fn scout(study: Study, extent: Int) -> Bars {
-  require 0 <= extent <= study.grid.samples
-
-  claim result.extent == extent
-  claim if study.all_bounds_hold() { result.are_reached(study) }
-
-  var rng = random.new(0)
-  var bars = Bars(study, extent)
-  for _ in 0..min(extent.isqrt(), max_scouted) {
-    number = rng.below(extent)
-    :stable(estimate) = study.measure(number) else continue
-    proof if study.all_bounds_hold() { least_is_reached(study, extent, :drift, number, estimate) }
-    if estimate.least() > bars.drift { bars.drift = estimate.least() }
-    for aperture, reach in study.estimate_reaches(number) {
-      proof if study.all_bounds_hold() {
-        least_is_reached(study, extent, :reach(aperture), number, reach)
-      }
-
-      if reach.least() > bars.reaches[aperture] { bars.reaches[aperture] = reach.least() }
-    }
-  }
-
-  bars
-}
-
 fn watch(interval: Duration, show: fn()) {
   show()
   while tasks.sleep(interval) is :woke { show() }
 }
-
-fn Scouted.measure(self, batch: Batch) -> Part { Part.measure(@study, batch, @bars) }
 
 fn work(scouted: Scouted, batch_size: Count, place: Place = :thread) {
   var next = Shared.deal(batch_size)
@@ -246,9 +206,9 @@ fn work(scouted: Scouted, batch_size: Count, place: Place = :thread) {
     if not tasks.yield_now() { fail Interrupted {} }
 
     done = match place {
-      :thread => scouted.measure(batch)
-      :own_heap => in_own_heap(() => scouted.measure(batch))
-      :helper => cores.compute(() => scouted.measure(batch)) else fail Interrupted {}
+      :thread => Part.measure(scouted, batch)
+      :own_heap => in_own_heap(() => Part.measure(scouted, batch))
+      :helper => cores.compute(() => Part.measure(scouted, batch)) else fail Interrupted {}
     }
 
     next = atomic Shared {

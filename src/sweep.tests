@@ -10,9 +10,7 @@ const with_apertures =
 
 fn new_ledger(study: Study) -> Ledger { Ledger(Frozen.of(study), Tally(study), study.grid.samples) }
 
-fn scout_all(study: Study) -> Bars { scout(study, study.grid.samples) }
-
-fn scouted(study: Study) -> Scouted { Scouted { study: Frozen.of(study), bars: scout_all(study) } }
+fn scouted(study: Study) -> Scouted { Scouted.of(Frozen.of(study), study.grid.samples) }
 
 fn totals_agree(study: Study) -> Bool {
   totals = Shared.totals()
@@ -95,19 +93,6 @@ test "a sweep of any cavity agrees with exact fractions" (_run: u32) {
     == (lines, expected.worst)
 }
 
-test "scouting finds a drift that few samples reach" {
-  // The drift rises evenly to 0.1 mm.
-  bars = scout_all(whole_study("mirror flat; gap 99..101; mirror 200 tilt 0..0.5", 3001))
-  expect 0.099 < bars.drift <= 0.1
-}
-
-test "scouting finds a reach for each aperture too" {
-  lines = "mirror flat aperture 1 offset -1; gap 99..101; mirror 200 tilt 0..0.5 aperture 1"
-  expect scout_all(whole_study(lines, 3001)).reaches is [near, far]
-    and 1.099 < near <= 1.1
-    and 0.099 < far <= 0.1
-}
-
 shared port Screen = Display { note, all }
 
 type Display { totals: List<Tally> = [] }
@@ -124,7 +109,7 @@ test "running totals are shown at the start and after each interval" with Screen
       () => for _ in 0..3 {
         _ = tasks.sleep(700ms)
         batch = Shared.deal(1) else panic("there are four")
-        Shared.add(Part.measure(Frozen.of(study), batch, scout_all(study)))
+        Shared.add(Part.measure(scouted(study), batch))
       },
       () => watch(400ms, () => Screen.note(Shared.totals())),
     )

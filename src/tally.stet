@@ -2,7 +2,8 @@
 import ./clipping { ApertureTally, Clipping }
 import ./contest { Worst, stable_samples, worse, worst_among }
 import ./grid { Batch }
-import ./ranking { Bars, holds_off, is_tightest, is_worst }
+import ./ranking { holds_off, is_tightest, is_worst }
+import ./scouting { Bars }
 import ./study { Gauge, Group, Study }
 
 pub type Tally {
