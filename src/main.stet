@@ -8,8 +8,9 @@ import ./fraction { Numeral }
 import ./grid { Count, Grid }
 import ./report
 import ./study { Study }
-import ./sweep { TaskCount }
+import ./sweep
 import ./tally { Tally }
+import ./threads { Interrupted, TaskCount }
 
 type Interval = Duration where it > 0s, "must be longer than 0s"
 
@@ -100,7 +101,7 @@ fn run(options: Options) {
     none => sweep.run(study, task_count, interval, so_far => show_progress(study, so_far))
     some(count) =>
       sweep.run_until(study, count, task_count, interval, so_far => show_progress(study, so_far))
-  } catch sweep.Interrupted {} {
+  } catch Interrupted {} {
     fail Complaint { trouble: :unfinished, message: "the sweep was interrupted" }
   }
 

@@ -8,8 +8,7 @@ import ./pace { Pace, stage_time }
 import ./scouting { Scouted }
 import ./study { Study }
 import ./tally { Tally }
-
-pub type TaskCount = Int where 1 <= it <= 256  // No program has more cores.
+import ./threads { Interrupted, TaskCount, in_own_heap }
 
 // Taking the lock costs more than measuring a sample, so tasks hand in their samples in batches.
 const max_batch_size = 1024
@@ -18,13 +17,13 @@ locked port Shared = Ledger { set, deal, add, totals, close }
 
 locked port Ahead = Lookahead { deal, add, close }
 
-// Where a task measures its batches. Once threads have been started many times, exact arithmetic on
-// them is half as fast, unless it has its own heap. Only on a helper does a deadline end a batch in
-// the middle, but long fractions are slow there.
-type Place = thread | own_heap | helper
-
-// The sweep was canceled before all of its samples were finished.
-pub data Interrupted {}
+// Where a task measures its batches.
+// - `thread` is for a sweep with no limit, which starts its threads once and needs nothing more.
+// - `helper` is for a stage, which has a deadline. Only on a helper thread does that end a batch in
+//   the middle, but long fractions are slow there.
+// - `own_heap` is for the rest of a sweep after its stages. That has no deadline, but its threads
+//   have been started many times by then (see `threads.in_own_heap`).
+type Place = thread | helper | own_heap
 
 // Returns the totals for all of the samples. Meanwhile, it passes the running totals to `show`, at
 // the start and after each `interval`.
@@ -38,15 +37,12 @@ pub fn run(
   claim if succeeds { result.is_final(study) }
 
   frozen = Frozen.of(study)
-  whole = with Shared = Ledger(frozen, Tally(study), study.grid.samples) {
+  with Shared = Ledger(frozen, Tally(study), study.grid.samples) {
     tasks.cancel_when(
-      () => share_out(frozen, study.grid.samples, task_count),
+      () => finish(frozen, study.grid.samples, task_count, :thread),
       () => watch(interval, () => show(Shared.totals())),
     )
-    Shared.close()
   }
-
-  whole.totals_of(study, study.grid.samples)
 }
 
 // Like `run`, but ends with the sample at which `limit` have failed, if there is one.
@@ -154,12 +150,8 @@ fn count_ahead(take ahead: Lookahead, time: Duration, task_count: TaskCount) -> 
   }
 
   (study, limit) = (copy ahead.study, ahead.limit)
-  workers = min(task_count, cores.most_threads)
   further = with Ahead = ahead {
-    cores.each(1 + workers, core => {
-      if core > 0 { count(study, time, workers) }
-    })
-
+    threads.run(task_count, () => count(study, time, threads.at_work(task_count)))
     Ahead.close()
   }
 
@@ -171,7 +163,7 @@ fn count_ahead(take ahead: Lookahead, time: Duration, task_count: TaskCount) -> 
 }
 
 // A slow batch is handed in a piece at a time, so that a task soon learns if it's past the stop.
-fn count(study: Frozen<Study>, time: Duration, task_count: TaskCount) {
+fn count(study: Frozen<Study>, time: Duration, task_count: Count) {
   deadline = Clock.monotonic() + time
   while Ahead.deal(max_batch_size, task_count) is some(job) {
     pause = min(Clock.monotonic() + stage_time, deadline)
@@ -181,18 +173,15 @@ fn count(study: Frozen<Study>, time: Duration, task_count: TaskCount) {
   }
 }
 
-// Measures the rest of the first `extent` samples on other threads, so that this one is free to
-// show the totals on time.
-fn share_out(study: Frozen<Study>, extent: Int, task_count: TaskCount, place: Place = :thread) {
+// Measures the rest of the first `extent` samples. Even the scouting is done on another thread, so
+// that this one is free to show the totals on time.
+fn share_out(study: Frozen<Study>, extent: Int, task_count: TaskCount, place: Place) {
   left = extent - Shared.totals().finished
   if left == 0 { return }
 
   scouted = cores.compute(() => Scouted.of(study, extent)) else fail Interrupted {}
-  workers = min(task_count, cores.most_threads)
-  batch_size = min(left.ceil_div(workers), max_batch_size)
-  cores.each(1 + workers, core => {
-    if core > 0 { work(scouted, batch_size, place) }
-  })
+  batch_size = min(left.ceil_div(threads.at_work(task_count)), max_batch_size)
+  threads.run(task_count, () => work(scouted, batch_size, place))
 }
 
 fn watch(interval: Duration, show: fn()) {
@@ -200,15 +189,15 @@ fn watch(interval: Duration, show: fn()) {
   while tasks.sleep(interval) is :woke { show() }
 }
 
-fn work(scouted: Scouted, batch_size: Count, place: Place = :thread) {
+fn work(scouted: Scouted, batch_size: Count, place: Place) {
   var next = Shared.deal(batch_size)
   while next is some(batch) {
     if not tasks.yield_now() { fail Interrupted {} }
 
     done = match place {
       :thread => Part.measure(scouted, batch)
-      :own_heap => in_own_heap(() => Part.measure(scouted, batch))
       :helper => cores.compute(() => Part.measure(scouted, batch)) else fail Interrupted {}
+      :own_heap => in_own_heap(() => Part.measure(scouted, batch))
     }
 
     next = atomic Shared {
@@ -216,8 +205,4 @@ fn work(scouted: Scouted, batch_size: Count, place: Place = :thread) {
       Shared.deal(batch_size)
     }
   }
-}
-
-fn in_own_heap<R: Copy + Owned>(compute: concurrent fn() -> R) -> R {
-  tasks.isolated(compute) catch tasks.StopReport(stop) { panic("a batch was stopped: {stop}") }
 }

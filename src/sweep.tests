@@ -33,7 +33,7 @@ test "the totals agree at every step, in whatever order the tasks run" {
     always(
       () => totals_agree(study),
       () => {
-        simulate(() => cores.each(3, _ => work(scouted(study), batch_size)))
+        simulate(() => cores.each(3, _ => work(scouted(study), batch_size, :thread)))
       },
     )
 
@@ -51,7 +51,7 @@ test "the first samples have their own worst, though later ones go farther" {
   study = whole_study("mirror flat aperture 3; gap 99..101; mirror 128 offset 0..2", 20)
   (swept, extent) = each((0, 250), (150, 250), (199, 200), (190, 400))
   with Shared = Ledger(Frozen.of(study), tally_of(study, 0, swept), extent) {
-    share_out(Frozen.of(study), extent, each(1, 3))
+    share_out(Frozen.of(study), extent, each(1, 3), :thread)
     expect Shared.close().totals_of(study, extent) == tally_of(study, 0, extent)
   }
 }
@@ -60,7 +60,7 @@ test "the first samples have their own worst, though later ones go farther" {
 fn batch_sizes(samples: Count, task_count: TaskCount) -> List<Int> {
   study = Study { cavity: whole_study(tied_cavity, 1).cavity, grid: Grid.drawn(101, 2, samples) }
   with Shared = new_ledger(study) {
-    share_out(Frozen.of(study), study.grid.samples, task_count)
+    share_out(Frozen.of(study), study.grid.samples, task_count, :thread)
     Shared.deal.calls.filter_map(call => {
       batch = try (try call.result)
       batch.end - batch.start
@@ -83,7 +83,7 @@ test "a sweep of any cavity agrees with exact fractions" (_run: u32) {
   study = draw_study(lines)
   batch_size = sim.one_of([1, 4, 100])
   totals = with Shared = new_ledger(study) {
-    cores.each(3, _ => work(scouted(study), batch_size))
+    cores.each(3, _ => work(scouted(study), batch_size, :thread))
     Shared.totals()
   }
 
