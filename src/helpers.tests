@@ -33,6 +33,11 @@ pub fn tally_of(study: Study, start: Int, end: Int) -> Tally {
 // gaps are too long, and samples that are far apart tie.
 pub const tied_cavity = "mirror flat; gap 64..160; mirror 128 offset -2..2"
 
+// This is `tied_cavity` with two apertures. Each clips some samples that the other doesn't, and
+// many tie at each.
+pub const tied_with_apertures =
+  "mirror flat aperture 5 offset 1; gap 64..160; iris 5 offset -1; mirror 128 offset -2..2"
+
 // These make ties, near ties, drifts that cancel and cavities on the edge of stability common, and
 // numbers that are halfway between two that can be printed.
 const radii: List<Text> = ["flat", "flat", "200", "200", "50.8", "7000", "-1000"]

@@ -7,6 +7,7 @@ import ./cavity_file
 import ./fraction { Numeral }
 import ./grid { Count, Grid }
 import ./report
+import ./stopping
 import ./study { Study }
 import ./sweep
 import ./tally { Tally }
@@ -100,7 +101,7 @@ fn run(options: Options) {
   totals = match limit {
     none => sweep.run(study, task_count, interval, so_far => show_progress(study, so_far))
     some(count) =>
-      sweep.run_until(study, count, task_count, interval, so_far => show_progress(study, so_far))
+      stopping.run(study, count, task_count, interval, so_far => show_progress(study, so_far))
   } catch Interrupted {} {
     fail Complaint { trouble: :unfinished, message: "the sweep was interrupted" }
   }

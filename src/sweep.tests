@@ -1,19 +1,16 @@
 import sim { always }
 import ./grid { Grid }
-import ./helpers { draw_cavity, draw_study, nearest_float, tally_of, tied_cavity, whole_study }
+import ./helpers {
+  draw_cavity, draw_study, nearest_float, tally_of, tied_cavity, tied_with_apertures, whole_study,
+}
 import ./model
-
-// This is `tied_cavity` with two apertures. Each clips some samples that the other doesn't, and
-// many tie at each.
-const with_apertures =
-  "mirror flat aperture 5 offset 1; gap 64..160; iris 5 offset -1; mirror 128 offset -2..2"
 
 fn new_ledger(study: Study) -> Ledger { Ledger(Frozen.of(study), Tally(study), study.grid.samples) }
 
 fn scouted(study: Study) -> Scouted { Scouted.of(Frozen.of(study), study.grid.samples) }
 
 fn totals_agree(study: Study) -> Bool {
-  totals = Shared.totals()
+  totals = OpenLedger.totals()
   totals.stable + totals.unstable == totals.finished
     and totals.clear + totals.clipped == totals.stable
     and totals.apertures.all(aperture => aperture.clips <= totals.clipped)
@@ -27,9 +24,9 @@ fn totals_agree(study: Study) -> Bool {
 }
 
 test "the totals agree at every step, in whatever order the tasks run" {
-  study = whole_study(each(tied_cavity, with_apertures), 4)
+  study = whole_study(each(tied_cavity, tied_with_apertures), 4)
   batch_size = each(1, 3, 100)
-  with Shared = new_ledger(study) {
+  with OpenLedger = new_ledger(study) {
     always(
       () => totals_agree(study),
       () => {
@@ -37,12 +34,12 @@ test "the totals agree at every step, in whatever order the tasks run" {
       },
     )
 
-    expect Shared.totals() == tally_of(study, 0, 16)
+    expect OpenLedger.totals() == tally_of(study, 0, 16)
   }
 }
 
 test "the result is the same for any number of tasks" {
-  study = whole_study(each(tied_cavity, with_apertures), 60)
+  study = whole_study(each(tied_cavity, tied_with_apertures), 60)
   expect run(study, each(1, 2, 7), 1s, _ => {}) == tally_of(study, 0, 3600)
 }
 
@@ -50,18 +47,18 @@ test "the first samples have their own worst, though later ones go farther" {
   // The drift and the reach rise through the grid, and neighbors tie.
   study = whole_study("mirror flat aperture 3; gap 99..101; mirror 128 offset 0..2", 20)
   (swept, extent) = each((0, 250), (150, 250), (199, 200), (190, 400))
-  with Shared = Ledger(Frozen.of(study), tally_of(study, 0, swept), extent) {
+  with OpenLedger = Ledger(Frozen.of(study), tally_of(study, 0, swept), extent) {
     share_out(Frozen.of(study), extent, each(1, 3), :thread)
-    expect Shared.close().totals_of(study, extent) == tally_of(study, 0, extent)
+    expect OpenLedger.close().totals_of(study, extent) == tally_of(study, 0, extent)
   }
 }
 
 // Returns the number of samples in each batch that was dealt.
 fn batch_sizes(samples: Count, task_count: TaskCount) -> List<Int> {
   study = Study { cavity: whole_study(tied_cavity, 1).cavity, grid: Grid.drawn(101, 2, samples) }
-  with Shared = new_ledger(study) {
+  with OpenLedger = new_ledger(study) {
     share_out(Frozen.of(study), study.grid.samples, task_count, :thread)
-    Shared.deal.calls.filter_map(call => {
+    OpenLedger.deal.calls.filter_map(call => {
       batch = try (try call.result)
       batch.end - batch.start
     })
@@ -82,9 +79,9 @@ test "a sweep of any cavity agrees with exact fractions" (_run: u32) {
   lines = draw_cavity()
   study = draw_study(lines)
   batch_size = sim.one_of([1, 4, 100])
-  totals = with Shared = new_ledger(study) {
+  totals = with OpenLedger = new_ledger(study) {
     cores.each(3, _ => work(scouted(study), batch_size, :thread))
-    Shared.totals()
+    OpenLedger.totals()
   }
 
   expected = model.sweep(lines, study.grid)
@@ -93,9 +90,10 @@ test "a sweep of any cavity agrees with exact fractions" (_run: u32) {
     == (lines, expected.worst)
 }
 
-shared port Screen = Display { note, all }
+// Notes each running total that it's shown.
+pub shared port Screen = Display { note, all }
 
-type Display { totals: List<Tally> = [] }
+pub data Display { totals: List<Tally> = [] }
 
 fn Display.note(edit self, totals: Tally) { @totals.push(totals) }
 
@@ -104,14 +102,14 @@ fn Display.all(self) -> List<Tally> { @totals }
 test "running totals are shown at the start and after each interval" with Screen = Display {} {
   sim.set_max_delay(0ms)
   study = whole_study(tied_cavity, 2)
-  with Shared = new_ledger(study) {
+  with OpenLedger = new_ledger(study) {
     tasks.cancel_when(
       () => for _ in 0..3 {
         _ = tasks.sleep(700ms)
-        batch = Shared.deal(1) else panic("there are four")
-        Shared.add(Part.measure(scouted(study), batch))
+        batch = OpenLedger.deal(1) else panic("there are four")
+        OpenLedger.add(Part.measure(scouted(study), batch))
       },
-      () => watch(400ms, () => Screen.note(Shared.totals())),
+      () => watch(400ms, so_far => Screen.note(so_far)),
     )
   }
 
@@ -130,58 +128,9 @@ test "a canceled sweep doesn't pass for a finished one" {
   }) fails Interrupted {}
 }
 
-test "a sweep stops at the same sample, in whatever order the tasks run" {
-  // The last two of every four samples are unstable, and the apertures clip the first two.
-  (lines, limit, end) = each(
-    (tied_cavity, 1, 3),
-    (tied_cavity, 5, 11),
-    (tied_cavity, 8, 16),
-    (tied_cavity, 9, 16),
-    (with_apertures, 5, 7),
-  )
-  study = whole_study(lines, 4)
-  totals = simulate(() => run_until(study, limit, 3, 1s, _ => {}))
-  expect totals == tally_of(study, 0, end)
-}
-
-test "running totals never go backward, or count a sample past the stop" with Screen = Display {} {
-  study = whole_study(with_apertures, 4)
-  totals = simulate(() => run_until(study, 5, 3, 1us, so_far => Screen.note(so_far)))
-  shown = Screen.all()
-  expect shown[0].finished == 0 and shown.map(so_far => so_far.finished).is_sorted()
-
-  // These are the totals for every choice among the report's samples.
-  var choices: List<Tally> = [tally_of(study, 0, 0)]
-  for number in 0..totals.finished {
-    sample = tally_of(study, number, number + 1)
-    choices += choices.map(others => others.plus(sample))
-  }
-
-  for so_far in shown { expect choices.has(so_far) }
-}
-
-test "a canceled sweep doesn't pass for a stopped one" {
-  expect tasks.limit_waits(1ms, () => {
-    _ = tasks.sleep(1s)
-    run_until(whole_study(tied_cavity, 4), 1, 2, 1s, _ => {})
-  }) fails Interrupted {}
-}
-
-test "tasks that count at the same time find the same stop, in whatever order they run" {
-  (limit, end) = each((1, 3), (5, 11), (8, 16), (9, 16))
-  time = each(0s, 1s)
-  found = simulate(() => {
-    var ahead = Lookahead(Frozen.of(whole_study(tied_cavity, 4)), limit)
-    while not ahead.is_over() { ahead = count_ahead(ahead, time, 3) }
-    ahead.counted
-  })
-
-  expect found == end
-}
-
 test "a stage that runs out of time has no totals" {
-  study = whole_study(with_apertures, 4)
+  study = whole_study(tied_with_apertures, 4)
   kept = tally_of(study, 0, 3)
-  expect try_stage(Frozen.of(study), kept, 9, forever, 3) == tally_of(study, 0, 9)
-  expect try_stage(Frozen.of(study), kept, 9, 0s, 3) is none
+  expect aside(Frozen.of(study), kept, 9, forever, 3) == tally_of(study, 0, 9)
+  expect aside(Frozen.of(study), kept, 9, 0s, 3) is none
 }
