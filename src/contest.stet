@@ -94,31 +94,22 @@ proof fn trailing_is_right(study: Study, gauge: Gauge, behind: Candidate, ahead:
 pub fn stable_samples(study: Study, start: Int, end: Int) -> List<Candidate> {
   require 0 <= start <= end <= study.grid.samples
 
-  claim result.size <= end - start
-    and result.size == range_list(start, end).count(number => study.measure(number) is :stable(_))
-
-  claim every found in result {
-    start <= found.number < end and identical(study.measure(found.number), :stable(found.estimate))
-  }
-
-  claim every number in start..end {
-    if study.measure(number) is :stable(_) {
-      any found in result { found.number == number }
-    }
-  }
-
-  claim if study.all_bounds_hold() {
-    every found in result {
-      study.is_stable(found.number) and found.estimate.holds(study.distance(:drift, found.number))
-    }
-  }
-
+  // Which samples they are, as measured and in truth.
   claim result.map(found => found.number)
     == range_list(start, end).filter(number => study.is_measured_stable(number))
 
   claim if study.all_bounds_hold() {
     result.map(found => found.number)
       == range_list(start, end).filter(number => study.is_stable(number))
+  }
+
+  // What their estimates are, in the same two ways.
+  claim every found in result {
+    identical(study.measured_drift(found.number), some(found.estimate))
+  }
+
+  claim if study.all_bounds_hold() {
+    every found in result { found.estimate.holds(study.distance(:drift, found.number)) }
   }
 
   var candidates = List<Candidate>()

@@ -1,4 +1,11 @@
 // Decides whether one sample is stable, how far its beam drifts, and which apertures clip it.
+//
+// Claims speak of two kinds of verdict. A true one, such as `is_stable` or `is_clear`, is what
+// exact arithmetic says, and is what a user cares about. A measured one, such as
+// `is_measured_stable`, is what this code answers. The two are proved to agree only if the bounds
+// on rounding hold, and those are only tested. So what mustn't depend on the bounds is claimed of
+// measured verdicts: that each sample is counted once, and that counting ahead and sweeping find
+// the same failures, which is why a stopped sweep has exactly N.
 import ./cavity { Cavity }
 import ./estimate { Estimate, is_below_is_right, is_proper_is_right }
 import ./exact
@@ -152,13 +159,22 @@ pub fn Study.is_failure(self, number: Int) -> Bool {
   @measure(number) is :unstable or @fits(number).any(fit => fit.is_clipped)
 }
 
-// Counting and sweeping agree on these, whatever the bounds are.
+// These are the measured verdicts.
 pub spec fn Study.is_measured_to_fail(self, number: Int) -> Bool {
   not @is_measured_stable(number) or @is_measured_to_clip(number)
 }
 
 pub spec fn Study.is_measured_stable(self, number: Int) -> Bool {
-  0 <= number < @grid.samples and @find_outcome(number) is some(:stable(_))
+  @measured_drift(number) is not none
+}
+
+// It's none unless the sample is measured to be stable.
+pub spec fn Study.measured_drift(self, number: Int) -> Estimate? {
+  if 0 <= number < @grid.samples and @find_outcome(number) is some(:stable(drift)) {
+    drift
+  } else {
+    none
+  }
 }
 
 pub spec fn Study.is_measured_to_clip(self, number: Int) -> Bool {
@@ -172,6 +188,7 @@ fn Study.find_outcome(self, number: Int) -> Outcome? { @measure(number) }
 
 fn Study.find_fits(self, number: Int) -> List<Fit>? { @fits(number) }
 
+// Counts the samples that are measured to fail.
 pub spec fn Study.failures(self, start: Int, end: Int) -> Int {
   range_list(start, end).count(number => @is_measured_to_fail(number))
 }

@@ -1,6 +1,6 @@
 // Totals for some of a sweep's samples.
 import ./clipping { ApertureTally, Clipping }
-import ./contest { Worst, stable_samples, worse, worst_among }
+import ./contest { Candidate, Worst, stable_samples, worse, worst_among }
 import ./grid { Batch }
 import ./ranking { holds_off, is_tightest, is_worst }
 import ./scouting { Bars }
@@ -37,7 +37,7 @@ pub fn Tally.of(study: Study, batch: Batch, bars: Bars) -> Tally {
   claim result.is_as_measured(study, batch)
   claim if study.all_bounds_hold() and result.worst is some(worst) {
     every number in batch.start..batch.end {
-      if study.measure(number) is :stable(estimate) and not (estimate.most() < bars.drift) {
+      if study.measured_drift(number) is some(estimate) and not (estimate.most() < bars.drift) {
         holds_off(study, :drift, worst.number, number)
       }
     }
@@ -56,6 +56,7 @@ pub fn Tally.of(study: Study, batch: Batch, bars: Bars) -> Tally {
   totals = Tally { finished, stable, unstable, clear, clipped, worst, apertures }
 
   proof failures_add_up(study, range_list(start, end))
+  proof if study.all_bounds_hold() { stable_ones_are_candidates(study, candidates, batch) }
   proof if study.all_bounds_hold() and bars.are_reached(study) {
     stable_ones_suffice(study, bars.extent, totals, candidates.map(found => found.number), batch)
   }
@@ -106,11 +107,35 @@ proof fn stable_ones_suffice(
     cases group
   }
 
+  no_stable_one_is_missed(study, numbers, batch)
+}
+
+proof fn no_stable_one_is_missed(study: Study, numbers: [Int], batch: Batch) {
+  require numbers == range_list(batch.start, batch.end).filter(number => study.is_stable(number))
+
+  claim every number in batch.start..batch.end {
+    if study.is_stable(number) { numbers.has(number) }
+  }
+
   filter_is(range_list(batch.start, batch.end), number => study.is_stable(number))
   prove every number in batch.start..batch.end {
     if study.is_stable(number) { numbers.has(number) }
   } by {
     prove range_list(batch.start, batch.end)[number - batch.start] == number
+  }
+}
+
+proof fn stable_ones_are_candidates(study: Study, candidates: [Candidate], batch: Batch) {
+  require candidates.map(found => found.number)
+    == range_list(batch.start, batch.end).filter(number => study.is_stable(number))
+
+  claim every number in batch.start..batch.end {
+    if study.is_stable(number) {
+      any found in candidates { found.number == number }
+    }
+  } by {
+    no_stable_one_is_missed(study, candidates.map(found => found.number), batch)
+    prove candidates.map(found => found.number).has(number)
   }
 }
 
@@ -124,10 +149,10 @@ proof fn groups_are_stable(study: Study, group: Group, numbers: [Int]) {
 spec fn Tally.is_as_measured(self, study: Study, batch: Batch) -> Bool {
   Batch { start, end } = batch
   @finished == end - start
-    and @stable == range_list(start, end).count(number => study.measure(number) is :stable(_))
+    and @stable == range_list(start, end).count(number => study.is_measured_stable(number))
     and if @worst is some(worst) {
       start <= worst.number < end
-        and study.measure(worst.number) is :stable(_)
+        and study.is_measured_stable(worst.number)
         and worst.is_exact(study, :drift)
     }
 }
