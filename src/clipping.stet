@@ -1,6 +1,5 @@
 // Tries a batch's stable samples against the cavity's apertures.
 import ./contest { Candidate, Worst, worse, worst_among }
-import ./grid { Batch }
 import ./ranking { is_reached, is_worst }
 import ./scouting { Bars }
 import ./study { Fit, Study }

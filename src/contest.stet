@@ -2,7 +2,6 @@
 // compared exactly.
 import ./estimate { Estimate, order_is_right }
 import ./fraction { Fraction, exceeds }
-import ./grid { Batch }
 import ./ranking { holding_off_chains, holds_off, is_reached, is_worst }
 import ./study { Gauge, Study }
 

@@ -2,7 +2,6 @@
 // in NOTES.md.
 import ./estimate { Estimate, is_at_most, order_is_right }
 import ./fraction { Ratio }
-import ./grid { Batch }
 import ./rules
 import ./study { Gauge, Study }
 

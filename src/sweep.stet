@@ -1,7 +1,7 @@
 // Shares a study's samples among tasks in batches, and adds up their totals.
 import cores
 import tasks
-import ./grid { Batch, Count }
+import ./grid { Count }
 import ./ledger { Ledger, Part }
 import ./scouting { Scouted }
 import ./study { Study }

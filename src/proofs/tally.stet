@@ -52,11 +52,6 @@ proof fn no_stable_one_is_missed(study: Study, numbers: [Int], batch: Batch) {
 
   claim every number in batch.start..batch.end {
     if study.is_stable(number) { numbers.has(number) }
-  }
-
-  filter_is(range_list(batch.start, batch.end), number => study.is_stable(number))
-  prove every number in batch.start..batch.end {
-    if study.is_stable(number) { numbers.has(number) }
   } by {
     prove range_list(batch.start, batch.end)[number - batch.start] == number
   }
@@ -72,7 +67,6 @@ proof fn stable_ones_are_candidates(study: Study, candidates: [Candidate], batch
     }
   } by {
     no_stable_one_is_missed(study, candidates.map(found => found.number), batch)
-    prove candidates.map(found => found.number).has(number)
   }
 }
 
