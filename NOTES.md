@@ -27,12 +27,8 @@ None.
 ## Other rules
 
 ### The cavity
-- A round trip goes out and back between the end mirrors. Rings aren't wanted, and effects such as
-  astigmatism aren't modeled.
+- A cavity always has two end mirrors. Rings aren't wanted.
 - A mirror between the ends folds the beam at near-normal incidence, and is met twice in a round trip.
-- Drift is the distance from the design axis, at the first mirror, of the ray that repeats itself on
-  every round trip.
-- An iris is an aperture, so a file with only an iris gets a yield.
 
 ### Numbers and ranges
 - A number that's too large or too small for a float, such as 1e400 or 1e-400, is refused, in the file
@@ -43,7 +39,6 @@ None.
 - A range that changes nothing, such as one on the tilt of an iris or a gap, still multiplies the
   samples.
 - A grid with more than 2^63 - 1 combinations is refused, unless `--samples` draws from it.
-- Drawn samples are the same in every run.
 - `--stop-after` takes a whole number of any size. One that's more than the samples is never reached.
 
 ### What's printed
@@ -69,9 +64,9 @@ These times are for four cores.
   its 9.8 million samples in 0.7 s, or 0.9 s with `--wavelength`, against 0.3 s. An unstable sample
   costs no more than it does without them.
 - **Ties and close calls.** Samples are judged in 64-bit floats, and whatever those can't tell is
-  worked out exactly. Ties below the worst cost next to nothing, as do those in a cavity with no tilt,
-  offset or wavelength. With `--wavelength`, a clearance is too close to tell within a few millionths of
-  a mm.
+  worked out exactly. Ties below the worst cost next to nothing. So do those in a cavity with no tilt
+  or offset, unless they're for a clearance with `--wavelength`. With that option, clearances are too
+  close to tell within a few millionths of a mm.
 
   | What's worked out exactly | What it costs |
   |-|-|
